@@ -1,0 +1,56 @@
+// What one look at a process shows: its open descriptors, and the entries in its epoll lists.
+
+// A file system's device number, split as the kernel prints it.
+pub data Device { major: Int, minor: Int }
+
+// All that an epoll list says about which object an entry is for.
+pub data Identity { device: Device, inode: u64 }
+
+// - `is_channel`: input arrives on it, so somebody ought to listen.
+// - `is_distinct`: its identity is its own. All lists and notifiers share a single inode, and so do
+//   all that open one device, while a pseudo-terminal's goes straight to the next one.
+pub table Kind    | label: Str        | is_channel: Bool | is_distinct: Bool {
+  socket          | "socket"          | true             | true
+  pipe            | "pipe"            | true             | true
+  serial_line     | "serial line"     | true             | true
+  pseudo_terminal | "pseudo-terminal" | true             | false
+  eventfd         | "eventfd"         | true             | false
+  timerfd         | "timerfd"         | true             | false
+  signalfd        | "signalfd"        | true             | false
+  file_watch      | "file watch"      | true             | false
+  list            | "epoll list"      | false            | false
+  file            | "ordinary file"   | false            | true
+  folder          | "folder"          | false            | true
+  device          | "device"          | false            | false
+  other           | "other object"    | false            | false
+}
+
+// `serial` is an eventfd's id or a pseudo-terminal's index. It tells such objects apart from one
+// sample to the next, but a list's entries don't give it.
+pub data Descriptor {
+  number: Int,
+  identity: Identity,
+  kind: Kind,
+  can_read: Bool = true,
+  serial: Int? = none,
+}
+
+// What a program asked of the list whose descriptor is `list`. `number` is the descriptor that the
+// object had then, and `token` is the value that the kernel hands back with each event.
+pub data Registration { list: Int, number: Int, identity: Identity, token: u64 }
+
+pub data Entry { registration: Registration, events: u32 }
+
+const input_events: u32 = 0x1 | 0x40  // EPOLLIN and EPOLLRDNORM
+const one_shot_flag: u32 = 1 << 30
+const all_flags: u32 = 0xf000_0000  // EPOLLET, EPOLLONESHOT, EPOLLWAKEUP and EPOLLEXCLUSIVE
+
+// When a one-time entry fires, the kernel clears its events and keeps its flags. An armed entry
+// always has some events, since the kernel adds EPOLLERR and EPOLLHUP to what's asked for.
+pub fn Entry.is_disarmed(self) -> Bool {
+  (@events & one_shot_flag) != 0 and (@events & ~all_flags) == 0
+}
+
+pub fn Entry.wants_input(self) -> Bool { (@events & input_events) != 0 }
+
+pub data Sample { descriptors: Map<Int, Descriptor>, entries: List<Entry> }
