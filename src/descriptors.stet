@@ -1,0 +1,106 @@
+// Reads a process's descriptors and the entries in its lists.
+import io
+import ./fdinfo
+import ./procfs { Pid, Proc, Stat, Unexpected }
+import ./sample { Descriptor, Device, Entry, Identity, Kind, Sample }
+
+// Reads a line of mountinfo, such as `32 2 254:0 / / rw - ext4 /dev/vda rw`.
+fn parse_mount(line: Str) -> (Int, Device)? {
+  [id, _, device, ..] = line.words().list() else return none
+  (major, minor) = device.cut(':')
+  (
+    try id.parse_digits(10),
+    Device { major: try major.parse_digits(10), minor: try (try minor).parse_digits(10) },
+  )
+}
+
+fn read_mounts(pid: Pid) -> Map<Int, Device> {
+  text = procfs.read(pid, :mounts) else fail Unexpected { pid, file: :mounts }
+  var mounts = Map<Int, Device>()
+  for line in text.lines() {
+    (id, device) = parse_mount(line) else fail Unexpected { pid, file: :mounts }
+    mounts[id] = device
+  }
+
+  mounts
+}
+
+// The majors are from the kernel's devices.txt.
+table device_kind(driver: Int) -> Kind {
+  4 or 166 or 188 or 204 => :serial_line
+  5 or 136..=143         => :pseudo_terminal
+  else                   => :device
+}
+
+fn kind_of(stat: Stat, info: fdinfo.Info) -> Kind {
+  if info.kind is some(kind) { return kind }
+  match stat.kind {
+    :file => :file
+    :folder => :folder
+    :socket => :socket
+    :pipe => :pipe
+    :char_device => device_kind(stat.driver)
+    :block_device => :device
+    :link => :other
+    // An empty list prints nothing of its own. Nor does an idle file watch, but that's read-only.
+    :unknown => if info.access is :read_write and not info.has_other_lines { :list } else { :other }
+  }
+}
+
+// A list names an object by its file system's own numbers, as fdinfo and mountinfo do. Stat gives
+// other ones on Btrfs and overlayfs, so it only fills in what those two lack.
+fn identity_of(stat: Stat?, info: fdinfo.Info, mounts: Map<Int, Device>) -> Identity? {
+  Identity {
+    device: try (mounts.get(info.mount) else stat?.identity.device),
+    inode: try (info.inode else stat?.identity.inode),
+  }
+}
+
+// Returns none if the descriptor was closed, or replaced, while we were reading it.
+fn read_one(pid: Pid, number: Int, mounts: Map<Int, Device>) -> (Descriptor, List<Entry>)? {
+  stat = Proc.stat(pid, number) catch refusal { return read_refused(pid, number, mounts, refusal) }
+  first = try stat
+  info = try read_info(pid, number)
+  if info.inode != first.identity.inode and Proc.stat(pid, number) != first { return none }
+
+  descriptor = Descriptor {
+    number,
+    identity: identity_of(first, info, mounts) else panic("stat gives both numbers"),
+    kind: kind_of(first, info),
+    can_read: info.access is :read_only | :read_write,
+    serial: info.serial,
+  }
+
+  (descriptor, info.entries)
+}
+
+// A file on FUSE or on a stale NFS mount can refuse stat, which shouldn't end the inspection.
+fn read_refused(
+  pid: Pid,
+  number: Int,
+  mounts: Map<Int, Device>,
+  take refusal: io.Error,
+) -> (Descriptor, List<Entry>)? {
+  info = try read_info(pid, number)
+  identity = identity_of(none, info, mounts) else fail refusal
+  (Descriptor { number, identity, kind: :other }, [])
+}
+
+fn read_info(pid: Pid, number: Int) -> fdinfo.Info? {
+  file: procfs.File = :descriptor(number)
+  fdinfo.parse(number, try procfs.read(pid, file)) else fail Unexpected { pid, file }
+}
+
+// The server keeps running meanwhile, so a sample can show a mismatch that never existed at any one
+// moment. Such a mismatch isn't there in the next sample.
+pub fn read(pid: Pid) -> Sample {
+  mounts = read_mounts(pid)
+  var sample = Sample { descriptors: Map(), entries: [] }
+  for number in procfs.list(pid, :descriptors) {
+    (descriptor, entries) = read_one(pid, number, mounts) else continue
+    sample.descriptors[number] = descriptor
+    sample.entries.append(entries)
+  }
+
+  sample
+}

@@ -1,0 +1,71 @@
+import ./fake_kernel { FakeProc, Server, Sort, failure, healthy }
+
+fn with_one(sort: Sort) -> List<Server> {
+  var server = healthy()
+  server.open(5, sort)
+  [server]
+}
+
+fn identity(minor: Int, inode: u64) -> Identity {
+  Identity { device: Device { major: 0, minor }, inode }
+}
+
+test "a sample has each descriptor and each entry" with Proc = FakeProc([healthy()]) {
+  sample = read(42)
+  expect sample.descriptors.values() == [
+    Descriptor { number: 3, identity: identity(19, 57), kind: :list },
+    Descriptor { number: 4, identity: identity(12, 101), kind: :socket },
+  ]
+  expect sample.entries.map(entry => entry.registration.identity) == [identity(12, 101)]
+}
+
+test "each sort of object gets its kind" {
+  cases: List<(Sort, Kind)> = [
+    (:pipe_reader, :pipe),
+    (:eventfd, :eventfd),
+    (:list, :list),
+    (:file, :file),
+    (:device(1), :device),
+    (:device(188), :serial_line),
+    (:device(136), :pseudo_terminal),
+  ]
+  for (sort, kind) in cases {
+    with Proc = FakeProc(with_one(sort)) { expect read(42).descriptors[5].kind == kind }
+  }
+}
+
+// A server whose only descriptor is an ordinary file, with inode 100 on device 0:32.
+fn with_a_file() -> FakeProc {
+  var server = Server {}
+  server.open(5, :file)
+  FakeProc([server])
+}
+
+test "the mount's numbers are used where stat gives others" with Proc = with_a_file() {
+  for _ in 0..2 {
+    Proc.stat.answer_next(Stat { kind: :file, identity: identity(77, 9) })
+  }
+
+  expect read(42).descriptors[5].identity == identity(32, 100)
+}
+
+test "a descriptor that's replaced as it's read is left out" with Proc = with_a_file() {
+  Proc.stat.answer_next(Stat { kind: :socket, identity: identity(12, 9) })
+  expect read(42).descriptors.is_empty()
+}
+
+test "a descriptor that's closed after the listing is left out" with Proc = with_a_file() {
+  Proc.stat.answer_next(none)
+  expect read(42).descriptors.is_empty()
+}
+
+test "a file that refuses stat keeps its identity" with Proc = with_a_file() {
+  Proc.refuses_stat = true
+  expect read(42).descriptors[5]
+    == Descriptor { number: 5, identity: identity(32, 100), kind: :other }
+}
+
+test "a refused read is a failure, and not an empty sample" with Proc = with_a_file() {
+  Proc.list.answer_next(:failed(failure(:denied)))
+  expect read(42) fails io.Error { reason: :denied, .. }
+}

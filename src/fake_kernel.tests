@@ -1,0 +1,143 @@
+// A model of a server's descriptors and epoll lists, and a /proc that shows it. The model knows
+// which open file each entry is really for, which /proc hides.
+import io
+import system
+import ./procfs { File, Folder, Pid, Proc, Stat }
+import ./sample { Device, Identity }
+
+pub type Sort = socket | pipe_reader | pipe_writer | eventfd | timerfd | list | file | device(Int)
+
+pub data OpenFile { sort: Sort, inode: u64 }
+
+// `list` and `target` are positions in `Server.files`.
+pub data Item { list: Size, target: Size, number: Int, events: u32, token: u64 }
+
+pub const input: u32 = 0x19
+pub const output: u32 = 0x1c
+pub const disarmed: u32 = 0x4000_0000
+
+// No file is ever freed, as if a child process held them all, so closing one leaves its entries.
+pub data Server {
+  files: List<OpenFile> = [],
+  numbers: Map<Int, Size> = Map(),
+  items: List<Item> = [],
+}
+
+pub fn Server.open(edit self, number: Int, sort: Sort) {
+  inode: u64 = match sort {
+    :eventfd | :timerfd | :list => 57
+    :device(driver) => u64(driver)
+    else => u64(100 + @files.size)
+  }
+
+  @numbers[number] = @files.size
+  @files.push(OpenFile { sort, inode })
+}
+
+pub fn Server.open_pipe(edit self, reader: Int, writer: Int) {
+  @open(reader, :pipe_reader)
+  @numbers[writer] = @files.size
+  @files.push(OpenFile { sort: :pipe_writer, inode: @files[@files.size - 1].inode })
+}
+
+pub fn Server.close(edit self, number: Int) { _ = @numbers.swap_remove(number) }
+pub fn Server.duplicate(edit self, from: Int, to: Int) { @numbers[to] = @numbers[from] }
+
+pub fn Server.unregister(edit self, list: Int, number: Int) {
+  key = (@numbers[list], @numbers[number], number)
+  @items.retain(item => (item.list, item.target, item.number) != key)
+}
+
+// Adds an entry, or changes the one that's there.
+pub fn Server.register(edit self, list: Int, number: Int, events: u32 = input, token: u64 = 0) {
+  @unregister(list, number)
+  @items.push(Item { list: @numbers[list], target: @numbers[number], number, events, token })
+}
+
+// A server with a list at 3, which hears a socket at 4.
+pub fn healthy() -> Server {
+  var server = Server {}
+  server.open(3, :list)
+  server.open(4, :socket)
+  server.register(3, 4)
+  server
+}
+
+// Each sort of object is on a file system of its own, whose mount has the device's minor number.
+fn OpenFile.stat(self) -> Stat {
+  on = match @sort {
+    :socket => 12
+    :pipe_reader | :pipe_writer => 18
+    :eventfd | :timerfd | :list => 19
+    :file => 32
+    :device(_) => 9
+  }
+
+  identity = Identity { device: Device { major: 0, minor: on }, inode: @inode }
+  match @sort {
+    :socket => Stat { kind: :socket, identity }
+    :pipe_reader | :pipe_writer => Stat { kind: :pipe, identity }
+    :eventfd | :timerfd | :list => Stat { kind: :unknown, identity }
+    :file => Stat { kind: :file, identity }
+    :device(driver) => Stat { kind: :char_device, identity, driver }
+  }
+}
+
+fn Server.fdinfo(self, number: Int) -> Text? {
+  at = try @numbers.get(number)
+  file = @files[at]
+  flags = match file.sort {
+    :pipe_reader => "00"
+    :pipe_writer => "01"
+    else => "02"
+  }
+
+  var text = "pos:\t0\nflags:\t{flags}\nmnt_id:\t{file.stat().identity.device.minor}\n"
+  text.add("ino:\t{file.inode}\n")
+  if file.sort is :eventfd { text.add("eventfd-count:  0\neventfd-id: {at}\n") }
+  if file.sort is :timerfd { text.add("clockid: 1\nticks: 0\n") }
+  for item in @items.filter(item => item.list == at) {
+    target = @files[item.target].stat().identity
+    text.add("tfd: {item.number} events: {item.events.hex(1)} data: {item.token.hex(1)}")
+    text.add("  pos:0 ino:{target.inode.hex(1)} sdev:{target.device.minor.hex(1)}\n")
+  }
+
+  text
+}
+
+// Shows process 42. Each listing of its descriptors moves on to the next of `moments`, and after
+// the last of them the process has exited.
+pub shared type FakeProc {
+  moments: List<Server>,
+  listings: Size = 0,
+  pub refuses_stat: Bool = false,
+}
+
+pub fn FakeProc.new(take moments: List<Server>) -> FakeProc { FakeProc { moments } }
+
+fn FakeProc.server(self) -> Server { @moments.get(@listings - 1) else Server {} }
+
+pub fn failure(reason: system.FsError) -> io.Error { io.Error { path: "/proc/42", reason } }
+
+pub FakeProc is Proc {
+  fn list(edit self, _pid: Pid, folder: Folder) -> Proc.list {
+    if folder is :threads { return :ok(["42"]) }
+    @listings += 1
+    :ok(@server().numbers.map((number, _) => "{number}"))
+  }
+
+  fn read(self, pid: Pid, file: File) -> Proc.read {
+    if pid != 42 or @listings > @moments.size { return :failed(failure(:missing)) }
+    match file {
+      :status => :ok("42 (dispatch) S 1 42 42 0 -1 4194304 0 0 0 0 3 2 3 0 20 0 1 0 22837 0\n")
+      :mounts => :ok("32 2 0:32 / / rw - btrfs /dev/vda rw\n9 32 0:9 / /dev rw - devtmpfs dev rw\n")
+      :descriptor(number) => :ok(@server().fdinfo(number) else return :failed(failure(:missing)))
+    }
+  }
+
+  fn stat(self, _pid: Pid, number: Int) -> Stat? {
+    if @refuses_stat { fail failure(:denied) }
+    server = @server()
+    server.files[try server.numbers.get(number)].stat()
+  }
+}
