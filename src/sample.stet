@@ -54,3 +54,12 @@ pub fn Entry.is_disarmed(self) -> Bool {
 pub fn Entry.wants_input(self) -> Bool { (@events & input_events) != 0 }
 
 pub data Sample { descriptors: Map<Int, Descriptor>, entries: List<Entry> }
+
+// Returns the numbers of the descriptors that are epoll lists.
+pub fn Sample.lists(self) -> List<Int> {
+  @descriptors.filter_map((number, descriptor) => if descriptor.kind is :list {
+    number
+  } else {
+    none
+  })
+}
