@@ -1,8 +1,10 @@
 import cli
 import io
 import system
+import ./finding { Finding }
 import ./process { Process }
 import ./procfs { Pid }
+import ./registrations
 import ./report
 import ./sample { Sample }
 
@@ -24,12 +26,22 @@ fn next_sample(server: Process) -> Sample {
   sample
 }
 
+fn exit_code(findings: [Finding]) -> u8 {
+  if findings.is_empty() { return 0 }
+  if findings.any(finding => finding.doubt is none) { 1 } else { 3 }
+}
+
 fn inspect(options: Options) -> u8 {
   server = process.find(options.pid) else fail Refusal.no_process
   sample = next_sample(server)
   Console.print(report.heading(server))
   Console.print(report.lists(sample))
-  0
+  if report.uncertain_matches(sample) is some(line) { Console.print(line) }
+  findings = registrations.suspects(sample)
+  narrator = report.Narrator(sample)
+  for finding in findings { Console.print(narrator.line(finding)) }
+  Console.print(report.total(findings))
+  exit_code(findings)
 }
 
 fn main() -> u8 {

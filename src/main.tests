@@ -23,7 +23,7 @@ fn refused(message: Str) -> Outcome { Outcome { code: 2, errors: ["loopcheck: {m
 
 test "a server's lists are shown" {
   expect run("42", [healthy()])
-    == Outcome { lines: ["Process 42 (dispatch)", "Lists: 3 with 1 entry"] }
+    == Outcome { lines: ["Process 42 (dispatch)", "Lists: 3 with 1 entry", "No findings."] }
 }
 
 test "what can't be inspected is refused" {
@@ -31,4 +31,63 @@ test "what can't be inspected is refused" {
   expect run("42", []) == refused("process 42: it exited before the samples were complete")
   expect run("42", [Server {}]) == refused("process 42: it has no epoll list open")
   expect run(each("", "0", "dispatch"), [healthy()]).code == 2
+}
+
+const look_alike = "[uncertain: /proc can't tell this object from others like it]"
+
+// Returns the lines for the findings on a server that stays as it is.
+fn findings_on(server: Server) -> List<Text> {
+  run("42", [server]).lines.filter(line => line[0] is 'a'..='z')
+}
+
+test "an entry that outlived its descriptor is stale" {
+  var server = healthy()
+  server.close(4)
+  expect run("42", [server]) == Outcome {
+    code: 1,
+    lines: [
+      "Process 42 (dispatch)",
+      "Lists: 3 with 1 entry",
+      "stale: entry 4 in list 3 (data 0x0): descriptor 4 is closed; its object is inode 101 on device 0:12",
+      "1 finding, 0 uncertain.",
+    ],
+  }
+}
+
+test "an entry whose number now means something else is stale" {
+  var server = healthy()
+  server.duplicate(4, 9)
+  server.open(4, :file)
+  expect findings_on(server) == [
+    "stale: entry 4 in list 3 (data 0x0): descriptor 4 now means something else (ordinary file, inode 102); "
+      + "its object is open as descriptor 9 (socket, inode 101)",
+  ]
+}
+
+test "an equal inode on another device is another object" {
+  var server = healthy()
+  server.open(4, :file)
+  server.files[2].inode = server.files[1].inode
+  expect findings_on(server).size == 1
+}
+
+test "a match between look-alikes is shown as uncertain, and isn't a finding" {
+  var server = healthy()
+  server.open(5, :eventfd)
+  server.register(3, 5)
+  outcome = run("42", [server])
+  expect outcome.code == 0 and outcome.lines.has("Uncertain matches, by number alone: 5")
+}
+
+test "of two entries for look-alikes with one number, either may be the stale one" {
+  var server = healthy()
+  for token in 1..=2 {
+    server.open(5, :timerfd)
+    server.register(3, 5, token: u64(token))
+  }
+
+  why = "another entry has this number too, and at most one of them is current {look_alike}"
+  expect findings_on(server)
+    == ["stale: entry 5 in list 3 (data 0x1): {why}", "stale: entry 5 in list 3 (data 0x2): {why}"]
+  expect run("42", [server]).code == 3
 }

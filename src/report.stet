@@ -1,7 +1,9 @@
 // Puts samples and findings into words.
 import printf
+import ./finding { Fate, Finding }
 import ./process { Process }
-import ./sample { Sample }
+import ./registrations
+import ./sample { Descriptor, Identity, Registration, Sample }
 
 pub fn heading(process: Process) -> Text {
   "Process {process.pid} ({printf.replace_control_chars(process.name)})"
@@ -15,4 +17,64 @@ pub fn lists(sample: Sample) -> Text {
   })
 
   "Lists: {parts.join("; ")}"
+}
+
+pub fn uncertain_matches(sample: Sample) -> Text? {
+  numbers = Set.of(registrations.uncertain_matches(sample).map(found => found.number)).keys()
+  if numbers.is_empty() { return none }
+  "Uncertain matches, by number alone: {numbers.sorted().map(number => "{number}").join(", ")}"
+}
+
+// Describes findings by what their sample shows. `holders` has the lowest descriptor of each object
+// that has an identity of its own.
+pub type Narrator { holders: Map<Identity, Descriptor> }
+
+pub fn Narrator.new(sample: Sample) -> Narrator {
+  var holders = Map<Identity, Descriptor>()
+  for _, descriptor in sample.descriptors {
+    if descriptor.kind.is_distinct and not holders.has(descriptor.identity) {
+      holders[descriptor.identity] = descriptor
+    }
+  }
+
+  Narrator { holders }
+}
+
+fn Narrator.object(self, descriptor: Descriptor) -> Text {
+  if not descriptor.kind.is_distinct { return descriptor.kind.label }
+  "{descriptor.kind.label}, inode {descriptor.identity.inode}"
+}
+
+fn entry_name(registration: Registration) -> Text {
+  "entry {registration.number} in list {registration.list} (data 0x{registration.token.hex(1)})"
+}
+
+fn Narrator.stale(self, registration: Registration, fate: Fate) -> Text {
+  number = registration.number
+  meaning = match fate {
+    :closed => "descriptor {number} is closed"
+    :reused(holder) => "descriptor {number} now means something else ({@object(holder)})"
+    :shared => return "another entry has this number too, and at most one of them is current"
+  }
+
+  identity = registration.identity
+  if @holders.get(identity) is some(holder) {
+    return "{meaning}; its object is open as descriptor {holder.number} ({@object(holder)})"
+  }
+
+  "{meaning}; its object is inode {identity.inode} on device {identity.device.major}:{identity.device.minor}"
+}
+
+pub fn Narrator.line(self, finding: Finding) -> Text {
+  words = match finding.problem {
+    :stale(registration, fate) => "stale: {entry_name(registration)}: {@stale(registration, fate)}"
+  }
+
+  if finding.doubt is some(doubt) { "{words} [uncertain: {doubt.reason}]" } else { words }
+}
+
+pub fn total(findings: [Finding]) -> Text {
+  if findings.is_empty() { return "No findings." }
+  uncertain = findings.count(finding => finding.doubt is not none)
+  "{findings.size.with_noun("finding", "findings")}, {uncertain} uncertain."
 }

@@ -14,6 +14,11 @@ def inspect(*options, pid=os.getpid()):
     return subprocess.run(command, capture_output=True, text=True, timeout=60)
 
 
+def findings(*options):
+    lines = inspect(*options).stdout.splitlines()
+    return [line for line in lines if line.startswith(("forgotten:", "disarmed:", "stale:"))]
+
+
 class Case(unittest.TestCase):
     def setUp(self):
         self.loop = self.keep(select.epoll())
@@ -21,6 +26,18 @@ class Case(unittest.TestCase):
     def keep(self, resource):
         self.addCleanup(resource.close)
         return resource
+
+    def heard_pair(self):
+        ends = [self.keep(end) for end in socket.socketpair()]
+        for end in ends:
+            self.loop.register(end, select.EPOLLIN)
+        return ends
+
+    def expect(self, *patterns, options=()):
+        found = findings(*options)
+        self.assertEqual(len(found), len(patterns), found)
+        for line, pattern in zip(found, patterns):
+            self.assertRegex(line, pattern)
 
     def start(self, script):
         """Starts a server in a process of its own, and waits for its first line."""
@@ -31,8 +48,7 @@ class Case(unittest.TestCase):
         return server
 
     def test_a_list_is_read(self):
-        for end in socket.socketpair():
-            self.loop.register(self.keep(end), select.EPOLLIN)
+        self.heard_pair()
         self.assertIn(f"Lists: {self.loop.fileno()} with 2 entries\n", inspect().stdout)
 
     def test_a_server_whose_main_thread_ended_is_still_read(self):
@@ -53,6 +69,29 @@ class Case(unittest.TestCase):
         result = inspect(pid=server.pid)
         self.assertEqual(result.returncode, 2)
         self.assertIn("it exited", result.stderr)
+
+    def test_every_sort_of_entry_matches_its_descriptor(self):
+        os.mkfifo("fifo")
+        numbers = [os.open("fifo", os.O_RDWR), os.eventfd(0), *os.pipe(), *os.openpty()]
+        numbers.append(os.open("/proc/self/mounts", os.O_RDONLY))
+        os.unlink("fifo")
+        for number in numbers:
+            self.addCleanup(os.close, number)
+            self.loop.register(number, select.EPOLLIN)
+        self.heard_pair()
+        self.expect()
+
+    def test_an_entry_outlives_its_descriptor(self):
+        end, _ = self.heard_pair()
+        number, copy = end.fileno(), self.keep(end.dup())
+        end.close()
+        self.expect(f"^stale: entry {number} .* open as descriptor {copy.fileno()} ")
+
+    def test_a_number_comes_to_mean_a_file(self):
+        end, _ = self.heard_pair()
+        self.keep(end.dup())
+        os.dup2(self.keep(open(__file__)).fileno(), end.fileno())
+        self.expect(f"^stale: entry {end.fileno()} .* something else .ordinary file")
 
 
 unittest.main()

@@ -1,0 +1,15 @@
+// What can be wrong with an event loop.
+import ./sample { Descriptor, Registration }
+
+// What a registration's number means now. It's `shared` if another entry in the list has the same
+// number and identity: those are for different open files, and the number can mean only one.
+pub type Fate = closed | reused(Descriptor) | shared
+
+pub type Problem = stale(Registration, Fate)
+
+pub table Doubt | reason: Str {
+  look_alike    | "/proc can't tell this object from others like it"
+}
+
+// It's certain if it has no doubt.
+pub data Finding { problem: Problem, doubt: Doubt? = none }

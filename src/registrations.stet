@@ -1,0 +1,60 @@
+// Matches the entries in a sample's lists with its descriptors.
+import ./finding { Doubt, Fate, Finding }
+import ./sample { Descriptor, Identity, Registration, Sample }
+
+// Returns the descriptor that a registration is for, as far as /proc shows. A list can't hold
+// itself, so an entry with the list's own number is for something that had that number earlier.
+pub fn owner(sample: Sample, registration: Registration) -> Descriptor? {
+  holder = try sample.descriptors.get(registration.number)
+  is_same = holder.identity == registration.identity and registration.number != registration.list
+  if is_same { holder } else { none }
+}
+
+// Returns the identities that may stand for more than one object.
+fn look_alikes(sample: Sample) -> Set<Identity> {
+  var identities = Set<Identity>()
+  for _, descriptor in sample.descriptors {
+    if not descriptor.kind.is_distinct { identities.add(descriptor.identity) }
+  }
+
+  identities
+}
+
+fn slot_of(registration: Registration) -> (Int, Int, Identity) {
+  (registration.list, registration.number, registration.identity)
+}
+
+// Returns none if the registration's number still means its object.
+fn fate_of(sample: Sample, registration: Registration, has_twin: Bool) -> Fate? {
+  holder = sample.descriptors.get(registration.number) else return :closed
+  if owner(sample, registration) is none { return :reused(holder) }
+  if has_twin { :shared } else { none }
+}
+
+// Returns what's wrong with the entries in this one sample.
+pub fn suspects(sample: Sample) -> List<Finding> {
+  unclear = look_alikes(sample)
+  var slots = Map<(Int, Int, Identity), Int>()
+  for entry in sample.entries { slots.increment(slot_of(entry.registration)) }
+
+  var found = List<Finding>()
+  for entry in sample.entries {
+    registration = entry.registration
+    has_twin = slots.get(slot_of(registration)) != 1
+    doubt: Doubt? = if has_twin or unclear.has(registration.identity) { :look_alike } else { none }
+    if fate_of(sample, registration, has_twin) is some(fate) {
+      found.push(Finding { problem: :stale(registration, fate), doubt })
+    }
+  }
+
+  found
+}
+
+// Returns the registrations that seem right, but whose number alone ties them to a descriptor.
+pub fn uncertain_matches(sample: Sample) -> List<Registration> {
+  sample.entries
+    .map(entry => entry.registration)
+    .filter(
+      registration => owner(sample, registration) is some(found) and not found.kind.is_distinct
+    )
+}
