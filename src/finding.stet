@@ -9,7 +9,18 @@ pub type Problem = stale(Registration, Fate)
 
 pub table Doubt | reason: Str {
   look_alike    | "/proc can't tell this object from others like it"
+  earlier       | "it was uncertain in an earlier sample"
 }
 
 // It's certain if it has no doubt.
 pub data Finding { problem: Problem, doubt: Doubt? = none }
+
+// What has to stay the same from sample to sample. It leaves out how the problem shows, since a
+// stale entry's number is closed and reused as other connections come and go.
+pub type Subject = stale(Registration)
+
+pub fn Finding.subject(self) -> Subject {
+  match @problem {
+    :stale(registration, _) => :stale(registration)
+  }
+}

@@ -1,17 +1,26 @@
 import cli
 import io
 import system
+import tasks
 import ./finding { Finding }
+import ./history { History }
 import ./process { Process }
 import ./procfs { Pid }
 import ./registrations
 import ./report
 import ./sample { Sample }
+import ./streaks { Required }
 
 // Compares a server's open descriptors with its epoll lists.
-data Options { pid: Pid }
+data Options {
+  pid: Pid,
+  samples: Required = 5,    // report what's wrong in N samples in a row
+  interval: Duration = 1s,  // the pause between samples
+}
 
-Options is cli.Cli { pid as "PID" }
+Options is cli.Cli {
+  pid as "PID", samples as "-n --samples", interval as "-i --interval"
+}
 
 table Refusal | message: Str {
   no_process  | "there's no such process"
@@ -31,13 +40,23 @@ fn exit_code(findings: [Finding]) -> u8 {
   if findings.any(finding => finding.doubt is none) { 1 } else { 3 }
 }
 
+fn pause(interval: Duration) {
+  if tasks.sleep(interval) is not :woke { fail NoAnswer {} }
+}
+
 fn inspect(options: Options) -> u8 {
   server = process.find(options.pid) else fail Refusal.no_process
+  var history = History(options.samples)
+  for _ in 1..options.samples {
+    _ = history.add(registrations.suspects(next_sample(server)))
+    pause(options.interval)
+  }
+
   sample = next_sample(server)
-  Console.print(report.heading(server))
+  findings = history.add(registrations.suspects(sample))
+  Console.print(report.heading(server, options.samples, options.interval))
   Console.print(report.lists(sample))
   if report.uncertain_matches(sample) is some(line) { Console.print(line) }
-  findings = registrations.suspects(sample)
   narrator = report.Narrator(sample)
   for finding in findings { Console.print(narrator.line(finding)) }
   Console.print(report.total(findings))

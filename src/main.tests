@@ -19,34 +19,40 @@ fn run(arguments: Str, moments: List<Server>) -> Outcome {
   Outcome { code, lines: output.out.utf8_lossy().lines().map(line => copy line), errors: log.lines }
 }
 
+// Runs with the default options, on a server that stays as it is.
+fn run_steady(server: Server) -> Outcome { run("42", List.filled(5, server)) }
+
+const heading = "Process 42 (dispatch): 5 samples in a row, 1s apart"
+
 fn refused(message: Str) -> Outcome { Outcome { code: 2, errors: ["loopcheck: {message}"] } }
 
 test "a server's lists are shown" {
-  expect run("42", [healthy()])
-    == Outcome { lines: ["Process 42 (dispatch)", "Lists: 3 with 1 entry", "No findings."] }
+  expect run_steady(healthy())
+    == Outcome { lines: [heading, "Lists: 3 with 1 entry", "No findings."] }
 }
 
 test "what can't be inspected is refused" {
   expect run("7", [healthy()]) == refused("process 7: there's no such process")
   expect run("42", []) == refused("process 42: it exited before the samples were complete")
+  expect run("42", List.filled(4, healthy())).code == 2
   expect run("42", [Server {}]) == refused("process 42: it has no epoll list open")
-  expect run(each("", "0", "dispatch"), [healthy()]).code == 2
+  expect run(each("", "0", "dispatch", "42 -n 0", "42 -i soon"), [healthy()]).code == 2
 }
 
 const look_alike = "[uncertain: /proc can't tell this object from others like it]"
 
 // Returns the lines for the findings on a server that stays as it is.
 fn findings_on(server: Server) -> List<Text> {
-  run("42", [server]).lines.filter(line => line[0] is 'a'..='z')
+  run_steady(server).lines.filter(line => line[0] is 'a'..='z')
 }
 
 test "an entry that outlived its descriptor is stale" {
   var server = healthy()
   server.close(4)
-  expect run("42", [server]) == Outcome {
+  expect run_steady(server) == Outcome {
     code: 1,
     lines: [
-      "Process 42 (dispatch)",
+      heading,
       "Lists: 3 with 1 entry",
       "stale: entry 4 in list 3 (data 0x0): descriptor 4 is closed; its object is inode 101 on device 0:12",
       "1 finding, 0 uncertain.",
@@ -75,7 +81,7 @@ test "a match between look-alikes is shown as uncertain, and isn't a finding" {
   var server = healthy()
   server.open(5, :eventfd)
   server.register(3, 5)
-  outcome = run("42", [server])
+  outcome = run_steady(server)
   expect outcome.code == 0 and outcome.lines.has("Uncertain matches, by number alone: 5")
 }
 
@@ -89,5 +95,38 @@ test "of two entries for look-alikes with one number, either may be the stale on
   why = "another entry has this number too, and at most one of them is current {look_alike}"
   expect findings_on(server)
     == ["stale: entry 5 in list 3 (data 0x1): {why}", "stale: entry 5 in list 3 (data 0x2): {why}"]
-  expect run("42", [server]).code == 3
+  expect run_steady(server).code == 3
+}
+
+test "a problem has to be there in every sample" {
+  var broken = healthy()
+  broken.close(4)
+  var moments = List.filled(5, broken)
+  moments[each(0..5)] = healthy()
+  expect run("42", moments).code == 0
+}
+
+test "problems with different objects at one number don't add up" {
+  moments = List.filled_by(3, at => {
+    var server = healthy()
+    server.files[1].inode = u64(200 + at)
+    server.close(4)
+    server
+  })
+
+  expect run("42 -n 3", moments).code == 0
+}
+
+test "an entry stays stale while other objects come and go at its number" {
+  var closed = healthy()
+  closed.close(4)
+  var reused = copy closed
+  reused.open(4, :file)
+  expect run("42 -n 3", [closed, reused, closed]).code == 1
+}
+
+test "samples are an interval apart" {
+  start = Clock.monotonic()
+  expect run("42 -n 3 -i 1m", List.filled(3, healthy())).code == 0
+  expect 2m <= Clock.monotonic() - start < 2m + 1s
 }

@@ -5,8 +5,9 @@ import ./process { Process }
 import ./registrations
 import ./sample { Descriptor, Identity, Registration, Sample }
 
-pub fn heading(process: Process) -> Text {
-  "Process {process.pid} ({printf.replace_control_chars(process.name)})"
+pub fn heading(process: Process, samples: Int, interval: Duration) -> Text {
+  name = printf.replace_control_chars(process.name)
+  "Process {process.pid} ({name}): {samples.with_noun("sample", "samples")} in a row, {interval} apart"
 }
 
 pub fn lists(sample: Sample) -> Text {

@@ -10,7 +10,7 @@ import unittest
 
 
 def inspect(*options, pid=os.getpid()):
-    command = [os.environ["PROGRAM"], str(pid), *map(str, options)]
+    command = [os.environ["PROGRAM"], str(pid), "--interval", "20ms", *map(str, options)]
     return subprocess.run(command, capture_output=True, text=True, timeout=60)
 
 
