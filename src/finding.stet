@@ -5,7 +5,7 @@ import ./sample { Descriptor, Registration }
 // number and identity: those are for different open files, and the number can mean only one.
 pub type Fate = closed | reused(Descriptor) | shared
 
-pub type Problem = stale(Registration, Fate)
+pub type Problem = disarmed(Registration) | stale(Registration, Fate)
 
 pub table Doubt | reason: Str {
   look_alike    | "/proc can't tell this object from others like it"
@@ -17,10 +17,11 @@ pub data Finding { problem: Problem, doubt: Doubt? = none }
 
 // What has to stay the same from sample to sample. It leaves out how the problem shows, since a
 // stale entry's number is closed and reused as other connections come and go.
-pub type Subject = stale(Registration)
+pub type Subject = disarmed(Registration) | stale(Registration)
 
 pub fn Finding.subject(self) -> Subject {
   match @problem {
+    :disarmed(registration) => :disarmed(registration)
     :stale(registration, _) => :stale(registration)
   }
 }

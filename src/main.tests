@@ -1,6 +1,6 @@
 // These tests run the real main against a model of a server.
 import system { FakeEnv, FakeLog, FakeStdout, Stdout }
-import ./fake_kernel { FakeProc, Server, healthy }
+import ./fake_kernel { FakeProc, Server, disarmed, healthy, input }
 import ./procfs { Proc }
 
 data Outcome { code: u8 = 0, lines: List<Text> = [], errors: List<Text> = [] }
@@ -129,4 +129,22 @@ test "samples are an interval apart" {
   start = Clock.monotonic()
   expect run("42 -n 3 -i 1m", List.filled(3, healthy())).code == 0
   expect 2m <= Clock.monotonic() - start < 2m + 1s
+}
+
+test "a one-time entry that isn't rearmed is reported" {
+  var server = healthy()
+  server.register(3, 4, disarmed, token: 0xc4)
+  expect findings_on(server) == [
+    "disarmed: entry 4 in list 3 (data 0xc4): it fired once and hasn't been rearmed (socket, inode 101)",
+  ]
+}
+
+test "a one-time entry that's seen armed, or with new data, has been rearmed" {
+  var fired = healthy()
+  fired.register(3, 4, disarmed)
+  var armed = healthy(), fired_again = healthy()
+  armed.register(3, 4, disarmed | input)
+  fired_again.register(3, 4, disarmed, token: 1)
+  expect run("42 -n 3", [fired, armed, fired]).code == 0
+  expect run("42 -n 3", [fired, fired, fired_again]).code == 0
 }

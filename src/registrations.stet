@@ -42,6 +42,10 @@ pub fn suspects(sample: Sample) -> List<Finding> {
     registration = entry.registration
     has_twin = slots.get(slot_of(registration)) != 1
     doubt: Doubt? = if has_twin or unclear.has(registration.identity) { :look_alike } else { none }
+    if entry.is_disarmed() {
+      found.push(Finding { problem: :disarmed(registration), doubt })
+    }
+
     if fate_of(sample, registration, has_twin) is some(fate) {
       found.push(Finding { problem: :stale(registration, fate), doubt })
     }

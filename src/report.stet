@@ -28,7 +28,7 @@ pub fn uncertain_matches(sample: Sample) -> Text? {
 
 // Describes findings by what their sample shows. `holders` has the lowest descriptor of each object
 // that has an identity of its own.
-pub type Narrator { holders: Map<Identity, Descriptor> }
+pub type Narrator { sample: read Sample, holders: Map<Identity, Descriptor> }
 
 pub fn Narrator.new(sample: Sample) -> Narrator {
   var holders = Map<Identity, Descriptor>()
@@ -38,7 +38,7 @@ pub fn Narrator.new(sample: Sample) -> Narrator {
     }
   }
 
-  Narrator { holders }
+  Narrator { sample, holders }
 }
 
 fn Narrator.object(self, descriptor: Descriptor) -> Text {
@@ -48,6 +48,12 @@ fn Narrator.object(self, descriptor: Descriptor) -> Text {
 
 fn entry_name(registration: Registration) -> Text {
   "entry {registration.number} in list {registration.list} (data 0x{registration.token.hex(1)})"
+}
+
+fn Narrator.disarmed(self, registration: Registration) -> Text {
+  words = "it fired once and hasn't been rearmed"
+  owner = registrations.owner(@sample, registration) else @holders.get(registration.identity)
+  if owner is some(descriptor) { "{words} ({@object(descriptor)})" } else { words }
 }
 
 fn Narrator.stale(self, registration: Registration, fate: Fate) -> Text {
@@ -68,6 +74,7 @@ fn Narrator.stale(self, registration: Registration, fate: Fate) -> Text {
 
 pub fn Narrator.line(self, finding: Finding) -> Text {
   words = match finding.problem {
+    :disarmed(registration) => "disarmed: {entry_name(registration)}: {@disarmed(registration)}"
     :stale(registration, fate) => "stale: {entry_name(registration)}: {@stale(registration, fate)}"
   }
 

@@ -93,5 +93,16 @@ class Case(unittest.TestCase):
         os.dup2(self.keep(open(__file__)).fileno(), end.fileno())
         self.expect(f"^stale: entry {end.fileno()} .* something else .ordinary file")
 
+    def test_a_one_time_entry_is_reported_until_it_is_rearmed(self):
+        end, peer = self.heard_pair()
+        once = select.EPOLLIN | select.EPOLLONESHOT | select.EPOLLET
+        self.loop.modify(end, once)
+        self.expect()
+        peer.send(b"lift")
+        self.loop.poll(1)
+        self.expect(f"^disarmed: entry {end.fileno()} ")
+        self.loop.modify(end, once)
+        self.expect()
+
 
 unittest.main()
