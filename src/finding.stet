@@ -1,11 +1,17 @@
 // What can be wrong with an event loop.
-import ./sample { Descriptor, Registration }
+import ./sample { Descriptor, Identity, Registration }
 
 // What a registration's number means now. It's `shared` if another entry in the list has the same
 // number and identity: those are for different open files, and the number can mean only one.
 pub type Fate = closed | reused(Descriptor) | shared
 
-pub type Problem = disarmed(Registration) | stale(Registration, Fate)
+// Why a channel isn't heard.
+pub table Cause | reason: Str {
+  unregistered  | "no list has it"
+  muted         | "it's registered, but not for input"
+}
+
+pub type Problem = forgotten(Descriptor, Cause) | disarmed(Registration) | stale(Registration, Fate)
 
 pub table Doubt | reason: Str {
   look_alike    | "/proc can't tell this object from others like it"
@@ -15,12 +21,21 @@ pub table Doubt | reason: Str {
 // It's certain if it has no doubt.
 pub data Finding { problem: Problem, doubt: Doubt? = none }
 
+// A channel, as well as it can be told from others. One that has an identity of its own stays the
+// same if it moves to another number. For the rest, all that's known of the descriptor has to do.
+pub type Object = distinct(Identity) | look_alike(Descriptor)
+
+pub fn object_of(descriptor: Descriptor) -> Object {
+  if descriptor.kind.is_distinct { :distinct(descriptor.identity) } else { :look_alike(descriptor) }
+}
+
 // What has to stay the same from sample to sample. It leaves out how the problem shows, since a
 // stale entry's number is closed and reused as other connections come and go.
-pub type Subject = disarmed(Registration) | stale(Registration)
+pub type Subject = forgotten(Object) | disarmed(Registration) | stale(Registration)
 
 pub fn Finding.subject(self) -> Subject {
   match @problem {
+    :forgotten(descriptor, _) => :forgotten(object_of(descriptor))
     :disarmed(registration) => :disarmed(registration)
     :stale(registration, _) => :stale(registration)
   }

@@ -2,6 +2,7 @@ import cli
 import io
 import system
 import tasks
+import ./channels
 import ./finding { Finding }
 import ./history { History }
 import ./process { Process }
@@ -35,6 +36,10 @@ fn next_sample(server: Process) -> Sample {
   sample
 }
 
+fn suspects(sample: Sample) -> List<Finding> {
+  channels.suspects(sample) + registrations.suspects(sample)
+}
+
 fn exit_code(findings: [Finding]) -> u8 {
   if findings.is_empty() { return 0 }
   if findings.any(finding => finding.doubt is none) { 1 } else { 3 }
@@ -48,12 +53,12 @@ fn inspect(options: Options) -> u8 {
   server = process.find(options.pid) else fail Refusal.no_process
   var history = History(options.samples)
   for _ in 1..options.samples {
-    _ = history.add(registrations.suspects(next_sample(server)))
+    _ = history.add(suspects(next_sample(server)))
     pause(options.interval)
   }
 
   sample = next_sample(server)
-  findings = history.add(registrations.suspects(sample))
+  findings = history.add(suspects(sample))
   Console.print(report.heading(server, options.samples, options.interval))
   Console.print(report.lists(sample))
   if report.uncertain_matches(sample) is some(line) { Console.print(line) }

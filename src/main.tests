@@ -1,6 +1,6 @@
 // These tests run the real main against a model of a server.
 import system { FakeEnv, FakeLog, FakeStdout, Stdout }
-import ./fake_kernel { FakeProc, Server, disarmed, healthy, input }
+import ./fake_kernel { FakeProc, Server, disarmed, healthy, input, output }
 import ./procfs { Proc }
 
 data Outcome { code: u8 = 0, lines: List<Text> = [], errors: List<Text> = [] }
@@ -8,15 +8,15 @@ data Outcome { code: u8 = 0, lines: List<Text> = [], errors: List<Text> = [] }
 // The server looks like each of `moments` in turn, and then exits.
 fn run(arguments: Str, moments: List<Server>) -> Outcome {
   var env = FakeEnv { arguments: arguments.words().map(word => copy word) }
-  var output = FakeStdout.new(), log = FakeLog.new()
+  var stdout = FakeStdout.new(), log = FakeLog.new()
   code = with Proc = FakeProc(moments),
       Env = edit env,
-      Console, Stdout = edit output,
+      Console, Stdout = edit stdout,
       Log = edit log {
     main()
   }
 
-  Outcome { code, lines: output.out.utf8_lossy().lines().map(line => copy line), errors: log.lines }
+  Outcome { code, lines: stdout.out.utf8_lossy().lines().map(line => copy line), errors: log.lines }
 }
 
 // Runs with the default options, on a server that stays as it is.
@@ -147,4 +147,72 @@ test "a one-time entry that's seen armed, or with new data, has been rearmed" {
   fired_again.register(3, 4, disarmed, token: 1)
   expect run("42 -n 3", [fired, armed, fired]).code == 0
   expect run("42 -n 3", [fired, fired, fired_again]).code == 0
+}
+
+test "a connection that's in no list is forgotten" {
+  var server = healthy()
+  server.open(5, :socket)
+  server.duplicate(5, 6)
+  expect findings_on(server) == ["forgotten: descriptor 5: no list has it (socket, inode 102)"]
+}
+
+test "so is one that's only registered for output" {
+  var server = healthy()
+  server.register(3, 4, output)
+  expect findings_on(server)
+    == ["forgotten: descriptor 4: it's registered, but not for input (socket, inode 101)"]
+}
+
+test "a connection isn't heard through an old entry with its number" {
+  var server = healthy()
+  server.open(4, :socket)
+  expect findings_on(server).map(line => copy line.cut(':').0) == ["forgotten", "stale"]
+}
+
+test "files, other devices, copies of heard sockets and standard streams aren't forgotten" {
+  var server = healthy()
+  server.open(5, :file)
+  server.open(6, :device(1))
+  server.duplicate(4, 7)
+  server.open(0, :device(136))
+  server.open(1, :socket)
+  server.duplicate(0, 8)
+  expect findings_on(server).is_empty()
+}
+
+test "only a pipe's reading end can be forgotten, and the other end's entry doesn't hear it" {
+  var server = healthy()
+  server.open_pipe(5, 6)
+  line = "forgotten: descriptor 5: no list has it (pipe, inode 102)"
+  expect findings_on(server) == [line]
+  server.register(3, 6, input)
+  expect findings_on(server) == ["{line} {look_alike}"]
+  server.register(3, 5, input)
+  expect findings_on(server).is_empty()
+}
+
+test "a forgotten notifier is uncertain" {
+  var server = healthy()
+  server.open(5, :eventfd)
+  expect findings_on(server) == ["forgotten: descriptor 5: no list has it (eventfd) {look_alike}"]
+}
+
+test "new connections or eventfds at one number don't add up" {
+  var server = healthy(), moments = List<Server>()
+  for _ in 0..3 {
+    server.open(5, :socket)
+    server.open(6, :eventfd)
+    moments.push(server)
+  }
+
+  expect run("42 -n 3", moments).code == 0
+}
+
+test "a connection stays forgotten if it moves to another number" {
+  var before = healthy()
+  before.open(5, :socket)
+  var after = copy before
+  after.duplicate(5, 6)
+  after.close(5)
+  expect run("42 -n 2", [before, after]).code == 1
 }

@@ -74,6 +74,8 @@ fn Narrator.stale(self, registration: Registration, fate: Fate) -> Text {
 
 pub fn Narrator.line(self, finding: Finding) -> Text {
   words = match finding.problem {
+    :forgotten(descriptor, cause) =>
+      "forgotten: descriptor {descriptor.number}: {cause.reason} ({@object(descriptor)})"
     :disarmed(registration) => "disarmed: {entry_name(registration)}: {@disarmed(registration)}"
     :stale(registration, fate) => "stale: {entry_name(registration)}: {@stale(registration, fate)}"
   }

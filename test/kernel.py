@@ -11,7 +11,12 @@ import unittest
 
 def inspect(*options, pid=os.getpid()):
     command = [os.environ["PROGRAM"], str(pid), "--interval", "20ms", *map(str, options)]
-    return subprocess.run(command, capture_output=True, text=True, timeout=60)
+    # The output goes to a file, since a pipe would be one more channel that's in no list.
+    with open("output", "w+") as output:
+        result = subprocess.run(command, stdout=output, stderr=output, timeout=60)
+        output.seek(0)
+        result.stdout = output.read()
+    return result
 
 
 def findings(*options):
@@ -68,7 +73,7 @@ class Case(unittest.TestCase):
         os.waitid(os.P_PID, server.pid, os.WEXITED | os.WNOWAIT)
         result = inspect(pid=server.pid)
         self.assertEqual(result.returncode, 2)
-        self.assertIn("it exited", result.stderr)
+        self.assertIn("it exited", result.stdout)
 
     def test_every_sort_of_entry_matches_its_descriptor(self):
         os.mkfifo("fifo")
@@ -104,5 +109,20 @@ class Case(unittest.TestCase):
         self.loop.modify(end, once)
         self.expect()
 
+    def test_a_connection_is_forgotten_and_keeps_its_input(self):
+        end, peer = self.heard_pair()
+        self.keep(open(__file__))
+        self.loop.unregister(end)
+        peer.send(b"lift")
+        self.expect(f"^forgotten: descriptor {end.fileno()}: no list has it [^[]*$")
+        self.assertEqual(end.recv(9), b"lift")
 
+    def test_a_forgotten_eventfd_is_uncertain(self):
+        number = os.eventfd(0)
+        self.addCleanup(os.close, number)
+        self.expect(f"^forgotten: descriptor {number}: .*eventfd.*uncertain")
+
+
+# Whatever this process inherited would count as forgotten.
+os.closerange(3, 1024)
 unittest.main()
