@@ -1,14 +1,16 @@
 // Finds the channels that nobody listens to.
 import ./finding { Cause, Doubt, Finding, Object, object_of }
+import ./nesting { Reach }
 import ./registrations
 import ./sample { Descriptor, Entry, Identity, Sample }
 
 // What an entry does for its object, from the least to the most.
-type Hearing = muted | disarmed | heard
+type Hearing = muted | cut_off | disarmed | heard
 
-fn hearing_of(entry: Entry) -> Hearing {
+fn hearing_of(entry: Entry, reach: Reach) -> Hearing {
   if entry.is_disarmed() { return :disarmed }
-  if entry.wants_input() { :heard } else { :muted }
+  if not entry.wants_input() { return :muted }
+  if reach.lists.has(entry.registration.list) { :heard } else { :cut_off }
 }
 
 // An entry hears its object through whichever descriptor has it now, even if the entry is stale.
@@ -22,10 +24,10 @@ fn object_heard_by(sample: Sample, entry: Entry) -> Object? {
 // `writing_ends` has the pipes whose entries we've taken to be for their writing end.
 data Listeners { best: Map<Object, Hearing> = Map(), writing_ends: Set<Identity> = Set() }
 
-fn listeners_in(sample: Sample) -> Listeners {
+fn listeners_in(sample: Sample, reach: Reach) -> Listeners {
   var listeners = Listeners {}
   for entry in sample.entries {
-    hearing = hearing_of(entry)
+    hearing = hearing_of(entry, reach)
     if object_heard_by(sample, entry) is some(object) {
       edit best = listeners.best.get_or_insert(object, hearing)
       if Int(hearing) > Int(best) { best = hearing }
@@ -47,26 +49,33 @@ fn is_standard_stream(sample: Sample, descriptor: Descriptor) -> Bool {
 table cause_of(best: Hearing?) -> Cause? {
   none                            => :unregistered
   some(:muted)                    => :muted
+  some(:cut_off)                  => :cut_off
   some(:disarmed) or some(:heard) => none
 }
 
-fn check(sample: Sample, listeners: Listeners, descriptor: Descriptor) -> Finding? {
+fn doubt_about(descriptor: Descriptor, cause: Cause, reach: Reach, listeners: Listeners) -> Doubt? {
+  if not descriptor.kind.is_distinct or listeners.writing_ends.has(descriptor.identity) {
+    return :look_alike
+  }
+
+  if reach.may_miss_a_list { return :hidden_list }
+  if cause is :cut_off and reach.is_guessed { :unknown_loop } else { none }
+}
+
+fn check(sample: Sample, reach: Reach, listeners: Listeners, descriptor: Descriptor) -> Finding? {
   if not descriptor.kind.is_channel or not descriptor.can_read { return none }
   if is_standard_stream(sample, descriptor) { return none }
   cause = try cause_of(listeners.best.get(object_of(descriptor)))
-  is_unclear = not descriptor.kind.is_distinct or listeners.writing_ends.has(descriptor.identity)
-  Finding {
-    problem: :forgotten(descriptor, cause),
-    doubt: if is_unclear { :look_alike } else { none },
-  }
+  doubt = doubt_about(descriptor, cause, reach, listeners)
+  Finding { problem: :forgotten(descriptor, cause), doubt }
 }
 
 // Returns the channels that are unheard in this one sample, each under its first descriptor.
-pub fn suspects(sample: Sample) -> List<Finding> {
-  listeners = listeners_in(sample)
+pub fn suspects(sample: Sample, reach: Reach) -> List<Finding> {
+  listeners = listeners_in(sample, reach)
   var found = List<Finding>(), done = Set<Object>()
   for _, descriptor in sample.descriptors {
-    finding = check(sample, listeners, descriptor) else continue
+    finding = check(sample, reach, listeners, descriptor) else continue
     if done.add(object_of(descriptor)) { found.push(finding) }
   }
 

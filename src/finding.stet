@@ -9,12 +9,15 @@ pub type Fate = closed | reused(Descriptor) | shared
 pub table Cause | reason: Str {
   unregistered  | "no list has it"
   muted         | "it's registered, but not for input"
+  cut_off       | "it's only in a list that the loop doesn't hear"
 }
 
 pub type Problem = forgotten(Descriptor, Cause) | disarmed(Registration) | stale(Registration, Fate)
 
 pub table Doubt | reason: Str {
   look_alike    | "/proc can't tell this object from others like it"
+  hidden_list   | "a stale entry may be for a nested list that has it"
+  unknown_loop  | "the server may wait on that list itself; name its loops with --loop"
   earlier       | "it was uncertain in an earlier sample"
 }
 

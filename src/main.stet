@@ -5,6 +5,7 @@ import tasks
 import ./channels
 import ./finding { Finding }
 import ./history { History }
+import ./nesting
 import ./process { Process }
 import ./procfs { Pid }
 import ./registrations
@@ -17,27 +18,31 @@ data Options {
   pid: Pid,
   samples: Required = 5,    // report what's wrong in N samples in a row
   interval: Duration = 1s,  // the pause between samples
+  loops: List<Int>,         // a list that the server waits on (by default, each outermost one)
 }
 
 Options is cli.Cli {
-  pid as "PID", samples as "-n --samples", interval as "-i --interval"
+  pid as "PID", samples as "-n --samples", interval as "-i --interval", loops as "--loop FD"
 }
 
 table Refusal | message: Str {
   no_process  | "there's no such process"
   exited      | "it exited before the samples were complete"
   no_list     | "it has no epoll list open"
+  wrong_loop  | "--loop names a descriptor that isn't an epoll list"
 }
 
 // Without a list, every connection would look forgotten.
-fn next_sample(server: Process) -> Sample {
+fn next_sample(server: Process, loops: [Int]) -> Sample {
   sample = server.take_sample() else fail Refusal.exited
-  if sample.lists().is_empty() { fail Refusal.no_list }
+  lists = sample.lists()
+  if lists.is_empty() { fail Refusal.no_list }
+  if not loops.all(number => lists.has(number)) { fail Refusal.wrong_loop }
   sample
 }
 
-fn suspects(sample: Sample) -> List<Finding> {
-  channels.suspects(sample) + registrations.suspects(sample)
+fn suspects(sample: Sample, loops: [Int]) -> List<Finding> {
+  channels.suspects(sample, nesting.reach(sample, loops)) + registrations.suspects(sample)
 }
 
 fn exit_code(findings: [Finding]) -> u8 {
@@ -53,12 +58,12 @@ fn inspect(options: Options) -> u8 {
   server = process.find(options.pid) else fail Refusal.no_process
   var history = History(options.samples)
   for _ in 1..options.samples {
-    _ = history.add(suspects(next_sample(server)))
+    _ = history.add(suspects(next_sample(server, options.loops), options.loops))
     pause(options.interval)
   }
 
-  sample = next_sample(server)
-  findings = history.add(suspects(sample))
+  sample = next_sample(server, options.loops)
+  findings = history.add(suspects(sample, options.loops))
   Console.print(report.heading(server, options.samples, options.interval))
   Console.print(report.lists(sample))
   if report.uncertain_matches(sample) is some(line) { Console.print(line) }

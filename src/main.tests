@@ -216,3 +216,64 @@ test "a connection stays forgotten if it moves to another number" {
   after.close(5)
   expect run("42 -n 2", [before, after]).code == 1
 }
+
+// The list at 3 has the one at 5, which has the one at 6, which has a socket at 7.
+fn nested() -> Server {
+  var server = healthy()
+  server.open(5, :list)
+  server.open(6, :list)
+  server.open(7, :socket)
+  server.register(3, 5)
+  server.register(5, 6)
+  server.register(6, 7)
+  server
+}
+
+const cut_off =
+  "forgotten: descriptor 7: it's only in a list that the loop doesn't hear (socket, inode 104)"
+
+test "a connection is heard through nested lists" {
+  expect run_steady(nested()).lines == [
+    heading,
+    "Lists: 3 with 2 entries; 5 inside 3 with 1 entry; 6 inside 5 with 1 entry",
+    "Uncertain matches, by number alone: 5, 6",
+    "No findings.",
+  ]
+  expect run("42 -n 1 --loop 3", [nested()]).code == 0
+}
+
+test "a disarmed list cuts off all that's below it" {
+  var server = nested()
+  server.register(3, 5, disarmed)
+  expect findings_on(server) == [
+    "{cut_off} [uncertain: the server may wait on that list itself; name its loops with --loop]",
+    "disarmed: entry 5 in list 3 (data 0x0): it fired once and hasn't been rearmed (epoll list) {look_alike}",
+  ]
+}
+
+test "a list that's in no other is a loop of its own, unless the loops are named" {
+  var server = nested()
+  server.unregister(3, 5)
+  expect run("42 -n 1", [server]).code == 0
+  expect run("42 -n 1 --loop 3 --loop 5", [server]).code == 0
+  expect run("42 -n 1 --loop 3", [server]).lines.has(cut_off)
+  expect run("42 -n 1 --loop 4", [server])
+    == refused("process 42: --loop names a descriptor that isn't an epoll list")
+}
+
+test "a nested list that has lost its descriptor may still hear a connection" {
+  var server = nested()
+  server.close(6)
+  expect findings_on(server)[0]
+    == "forgotten: descriptor 7: no list has it (socket, inode 104) [uncertain: a stale entry may be for a nested list that has it]"
+}
+
+test "a list isn't taken to be inside itself" {
+  var server = healthy()
+  server.duplicate(3, 5)
+  server.open(3, :eventfd)
+  server.register(5, 3)
+  server.duplicate(5, 3)
+  server.close(5)
+  expect findings_on(server).map(line => copy line.cut(':').0) == ["stale"]
+}

@@ -1,6 +1,6 @@
 // Matches the entries in a sample's lists with its descriptors.
 import ./finding { Doubt, Fate, Finding }
-import ./sample { Descriptor, Identity, Registration, Sample }
+import ./sample { Descriptor, Entry, Identity, Registration, Sample }
 
 // Returns the descriptor that a registration is for, as far as /proc shows. A list can't hold
 // itself, so an entry with the list's own number is for something that had that number earlier.
@@ -20,8 +20,10 @@ fn look_alikes(sample: Sample) -> Set<Identity> {
   identities
 }
 
-fn slot_of(registration: Registration) -> (Int, Int, Identity) {
-  (registration.list, registration.number, registration.identity)
+data Slot { list: Int, number: Int, identity: Identity }
+
+fn slot_of(registration: Registration) -> Slot {
+  Slot { list: registration.list, number: registration.number, identity: registration.identity }
 }
 
 // Returns none if the registration's number still means its object.
@@ -31,16 +33,32 @@ fn fate_of(sample: Sample, registration: Registration, has_twin: Bool) -> Fate? 
   if has_twin { :shared } else { none }
 }
 
+// Returns the slots that more than one entry has.
+fn twin_slots(sample: Sample) -> Set<Slot> {
+  var seen = Set<Slot>(), twins = Set<Slot>()
+  for entry in sample.entries {
+    slot = slot_of(entry.registration)
+    if not seen.add(slot) { twins.add(slot) }
+  }
+
+  twins
+}
+
+pub fn stale_entries(sample: Sample) -> List<Entry> {
+  twins = twin_slots(sample)
+  sample.entries.filter(entry => {
+    fate_of(sample, entry.registration, twins.has(slot_of(entry.registration))) is not none
+  })
+}
+
 // Returns what's wrong with the entries in this one sample.
 pub fn suspects(sample: Sample) -> List<Finding> {
   unclear = look_alikes(sample)
-  var slots = Map<(Int, Int, Identity), Int>()
-  for entry in sample.entries { slots.increment(slot_of(entry.registration)) }
-
+  twins = twin_slots(sample)
   var found = List<Finding>()
   for entry in sample.entries {
     registration = entry.registration
-    has_twin = slots.get(slot_of(registration)) != 1
+    has_twin = twins.has(slot_of(registration))
     doubt: Doubt? = if has_twin or unclear.has(registration.identity) { :look_alike } else { none }
     if entry.is_disarmed() {
       found.push(Finding { problem: :disarmed(registration), doubt })

@@ -1,6 +1,7 @@
 // Puts samples and findings into words.
 import printf
 import ./finding { Fate, Finding }
+import ./nesting
 import ./process { Process }
 import ./registrations
 import ./sample { Descriptor, Identity, Registration, Sample }
@@ -10,20 +11,27 @@ pub fn heading(process: Process, samples: Int, interval: Duration) -> Text {
   "Process {process.pid} ({name}): {samples.with_noun("sample", "samples")} in a row, {interval} apart"
 }
 
+fn in_order(numbers: [Int]) -> Text {
+  Set.of(numbers).keys().sorted().map(number => "{number}").join(", ")
+}
+
 pub fn lists(sample: Sample) -> Text {
   var sizes = Map<Int, Int>()
   for entry in sample.entries { sizes.increment(entry.registration.list) }
+  var outer_lists = Map<Int, List<Int>>()
+  for link in nesting.links(sample) { outer_lists.get_or_insert(link.inner, []).push(link.outer) }
   parts = sample.lists().map(list => {
-    "{list} with {(sizes.get(list) else 0).with_noun("entry", "entries")}"
+    place = if outer_lists.get(list) is some(outer) { " inside {in_order(outer)}" } else { "" }
+    "{list}{place} with {(sizes.get(list) else 0).with_noun("entry", "entries")}"
   })
 
   "Lists: {parts.join("; ")}"
 }
 
 pub fn uncertain_matches(sample: Sample) -> Text? {
-  numbers = Set.of(registrations.uncertain_matches(sample).map(found => found.number)).keys()
+  numbers = registrations.uncertain_matches(sample).map(found => found.number)
   if numbers.is_empty() { return none }
-  "Uncertain matches, by number alone: {numbers.sorted().map(number => "{number}").join(", ")}"
+  "Uncertain matches, by number alone: {in_order(numbers)}"
 }
 
 // Describes findings by what their sample shows. `holders` has the lowest descriptor of each object

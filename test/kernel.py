@@ -122,6 +122,17 @@ class Case(unittest.TestCase):
         self.addCleanup(os.close, number)
         self.expect(f"^forgotten: descriptor {number}: .*eventfd.*uncertain")
 
+    def test_a_connection_is_heard_through_a_nested_list(self):
+        end, _ = self.heard_pair()
+        inner = self.keep(select.epoll())
+        self.loop.unregister(end)
+        inner.register(end, select.EPOLLIN)
+        self.loop.register(inner, select.EPOLLIN)
+        options = ["--loop", self.loop.fileno()]
+        self.expect(options=options)
+        self.loop.unregister(inner)
+        self.expect(f"^forgotten: descriptor {end.fileno()}: it's only in a list", options=options)
+
 
 # Whatever this process inherited would count as forgotten.
 os.closerange(3, 1024)
