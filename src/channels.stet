@@ -39,8 +39,10 @@ fn listeners_in(sample: Sample, reach: Reach) -> Listeners {
   listeners
 }
 
-// A server inherits these from a shell or a service manager, and seldom reads them.
+// A server inherits these from a shell or a service manager, and seldom reads them. But a daemon
+// that has closed them gets those numbers back for its connections.
 fn is_standard_stream(sample: Sample, descriptor: Descriptor) -> Bool {
+  if sample.socket_of(descriptor) is some(:internet(_)) { return false }
   descriptor.kind is :socket | :pipe | :serial_line | :pseudo_terminal
     and [0, 1, 2].any(number => sample.descriptors.get(number)?.identity == descriptor.identity)
 }

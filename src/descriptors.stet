@@ -3,6 +3,7 @@ import io
 import ./fdinfo
 import ./procfs { Pid, Proc, Stat, Unexpected }
 import ./sample { Descriptor, Device, Entry, Identity, Kind, Sample }
+import ./socket_tables
 
 // Reads a line of mountinfo, such as `32 2 254:0 / / rw - ext4 /dev/vda rw`.
 fn parse_mount(line: Str) -> (Int, Device)? {
@@ -37,7 +38,7 @@ fn kind_of(stat: Stat, info: fdinfo.Info) -> Kind {
   match stat.kind {
     :file => :file
     :folder => :folder
-    :socket => :socket
+    :socket => if info.access is :path_only { :other } else { :socket }
     :pipe => :pipe
     :char_device => device_kind(stat.driver)
     :block_device => :device
@@ -95,7 +96,7 @@ fn read_info(pid: Pid, number: Int) -> fdinfo.Info? {
 // moment. Such a mismatch isn't there in the next sample.
 pub fn read(pid: Pid) -> Sample {
   mounts = read_mounts(pid)
-  var sample = Sample { descriptors: Map(), entries: [] }
+  var sample = Sample { descriptors: Map(), entries: [], sockets: socket_tables.read(pid) }
   for number in procfs.list(pid, :descriptors) {
     (descriptor, entries) = read_one(pid, number, mounts) else continue
     sample.descriptors[number] = descriptor

@@ -21,6 +21,7 @@ pub data Server {
   files: List<OpenFile> = [],
   numbers: Map<Int, Size> = Map(),
   items: List<Item> = [],
+  tcp_table: Text = "",
 }
 
 pub fn Server.open(edit self, number: Int, sort: Sort) {
@@ -131,6 +132,8 @@ pub FakeProc is Proc {
     match file {
       :status => :ok("42 (dispatch) S 1 42 42 0 -1 4194304 0 0 0 0 3 2 3 0 20 0 1 0 22837 0\n")
       :mounts => :ok("32 2 0:32 / / rw - btrfs /dev/vda rw\n9 32 0:9 / /dev rw - devtmpfs dev rw\n")
+      :sockets(:tcp) => :ok(@moments.get(@listings)?.tcp_table else "")
+      :sockets(_) => :failed(failure(:missing))
       :descriptor(number) => :ok(@server().fdinfo(number) else return :failed(failure(:missing)))
     }
   }

@@ -277,3 +277,13 @@ test "a list isn't taken to be inside itself" {
   server.close(5)
   expect findings_on(server).map(line => copy line.cut(':').0) == ["stale"]
 }
+
+test "a network connection is named by its peer, even as a standard stream" {
+  var server = healthy()
+  server.open(0, :socket)
+  server.tcp_table =
+    "0: 0100000A:1B58 0700000A:C350 01 00000000:0000002A 00:00000000 00000000 0 0 102"
+  expect findings_on(server) == [
+    "forgotten: descriptor 0: no list has it (TCP 10.0.0.1:7000 with 10.0.0.7:50000, 42 bytes unread)",
+  ]
+}

@@ -7,7 +7,8 @@ import ./sample { Device, Identity }
 pub type Pid = Int where 1 <= it <= 0x7fff_ffff
 
 pub type Folder = descriptors | threads
-pub type File = status | mounts | descriptor(Int)
+pub type SocketTable = tcp | tcp6 | udp | udp6 | unix
+pub type File = status | mounts | descriptor(Int) | sockets(SocketTable)
 
 // What stat says of the object behind a descriptor. `driver` is a device file's major number.
 pub data Stat { kind: FileKind, identity: Identity, driver: Int = 0 }
@@ -47,6 +48,7 @@ Linux is Proc {
       :status => "/proc/{pid}/stat"
       :mounts => "/proc/{pid}/mountinfo"
       :descriptor(number) => "/proc/{pid}/fdinfo/{number}"
+      :sockets(source) => "/proc/{pid}/net/{source.name}"
     }
 
     bytes = io.read(path) catch e { return :failed(e) }
@@ -90,6 +92,7 @@ Unexpected is Shown {
       :status => "stat"
       :mounts => "mountinfo"
       :descriptor(number) => "fdinfo/{number}"
+      :sockets(source) => "net/{source.name}"
     }
 
     "can't make sense of /proc/{@pid}/{name} (this needs Linux 4.13 or later)"

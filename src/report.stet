@@ -4,7 +4,7 @@ import ./finding { Fate, Finding }
 import ./nesting
 import ./process { Process }
 import ./registrations
-import ./sample { Descriptor, Identity, Registration, Sample }
+import ./sample { Descriptor, Identity, InternetSocket, Registration, Sample }
 
 pub fn heading(process: Process, samples: Int, interval: Duration) -> Text {
   name = printf.replace_control_chars(process.name)
@@ -49,9 +49,43 @@ pub fn Narrator.new(sample: Sample) -> Narrator {
   Narrator { sample, holders }
 }
 
+fn addresses(socket: InternetSocket) -> Text {
+  local = "{socket.protocol.name.upper_ascii()} {socket.local}"
+  match socket.state {
+    :listening => "{local}, listening"
+    :unconnected => local
+    :connecting => "{local}, connecting to {socket.peer}"
+    :connected => "{local} with {socket.peer}"
+    :peer_closed => "{local} with {socket.peer}, closed by the peer"
+    :closing => "{local} with {socket.peer}, closing"
+  }
+}
+
+fn backlog(socket: InternetSocket) -> Text? {
+  // TCP counts the peer's close as one more byte, until it has been read.
+  waiting = if socket.state is :peer_closed { socket.waiting - 1 } else { socket.waiting }
+  if waiting <= 0 { return none }
+  if socket.protocol is :udp { return "input waiting" }
+  if socket.state is :listening {
+    return "{waiting.with_noun("connection", "connections")} waiting"
+  }
+
+  "{waiting.with_noun("byte", "bytes")} unread"
+}
+
 fn Narrator.object(self, descriptor: Descriptor) -> Text {
   if not descriptor.kind.is_distinct { return descriptor.kind.label }
-  "{descriptor.kind.label}, inode {descriptor.identity.inode}"
+  inode = "inode {descriptor.identity.inode}"
+  match @sample.socket_of(descriptor) {
+    some(:internet(socket)) => if backlog(socket) is some(waiting) {
+      "{addresses(socket)}, {waiting}"
+    } else {
+      addresses(socket)
+    }
+    some(:unix("")) => "Unix socket, {inode}"
+    some(:unix(name)) => "Unix socket {printf.replace_control_chars(name)}, {inode}"
+    none => "{descriptor.kind.label}, {inode}"
+  }
 }
 
 fn entry_name(registration: Registration) -> Text {

@@ -1,4 +1,5 @@
 // What one look at a process shows: its open descriptors, and the entries in its epoll lists.
+import addr { Endpoint }
 
 // A file system's device number, split as the kernel prints it.
 pub data Device { major: Int, minor: Int }
@@ -53,7 +54,31 @@ pub fn Entry.is_disarmed(self) -> Bool {
 
 pub fn Entry.wants_input(self) -> Bool { (@events & input_events) != 0 }
 
-pub data Sample { descriptors: Map<Int, Descriptor>, entries: List<Entry> }
+pub type Protocol = tcp | udp
+pub type SocketState = listening | connecting | connected | peer_closed | closing | unconnected
+
+// `waiting` counts a listener's unaccepted connections, or else unread bytes. For UDP, those
+// include the kernel's overhead.
+pub data InternetSocket {
+  protocol: Protocol,
+  state: SocketState,
+  local: Endpoint,
+  peer: Endpoint,
+  waiting: Int,
+}
+
+pub type Socket = internet(InternetSocket) | unix(name: Text)
+
+pub data Sample {
+  descriptors: Map<Int, Descriptor>,
+  entries: List<Entry>,
+  sockets: Map<u64, Socket>,
+}
+
+// Returns none for a socket that's in no table, such as one that has been reset.
+pub fn Sample.socket_of(self, descriptor: Descriptor) -> read Socket? {
+  if descriptor.kind is :socket { @sockets.get(descriptor.identity.inode) } else { none }
+}
 
 // Returns the numbers of the descriptors that are epoll lists.
 pub fn Sample.lists(self) -> List<Int> {

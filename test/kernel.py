@@ -133,6 +133,27 @@ class Case(unittest.TestCase):
         self.loop.unregister(inner)
         self.expect(f"^forgotten: descriptor {end.fileno()}: it's only in a list", options=options)
 
+    def test_tcp_sockets_are_named_by_their_addresses(self):
+        listener = self.keep(socket.create_server(("127.0.0.1", 0)))
+        address = listener.getsockname()
+        crane, other = [self.keep(socket.create_connection(address)) for _ in range(2)]
+        self.loop.register(other, select.EPOLLIN)
+        self.loop.register(crane, select.EPOLLIN)
+        self.keep(listener.accept()[0])
+        crane.send(b"lift")
+        waiting = f"TCP 127.0.0.1:{address[1]}, listening, 1 connection waiting"
+        ends = f"TCP 127.0.0.1:{address[1]} with 127.0.0.1:{crane.getsockname()[1]}"
+        self.expect(waiting, f"{ends}, 4 bytes unread")
+        crane.shutdown(socket.SHUT_WR)
+        self.expect(waiting, f"{ends}, closed by the peer, 4 bytes unread")
+
+    def test_udp_and_unix_sockets_are_named(self):
+        udp = self.keep(socket.socket(type=socket.SOCK_DGRAM))
+        udp.bind(("127.0.0.1", 0))
+        udp.sendto(b"lift", udp.getsockname())
+        self.keep(socket.socket(socket.AF_UNIX)).bind(f"\0crane\x1b{os.getpid()}\nrest")
+        self.expect("UDP 127.0.0.1:[0-9]+, input waiting", "Unix socket @crane\ufffd[0-9]+, inode")
+
 
 # Whatever this process inherited would count as forgotten.
 os.closerange(3, 1024)
