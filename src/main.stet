@@ -2,80 +2,89 @@ import cli
 import io
 import system
 import tasks
-import ./channels
+import ./changes { Announced }
 import ./finding { Finding }
-import ./history { History }
-import ./nesting
-import ./process { Process }
+import ./inspector { Inspector, Refusal, Round }
 import ./procfs { Pid }
-import ./registrations
 import ./report
-import ./sample { Sample }
 import ./streaks { Required }
 
-// Compares a server's open descriptors with its epoll lists.
+// Finds the connections that a server's epoll loop forgot, and its entries that have gone stale.
 data Options {
   pid: Pid,
   samples: Required = 5,    // report what's wrong in N samples in a row
   interval: Duration = 1s,  // the pause between samples
   loops: List<Int>,         // a list that the server waits on (by default, each outermost one)
+  watch: Bool,              // keep sampling, and print each finding as it begins and ends
 }
 
 Options is cli.Cli {
-  pid as "PID", samples as "-n --samples", interval as "-i --interval", loops as "--loop FD"
+  pid as "PID"
+  samples as "-n --samples"
+  interval as "-i --interval"
+  loops as "--loop FD"
+  watch as "-w --watch"
 }
 
-table Refusal | message: Str {
-  no_process  | "there's no such process"
-  exited      | "it exited before the samples were complete"
-  no_list     | "it has no epoll list open"
-  wrong_loop  | "--loop names a descriptor that isn't an epoll list"
+// From the best to the worst.
+table Verdict | exit_code: u8 {
+  clean       | 0
+  uncertain   | 3
+  certain     | 1
 }
 
-// Without a list, every connection would look forgotten.
-fn next_sample(server: Process, loops: [Int]) -> Sample {
-  sample = server.take_sample() else fail Refusal.exited
-  lists = sample.lists()
-  if lists.is_empty() { fail Refusal.no_list }
-  if not loops.all(number => lists.has(number)) { fail Refusal.wrong_loop }
-  sample
+fn verdict_on(findings: [Finding]) -> Verdict {
+  if findings.is_empty() { return :clean }
+  if findings.any(finding => finding.doubt is none) { :certain } else { :uncertain }
 }
 
-fn suspects(sample: Sample, loops: [Int]) -> List<Finding> {
-  channels.suspects(sample, nesting.reach(sample, loops)) + registrations.suspects(sample)
-}
-
-fn exit_code(findings: [Finding]) -> u8 {
-  if findings.is_empty() { return 0 }
-  if findings.any(finding => finding.doubt is none) { 1 } else { 3 }
-}
-
-fn pause(interval: Duration) {
+fn next_after_pause(edit inspector: Inspector, interval: Duration) -> Round {
   if tasks.sleep(interval) is not :woke { fail NoAnswer {} }
+  inspector.next()
 }
 
-fn inspect(options: Options) -> u8 {
-  server = process.find(options.pid) else fail Refusal.no_process
-  var history = History(options.samples)
-  for _ in 1..options.samples {
-    _ = history.add(suspects(next_sample(server, options.loops), options.loops))
-    pause(options.interval)
+fn print_report(round: Round) {
+  Console.print(report.lists(round.sample))
+  if report.uncertain_matches(round.sample) is some(line) { Console.print(line) }
+  narrator = report.Narrator(round.sample)
+  for finding in round.findings { Console.print(narrator.line(finding)) }
+  Console.print(report.total(round.findings))
+}
+
+// Goes on from the first report until the server exits, and returns the worst verdict of all.
+fn watch(edit inspector: Inspector, first: Round, interval: Duration) -> Verdict {
+  var announced = Announced(), worst = verdict_on(first.findings)
+  _ = announced.update(first.sample, first.findings)
+  loop {
+    round = next_after_pause(edit inspector, interval) catch Refusal(:exited) { break }
+    for line in announced.update(round.sample, round.findings) {
+      Console.print("{Clock.now()} {line}")
+    }
+
+    verdict = verdict_on(round.findings)
+    if Int(verdict) > Int(worst) { worst = verdict }
   }
 
-  sample = next_sample(server, options.loops)
-  findings = history.add(suspects(sample, options.loops))
-  Console.print(report.heading(server, options.samples, options.interval))
-  Console.print(report.lists(sample))
-  if report.uncertain_matches(sample) is some(line) { Console.print(line) }
-  narrator = report.Narrator(sample)
-  for finding in findings { Console.print(narrator.line(finding)) }
-  Console.print(report.total(findings))
-  exit_code(findings)
+  Console.print("{Clock.now()} the process has exited")
+  worst
+}
+
+fn inspect(options: Options) -> Verdict {
+  var inspector = Inspector(options.pid, options.loops, options.samples)
+  var round = inspector.next()
+  for _ in 1..options.samples { round = next_after_pause(edit inspector, options.interval) }
+  Console.print(report.heading(inspector.server, options.samples, options.interval))
+  print_report(round)
+  if options.watch {
+    watch(edit inspector, round, options.interval)
+  } else {
+    verdict_on(round.findings)
+  }
 }
 
 fn main() -> u8 {
   options = cli.read<Options>("loopcheck") catch e { return cli.report(e) }
-  inspect(options) catch e {
+  verdict = inspect(options) catch e {
     message: Text = match e {
       Refusal(refusal) => "process {options.pid}: {refusal.message}"
       io.Error(error) if error.reason is :denied =>
@@ -85,6 +94,8 @@ fn main() -> u8 {
       NoAnswer(_) => "/proc gave no answer"
     }
 
-    io.report(2, "loopcheck: {system.unquoted_line(message)}")
+    return io.report(2, "loopcheck: {system.unquoted_line(message)}")
   }
+
+  verdict.exit_code
 }

@@ -287,3 +287,33 @@ test "a network connection is named by its peer, even as a standard stream" {
     "forgotten: descriptor 0: no list has it (TCP 10.0.0.1:7000 with 10.0.0.7:50000, 42 bytes unread)",
   ]
 }
+
+// Returns what a watch prints after its first report, without the times.
+fn events(outcome: Outcome) -> List<Text> {
+  outcome.lines.filter(line => line[0].is_digit()).map(line => copy (line.cut(' ').1 else ""))
+}
+
+test "a watch prints a finding once when it's confirmed, and once when it ends" {
+  var broken = healthy()
+  broken.unregister(3, 4)
+  outcome =
+    run("42 -n 2 --watch", [healthy(), broken, healthy(), broken, broken, broken, healthy()])
+  line = "forgotten: descriptor 4: no list has it (socket, inode 101)"
+  expect events(outcome) == [line, "cleared {line}", "the process has exited"]
+  expect outcome.code == 1
+}
+
+test "a watch prints a finding again when it becomes certain" {
+  var hidden = nested()
+  hidden.close(6)
+  var plain = nested()
+  plain.unregister(6, 7)
+  outcome = run("42 -n 2 --watch", [hidden, hidden, plain, plain, plain])
+  expect events(outcome).filter(line => line.contains("forgotten"))
+    == ["forgotten: descriptor 7: no list has it (socket, inode 104)"]
+}
+
+test "a watch of a healthy server ends cleanly when it exits" {
+  outcome = run("42 --watch", List.filled(9, healthy()))
+  expect outcome.code == 0 and events(outcome) == ["the process has exited"]
+}

@@ -2,6 +2,7 @@
 """Runs the built program, $PROGRAM, against real epoll lists, which this process holds."""
 import os
 import select
+import signal
 import socket
 import subprocess
 import sys
@@ -153,6 +154,24 @@ class Case(unittest.TestCase):
         udp.sendto(b"lift", udp.getsockname())
         self.keep(socket.socket(socket.AF_UNIX)).bind(f"\0crane\x1b{os.getpid()}\nrest")
         self.expect("UDP 127.0.0.1:[0-9]+, input waiting", "Unix socket @crane\ufffd[0-9]+, inode")
+
+    def test_a_watch_prints_as_it_goes_and_ends_with_the_server(self):
+        server = self.start(
+            "import select, signal, socket\n"
+            "loop, ends = select.epoll(), socket.socketpair()\n"
+            "for end in ends: loop.register(end, select.EPOLLIN)\n"
+            "signal.signal(signal.SIGUSR1, lambda *_: loop.unregister(ends[0]))\n"
+            "print(flush=True)\n"
+            "loop.poll(60)\n"
+        )
+        command = [os.environ["PROGRAM"], str(server.pid), "--watch", "-i", "20ms"]
+        with subprocess.Popen(command, stdout=subprocess.PIPE, text=True) as watch:
+            self.assertEqual([watch.stdout.readline() for _ in range(3)][2], "No findings.\n")
+            server.send_signal(signal.SIGUSR1)
+            self.assertIn(" forgotten: descriptor 4: ", watch.stdout.readline())
+            server.kill()
+            self.assertRegex(watch.stdout.read(), "^[^ ]+ the process has exited\n$")
+        self.assertEqual(watch.returncode, 1)
 
 
 # Whatever this process inherited would count as forgotten.
