@@ -317,3 +317,12 @@ test "a watch of a healthy server ends cleanly when it exits" {
   outcome = run("42 --watch", List.filled(9, healthy()))
   expect outcome.code == 0 and events(outcome) == ["the process has exited"]
 }
+
+test "an entry whose number has gone to the pipe's other end is an uncertain match" {
+  var server = healthy()
+  server.open_pipe(5, 6)
+  server.register(3, 5)
+  expect not run_steady(server).lines.any(line => line.starts_with("Uncertain"))
+  server.duplicate(6, 5)
+  expect run_steady(server).lines.has("Uncertain matches, by number alone: 5")
+}

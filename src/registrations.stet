@@ -72,11 +72,20 @@ pub fn suspects(sample: Sample) -> List<Finding> {
   found
 }
 
+// A pipe's two ends have one identity, so an entry that asks for what its descriptor can't do may
+// be for the other end.
+fn is_uncertain_match(entry: Entry, descriptor: Descriptor) -> Bool {
+  if descriptor.kind is :pipe {
+    entry.wants_input() != descriptor.can_read and not entry.is_disarmed()
+  } else {
+    not descriptor.kind.is_distinct
+  }
+}
+
 // Returns the registrations that seem right, but whose number alone ties them to a descriptor.
 pub fn uncertain_matches(sample: Sample) -> List<Registration> {
-  sample.entries
-    .map(entry => entry.registration)
-    .filter(
-      registration => owner(sample, registration) is some(found) and not found.kind.is_distinct
-    )
+  sample.entries.filter_map(entry => {
+    descriptor = try owner(sample, entry.registration)
+    if is_uncertain_match(entry, descriptor) { entry.registration } else { none }
+  })
 }
