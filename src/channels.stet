@@ -25,6 +25,16 @@ fn object_heard_by(sample: Sample, entry: Entry) -> Object? {
 data Listeners { best: Map<Object, Hearing> = Map(), writing_ends: Set<Identity> = Set() }
 
 fn listeners_in(sample: Sample, reach: Reach) -> Listeners {
+  claim every entry in sample.entries {
+    if object_heard_by(sample, entry) is some(object) {
+      result.best.get(object) is some(best) and Int(best) >= Int(hearing_of(entry, reach))
+    }
+  }
+
+  claim every object, _ in result.best {
+    any entry in sample.entries { object_heard_by(sample, entry) == object }
+  }
+
   var listeners = Listeners {}
   for entry in sample.entries {
     hearing = hearing_of(entry, reach)
@@ -74,9 +84,51 @@ fn check(sample: Sample, reach: Reach, listeners: Listeners, descriptor: Descrip
 
 // Returns the channels that are unheard in this one sample, each under its first descriptor.
 pub fn suspects(sample: Sample, reach: Reach) -> List<Finding> {
+  // An ordinary file is never forgotten, and only what has an identity of its own certainly is.
+  claim every finding in result {
+    finding.problem is :forgotten(descriptor, _)
+      and descriptor.kind is not :file
+      and (descriptor.kind is :socket | :pipe | :serial_line or finding.doubt is not none)
+  }
+
+  // Nor is a socket that has an entry for input under its number, in a list that the loop hears.
+  claim every finding in result {
+    every entry in sample.entries {
+      if finding.problem is :forgotten(descriptor, _)
+          and descriptor.kind is :socket
+          and sample.descriptors.get(entry.registration.number) == descriptor {
+        entry.registration.identity != descriptor.identity
+          or not entry.wants_input()
+          or not reach.lists.has(entry.registration.list)
+      }
+    }
+  }
+
+  // A socket that's in no list is reported, unless it's a standard stream.
+  claim every _, socket in sample.descriptors {
+    if socket.kind is :socket
+        and socket.can_read
+        and not is_standard_stream(sample, socket)
+        and sample.entries.all(entry => entry.registration.identity != socket.identity) {
+      any finding in result { finding.identity() == socket.identity }
+    }
+  }
+
   listeners = listeners_in(sample, reach)
   var found = List<Finding>(), done = Set<Object>()
   for _, descriptor in sample.descriptors {
+    invariant every object in done {
+      if object is :distinct(identity) {
+        any finding in found { finding.identity() == identity }
+      }
+    }
+
+    invariant every number, other in sample.descriptors {
+      _rest.has(number)
+        or check(sample, reach, listeners, other) is none
+        or done.has(object_of(other))
+    }
+
     finding = check(sample, reach, listeners, descriptor) else continue
     if done.add(object_of(descriptor)) { found.push(finding) }
   }

@@ -43,3 +43,15 @@ pub fn Finding.subject(self) -> Subject {
     :stale(registration, _) => :stale(registration)
   }
 }
+
+pub spec fn Finding.identity(self) -> Identity {
+  match @problem {
+    :forgotten(descriptor, _) => descriptor.identity
+    :disarmed(registration) | :stale(registration, _) => registration.identity
+  }
+}
+
+// Problems with objects of different identities never add up to a finding.
+pub proof fn one_subject_has_one_identity(a: Finding, b: Finding) {
+  claim if a.subject() == b.subject() { a.identity() == b.identity() }
+}

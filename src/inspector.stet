@@ -32,6 +32,12 @@ pub fn suspects(sample: Sample, loops: [Int]) -> List<Finding> {
 }
 
 pub fn Inspector.next(edit self) -> Round {
+  claim if succeeds {
+    every finding in result.findings {
+      not (finding.problem is :forgotten(descriptor, _) and descriptor.kind is :file)
+    }
+  }
+
   sample = @server.take_sample() else fail Refusal.exited
 
   // Without its loop's list, every connection would look forgotten.

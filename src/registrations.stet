@@ -12,6 +12,10 @@ pub fn owner(sample: Sample, registration: Registration) -> Descriptor? {
 
 // Returns the identities that may stand for more than one object.
 fn look_alikes(sample: Sample) -> Set<Identity> {
+  claim every _, descriptor in sample.descriptors {
+    descriptor.kind.is_distinct or result.has(descriptor.identity)
+  }
+
   var identities = Set<Identity>()
   for _, descriptor in sample.descriptors {
     if not descriptor.kind.is_distinct { identities.add(descriptor.identity) }
@@ -53,6 +57,33 @@ pub fn stale_entries(sample: Sample) -> List<Entry> {
 
 // Returns what's wrong with the entries in this one sample.
 pub fn suspects(sample: Sample) -> List<Finding> {
+  claim every finding in result { finding.problem is not :forgotten(_, _) }
+
+  // An entry is stale if its number is closed, or has another identity.
+  claim every entry in sample.entries {
+    if sample.descriptors.get(entry.registration.number)?.identity != entry.registration.identity {
+      any finding in result {
+        finding.problem is :stale(found, _) and found == entry.registration
+      }
+    }
+  }
+
+  // No other entry is certainly stale, unless it has its own list's number.
+  claim every finding in result {
+    if finding.problem is :stale(found, _) and finding.doubt is none {
+      sample.descriptors.get(found.number)?.identity != found.identity or found.number == found.list
+    }
+  }
+
+  // A finding is uncertain if the process has a look-alike with its identity.
+  claim every finding in result {
+    every _, descriptor in sample.descriptors {
+      if not descriptor.kind.is_distinct and descriptor.identity == finding.identity() {
+        finding.doubt is not none
+      }
+    }
+  }
+
   unclear = look_alikes(sample)
   twins = twin_slots(sample)
   var found = List<Finding>()
