@@ -1,6 +1,7 @@
 #!/usr/bin/env python3
 """Runs the built program, $PROGRAM, against real epoll lists, which this process holds."""
 import os
+import resource
 import select
 import signal
 import socket
@@ -29,9 +30,9 @@ class Case(unittest.TestCase):
     def setUp(self):
         self.loop = self.keep(select.epoll())
 
-    def keep(self, resource):
-        self.addCleanup(resource.close)
-        return resource
+    def keep(self, opened):
+        self.addCleanup(opened.close)
+        return opened
 
     def heard_pair(self):
         ends = [self.keep(end) for end in socket.socketpair()]
@@ -172,6 +173,30 @@ class Case(unittest.TestCase):
             server.kill()
             self.assertRegex(watch.stdout.read(), "^[^ ]+ the process has exited\n$")
         self.assertEqual(watch.returncode, 1)
+
+    def test_one_forgotten_connection_is_found_among_thousands(self):
+        limit = min(resource.getrlimit(resource.RLIMIT_NOFILE)[1], 20_000)
+        resource.setrlimit(resource.RLIMIT_NOFILE, (limit, limit))
+        ends = [end for _ in range(limit // 2 - 20) for end in self.heard_pair()]
+        self.loop.unregister(ends[-7])
+        self.expect(f"^forgotten: descriptor {ends[-7].fileno()}: ")
+
+    def test_connections_that_come_and_go_are_not_findings(self):
+        server = self.start(
+            "import select, socket, threading, time\n"
+            "loop, deadline = select.epoll(), time.monotonic() + 60\n"
+            "def churn():\n"
+            "    while time.monotonic() < deadline:\n"
+            "        ends = [end for _ in range(20) for end in socket.socketpair()]\n"
+            "        for end in ends: loop.register(end, select.EPOLLIN)\n"
+            "        for end in ends: end.close()\n"
+            "        open('/proc/self/stat').close()\n"
+            "for _ in range(3): threading.Thread(target=churn).start()\n"
+            "print(flush=True)\n"
+        )
+        for _ in range(3):
+            result = inspect("--interval", "200ms", pid=server.pid)
+            self.assertEqual(result.returncode, 0, result.stdout)
 
 
 # Whatever this process inherited would count as forgotten.
