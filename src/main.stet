@@ -51,12 +51,18 @@ fn print_report(round: Round) {
   Console.print(report.total(round.findings))
 }
 
-// Goes on from the first report until the server exits, and returns the worst verdict of all.
+// Goes on from the first report until the server stops, and returns the worst verdict of all.
 fn watch(edit inspector: Inspector, first: Round, interval: Duration) -> Verdict {
   var announced = Announced(), worst = verdict_on(first.findings)
   _ = announced.update(first.sample, first.findings)
   loop {
-    round = next_after_pause(edit inspector, interval) catch Refusal(:exited) { break }
+    round = next_after_pause(edit inspector, interval) catch Refusal(refusal) {
+      // A server that shuts down in good order closes its lists some time before it exits.
+      ending = if refusal is :exited { "has exited" } else { "has closed its loop" }
+      Console.print("{Clock.now()} the process {ending}")
+      return worst
+    }
+
     for line in announced.update(round.sample, round.findings) {
       Console.print("{Clock.now()} {line}")
     }
@@ -64,9 +70,6 @@ fn watch(edit inspector: Inspector, first: Round, interval: Duration) -> Verdict
     verdict = verdict_on(round.findings)
     if Int(verdict) > Int(worst) { worst = verdict }
   }
-
-  Console.print("{Clock.now()} the process has exited")
-  worst
 }
 
 fn inspect(options: Options) -> Verdict {

@@ -326,3 +326,10 @@ test "an entry whose number has gone to the pipe's other end is an uncertain mat
   server.duplicate(6, 5)
   expect run_steady(server).lines.has("Uncertain matches, by number alone: 5")
 }
+
+test "a watch ends cleanly if the server closes its loop first" {
+  var closing = healthy()
+  closing.close(3)
+  outcome = run("42 -n 1 --watch {each("", "--loop 3")}", [healthy(), closing])
+  expect outcome.code == 0 and events(outcome) == ["the process has closed its loop"]
+}
