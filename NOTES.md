@@ -7,6 +7,9 @@
   without epoll, such as a blocking database connection, is reported too, since /proc can't show
   that it's meant.
 - **How many samples are required?** The spec doesn't say. It's `--samples`, 5 by default.
+- **Is a connection that's registered only for output forgotten?** We say yes, since nobody listens
+  to it, and the finding gives that cause. A server that holds back a peer for longer than the
+  samples last is reported too.
 
 ## Rules that must always hold
 1. Nothing is reported unless it was wrong in each of the required number of samples in a row, for
@@ -17,3 +20,27 @@
 4. An ordinary file is never reported as a forgotten connection.
 5. A connection that the loop hears, directly or through nested lists, is never called forgotten.
 6. Inspecting a server never changes it or takes its input.
+
+## Other rules
+- Descriptors 0 to 2, and copies of them, aren't called forgotten, unless they're TCP or UDP sockets
+  or notifiers.
+- A channel with several descriptors is reported once, under the lowest. It's heard if any entry
+  hears it, even a stale one.
+- A channel whose entry is disarmed is reported as that, and not also as forgotten.
+- A disarmed entry whose data has changed was rearmed, so its count starts again.
+- A stale entry keeps its count while its number is closed and reused. A forgotten socket, pipe or
+  serial line keeps its count if it moves to another number.
+- A finding is certain only if it was certain in each of the required samples.
+- A pipe or a named pipe is one object, whichever end is open and however often.
+- Two entries in one list with the same number and identity are both reported as stale and
+  uncertain, since at most one of them is current.
+- While a list that the loop hears has a stale entry that may be for another list, every forgotten
+  connection is uncertain.
+- A list that has two descriptors looks like two lists, so its entries are reported under each.
+- An object with no file type that's open to read and write, and of which /proc says nothing more,
+  is taken for an empty list.
+- Serial lines are the devices with major 4, 166, 188 or 204. Apart from pseudo-terminals, no other
+  device is a connection.
+- A process with no epoll list is refused. If it exits, or closes its loop, before the first report,
+  that's an error. After it, a watch just ends.
+- A later process with the same id is never taken for the server.

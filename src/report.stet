@@ -8,7 +8,8 @@ import ./sample { Descriptor, Identity, InternetSocket, Registration, Sample }
 
 pub fn heading(process: Process, samples: Int, interval: Duration) -> Text {
   name = printf.replace_control_chars(process.name)
-  "Process {process.pid} ({name}): {samples.with_noun("sample", "samples")} in a row, {interval} apart"
+  count = samples.with_noun("sample", "samples")
+  "Process {process.pid} ({name}): {count} in a row, {interval} apart"
 }
 
 fn in_order(numbers: [Int]) -> Text {
@@ -111,7 +112,8 @@ fn Narrator.stale(self, registration: Registration, fate: Fate) -> Text {
     return "{meaning}; its object is open as descriptor {holder.number} ({@object(holder)})"
   }
 
-  "{meaning}; its object is inode {identity.inode} on device {identity.device.major}:{identity.device.minor}"
+  device = identity.device
+  "{meaning}; its object is inode {identity.inode} on device {device.major}:{device.minor}"
 }
 
 pub fn Narrator.line(self, finding: Finding) -> Text {
