@@ -59,11 +59,11 @@ Proved, for any samples:
   isn't called forgotten under a descriptor that has an entry for input in a list that the loop hears.
 
 Only tested: reading /proc, telling an object's kind, working out which lists the loop hears, finding
-disarmed entries and the other forgotten channels, noticing an exit, the watch, and all the wording.
+disarmed entries and the other forgotten channels, passing each step's results to the next, noticing
+an exit, the watch, and all the wording.
 The tests compare the findings on random servers with a model of the kernel, and test/kernel.py runs
 the built program on real epoll lists. Btrfs, overlayfs, FUSE and serial lines were only tried in the
 model.
 
-The limits in package.stet, which are checked at build time and at run time, let the program read
-files, but not write them, use the network or run programs. That it leaves a connection's input
-unread is tested.
+The build checks that the program reads files, but doesn't write them, use the network or run other
+programs. That it leaves a connection's input unread is tested.
