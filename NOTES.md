@@ -10,6 +10,14 @@
 - **Is a connection that's registered only for output forgotten?** We say yes, since nobody listens
   to it, and the finding gives that cause. A server that holds back a peer for longer than the
   samples last is reported too.
+- **May a connection that's perhaps heard be reported as uncertain (rule 5)?** /proc shows an
+  eventfd's entry just as it shows a nested list's, so a list that has moved to another number looks
+  the same as one that was dropped from the loop. We report its connections as uncertain, since
+  silence would hide the real fault, and take rule 5 to forbid a finding that's certain.
+- **Does the loop hear through a list that only another process has open?** We say no, since the
+  server can't ask that list which connection is ready. If its entry is visibly stale, findings are
+  uncertain all the same. If a look-alike has its number, they aren't: allowing for that would make
+  every finding uncertain on any server that has an eventfd or a timer in its loop.
 
 ## Rules that must always hold
 1. Nothing is reported unless it was wrong in each of the required number of samples in a row, for
@@ -34,8 +42,10 @@
 - A pipe or a named pipe is one object, whichever end is open and however often.
 - Two entries in one list with the same number and identity are both reported as stale and
   uncertain, since at most one of them is current.
-- While a list that the loop hears has a stale entry that may be for another list, every forgotten
-  connection is uncertain.
+- While a list that the loop may hear has a live, stale entry that may be for another list, every
+  forgotten connection is uncertain.
+- A connection that's only in a list that the loop doesn't hear is certainly forgotten only if the
+  loops are named, and none of them has a live entry for a list, a notifier or the like.
 - A list that has two descriptors looks like two lists, so its entries are reported under each.
 - An object with no file type that's open to read and write, and of which /proc says nothing more,
   is taken for an empty list.

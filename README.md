@@ -37,8 +37,9 @@ inspect the process. A sample of 20,000 descriptors takes about 0.3 s.
 ## What /proc can't show
 - An entry names its object by device and inode. Lists, eventfds and timers all share one inode, and
   pseudo-terminals share or reuse theirs. Findings about these are marked `[uncertain: …]`. Their
-  entries that look right are listed as uncertain matches, and are otherwise trusted. So if a nested
-  list lost its number to an eventfd but still lives, its connections can look certainly forgotten.
+  entries that look right are listed as uncertain matches. Any of those may really be for a list that
+  has moved to another number, so while the loop has one, a connection in a list that it doesn't seem
+  to hear is uncertain.
 - What happens between samples is unseen. A one-time entry that's being handled at every sample
   looks as if it was never rearmed. More samples make that less likely, and with `-n 1` even a
   connection that has just been accepted can be reported.

@@ -71,7 +71,9 @@ fn doubt_about(descriptor: Descriptor, cause: Cause, reach: Reach, listeners: Li
   }
 
   if reach.may_miss_a_list { return :hidden_list }
-  if cause is :cut_off and reach.is_guessed { :unknown_loop } else { none }
+  if cause is not :cut_off { return none }
+  if reach.is_guessed { return :unknown_loop }
+  if reach.may_hear_others { :moved_list } else { none }
 }
 
 fn check(sample: Sample, reach: Reach, listeners: Listeners, descriptor: Descriptor) -> Finding? {

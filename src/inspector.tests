@@ -76,6 +76,37 @@ fn Server.wakes_the_loop(self, file: Size) -> Bool {
     )
 }
 
+fn Server.is_open(self, file: Size) -> Bool { @numbers.values().has(file) }
+
+// The server can only learn that a connection is ready from a list that it has a descriptor for.
+fn Server.hears(self, file: Size) -> Bool {
+  @items.any(item => {
+    item.target == file
+      and item.events == input
+      and @is_open(item.list)
+      and @wakes_the_loop(item.list)
+  })
+}
+
+// Whether the entry is live, and /proc would show the same if it were for a list.
+fn Server.looks_nested(self, item: Item) -> Bool {
+  item.events == input and @files[item.target].sort is :list | :eventfd
+}
+
+// Whether the loop would hear the file, if no entry's number had gone to a look-alike.
+fn Server.seems_to_hear(self, file: Size) -> Bool {
+  var lists = Set.of([@numbers[3]])
+  for _ in 0..@numbers.size {
+    for item in @items {
+      if lists.has(item.list) and @looks_nested(item) and @sort_at(item.number) == :list {
+        lists.add(@numbers[item.number])
+      }
+    }
+  }
+
+  @items.any(item => item.target == file and item.events == input and lists.has(item.list))
+}
+
 fn Server.is_stale(self, item: Item) -> Bool { @numbers.get(item.number) != item.target }
 
 // Whether the entry's number has gone to another open file with the same inode.
@@ -126,9 +157,13 @@ fn check_entries(server: Server, round: Round) {
 }
 
 fn check_channels(server: Server, round: Round) {
-  // Such an entry is only shown as an uncertain match, which `check_entries` expects.
-  hides_a_list = server.items.any(item => {
-    server.is_disguised(item) and server.files[item.target].sort is :list | :eventfd
+  // A list that has lost its number may have no descriptor left, and hold any connection.
+  shows_a_lost_list = server.items.any(item => {
+    server.looks_nested(item)
+      and server.is_stale(item)
+      and not server.is_disguised(item)
+      and server.is_open(item.list)
+      and server.wakes_the_loop(item.list)
   })
 
   for number, file in server.numbers {
@@ -142,10 +177,14 @@ fn check_channels(server: Server, round: Round) {
       else => expect forgotten.is_empty()
     }
 
-    if hides_a_list { continue }
-    if server.wakes_the_loop(file) {
+    if server.hears(file) or shows_a_lost_list {
       expect forgotten.all(finding => finding.doubt is not none)
-    } else if server.sort_at(number) == :socket {
+    }
+
+    if server.sort_at(number) != :socket { continue }
+    if server.seems_to_hear(file) {
+      expect forgotten.is_empty()
+    } else {
       is_disarmed = round.findings.any(finding => {
         finding.problem is :disarmed(entry) and entry.token == u64(file)
       })

@@ -1,6 +1,6 @@
 // These tests run the real main against a model of a server.
 import system { FakeEnv, FakeLog, FakeStdout, Stdout }
-import ./fake_kernel { FakeProc, Server, disarmed, healthy, input, output }
+import ./fake_kernel { FakeProc, Server, Sort, disarmed, healthy, input, output }
 import ./procfs { Proc }
 
 data Outcome { code: u8 = 0, lines: List<Text> = [], errors: List<Text> = [] }
@@ -266,6 +266,46 @@ test "a nested list that has lost its descriptor may still hear a connection" {
   server.close(6)
   expect findings_on(server)[0]
     == "forgotten: descriptor 7: no list has it (socket, inode 104) [uncertain: a stale entry may be for a nested list that has it]"
+}
+
+// The list at 3 has the one that was at 4 and is now at 6, which has a socket at 5.
+fn with_a_moved_list(newcomer: Sort) -> Server {
+  var server = Server {}
+  server.open(3, :list)
+  server.open(4, :list)
+  server.open(5, :socket)
+  server.register(3, 4)
+  server.register(4, 5)
+  server.duplicate(4, 6)
+  server.open(4, newcomer)
+  server
+}
+
+test "a nested list that lost its number to a look-alike may still be heard" {
+  server = with_a_moved_list(each(:eventfd, :timerfd, :list))
+  outcome = run("42 -n 1 --loop 3", [server])
+  expect outcome.code == 3
+  expect outcome.lines.filter(line => line.starts_with("forgotten")) == [
+    "forgotten: descriptor 5: it's only in a list that the loop doesn't hear (socket, inode 102) "
+      + "[uncertain: an entry that's matched by number alone may be for that list]",
+  ]
+  expect run("42 -n 1", [server]).code == 0
+}
+
+test "so may a list inside that one, which has no descriptor" {
+  var server = with_a_moved_list(:eventfd)
+  server.open(7, :list)
+  server.register(6, 7)
+  server.register(7, 5)
+  server.unregister(6, 5)
+  server.close(7)
+  expect run("42 -n 1 --loop 3", [server]).code == 3
+}
+
+test "a look-alike in the loop casts no doubt on a connection that's in no list" {
+  var server = with_a_moved_list(:eventfd)
+  server.unregister(6, 5)
+  expect run("42 -n 1 {each("", "--loop 3")}", [server]).code == 1
 }
 
 test "a list isn't taken to be inside itself" {

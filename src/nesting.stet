@@ -15,11 +15,20 @@ pub fn links(sample: Sample) -> List<Link> {
   })
 }
 
-// - `lists`: the lists whose events get to a loop.
+// Every list has the same identity, so the outer one shows what an inner one's would be. Such an
+// entry may be for any list at all, whatever its number means now.
+fn may_hear_a_list(sample: Sample, entry: Entry) -> Bool {
+  registration = entry.registration
+  is_live(entry) and sample.descriptors.get(registration.list)?.identity == registration.identity
+}
+
+// - `lists`: the lists whose events get to a loop, going by the entries' numbers.
 // - `is_guessed`: the user didn't say which lists the server waits on.
-// - `may_miss_a_list`: one of `lists` has a live entry that may be for a list with no descriptor at
-//   that number any more. Such a list still works, but we can't read it or can't tell which it is.
-pub data Reach { lists: Set<Int>, is_guessed: Bool, may_miss_a_list: Bool }
+// - `may_hear_others`: one of `lists` has a live entry that may really be for some other list,
+//   which has lost that number to a look-alike.
+// - `may_miss_a_list`: a list that may be heard has a live entry that's stale, and may be for a
+//   list. Such a list still works, but we can't read it or can't tell which it is.
+pub data Reach { lists: Set<Int>, is_guessed: Bool, may_hear_others: Bool, may_miss_a_list: Bool }
 
 // `loops` are the lists that the server waits on. If it's empty, we take those to be the lists that
 // aren't inside another.
@@ -42,13 +51,12 @@ pub fn reach(sample: Sample, loops: [Int]) -> Reach {
     if lists.add(list) and inner_lists.get(list) is some(inner) { pending.extend(inner) }
   }
 
-  // Every list has the same identity, so the outer one shows what an inner one's would be.
-  may_miss_a_list = registrations.stale_entries(sample).any(entry => {
-    registration = entry.registration
-    is_live(entry)
-      and lists.has(registration.list)
-      and sample.descriptors.get(registration.list)?.identity == registration.identity
+  is_guessed = loops.is_empty()
+  may_hear_others = sample.entries.any(entry => {
+    lists.has(entry.registration.list) and may_hear_a_list(sample, entry)
   })
 
-  Reach { lists, is_guessed: loops.is_empty(), may_miss_a_list }
+  may_miss_a_list = (is_guessed or may_hear_others)
+    and registrations.stale_entries(sample).any(entry => may_hear_a_list(sample, entry))
+  Reach { lists, is_guessed, may_hear_others, may_miss_a_list }
 }

@@ -135,6 +135,23 @@ class Case(unittest.TestCase):
         self.loop.unregister(inner)
         self.expect(f"^forgotten: descriptor {end.fileno()}: it's only in a list", options=options)
 
+    def test_a_nested_list_that_lost_its_number_may_still_be_heard(self):
+        end, peer = self.heard_pair()
+        inner = self.keep(select.epoll())
+        self.loop.unregister(end)
+        inner.register(end, select.EPOLLIN)
+        self.loop.register(inner, select.EPOLLIN)
+        self.addCleanup(os.close, os.dup(inner.fileno()))
+        peer.send(b"lift")
+        options = ["--loop", self.loop.fileno()]
+        for make in lambda: os.eventfd(0), lambda: os.dup(self.keep(select.epoll()).fileno()):
+            newcomer = make()
+            os.dup2(newcomer, inner.fileno())
+            os.close(newcomer)
+            self.assertEqual(self.loop.poll(1), [(inner.fileno(), select.EPOLLIN)])
+            self.expect(f"^forgotten: descriptor {end.fileno()}: .*uncertain", options=options)
+            self.assertEqual(inspect(*options).returncode, 3)
+
     def test_tcp_sockets_are_named_by_their_addresses(self):
         listener = self.keep(socket.create_server(("127.0.0.1", 0)))
         address = listener.getsockname()
