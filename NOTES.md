@@ -35,7 +35,7 @@
 - A channel with several descriptors is reported once, under the lowest. It's heard if any entry
   hears it, even a stale one.
 - A channel whose entry is disarmed is reported as that, and not also as forgotten.
-- A disarmed entry whose data has changed was rearmed, so its count starts again.
+- A disarmed or stale entry whose data has changed was registered anew, so its count starts again.
 - A stale entry keeps its count while its number is closed and reused. A forgotten socket, pipe or
   serial line keeps its count if it moves to another number.
 - A finding is certain only if it was certain in each of the required samples.

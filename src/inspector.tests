@@ -2,6 +2,7 @@
 // knows to be so.
 import ./fake_kernel { FakeProc, Item, Server, Sort, disarmed, input, output }
 import ./procfs { Proc }
+import ./sample { Registration }
 
 // The loop is always the list at 3. With few other numbers, they're often reused.
 type Number = Int where 4 <= it <= 8
@@ -93,12 +94,27 @@ fn Server.looks_nested(self, item: Item) -> Bool {
   item.events == input and @files[item.target].sort is :list | :eventfd
 }
 
+// The lists that would be the loops, if no entry's number had gone to a look-alike.
+fn Server.seeming_loops(self, is_named: Bool) -> Set<Size> {
+  if is_named { return Set.of([@numbers[3]]) }
+  Set.of(@numbers.filter_map((number, file) => {
+    is_inside = @items.any(item => item.number == number and @seems_nested(item))
+    if @sort_at(number) == :list and not is_inside { file } else { none }
+  }))
+}
+
+fn Server.seems_nested(self, item: Item) -> Bool {
+  @files[item.target].sort is :list | :eventfd
+    and @sort_at(item.number) == :list
+    and @numbers.any((number, file) => file == item.list and number != item.number)
+}
+
 // Whether the loop would hear the file, if no entry's number had gone to a look-alike.
-fn Server.seems_to_hear(self, file: Size) -> Bool {
-  var lists = Set.of([@numbers[3]])
+fn Server.seems_to_hear(self, file: Size, is_named: Bool) -> Bool {
+  var lists = @seeming_loops(is_named)
   for _ in 0..@numbers.size {
     for item in @items {
-      if lists.has(item.list) and @looks_nested(item) and @sort_at(item.number) == :list {
+      if lists.has(item.list) and item.events == input and @seems_nested(item) {
         lists.add(@numbers[item.number])
       }
     }
@@ -116,89 +132,178 @@ fn Server.is_disguised(self, item: Item) -> Bool {
     and @files[file].inode == @files[item.target].inode
 }
 
-fn inspect(server: Server) -> Round {
-  with Proc = FakeProc([server]) {
-    var inspector = Inspector(42, [3], 1)
-    inspector.next()
-  }
+// The entries that /proc shows, each with a descriptor of its list.
+fn Server.entries(self) -> List<(Int, Item)> {
+  @numbers.entry_list().flat_map(list => {
+    @items.filter(item => item.list == list.value).map(item => (list.key, item))
+  })
 }
 
-fn check_entries(server: Server, round: Round) {
+// Returns the entry that the list at `list` has for the same file, number and data as `like`.
+fn Server.entry_like(self, list: Int, like: Item) -> Item? {
+  key = (try @numbers.get(list), like.target, like.number, like.token)
+  @items.first_where(item => (item.list, item.target, item.number, item.token) == key)
+}
+
+// Whether the same list has another entry that /proc shows with the same number and inode.
+fn Server.has_twin(self, item: Item) -> Bool {
+  @items.any(other => {
+    (other.list, other.number) == (item.list, item.number)
+      and other.target != item.target
+      and @files[other.target].inode == @files[item.target].inode
+  })
+}
+
+// A list that has lost its number may have no descriptor left, and hold any connection.
+fn Server.shows_a_lost_list(self) -> Bool {
+  @items.any(item => {
+    @looks_nested(item)
+      and @is_stale(item)
+      and not @is_disguised(item)
+      and @is_open(item.list)
+      and @wakes_the_loop(item.list)
+  })
+}
+
+// Whether nothing that /proc shows could be hearing the socket.
+fn Server.has_plainly_forgotten(self, socket: Size, is_named: Bool) -> Bool {
+  if is_named and not @items.any(item => item.list == @numbers[3] and @looks_nested(item)) {
+    return true
+  }
+
+  @entries().all(((list, item)) => {
+    is_suspect = @is_stale(item) or @has_twin(item) or item.number == list
+    not (item.target == socket and item.events == input)
+      and not (@looks_nested(item) and is_suspect)
+  })
+}
+
+fn is_for(registration: Registration, list: Int, item: Item) -> Bool {
+  (registration.list, registration.number, registration.token) == (list, item.number, item.token)
+}
+
+// Whether the entry was there in each of `window`, and passed the test in each.
+fn was_always(window: [Server], list: Int, like: Item, holds: fn(Server, Item) -> Bool) -> Bool {
+  window.all(server => server.entry_like(list, like) is some(item) and holds(server, item))
+}
+
+// `window` has the server as it was at each of the required samples, and `round` is the last one's.
+fn check_entries(window: [Server], round: Round) {
+  now = window[window.size - 1]
   unsure = registrations.uncertain_matches(round.sample)
-  var stale_count = 0, disarmed_count = 0
-  for list, file in server.numbers {
-    for item in server.items.filter(item => item.list == file) {
-      key = (list, item.number, item.token)
-      stale = round.findings.first_where(finding => {
-        finding.problem is :stale(entry, _) and (entry.list, entry.number, entry.token) == key
-      })
+  var count = 0
+  for (list, like) in now.entries() {
+    stale = round.findings.filter(finding => {
+      finding.problem is :stale(entry, _) and is_for(entry, list, like)
+    })
 
-      if stale is some(finding) {
-        stale_count += 1
-        expect server.is_stale(item) or finding.doubt is not none
-      } else if server.is_stale(item) {
-        // Either end of a pipe is that pipe.
-        is_pipe = server.files[item.target].sort is :pipe_reader | :pipe_writer
-        expect server.is_disguised(item)
-        expect is_pipe or unsure.any(entry => (entry.list, entry.number, entry.token) == key)
+    fired = round.findings.filter(finding => {
+      finding.problem is :disarmed(entry) and is_for(entry, list, like)
+    })
+
+    count += stale.size + fired.size
+    expect fired.size == Int(was_always(window, list, like, (_, item) => item.events == disarmed))
+
+    // A list can't hold itself, and of two twins at most one is current.
+    looks_stale = was_always(window, list, like, (server, item) => {
+      (server.is_stale(item) and not server.is_disguised(item))
+        or item.number == list
+        or server.has_twin(item)
+    })
+
+    expect stale.size == Int(looks_stale)
+    if stale.any(finding => finding.doubt is none) {
+      expect was_always(window, list, like, (server, item) => server.is_stale(item))
+    }
+
+    match now.files[like.target].sort {
+      :socket => expect (stale + fired).all(finding => finding.doubt is none)
+      :list | :eventfd => {
+        expect (stale + fired).all(finding => finding.doubt is not none)
+        if now.is_disguised(like) and like.number != list {
+          expect unsure.any(entry => is_for(entry, list, like))
+        }
       }
-
-      is_disarmed = round.findings.any(finding => {
-        finding.problem is :disarmed(entry) and (entry.list, entry.number, entry.token) == key
-      })
-
-      expect is_disarmed == (item.events == disarmed)
-      if is_disarmed { disarmed_count += 1 }
+      else => {}  // Either end of a pipe is that pipe.
     }
   }
 
-  expect round.findings.count(finding => finding.problem is :stale(_, _)) == stale_count
-  expect round.findings.count(finding => finding.problem is :disarmed(_)) == disarmed_count
+  expect round.findings.count(finding => finding.problem is not :forgotten(_, _)) == count
 }
 
-fn check_channels(server: Server, round: Round) {
-  // A list that has lost its number may have no descriptor left, and hold any connection.
-  shows_a_lost_list = server.items.any(item => {
-    server.looks_nested(item)
-      and server.is_stale(item)
-      and not server.is_disguised(item)
-      and server.is_open(item.list)
-      and server.wakes_the_loop(item.list)
-  })
-
-  for number, file in server.numbers {
+fn check_channels(window: [Server], is_named: Bool, round: Round) {
+  now = window[window.size - 1]
+  for _, file in now.numbers {
     forgotten = round.findings.filter(finding => {
-      finding.problem is :forgotten(descriptor, _) and server.numbers[descriptor.number] == file
+      finding.problem is :forgotten(descriptor, _) and now.numbers[descriptor.number] == file
     })
 
-    match server.files[file].sort {
+    is_certain = forgotten.any(finding => finding.doubt is none)
+    match now.files[file].sort {
       :socket | :pipe_reader => expect forgotten.size <= 1
-      :eventfd => expect forgotten.all(finding => finding.doubt is not none)
+      :eventfd => expect not is_certain
       else => expect forgotten.is_empty()
     }
 
-    if server.hears(file) or shows_a_lost_list {
-      expect forgotten.all(finding => finding.doubt is not none)
+    for server in window {
+      if not server.is_open(file) { expect forgotten.is_empty() }
+      if server.hears(file) or server.shows_a_lost_list() { expect not is_certain }
+
+      // If the loops aren't named, the server may wait on any of its lists.
+      if not is_named and is_certain {
+        expect not server.entries().any(((_, item)) => item.target == file and item.events == input)
+      }
     }
 
-    if server.sort_at(number) != :socket { continue }
-    if server.seems_to_hear(file) {
-      expect forgotten.is_empty()
-    } else {
-      is_disarmed = round.findings.any(finding => {
-        finding.problem is :disarmed(entry) and entry.token == u64(file)
-      })
+    if now.files[file].sort is not :socket { continue }
+    seems_forgotten = window.all(server => {
+      server.is_open(file)
+        and not server.seems_to_hear(file, is_named)
+        and not server.entries().any(((_, item)) => item.target == file and item.events == disarmed)
+    })
 
-      expect is_disarmed or not forgotten.is_empty()
+    expect forgotten.size == Int(seems_forgotten)
+    if seems_forgotten and window.all(server => server.has_plainly_forgotten(file, is_named)) {
+      expect is_certain
+    }
+  }
+}
+
+// Samples the server once at each of `moments`.
+fn check_inspection(moments: List<Server>, is_named: Bool, required: Required) {
+  with Proc = FakeProc(moments) {
+    var inspector = Inspector(42, if is_named { [3] } else { [] }, required)
+    for taken in 1..=moments.size {
+      round = inspector.next()
+      if taken < required {
+        expect round.findings.is_empty()
+      } else {
+        check_entries(moments[taken - required..taken], round)
+        check_channels(moments[taken - required..taken], is_named, round)
+      }
     }
   }
 }
 
 test "the findings agree with what the kernel knows, after each step" (steps: List<Step>) {
-  for done in 0..=steps.size {
-    server = server_after(steps[..done])
-    round = inspect(server)
-    check_entries(server, round)
-    check_channels(server, round)
+  moments = List.filled_by(steps.size + 1, done => server_after(steps[..done]))
+  check_inspection(moments, each(true, false), 1)
+}
+
+type Several = Int where 2 <= it <= 5
+
+// The server takes any number of steps between two samples.
+test "over several samples, the findings are what stayed wrong" (
+  pauses: List<List<Step>>,
+  required: Several,
+) {
+  var moments = List<Server>(), server = server_after([])
+  for steps in pauses {
+    for step in steps { server.apply(step) }
+    moments.push(server)
   }
+
+  // It then stays as it is, for long enough that all that's wrong is confirmed.
+  moments.grow_by(required, server)
+  check_inspection(moments, each(true, false), required)
 }

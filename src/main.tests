@@ -125,6 +125,14 @@ test "an entry stays stale while other objects come and go at its number" {
   expect run("42 -n 3", [closed, reused, closed]).code == 1
 }
 
+test "a stale entry with new data was registered anew in between" {
+  var first = healthy(), second = healthy()
+  first.close(4)
+  second.register(3, 4, token: 1)
+  second.close(4)
+  expect run("42 -n 2", [first, second]).code == 0
+}
+
 test "samples are an interval apart" {
   start = Clock.monotonic()
   expect run("42 -n 3 -i 1m", List.filled(3, healthy())).code == 0
