@@ -10,11 +10,34 @@ pub fn owner(sample: Sample, registration: Registration) -> Descriptor? {
   if is_same { holder } else { none }
 }
 
+// Whether the registration's number is closed, or is plainly another object's.
+pub spec fn has_lost_number(sample: Sample, registration: Registration) -> Bool {
+  sample.descriptors.get(registration.number)?.identity != registration.identity
+    or registration.number == registration.list
+}
+
+// Whether two of its list's entries have its number and identity.
+pub spec fn is_twin(sample: Sample, registration: Registration) -> Bool {
+  count_in(sample.entries, slot_of(registration)) >= 2
+}
+
+pub spec fn is_stale(sample: Sample, registration: Registration) -> Bool {
+  has_lost_number(sample, registration) or is_twin(sample, registration)
+}
+
+pub spec fn has_look_alike(sample: Sample, identity: Identity) -> Bool {
+  any _, descriptor in sample.descriptors {
+    not descriptor.kind.is_distinct and descriptor.identity == identity
+  }
+}
+
 // Returns the identities that may stand for more than one object.
 fn look_alikes(sample: Sample) -> Set<Identity> {
   claim every _, descriptor in sample.descriptors {
     descriptor.kind.is_distinct or result.has(descriptor.identity)
   }
+
+  claim every identity in result { has_look_alike(sample, identity) }
 
   var identities = Set<Identity>()
   for _, descriptor in sample.descriptors {
@@ -27,6 +50,9 @@ fn look_alikes(sample: Sample) -> Set<Identity> {
 data Slot { list: Int, number: Int, identity: Identity }
 
 fn slot_of(registration: Registration) -> Slot {
+  claim result.list == registration.list and result.number == registration.number
+  claim result.identity == registration.identity
+
   Slot { list: registration.list, number: registration.number, identity: registration.identity }
 }
 
@@ -37,10 +63,23 @@ fn fate_of(sample: Sample, registration: Registration, has_twin: Bool) -> Fate? 
   if has_twin { :shared } else { none }
 }
 
+spec fn count_in(entries: [Entry], slot: Slot) -> Int {
+  entries.count(entry => slot_of(entry.registration) == slot)
+}
+
 // Returns the slots that more than one entry has.
 fn twin_slots(sample: Sample) -> Set<Slot> {
+  claim every registration: Registration {
+    result.has(slot_of(registration)) == is_twin(sample, registration)
+  }
+
   var seen = Set<Slot>(), twins = Set<Slot>()
-  for entry in sample.entries {
+  for at, entry in sample.entries {
+    invariant every slot: Slot {
+      seen.has(slot) == (count_in(sample.entries[..at], slot) >= 1)
+        and twins.has(slot) == (count_in(sample.entries[..at], slot) >= 2)
+    }
+
     slot = slot_of(entry.registration)
     if not seen.add(slot) { twins.add(slot) }
   }
@@ -49,10 +88,31 @@ fn twin_slots(sample: Sample) -> Set<Slot> {
 }
 
 pub fn stale_entries(sample: Sample) -> List<Entry> {
+  claim result == sample.entries.filter(entry => is_stale(sample, entry.registration))
+
   twins = twin_slots(sample)
   sample.entries.filter(entry => {
     fate_of(sample, entry.registration, twins.has(slot_of(entry.registration))) is not none
   })
+}
+
+spec fn has_fate(sample: Sample, registration: Registration, fate: Fate) -> Bool {
+  holder = sample.descriptors.get(registration.number)
+  match fate {
+    :closed => holder is none
+    :reused(newcomer) => holder == newcomer and has_lost_number(sample, registration)
+    :shared => is_twin(sample, registration) and not has_lost_number(sample, registration)
+  }
+}
+
+pub spec fn is_true_of(sample: Sample, entry: Entry, finding: Finding) -> Bool {
+  registration = entry.registration
+  is_unclear = is_twin(sample, registration) or has_look_alike(sample, registration.identity)
+  (finding.doubt is not none) == is_unclear and match finding.problem {
+    :disarmed(found) => found == registration and entry.is_disarmed()
+    :stale(found, fate) => found == registration and has_fate(sample, registration, fate)
+    :forgotten(_, _) => false
+  }
 }
 
 // Returns what's wrong with the entries in this one sample.
@@ -82,6 +142,26 @@ pub fn suspects(sample: Sample) -> List<Finding> {
         finding.doubt is not none
       }
     }
+  }
+
+  // Each entry that's disarmed or stale is found.
+  claim every entry in sample.entries {
+    if entry.is_disarmed() {
+      any finding in result { finding.problem == :disarmed(entry.registration) }
+    }
+  }
+
+  claim every entry in sample.entries {
+    if is_stale(sample, entry.registration) {
+      any finding in result {
+        finding.problem is :stale(found, _) and found == entry.registration
+      }
+    }
+  }
+
+  // No other is, and a finding is certain unless the entry has a twin or a look-alike.
+  claim every finding in result {
+    any entry in sample.entries { is_true_of(sample, entry, finding) }
   }
 
   unclear = look_alikes(sample)
@@ -115,6 +195,14 @@ fn is_uncertain_match(entry: Entry, descriptor: Descriptor) -> Bool {
 
 // Returns the registrations that seem right, but whose number alone ties them to a descriptor.
 pub fn uncertain_matches(sample: Sample) -> List<Registration> {
+  // No entry is silently taken for a look-alike's.
+  claim every entry in sample.entries {
+    if sample.descriptors.get(entry.registration.number) is some(holder)
+        and holder.kind is not :socket | :pipe | :serial_line | :file | :folder {
+      has_lost_number(sample, entry.registration) or result.has(entry.registration)
+    }
+  }
+
   sample.entries.filter_map(entry => {
     descriptor = try owner(sample, entry.registration)
     if is_uncertain_match(entry, descriptor) { entry.registration } else { none }

@@ -49,6 +49,10 @@ const all_flags: u32 = 0xf000_0000  // EPOLLET, EPOLLONESHOT, EPOLLWAKEUP and EP
 // When a one-time entry fires, the kernel clears its events and keeps its flags. An armed entry
 // always has some events, since the kernel adds EPOLLERR and EPOLLHUP to what's asked for.
 pub fn Entry.is_disarmed(self) -> Bool {
+  // EPOLLONESHOT is bit 30, and the events are in the 28 bits below the flags.
+  claim result == (@events / 0x4000_0000 % 2 == 1 and @events % 0x1000_0000 == 0)
+  claim not (result and @wants_input())
+
   (@events & one_shot_flag) != 0 and (@events & ~all_flags) == 0
 }
 
