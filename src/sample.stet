@@ -56,7 +56,11 @@ pub fn Entry.is_disarmed(self) -> Bool {
   (@events & one_shot_flag) != 0 and (@events & ~all_flags) == 0
 }
 
-pub fn Entry.wants_input(self) -> Bool { (@events & input_events) != 0 }
+pub fn Entry.wants_input(self) -> Bool {
+  claim result == (@events % 2 == 1 or @events / 0x40 % 2 == 1)
+
+  (@events & input_events) != 0
+}
 
 pub type Protocol = tcp | udp
 pub type SocketState = listening | connecting | connected | peer_closed | closing | unconnected
@@ -86,6 +90,10 @@ pub fn Sample.socket_of(self, descriptor: Descriptor) -> read Socket? {
 
 // Returns the numbers of the descriptors that are epoll lists.
 pub fn Sample.lists(self) -> List<Int> {
+  claim every number: Int {
+    result.has(number) == (@descriptors.get(number)?.kind == :list)
+  }
+
   @descriptors.filter_map((number, descriptor) => if descriptor.kind is :list {
     number
   } else {
