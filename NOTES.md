@@ -33,7 +33,8 @@
 - Descriptors 0 to 2, and copies of them, aren't called forgotten, unless they're TCP or UDP sockets
   or notifiers.
 - A channel with several descriptors is reported once, under the lowest. It's heard if any entry
-  hears it, even a stale one.
+  hears it, even a stale one. But /proc doesn't show the copies of a timer, a signalfd or a file
+  watch, so each counts by itself, and no notifier or pseudo-terminal is heard through a stale entry.
 - A channel whose entry is disarmed is reported as that, and not also as forgotten.
 - A disarmed or stale entry whose data has changed was registered anew, so its count starts again.
 - A stale entry keeps its count while its number is closed and reused. A forgotten socket, pipe or

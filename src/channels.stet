@@ -1,8 +1,19 @@
 // Finds the channels that nobody listens to.
-import ./finding { Cause, Doubt, Finding, Object, object_of }
+import ./finding { Cause, Doubt, Finding }
 import ./nesting { Reach }
 import ./registrations
 import ./sample { Descriptor, Entry, Identity, Sample }
+
+// A channel, as well as one sample can tell it from others. A serial shows which descriptors are
+// copies, but it's reused too soon to follow a channel to the next sample, as `finding.Object`
+// does.
+type Channel = distinct(Identity) | numbered(Identity, serial: Int) | look_alike(Descriptor)
+
+fn channel_of(descriptor: Descriptor) -> Channel {
+  if descriptor.kind.is_distinct { return :distinct(descriptor.identity) }
+  serial = descriptor.serial else return :look_alike(descriptor)
+  :numbered(descriptor.identity, serial)
+}
 
 // What an entry does for its object, from the least to the most.
 type Hearing = muted | cut_off | disarmed | heard
@@ -15,31 +26,31 @@ fn hearing_of(entry: Entry, reach: Reach) -> Hearing {
 
 // An entry hears its object through whichever descriptor has it now, even if the entry is stale.
 // Returns none for an entry on a pipe's writing end, which has the same identity as the other end.
-fn object_heard_by(sample: Sample, entry: Entry) -> Object? {
+fn channel_heard_by(sample: Sample, entry: Entry) -> Channel? {
   owner = registrations.owner(sample, entry.registration)
     else return :distinct(entry.registration.identity)
-  if owner.can_read { object_of(owner) } else { none }
+  if owner.can_read { channel_of(owner) } else { none }
 }
 
 // `writing_ends` has the pipes whose entries we've taken to be for their writing end.
-data Listeners { best: Map<Object, Hearing> = Map(), writing_ends: Set<Identity> = Set() }
+data Listeners { best: Map<Channel, Hearing> = Map(), writing_ends: Set<Identity> = Set() }
 
 fn listeners_in(sample: Sample, reach: Reach) -> Listeners {
   claim every entry in sample.entries {
-    if object_heard_by(sample, entry) is some(object) {
-      result.best.get(object) is some(best) and Int(best) >= Int(hearing_of(entry, reach))
+    if channel_heard_by(sample, entry) is some(channel) {
+      result.best.get(channel) is some(best) and Int(best) >= Int(hearing_of(entry, reach))
     }
   }
 
-  claim every object, _ in result.best {
-    any entry in sample.entries { object_heard_by(sample, entry) == object }
+  claim every channel, _ in result.best {
+    any entry in sample.entries { channel_heard_by(sample, entry) == channel }
   }
 
   var listeners = Listeners {}
   for entry in sample.entries {
     hearing = hearing_of(entry, reach)
-    if object_heard_by(sample, entry) is some(object) {
-      edit best = listeners.best.get_or_insert(object, hearing)
+    if channel_heard_by(sample, entry) is some(channel) {
+      edit best = listeners.best.get_or_insert(channel, hearing)
       if Int(hearing) > Int(best) { best = hearing }
     } else {
       listeners.writing_ends.add(entry.registration.identity)
@@ -79,7 +90,7 @@ fn doubt_about(descriptor: Descriptor, cause: Cause, reach: Reach, listeners: Li
 fn check(sample: Sample, reach: Reach, listeners: Listeners, descriptor: Descriptor) -> Finding? {
   if not descriptor.kind.is_channel or not descriptor.can_read { return none }
   if is_standard_stream(sample, descriptor) { return none }
-  cause = try cause_of(listeners.best.get(object_of(descriptor)))
+  cause = try cause_of(listeners.best.get(channel_of(descriptor)))
   doubt = doubt_about(descriptor, cause, reach, listeners)
   Finding { problem: :forgotten(descriptor, cause), doubt }
 }
@@ -117,10 +128,10 @@ pub fn suspects(sample: Sample, reach: Reach) -> List<Finding> {
   }
 
   listeners = listeners_in(sample, reach)
-  var found = List<Finding>(), done = Set<Object>()
+  var found = List<Finding>(), done = Set<Channel>()
   for _, descriptor in sample.descriptors {
-    invariant every object in done {
-      if object is :distinct(identity) {
+    invariant every channel in done {
+      if channel is :distinct(identity) {
         any finding in found { finding.identity() == identity }
       }
     }
@@ -128,11 +139,11 @@ pub fn suspects(sample: Sample, reach: Reach) -> List<Finding> {
     invariant every number, other in sample.descriptors {
       _rest.has(number)
         or check(sample, reach, listeners, other) is none
-        or done.has(object_of(other))
+        or done.has(channel_of(other))
     }
 
     finding = check(sample, reach, listeners, descriptor) else continue
-    if done.add(object_of(descriptor)) { found.push(finding) }
+    if done.add(channel_of(descriptor)) { found.push(finding) }
   }
 
   found

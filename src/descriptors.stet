@@ -48,6 +48,11 @@ fn kind_of(stat: Stat, info: fdinfo.Info) -> Kind {
   }
 }
 
+// Only a pseudo-terminal's master prints its index. At the other end, it's the minor number.
+fn serial_of(stat: Stat, info: fdinfo.Info) -> Int? {
+  if stat.kind is :char_device and stat.driver is 136..=143 { stat.unit } else { info.serial }
+}
+
 // A list names an object by its file system's own numbers, as fdinfo and mountinfo do. Stat gives
 // other ones on Btrfs and overlayfs, so it only fills in what those two lack.
 fn identity_of(stat: Stat?, info: fdinfo.Info, mounts: Map<Int, Device>) -> Identity? {
@@ -69,7 +74,7 @@ fn read_one(pid: Pid, number: Int, mounts: Map<Int, Device>) -> (Descriptor, Lis
     identity: identity_of(first, info, mounts) else panic("stat gives both numbers"),
     kind: kind_of(first, info),
     can_read: info.access is :read_only | :read_write,
-    serial: info.serial,
+    serial: serial_of(first, info),
   }
 
   (descriptor, info.entries)

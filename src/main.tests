@@ -205,6 +205,17 @@ test "a forgotten notifier is uncertain" {
   expect findings_on(server) == ["forgotten: descriptor 5: no list has it (eventfd) {look_alike}"]
 }
 
+test "an eventfd's copies are one channel" {
+  var server = healthy()
+  server.open(5, :eventfd)
+  server.duplicate(5, 6)
+  expect findings_on(server) == ["forgotten: descriptor 5: no list has it (eventfd) {look_alike}"]
+  server.register(3, each(5, 6))
+  expect findings_on(server).is_empty()
+  server.open(7, :eventfd)
+  expect findings_on(server) == ["forgotten: descriptor 7: no list has it (eventfd) {look_alike}"]
+}
+
 test "new connections or eventfds at one number don't add up" {
   var server = healthy(), moments = List<Server>()
   for _ in 0..3 {

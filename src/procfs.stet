@@ -10,8 +10,9 @@ pub type Folder = descriptors | threads
 pub type SocketTable = tcp | tcp6 | udp | udp6 | unix
 pub type File = status | mounts | descriptor(Int) | sockets(SocketTable)
 
-// What stat says of the object behind a descriptor. `driver` is a device file's major number.
-pub data Stat { kind: FileKind, identity: Identity, driver: Int = 0 }
+// What stat says of the object behind a descriptor. `driver` and `unit` are a device file's major
+// and minor numbers.
+pub data Stat { kind: FileKind, identity: Identity, driver: Int = 0, unit: Int = 0 }
 
 pub port Proc {
   list(pid: Pid, folder: Folder) within forever -> ok(List<Text>) | failed(io.Error)
@@ -61,7 +62,7 @@ Linux is Proc {
     link: Path = "/proc/{pid}/fd/{number}"
     found = try file_details.metadata(link.any_links(), follow: true)
     identity = Identity { device: split_device(found.device), inode: u64.wrap(found.inode) }
-    Stat { kind: found.kind, identity, driver: found.major }
+    Stat { kind: found.kind, identity, driver: found.major, unit: found.minor }
   }
 }
 

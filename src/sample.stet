@@ -26,8 +26,8 @@ pub table Kind    | label: Str        | is_channel: Bool | is_distinct: Bool {
   other           | "other object"    | false            | false
 }
 
-// `serial` is an eventfd's id or a pseudo-terminal's index. It tells such objects apart from one
-// sample to the next, but a list's entries don't give it.
+// `serial` is an eventfd's id or a pseudo-terminal's index. It tells apart such objects that are
+// open together, but it's soon reused, and a list's entries don't give it.
 pub data Descriptor {
   number: Int,
   identity: Identity,

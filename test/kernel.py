@@ -124,6 +124,13 @@ class Case(unittest.TestCase):
         self.addCleanup(os.close, number)
         self.expect(f"^forgotten: descriptor {number}: .*eventfd.*uncertain")
 
+    def test_a_copy_of_a_heard_eventfd_or_terminal_is_not_forgotten(self):
+        for number in os.eventfd(0), *os.openpty():
+            self.addCleanup(os.close, number)
+            self.addCleanup(os.close, os.dup(number))
+            self.loop.register(number, select.EPOLLIN)
+        self.expect()
+
     def test_a_connection_is_heard_through_a_nested_list(self):
         end, _ = self.heard_pair()
         inner = self.keep(select.epoll())
