@@ -1,6 +1,6 @@
 // Finds the channels that nobody listens to.
 import ./finding { Cause, Doubt, Finding }
-import ./nesting { Reach }
+import ./nesting { Reach, is_heard, may_be_heard, may_have_lost_a_list }
 import ./registrations
 import ./sample { Descriptor, Entry, Identity, Sample }
 
@@ -32,8 +32,9 @@ fn channel_heard_by(sample: Sample, entry: Entry) -> Channel? {
   if owner.can_read { channel_of(owner) } else { none }
 }
 
-// `writing_ends` has the pipes whose entries we've taken to be for their writing end.
-data Listeners { best: Map<Channel, Hearing> = Map(), writing_ends: Set<Identity> = Set() }
+// `unclear` has the identities with an entry that we've taken to be for something else, such as a
+// pipe's writing end.
+data Listeners { best: Map<Channel, Hearing> = Map(), unclear: Set<Identity> = Set() }
 
 fn listeners_in(sample: Sample, reach: Reach) -> Listeners {
   claim every entry in sample.entries {
@@ -42,19 +43,28 @@ fn listeners_in(sample: Sample, reach: Reach) -> Listeners {
     }
   }
 
-  claim every channel, _ in result.best {
-    any entry in sample.entries { channel_heard_by(sample, entry) == channel }
+  claim every channel, best in result.best {
+    any entry in sample.entries {
+      channel_heard_by(sample, entry) == channel and hearing_of(entry, reach) == best
+    }
+  }
+
+  claim every identity: Identity {
+    result.unclear.has(identity) == any entry in sample.entries {
+      entry.registration.identity == identity
+        and channel_heard_by(sample, entry) != :distinct(identity)
+    }
   }
 
   var listeners = Listeners {}
   for entry in sample.entries {
     hearing = hearing_of(entry, reach)
-    if channel_heard_by(sample, entry) is some(channel) {
-      edit best = listeners.best.get_or_insert(channel, hearing)
-      if Int(hearing) > Int(best) { best = hearing }
-    } else {
-      listeners.writing_ends.add(entry.registration.identity)
-    }
+    identity = entry.registration.identity
+    heard = channel_heard_by(sample, entry)
+    if heard != :distinct(identity) { listeners.unclear.add(identity) }
+    channel = heard else continue
+    edit best = listeners.best.get_or_insert(channel, hearing)
+    if Int(hearing) > Int(best) { best = hearing }
   }
 
   listeners
@@ -63,6 +73,12 @@ fn listeners_in(sample: Sample, reach: Reach) -> Listeners {
 // A server inherits these from a shell or a service manager, and seldom reads them. But a daemon
 // that has closed them gets those numbers back for its connections.
 fn is_standard_stream(sample: Sample, descriptor: Descriptor) -> Bool {
+  claim if result {
+    any number in 0..3 {
+      sample.descriptors.get(number)?.identity == descriptor.identity
+    }
+  }
+
   if sample.socket_of(descriptor) is some(:internet(_)) { return false }
   descriptor.kind is :socket | :pipe | :serial_line | :pseudo_terminal
     and [0, 1, 2].any(number => sample.descriptors.get(number)?.identity == descriptor.identity)
@@ -77,7 +93,7 @@ table cause_of(best: Hearing?) -> Cause? {
 }
 
 fn doubt_about(descriptor: Descriptor, cause: Cause, reach: Reach, listeners: Listeners) -> Doubt? {
-  if not descriptor.kind.is_distinct or listeners.writing_ends.has(descriptor.identity) {
+  if not descriptor.kind.is_distinct or listeners.unclear.has(descriptor.identity) {
     return :look_alike
   }
 
@@ -95,8 +111,49 @@ fn check(sample: Sample, reach: Reach, listeners: Listeners, descriptor: Descrip
   Finding { problem: :forgotten(descriptor, cause), doubt }
 }
 
+// Whether the sample shows that two descriptors are for one channel.
+pub spec fn is_same_channel(a: Descriptor, b: Descriptor) -> Bool {
+  a.identity == b.identity
+    and a.kind.is_distinct == b.kind.is_distinct
+    and (a.kind.is_distinct or a == b or (a.serial is not none and a.serial == b.serial))
+}
+
+// Whether the entry is for the channel, under this descriptor, a copy, or a number that it once
+// had.
+pub spec fn is_for(sample: Sample, entry: Entry, channel: Descriptor) -> Bool {
+  if registrations.has_lost_number(sample, entry.registration) {
+    return channel.kind.is_distinct and channel.identity == entry.registration.identity
+  }
+
+  sample.descriptors.get(entry.registration.number) is some(holder)
+    and holder.can_read
+    and is_same_channel(holder, channel)
+}
+
+// Whether it's a connection that no loop hears. One with a disarmed entry is reported as that.
+pub spec fn is_forgotten(sample: Sample, loops: [Int], channel: Descriptor) -> Bool {
+  channel.kind is not :list | :file | :folder | :device | :other
+    and channel.can_read
+    and not is_standard_stream(sample, channel)
+    and every entry in sample.entries {
+      if is_for(sample, entry, channel) {
+        not entry.is_disarmed()
+          and not (entry.wants_input() and is_heard(sample, loops, entry.registration.list))
+      }
+    }
+}
+
+// Whether anything could be hearing the channel, whatever the entries' numbers once meant.
+pub spec fn may_be_listened_to(sample: Sample, loops: [Int], channel: Descriptor) -> Bool {
+  may_have_lost_a_list(sample, loops) or any entry in sample.entries {
+    entry.registration.identity == channel.identity
+      and entry.wants_input()
+      and may_be_heard(sample, loops, entry.registration.list)
+  }
+}
+
 // Returns the channels that are unheard in this one sample, each under its first descriptor.
-pub fn suspects(sample: Sample, reach: Reach) -> List<Finding> {
+pub fn suspects(sample: Sample, loops: [Int]) -> List<Finding> {
   // An ordinary file is never forgotten, and only what has an identity of its own certainly is.
   claim every finding in result {
     finding.problem is :forgotten(descriptor, _)
@@ -112,7 +169,7 @@ pub fn suspects(sample: Sample, reach: Reach) -> List<Finding> {
           and sample.descriptors.get(entry.registration.number) == descriptor {
         entry.registration.identity != descriptor.identity
           or not entry.wants_input()
-          or not reach.lists.has(entry.registration.list)
+          or not is_heard(sample, loops, entry.registration.list)
       }
     }
   }
@@ -127,12 +184,46 @@ pub fn suspects(sample: Sample, reach: Reach) -> List<Finding> {
     }
   }
 
+  // Just the forgotten channels are reported.
+  claim every finding in result {
+    finding.problem is :forgotten(channel, _)
+      and sample.descriptors.values().has(channel)
+      and is_forgotten(sample, loops, channel)
+  }
+
+  claim every _, channel in sample.descriptors {
+    if is_forgotten(sample, loops, channel) {
+      any finding in result {
+        finding.problem is :forgotten(found, _) and is_same_channel(found, channel)
+      }
+    }
+  }
+
+  // No channel that could be heard is certainly forgotten.
+  claim every finding in result {
+    if finding.problem is :forgotten(channel, _) and may_be_listened_to(sample, loops, channel) {
+      finding.doubt is not none
+    }
+  }
+
+  // One that can't be is certain, if it has an identity of its own and all its entries are for it.
+  claim every finding in result {
+    if finding.problem is :forgotten(channel, _) and finding.doubt is not none {
+      may_be_listened_to(sample, loops, channel)
+        or not channel.kind.is_distinct
+        or any entry in sample.entries {
+          entry.registration.identity == channel.identity and not is_for(sample, entry, channel)
+        }
+    }
+  }
+
+  reach = nesting.reach(sample, loops)
   listeners = listeners_in(sample, reach)
   var found = List<Finding>(), done = Set<Channel>()
   for _, descriptor in sample.descriptors {
     invariant every channel in done {
-      if channel is :distinct(identity) {
-        any finding in found { finding.identity() == identity }
+      any finding in found {
+        finding.problem is :forgotten(first, _) and channel_of(first) == channel
       }
     }
 

@@ -2,7 +2,6 @@
 import ./channels
 import ./finding { Finding }
 import ./history { History }
-import ./nesting
 import ./process { Process }
 import ./procfs { Pid }
 import ./registrations
@@ -28,7 +27,7 @@ pub fn Inspector.new(pid: Pid, take loops: List<Int>, required: Required) -> Ins
 
 // Returns what's wrong in one sample.
 pub fn suspects(sample: Sample, loops: [Int]) -> List<Finding> {
-  channels.suspects(sample, nesting.reach(sample, loops)) + registrations.suspects(sample)
+  channels.suspects(sample, loops) + registrations.suspects(sample)
 }
 
 pub fn Inspector.next(edit self) -> Round {

@@ -15,6 +15,13 @@ pub spec fn is_nesting(sample: Sample, entry: Entry) -> Bool {
     and sample.descriptors.get(entry.registration.number)?.kind == :list
 }
 
+// Whether the entry is for input, from something that /proc shows just as it shows a list.
+pub spec fn may_be_nesting(sample: Sample, entry: Entry) -> Bool {
+  entry.wants_input()
+    and sample.descriptors.get(entry.registration.list) is some(outer)
+    and outer.identity == entry.registration.identity
+}
+
 // Whether the user named the list, or else named none and it's inside no other.
 pub spec fn is_loop(sample: Sample, loops: [Int], list: Int) -> Bool {
   if not loops.is_empty() { return loops.has(list) }
@@ -41,6 +48,23 @@ pub spec fn is_heard_within(sample: Sample, loops: [Int], list: Int, levels: Int
 // Whether a loop hears the list, going by the entries' numbers.
 pub spec fn is_heard(sample: Sample, loops: [Int], list: Int) -> Bool {
   any depth: Depth { is_heard_within(sample, loops, list, depth.levels) }
+}
+
+// Whether the server could be hearing the list, whatever the entries' numbers once meant. It may
+// wait on any list if none was named, and a loop's entry for a look-alike may lead to any.
+pub spec fn may_be_heard(sample: Sample, loops: [Int], list: Int) -> Bool {
+  loops.is_empty() or loops.has(list) or any entry in sample.entries {
+    loops.has(entry.registration.list) and may_be_nesting(sample, entry)
+  }
+}
+
+// Whether the server could be hearing a list that has visibly lost its number.
+pub spec fn may_have_lost_a_list(sample: Sample, loops: [Int]) -> Bool {
+  any entry in sample.entries {
+    may_be_nesting(sample, entry)
+      and registrations.is_stale(sample, entry.registration)
+      and may_be_heard(sample, loops, entry.registration.list)
+  }
 }
 
 spec fn link_of(entry: Entry) -> Link {
@@ -71,13 +95,15 @@ pub fn links(sample: Sample) -> List<Link> {
 // Every list has the same identity, so the outer one shows what an inner one's would be. Such an
 // entry may be for any list at all, whatever its number means now.
 fn may_hear_a_list(sample: Sample, entry: Entry) -> Bool {
+  claim result == may_be_nesting(sample, entry)
+
   registration = entry.registration
   is_live(entry) and sample.descriptors.get(registration.list)?.identity == registration.identity
 }
 
 // - `lists`: the lists whose events get to a loop, going by the entries' numbers.
 // - `is_guessed`: the user didn't say which lists the server waits on.
-// - `may_hear_others`: one of `lists` has a live entry that may really be for some other list,
+// - `may_hear_others`: a named loop has a live entry that may really be for some other list,
 //   which has lost that number to a look-alike.
 // - `may_miss_a_list`: a list that may be heard has a live entry that's stale, and may be for a
 //   list. Such a list still works, but we can't read it or can't tell which it is.
@@ -171,11 +197,21 @@ fn heard_lists(sample: Sample, loops: [Int]) -> Set<Int> {
 
 pub fn reach(sample: Sample, loops: [Int]) -> Reach {
   claim every list: Int { result.lists.has(list) == is_heard(sample, loops, list) }
+  claim result.may_miss_a_list == may_have_lost_a_list(sample, loops)
+  claim every list: Int {
+    if not result.lists.has(list) {
+      may_be_heard(sample, loops, list) == (result.is_guessed or result.may_hear_others)
+    }
+  }
 
   lists = heard_lists(sample, loops)
+  prove every list in loops { lists.has(list) } by {
+    is_heard_at(sample, loops, list, Depth { levels: 0 })
+  }
+
   is_guessed = loops.is_empty()
   may_hear_others = sample.entries.any(entry => {
-    lists.has(entry.registration.list) and may_hear_a_list(sample, entry)
+    loops.has(entry.registration.list) and may_hear_a_list(sample, entry)
   })
 
   may_miss_a_list = (is_guessed or may_hear_others)
