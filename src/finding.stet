@@ -56,3 +56,14 @@ pub spec fn Finding.identity(self) -> Identity {
 pub proof fn one_subject_has_one_identity(a: Finding, b: Finding) {
   claim if a.subject() == b.subject() { a.identity() == b.identity() }
 }
+
+// Two problems add up just if they're of one sort and for one object, however each of them shows.
+pub proof fn one_object_has_one_subject(a: Finding, b: Finding) {
+  claim match (a.problem, b.problem) {
+    (:forgotten(x, _), :forgotten(y, _)) => (a.subject() == b.subject())
+      == (x == y or (x.kind.is_distinct and y.kind.is_distinct and x.identity == y.identity))
+    (:disarmed(x), :disarmed(y)) | (:stale(x, _), :stale(y, _)) =>
+      (a.subject() == b.subject()) == (x == y)
+    else => a.subject() != b.subject()
+  }
+}

@@ -1,18 +1,67 @@
 // Turns each sample's suspects into the findings that have lasted long enough to report.
-import ./finding { Finding }
+import ./finding { Finding, Subject }
 import ./streaks { Required, Streaks, is_in_last }
 
-pub type History { pub readonly seen: Streaks, pub readonly certain: Streaks }
+// `found` has the suspects of each sample so far. It's only there for the claims.
+pub type History {
+  pub readonly seen: Streaks,
+  pub readonly certain: Streaks,
+  pub readonly found: ProofOnly<List<List<Finding>>> = proof_only([]),
+}
+  claim @certain.required == @seen.required
+  claim @seen.samples.size == @found.size and @certain.samples.size == @found.size
+  claim every at, suspects in @found {
+    every subject: Subject {
+      @seen.samples[at].has(subject) == has_suspect(suspects, subject)
+        and @certain.samples[at].has(subject) == has_certain_suspect(suspects, subject)
+    }
+  }
+
+pub spec fn has_suspect(suspects: [Finding], subject: Subject) -> Bool {
+  any suspect in suspects { suspect.subject() == subject }
+}
+
+pub spec fn has_certain_suspect(suspects: [Finding], subject: Subject) -> Bool {
+  any suspect in suspects { suspect.subject() == subject and suspect.doubt is none }
+}
+
+// Whether there have been the required samples, and the subject was a suspect in each of the last.
+pub spec fn History.has_lasted(self, subject: Subject) -> Bool {
+  @seen.required <= @found.size
+    and every at in @found.size - @seen.required..@found.size { has_suspect(@found[at], subject) }
+}
+
+pub spec fn History.has_been_certain(self, subject: Subject) -> Bool {
+  @seen.required <= @found.size and every at in @found.size - @seen.required..@found.size {
+    has_certain_suspect(@found[at], subject)
+  }
+}
+
+// Whether the findings are just those of the last sample's suspects that have lasted, each with the
+// doubt that it has now, or else with one if it had any earlier.
+pub spec fn History.confirms(self, findings: [Finding]) -> Bool {
+  suspects = @found.last() else return false
+  findings == suspects.filter_map(suspect => @as_confirmed(suspect))
+}
+
+spec fn History.as_confirmed(self, suspect: Finding) -> Finding? {
+  if not @has_lasted(suspect.subject()) { return none }
+  had_doubt = suspect.doubt is none and not @has_been_certain(suspect.subject())
+  if had_doubt { Finding { ..suspect, doubt: :earlier } } else { suspect }
+}
 
 pub fn History.new(required: Required) -> History {
   claim result.seen.required == required and result.seen.samples.is_empty()
   claim result.certain.required == required and result.certain.samples.is_empty()
+  claim result.found.is_empty()
 
   History { seen: Streaks(required), certain: Streaks(required) }
 }
 
 // A finding is only certain if it was certain in every sample that it rests on.
 fn History.confirm(self, suspect: Finding) -> Finding? {
+  claim result == @as_confirmed(suspect)
+
   if not @seen.has_lasted(suspect.subject()) { return none }
   if suspect.doubt is not none or @certain.has_lasted(suspect.subject()) { return suspect }
   Finding { ..suspect, doubt: :earlier }
@@ -25,6 +74,12 @@ pub fn History.add(edit self, suspects: [Finding]) -> List<Finding> {
   claim @certain.samples
     == old @certain.samples
       + [suspects.filter(suspect => suspect.doubt is none).map(suspect => suspect.subject())]
+
+  claim @found == old @found + [suspects] and @confirms(result)
+  claim every finding in result {
+    @has_lasted(finding.subject())
+      and (finding.doubt is not none or @has_been_certain(finding.subject()))
+  }
 
   // Only what has lasted is reported, and it's only certain if it was certain throughout.
   claim every finding in result {
@@ -51,5 +106,6 @@ pub fn History.add(edit self, suspects: [Finding]) -> List<Finding> {
   @seen.observe(suspects.map(suspect => suspect.subject()))
   certain = suspects.filter(suspect => suspect.doubt is none)
   @certain.observe(certain.map(suspect => suspect.subject()))
+  @found = proof_only(@found + [suspects])
   suspects.filter_map(suspect => @confirm(suspect))
 }

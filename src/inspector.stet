@@ -15,18 +15,50 @@ pub table Refusal | message: Str {
   wrong_loop      | "--loop names a descriptor that isn't an epoll list"
 }
 
-pub type Inspector { pub readonly server: Process, loops: List<Int>, history: History }
+// `samples` has each sample that has counted so far. It's only there for the claims.
+pub type Inspector {
+  pub readonly server: Process,
+  pub readonly loops: List<Int>,
+  pub readonly history: History,
+  pub readonly samples: ProofOnly<List<Sample>> = proof_only([]),
+}
+  claim @samples.size == @history.found.size
+  claim every at, sample in @samples {
+    every suspect in @history.found[at] { is_true_of(sample, @loops, suspect) }
+  }
+
+// Whether the sample shows the problem, and leaves no room for doubt if the finding has none.
+pub spec fn is_true_of(sample: Sample, loops: [Int], finding: Finding) -> Bool {
+  if finding.problem is :forgotten(channel, _) {
+    sample.descriptors.values().has(channel)
+      and channels.is_forgotten(sample, loops, channel)
+      and (finding.doubt is not none
+        or (channel.kind.is_distinct and not channels.may_be_listened_to(sample, loops, channel)))
+  } else {
+    any entry in sample.entries { registrations.is_true_of(sample, entry, finding) }
+  }
+}
 
 pub data Round { sample: Sample, findings: List<Finding> }
 
 // `loops` are the lists that the server waits on, if the user named any.
 pub fn Inspector.new(pid: Pid, take loops: List<Int>, required: Required) -> Inspector {
+  claim if succeeds {
+    result.loops == old loops
+      and result.history.seen.required == required
+      and result.samples.is_empty()
+  }
+
   server = process.find(pid) else fail Refusal.no_process
   Inspector { server, loops, history: History(required) }
 }
 
 // Returns what's wrong in one sample.
 pub fn suspects(sample: Sample, loops: [Int]) -> List<Finding> {
+  // Nothing that either check finds is left out.
+  claim result == channels.suspects(sample, loops) + registrations.suspects(sample)
+  claim every finding in result { is_true_of(sample, loops, finding) }
+
   channels.suspects(sample, loops) + registrations.suspects(sample)
 }
 
@@ -34,6 +66,35 @@ pub fn Inspector.next(edit self) -> Round {
   claim if succeeds {
     every finding in result.findings {
       not (finding.problem is :forgotten(descriptor, _) and descriptor.kind is :file)
+    }
+  }
+
+  claim @loops == old @loops and @history.seen.required == old @history.seen.required
+  claim if fails { identical(self, old self) }
+
+  // It takes one new sample, and returns what the history confirms of that sample's suspects.
+  claim Process.take_sample.calls.size == 1
+  claim if succeeds {
+    last Process.take_sample returned some(taken) and identical(taken, result.sample)
+  }
+
+  claim if succeeds {
+    identical(@samples, old @samples + [result.sample])
+      and @history.found == old @history.found + [suspects(result.sample, @loops)]
+      and @history.confirms(result.findings)
+  }
+
+  // Each finding was true of each of the required samples, and a certain one was beyond doubt.
+  claim if succeeds {
+    every finding in result.findings {
+      @history.seen.required <= @samples.size
+        and every at in @samples.size - @history.seen.required..@samples.size {
+          any earlier in @history.found[at] {
+            earlier.subject() == finding.subject()
+              and (earlier.doubt is none or finding.doubt is not none)
+              and is_true_of(@samples[at], @loops, earlier)
+          }
+        }
     }
   }
 
@@ -45,5 +106,6 @@ pub fn Inspector.next(edit self) -> Round {
   if not @loops.all(number => lists.has(number)) { fail Refusal.wrong_loop }
 
   findings = @history.add(suspects(sample, @loops))
+  @samples = proof_only(@samples + [sample])
   Round { sample, findings }
 }
