@@ -34,6 +34,11 @@ table Verdict | exit_code: u8 {
 }
 
 fn verdict_on(findings: [Finding]) -> Verdict {
+  claim (result.exit_code == 0) == findings.is_empty()
+  claim (result.exit_code == 1) == any finding in findings { finding.doubt is none }
+  claim (result.exit_code == 3)
+    == (not findings.is_empty() and every finding in findings { finding.doubt is not none })
+
   if findings.is_empty() { return :clean }
   if findings.any(finding => finding.doubt is none) { :certain } else { :uncertain }
 }
@@ -73,6 +78,22 @@ fn watch(edit inspector: Inspector, first: Round, interval: Duration) -> Verdict
 }
 
 fn inspect(options: Options) -> Verdict {
+  claim before Inspector.new(pid, loops, required) {
+    pid == options.pid and loops == options.loops and required == options.samples
+  }
+
+  // The report is of the round that completes the required samples, and so is the verdict.
+  claim before print_report(shown) {
+    Inspector.next.calls.size == options.samples
+      and last Inspector.next returned latest
+      and latest.findings == shown.findings
+  }
+
+  claim if succeeds { print_report called }
+  claim if succeeds and not options.watch {
+    last print_report(shown) returned _ and result == verdict_on(shown.findings)
+  }
+
   var inspector = Inspector(options.pid, options.loops, options.samples)
   var round = inspector.next()
   for _ in 1..options.samples { round = next_after_pause(edit inspector, options.interval) }
@@ -86,6 +107,9 @@ fn inspect(options: Options) -> Verdict {
 }
 
 fn main() -> u8 {
+  claim every inspect returned verdict { result == verdict.exit_code }
+  claim if inspect failed _ { result == 2 }
+
   options = cli.read<Options>("loopcheck") catch e { return cli.report(e) }
   verdict = inspect(options) catch e {
     message: Text = match e {
