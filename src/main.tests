@@ -349,7 +349,10 @@ test "a network connection is named by its peer, even as a standard stream" {
 
 // Returns what a watch prints after its first report, without the times.
 fn events(outcome: Outcome) -> List<Text> {
-  outcome.lines.filter(line => line[0].is_digit()).map(line => copy (line.cut(' ').1 else ""))
+  outcome.lines.filter_map(line => {
+    (time, event) = line.cut(' ')
+    if time.ends_with("Z") { copy (try event) } else { none }
+  })
 }
 
 test "a watch prints a finding once when it's confirmed, and once when it ends" {
@@ -391,4 +394,44 @@ test "a watch ends cleanly if the server closes its loop first" {
   closing.close(3)
   outcome = run("42 -n 1 --watch {each("", "--loop 3")}", [healthy(), closing])
   expect outcome.code == 0 and events(outcome) == ["the process has closed its loop"]
+}
+
+// What a sample shows of the socket at 7. It's `doubtful` if it's in a list that the loop doesn't
+// hear, while the loop has an entry for an eventfd.
+type Crane = heard | forgotten | doubtful
+type Few = Int where 1 <= it <= 3
+
+fn server_with(crane: Crane) -> Server {
+  var server = healthy()
+  server.open(5, :list)
+  server.open(6, :eventfd)
+  server.open(7, :socket)
+  server.register(3, 6)
+  if crane is :heard { server.register(3, 7) }
+  if crane is :doubtful { server.register(5, 7) }
+  server
+}
+
+fn crane_in(line: Str) -> Crane {
+  if line.starts_with("cleared forgotten: descriptor 7: ") { return :heard }
+  expect line.starts_with("forgotten: descriptor 7: ")
+  if line.contains(" [uncertain: ") { :doubtful } else { :forgotten }
+}
+
+test "a watch prints each change once, and exits by the worst" (later: List<Crane>, required: Few) {
+  cranes = List.filled(required, each(Crane.all)) + later
+  confirmed = List.filled_by(later.size + 1, at => {
+    window = cranes[at..at + required]
+    if window.has(:heard) { return Crane.heard }
+    if window.has(:doubtful) { :doubtful } else { :forgotten }
+  })
+
+  var expected: List<Crane> = [Crane.heard] + confirmed
+  expected.dedup()
+  outcome = run("42 -n {required} --loop 3 --watch", cranes.map(crane => server_with(crane)))
+  printed = outcome.lines.filter(line => line[0] is 'a'..='z') + events(outcome)
+  expect printed.last() == "the process has exited"
+  expect printed[..printed.size - 1].map(line => crane_in(line)) == expected[1..]
+  expect outcome.code
+    == if confirmed.has(:forgotten) { 1 } else if confirmed.has(:doubtful) { 3 } else { 0 }
 }
