@@ -34,6 +34,9 @@ table device_kind(driver: Int) -> Kind {
 }
 
 fn kind_of(stat: Stat, info: fdinfo.Info) -> Kind {
+  // Only a list's or a notifier's own lines in fdinfo can overrule stat.
+  claim if info.kind is none { (result is :file) == (stat.kind is :file) }
+
   if info.kind is some(kind) { return kind }
   match stat.kind {
     :file => :file
@@ -67,11 +70,13 @@ fn read_one(pid: Pid, number: Int, mounts: Map<Int, Device>) -> (Descriptor, Lis
   stat = Proc.stat(pid, number) catch refusal { return read_refused(pid, number, mounts, refusal) }
   first = try stat
   info = try read_info(pid, number)
-  if info.inode != first.identity.inode and Proc.stat(pid, number) != first { return none }
+  identity = identity_of(first, info, mounts) else panic("stat gives both numbers")
+  is_same = info.inode is not none and identity == first.identity
+  if not is_same and Proc.stat(pid, number) != first { return none }
 
   descriptor = Descriptor {
     number,
-    identity: identity_of(first, info, mounts) else panic("stat gives both numbers"),
+    identity,
     kind: kind_of(first, info),
     can_read: info.access is :read_only | :read_write,
     serial: serial_of(first, info),

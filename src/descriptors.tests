@@ -1,3 +1,4 @@
+import system { FileKind }
 import ./fake_kernel { FakeProc, Server, Sort, failure, healthy }
 
 fn with_one(sort: Sort) -> List<Server> {
@@ -34,6 +35,25 @@ test "each sort of object gets its kind" {
   }
 }
 
+fn kind_by(kind: FileKind, access: fdinfo.Access, has_other_lines: Bool) -> Kind {
+  kind_of(
+    Stat { kind, identity: identity(9, 9) },
+    fdinfo.Info { access, mount: 9, has_other_lines },
+  )
+}
+
+test kind_by {
+  :file, :read_write, true          => :file
+  :folder, :read_only, false        => :folder
+  :socket, :read_write, true        => :socket
+  :socket, :path_only, false        => :other
+  :block_device, :read_write, false => :device
+  :link, :path_only, false          => :other
+  :unknown, :read_write, false      => :list
+  :unknown, :read_write, true       => :other
+  :unknown, :read_only, false       => :other
+}
+
 // A server whose only descriptor is an ordinary file, with inode 100 on device 0:32.
 fn with_a_file() -> FakeProc {
   var server = Server {}
@@ -51,6 +71,11 @@ test "the mount's numbers are used where stat gives others" with Proc = with_a_f
 
 test "a descriptor that's replaced as it's read is left out" with Proc = with_a_file() {
   Proc.stat.answer_next(Stat { kind: :socket, identity: identity(12, 9) })
+  expect read(42).descriptors.is_empty()
+}
+
+test "so is a socket that gives way to a file with its inode number" with Proc = with_a_file() {
+  Proc.stat.answer_next(Stat { kind: :socket, identity: identity(12, 100) })
   expect read(42).descriptors.is_empty()
 }
 

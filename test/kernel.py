@@ -1,5 +1,6 @@
 #!/usr/bin/env python3
 """Runs the built program, $PROGRAM, against real epoll lists, which this process holds."""
+import fcntl
 import os
 import resource
 import select
@@ -118,6 +119,20 @@ class Case(unittest.TestCase):
         peer.send(b"lift")
         self.expect(f"^forgotten: descriptor {end.fileno()}: no list has it [^[]*$")
         self.assertEqual(end.recv(9), b"lift")
+
+    def test_no_sort_of_file_is_forgotten(self):
+        locked = self.keep(open("clockid: 1", "w+"))
+        fcntl.flock(locked, fcntl.LOCK_EX)
+        fcntl.lockf(locked, fcntl.LOCK_EX)
+        os.unlink(locked.name)
+        with socket.socket(socket.AF_UNIX) as bound:
+            bound.bind("socket")
+        os.mkfifo("unopened")
+        numbers = [os.open(name, os.O_PATH) for name in ["socket", "unopened", __file__]]
+        numbers += [os.open(name, os.O_RDONLY) for name in [".", "/dev/zero", "/proc/self/mounts"]]
+        for number in *numbers, os.memfd_create("cargo"):
+            self.addCleanup(os.close, number)
+        self.expect()
 
     def test_a_forgotten_eventfd_is_uncertain(self):
         number = os.eventfd(0)
