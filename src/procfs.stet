@@ -36,6 +36,8 @@ expect split_device(0x1231_0345) == Device { major: 0x103, minor: 0x12345 }
 
 Linux is Proc {
   fn list(self, pid: Pid, folder: Folder) -> Proc.list {
+    claim never uses files except [io.list_names]
+
     path: Path = match folder {
       :descriptors => "/proc/{pid}/fd"
       :threads => "/proc/{pid}/task"
@@ -45,6 +47,8 @@ Linux is Proc {
   }
 
   fn read(self, pid: Pid, file: File) -> Proc.read {
+    claim never uses files except [io.read]
+
     path: Path = match file {
       :status => "/proc/{pid}/stat"
       :mounts => "/proc/{pid}/mountinfo"
@@ -59,6 +63,8 @@ Linux is Proc {
   // This link leads to the server's own socket or pipe. It must never be opened, since that alone
   // can wake a pipe's other end or reset a serial line.
   fn stat(self, pid: Pid, number: Int) -> Stat? {
+    claim never uses files except [file_details.metadata]
+
     link: Path = "/proc/{pid}/fd/{number}"
     found = try file_details.metadata(link.any_links(), follow: true)
     identity = Identity { device: split_device(found.device), inode: u64.wrap(found.inode) }

@@ -1,5 +1,6 @@
 #!/usr/bin/env python3
 """Runs the built program, $PROGRAM, against real epoll lists, which this process holds."""
+import ctypes
 import fcntl
 import os
 import resource
@@ -119,6 +120,28 @@ class Case(unittest.TestCase):
         peer.send(b"lift")
         self.expect(f"^forgotten: descriptor {end.fileno()}: no list has it [^[]*$")
         self.assertEqual(end.recv(9), b"lift")
+
+    def test_inspecting_opens_no_channel_and_takes_no_input_or_event(self):
+        os.mkfifo("orders")
+        fifo, counter, (reader, writer) = os.open("orders", os.O_RDWR), os.eventfd(7), os.pipe()
+        libc = ctypes.CDLL(None)
+        watch = libc.inotify_init1(os.O_NONBLOCK)
+        for number in fifo, counter, reader, writer, watch:
+            self.addCleanup(os.close, number)
+            os.set_blocking(number, False)
+        for number in fifo, writer:
+            os.write(number, b"lift")
+        for number in fifo, counter, reader:
+            self.loop.register(number, select.EPOLLIN | select.EPOLLONESHOT | select.EPOLLET)
+        self.loop.register(watch, select.EPOLLIN)
+        all_events = 0xFFF
+        self.assertGreater(libc.inotify_add_watch(watch, b"orders", all_events), 0)
+
+        self.expect()
+        self.assertRaises(BlockingIOError, os.read, watch, 4096)
+        self.assertCountEqual(dict(self.loop.poll(0)), [fifo, counter, reader])
+        self.assertEqual([os.read(fifo, 9), os.read(reader, 9)], [b"lift", b"lift"])
+        self.assertEqual(os.eventfd_read(counter), 7)
 
     def test_no_sort_of_file_is_forgotten(self):
         locked = self.keep(open("clockid: 1", "w+"))
