@@ -94,3 +94,33 @@ test "a refused read is a failure, and not an empty sample" with Proc = with_a_f
   Proc.list.answer_next(:failed(failure(:denied)))
   expect read(42) fails io.Error { reason: :denied, .. }
 }
+
+// Gives one answer for one file, and passes all else on.
+type Faulty { file: procfs.File, answer: Text? }
+
+Faulty is Proc {
+  forward list, stat
+
+  fn read(self, pid: Pid, file: procfs.File) -> Proc.read {
+    if file != @file { return Proc.read(pid, file) }
+    :ok(@answer else return :failed(failure(:denied)))
+  }
+}
+
+fn read_with(file: procfs.File, answer: Text?) -> Sample {
+  with Proc = FakeProc([healthy()]) {
+    with Proc = (Faulty { file, answer }) { read(42) }
+  }
+}
+
+// If the list at 3 were left out of the sample, its connections would look forgotten.
+test "a file that's refused or makes no sense fails the whole sample" {
+  file: procfs.File = each(:descriptor(3), :descriptor(4), :mounts)
+  expect read_with(file, none) fails io.Error { reason: :denied, .. }
+  expect read_with(file, "garbled") fails Unexpected { pid: 42, .. }
+}
+
+test "so does a list that refuses stat" with Proc = FakeProc([healthy()]) {
+  Proc.refuses_stat = true
+  expect read(42) fails io.Error { reason: :denied, .. }
+}
