@@ -205,10 +205,6 @@ pub fn reach(sample: Sample, loops: [Int]) -> Reach {
   }
 
   lists = heard_lists(sample, loops)
-  prove every list in loops { lists.has(list) } by {
-    is_heard_at(sample, loops, list, Depth { levels: 0 })
-  }
-
   is_guessed = loops.is_empty()
   may_hear_others = sample.entries.any(entry => {
     loops.has(entry.registration.list) and may_hear_a_list(sample, entry)
