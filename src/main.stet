@@ -107,6 +107,11 @@ fn inspect(options: Options) -> Verdict {
 }
 
 fn main() -> u8 {
+  claim inspect called or cli.read failed _
+  claim before inspect(given) {
+    any cli.read<Options>(_, _, _, _, _) returned asked { given == asked }
+  }
+
   claim every inspect returned verdict { result == verdict.exit_code }
   claim if inspect failed _ { result == 2 }
 

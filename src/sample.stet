@@ -26,6 +26,11 @@ pub table Kind    | label: Str        | is_channel: Bool | is_distinct: Bool {
   other           | "other object"    | false            | false
 }
 
+// Every claim about doubt rests on this column.
+claim every kind: Kind {
+  kind.is_distinct == (kind is :socket | :pipe | :serial_line | :file | :folder)
+}
+
 // `serial` is an eventfd's id or a pseudo-terminal's index. It tells apart such objects that are
 // open together, but it's soon reused, and a list's entries don't give it.
 pub data Descriptor {
