@@ -43,28 +43,57 @@ inspect the process. A sample of 20,000 descriptors takes about 0.3 s.
 - What happens between samples is unseen. A one-time entry that's being handled at every sample
   looks as if it was never rearmed. More samples make that less likely, and with `-n 1` even a
   connection that has just been accepted can be reported.
+- A named pipe that's deleted and made again between samples can get its old inode back, and then
+  counts as the same one.
 - Only one process is read. A socket that another process listens to looks forgotten, and an entry
-  that another process added to a shared list looks stale.
+  that another process added to a shared list looks stale. A nested list that only another process
+  still has open is noticed by its stale entry. If a look-alike has taken that entry's number, the
+  list's connections look certainly forgotten.
 
 ## What's proved, and what's tested
-Proved, for any samples:
-- A problem is reported exactly when it was found in each of the required last samples, for an object
-  with the same device and inode. It's certain only if it was certain in all of them.
-- An entry is found stale if its number is closed or has another device or inode. No other entry is
-  certainly stale, unless it has its own list's number.
-- Nothing that was sampled as an ordinary file is reported as forgotten.
-- Only a socket, a pipe or a serial line can be certainly forgotten. A finding about an entry is
-  uncertain if the process has a list, a notifier, a pseudo-terminal or another such look-alike with
-  that entry's device and inode.
-- A readable socket that's in no list is found, unless it's taken for a standard stream. A socket
-  isn't called forgotten under a descriptor that has an entry for input in a list that the loop hears.
+### Proved
+These hold for any samples, with or without `--loop`. They start from a sample as it was read, and
+stop at the list of findings and the exit code. An identity is a device and an inode.
 
-Only tested: reading /proc, telling an object's kind, working out which lists the loop hears, finding
-disarmed entries and the other forgotten channels, passing each step's results to the next, noticing
-an exit, the watch, and all the wording.
-The tests compare the findings on random servers with a model of the kernel, and test/kernel.py runs
-the built program on real epoll lists. Btrfs, overlayfs, FUSE and serial lines were only tried in the
-model.
+In one sample:
+- **Entries.** An entry is found disarmed exactly if it's one-time and has no events left. It's found
+  stale exactly if its number is closed, has another identity or is its own list's, or if that list
+  has another entry with the same number and identity. The finding is uncertain exactly if there's
+  such a twin, or the process has a list, a notifier, a pseudo-terminal or another look-alike with
+  that identity. An entry that only matches a look-alike is among the uncertain matches.
+- **Lists.** The lists that count as heard are exactly the loops, and those that entries for input
+  lead to from them, going by the entries' numbers, at any depth.
+- **Channels.** A channel is found forgotten exactly if it can be read, isn't taken for a standard
+  stream, and has neither an entry for input in a heard list nor a disarmed one. The entry may be
+  under any copy that /proc shows, or for a socket, a pipe or a serial line, under a number that it
+  has lost. Nothing that was sampled as an ordinary file is found forgotten.
+- **Doubt.** Only a socket, a pipe or a serial line can be certainly forgotten, and never while an
+  entry with its identity asks for input in a list that could be heard, whatever the entries' numbers
+  once meant. Nor is anything, while a list that could be heard has a live, stale entry that may be
+  for a list. Otherwise such a finding is certain, unless an entry with its identity seems to be for
+  something else, such as a pipe's writing end.
 
-The build checks that the program reads files, but doesn't write them, use the network or run other
-programs. That it leaves a connection's input unread is tested.
+Over several samples:
+- Each round takes one new sample. It returns exactly those of that sample's problems that were found
+  in each of the required last samples, for the same entry or channel, and so with the same identity.
+  A finding is certain exactly if it was certain in all of them.
+- The first report is given the findings of the round that completes `--samples`, for the process
+  and the loops that were named. Without `--watch`, the exit code is that of those findings, or 2 if
+  the inspection failed.
+
+### Only tested
+- Reading /proc, telling an object's kind and identity, and noticing an exit. Of this, it's only
+  proved that what stat calls an ordinary file has that kind, unless its fdinfo has a list's or a
+  notifier's lines.
+- Which descriptors are standard streams, though it's proved that each has the identity of 0, 1 or 2.
+- That a channel is reported once and under its lowest number, and the cause or doubt that's given.
+- The pause between samples, the watch and its exit code, and all that's printed.
+- That the rules above match what the kernel does. Random servers in a model of the kernel are
+  inspected over one to five samples, with and without `--loop`, and the findings are compared with
+  what the model knows. test/kernel.py runs the built program on real epoll lists. Btrfs, overlayfs,
+  FUSE and serial lines were only tried in the model.
+- That inspecting opens no named pipe, and leaves a server's input and pending events as they were.
+
+### Checked by the build
+The program reads files, but doesn't write them, use the network or run other programs. The function
+that follows a link in /proc/PID/fd only stats it. No rule above relies on a check at run time.
