@@ -44,7 +44,8 @@ pub data Round { sample: Sample, findings: List<Finding> }
 // `loops` are the lists that the server waits on, if the user named any.
 pub fn Inspector.new(pid: Pid, take loops: List<Int>, required: Required) -> Inspector {
   claim if succeeds {
-    result.loops == old loops
+    result.server.pid == pid
+      and result.loops == old loops
       and result.history.seen.required == required
       and result.samples.is_empty()
   }
