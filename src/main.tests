@@ -188,6 +188,12 @@ test "files, other devices, copies of heard sockets and standard streams aren't 
   expect findings_on(server).is_empty()
 }
 
+test "the pipe that a server captures its own output from isn't a standard stream" {
+  var server = healthy()
+  server.open_pipe(5, 1)
+  expect findings_on(server) == ["forgotten: descriptor 5: no list has it (pipe, inode 102)"]
+}
+
 test "only a pipe's reading end can be forgotten, and the other end's entry doesn't hear it" {
   var server = healthy()
   server.open_pipe(5, 6)

@@ -23,8 +23,8 @@ def inspect(*options, pid=os.getpid()):
     return result
 
 
-def findings(*options):
-    lines = inspect(*options).stdout.splitlines()
+def findings(*options, pid=os.getpid()):
+    lines = inspect(*options, pid=pid).stdout.splitlines()
     return [line for line in lines if line.startswith(("forgotten:", "disarmed:", "stale:"))]
 
 
@@ -42,8 +42,8 @@ class Case(unittest.TestCase):
             self.loop.register(end, select.EPOLLIN)
         return ends
 
-    def expect(self, *patterns, options=()):
-        found = findings(*options)
+    def expect(self, *patterns, options=(), pid=os.getpid()):
+        found = findings(*options, pid=pid)
         self.assertEqual(len(found), len(patterns), found)
         for line, pattern in zip(found, patterns):
             self.assertRegex(line, pattern)
@@ -168,6 +168,18 @@ class Case(unittest.TestCase):
             self.addCleanup(os.close, os.dup(number))
             self.loop.register(number, select.EPOLLIN)
         self.expect()
+
+    def test_a_terminal_at_a_standard_number_does_not_excuse_the_others(self):
+        server = self.start(
+            "import os, select\n"
+            "loop = select.epoll()\n"
+            "os.close(0)\n"
+            "heard, forgotten = [os.open('/dev/ptmx', os.O_RDWR) for _ in range(2)]\n"
+            "loop.register(heard, select.EPOLLIN)\n"
+            "print(flush=True)\n"
+            "loop.poll(60)\n"
+        )
+        self.expect("^forgotten: descriptor 4: .*pseudo-terminal", pid=server.pid)
 
     def test_a_connection_is_heard_through_a_nested_list(self):
         end, _ = self.heard_pair()
