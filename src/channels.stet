@@ -73,9 +73,11 @@ fn listeners_in(sample: Sample, reach: Reach) -> Listeners {
 // A server inherits these from a shell or a service manager, and seldom reads them. But a daemon
 // that has closed them gets those numbers back for its connections.
 fn is_standard_stream(sample: Sample, descriptor: Descriptor) -> Bool {
+  // Nothing is let off that the sample can tell from those three, other than by its number.
   claim if result {
     any number in 0..3 {
-      sample.descriptors.get(number)?.identity == descriptor.identity
+      sample.descriptors.get(number) is some(stream)
+        and descriptor == Descriptor { ..stream, number: descriptor.number }
     }
   }
 
