@@ -31,7 +31,7 @@
 
 ## Other rules
 - Descriptors 0 to 2, and copies of them, aren't called forgotten, unless they're TCP or UDP sockets
-  or notifiers.
+  or notifiers. The reading end of a pipe that 1 or 2 writes to isn't a copy.
 - A channel with several descriptors is reported once, under the lowest. It's heard if any entry
   hears it, even a stale one. But /proc doesn't show the copies of a timer, a signalfd or a file
   watch, so each counts by itself, and no notifier or pseudo-terminal is heard through a stale entry.

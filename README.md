@@ -85,7 +85,7 @@ Over several samples:
 - Reading /proc, telling an object's kind and identity, and noticing an exit. Of this, it's only
   proved that what stat calls an ordinary file has that kind, unless its fdinfo has a list's or a
   notifier's lines.
-- Which descriptors are standard streams, though it's proved that each has the identity of 0, 1 or 2.
+- Which descriptors are standard streams, though it's proved that each looks just like 0, 1 or 2.
 - That a channel is reported once and under its lowest number, and the cause or doubt that's given.
 - The pause between samples, the watch and its exit code, and all that's printed.
 - That the rules above match what the kernel does. Random servers in a model of the kernel are

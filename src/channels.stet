@@ -83,7 +83,9 @@ fn is_standard_stream(sample: Sample, descriptor: Descriptor) -> Bool {
 
   if sample.socket_of(descriptor) is some(:internet(_)) { return false }
   descriptor.kind is :socket | :pipe | :serial_line | :pseudo_terminal
-    and [0, 1, 2].any(number => sample.descriptors.get(number)?.identity == descriptor.identity)
+    and [0, 1, 2].any(
+      number => sample.descriptors.get(number) == Descriptor { ..descriptor, number }
+    )
 }
 
 // Returns none if the channel is heard, or if its entry is reported as disarmed.
