@@ -7,10 +7,13 @@ import resource
 import select
 import signal
 import socket
+import struct
 import subprocess
 import sys
 import time
 import unittest
+
+IDLE_SERVER = "import select; loop = select.epoll(); print(flush=True); loop.poll(60)"
 
 
 def inspect(*options, pid=os.getpid()):
@@ -48,9 +51,10 @@ class Case(unittest.TestCase):
         for line, pattern in zip(found, patterns):
             self.assertRegex(line, pattern)
 
-    def start(self, script):
+    def start(self, script, stdin=None):
         """Starts a server in a process of its own, and waits for its first line."""
-        server = subprocess.Popen([sys.executable, "-c", script], stdout=subprocess.PIPE)
+        command = [sys.executable, "-c", script]
+        server = subprocess.Popen(command, stdin=stdin, stdout=subprocess.PIPE)
         self.addCleanup(server.communicate)
         self.addCleanup(server.kill)
         server.stdout.readline()
@@ -180,6 +184,15 @@ class Case(unittest.TestCase):
             "loop.poll(60)\n"
         )
         self.expect("^forgotten: descriptor 4: .*pseudo-terminal", pid=server.pid)
+
+    def test_a_connection_at_a_standard_number_is_still_forgotten_once_it_is_reset(self):
+        listener = self.keep(socket.create_server(("127.0.0.1", 0)))
+        crane = socket.create_connection(listener.getsockname())
+        server = self.start(IDLE_SERVER, stdin=self.keep(listener.accept()[0]))
+        self.expect("^forgotten: descriptor 0: ", pid=server.pid)
+        crane.setsockopt(socket.SOL_SOCKET, socket.SO_LINGER, struct.pack("ii", 1, 0))
+        crane.close()
+        self.expect("^forgotten: descriptor 0: ", pid=server.pid)
 
     def test_a_connection_is_heard_through_a_nested_list(self):
         end, _ = self.heard_pair()
