@@ -2,6 +2,7 @@
 """Runs the built program, $PROGRAM, against real epoll lists, which this process holds."""
 import ctypes
 import fcntl
+import itertools
 import os
 import resource
 import select
@@ -193,6 +194,23 @@ class Case(unittest.TestCase):
         crane.setsockopt(socket.SOL_SOCKET, socket.SO_LINGER, struct.pack("ii", 1, 0))
         crane.close()
         self.expect("^forgotten: descriptor 0: ", pid=server.pid)
+
+    def test_a_socket_is_a_standard_stream_just_if_it_is_a_unix_one(self):
+        families = {socket.AF_INET: ("127.0.0.1", 0), socket.AF_UNIX: "", socket.AF_NETLINK: (0, 0)}
+        sorts, stages = [socket.SOCK_STREAM, socket.SOCK_DGRAM], ["new", "bound", "listening"]
+        for family, sort, stage in itertools.product(families, sorts, stages):
+            if (family, sort) == (socket.AF_NETLINK, socket.SOCK_STREAM):
+                continue
+            if (sort, stage) == (socket.SOCK_DGRAM, "listening"):
+                continue
+            with self.subTest(family=family, sort=sort, stage=stage):
+                stdin = self.keep(socket.socket(family, sort))
+                if stage != "new":
+                    stdin.bind(families[family])
+                if stage == "listening":
+                    stdin.listen()
+                expected = [] if family == socket.AF_UNIX else ["^forgotten: descriptor 0: "]
+                self.expect(*expected, pid=self.start(IDLE_SERVER, stdin).pid)
 
     def test_a_connection_is_heard_through_a_nested_list(self):
         end, _ = self.heard_pair()
