@@ -30,8 +30,9 @@
 6. Inspecting a server never changes it or takes its input.
 
 ## Other rules
-- Descriptors 0 to 2, and copies of them, aren't called forgotten, unless they're TCP or UDP sockets
-  or notifiers. The reading end of a pipe that 1 or 2 writes to isn't a copy.
+- Descriptors 0 to 2, and copies of them, aren't called forgotten, unless they're notifiers, or
+  sockets other than Unix ones. The reading end of a pipe that 1 or 2 writes to isn't a copy. Before
+  Linux 5.14, a socket counts as a Unix one unless /proc/net lists it under TCP or UDP.
 - A channel with several descriptors is reported once, under the lowest. It's heard if any entry
   hears it, even a stale one. But /proc doesn't show the copies of a timer, a signalfd or a file
   watch, so each counts by itself, and no notifier or pseudo-terminal is heard through a stale entry.

@@ -81,7 +81,7 @@ fn is_standard_stream(sample: Sample, descriptor: Descriptor) -> Bool {
     }
   }
 
-  if sample.socket_of(descriptor) is some(:internet(_)) { return false }
+  if descriptor.is_network or sample.socket_of(descriptor) is some(:internet(_)) { return false }
   descriptor.kind is :socket | :pipe | :serial_line | :pseudo_terminal
     and [0, 1, 2].any(
       number => sample.descriptors.get(number) == Descriptor { ..descriptor, number }

@@ -56,6 +56,11 @@ fn serial_of(stat: Stat, info: fdinfo.Info) -> Int? {
   if stat.kind is :char_device and stat.driver is 136..=143 { stat.unit } else { info.serial }
 }
 
+// Unix sockets have said what they are since Linux 5.6, so on any kernel that gives an inode.
+fn is_network(stat: Stat, info: fdinfo.Info) -> Bool {
+  stat.kind is :socket and info.inode is not none and not info.is_unix_socket
+}
+
 // A list names an object by its file system's own numbers, as fdinfo and mountinfo do. Stat gives
 // other ones on Btrfs and overlayfs, so it only fills in what those two lack.
 fn identity_of(stat: Stat?, info: fdinfo.Info, mounts: Map<Int, Device>) -> Identity? {
@@ -80,6 +85,7 @@ fn read_one(pid: Pid, number: Int, mounts: Map<Int, Device>) -> (Descriptor, Lis
     kind: kind_of(first, info),
     can_read: info.access is :read_only | :read_write,
     serial: serial_of(first, info),
+    is_network: is_network(first, info),
   }
 
   (descriptor, info.entries)

@@ -54,6 +54,12 @@ test kind_by {
   :unknown, :read_only, false       => :other
 }
 
+test "an old kernel's silence doesn't make a socket a network one" {
+  stat = Stat { kind: :socket, identity: identity(12, 9) }
+  expect is_network(stat, fdinfo.Info { access: :read_write, mount: 12, inode: 9 })
+  expect not is_network(stat, fdinfo.Info { access: :read_write, mount: 12 })
+}
+
 // A server whose only descriptor is an ordinary file, with inode 100 on device 0:32.
 fn with_a_file() -> FakeProc {
   var server = Server {}

@@ -5,7 +5,17 @@ import system
 import ./procfs { File, Folder, Pid, Proc, Stat }
 import ./sample { Device, Identity }
 
-pub type Sort = socket | pipe_reader | pipe_writer | eventfd | timerfd | list | file | device(Int)
+// A `socket` is a Unix one.
+pub type Sort =
+  | socket
+  | tcp_socket
+  | pipe_reader
+  | pipe_writer
+  | eventfd
+  | timerfd
+  | list
+  | file
+  | device(Int)
 
 pub data OpenFile { sort: Sort, inode: u64 }
 
@@ -67,7 +77,7 @@ pub fn healthy() -> Server {
 // Each sort of object is on a file system of its own, whose mount has the device's minor number.
 fn OpenFile.stat(self) -> Stat {
   on = match @sort {
-    :socket => 12
+    :socket | :tcp_socket => 12
     :pipe_reader | :pipe_writer => 18
     :eventfd | :timerfd | :list => 19
     :file => 32
@@ -76,7 +86,7 @@ fn OpenFile.stat(self) -> Stat {
 
   identity = Identity { device: Device { major: 0, minor: on }, inode: @inode }
   match @sort {
-    :socket => Stat { kind: :socket, identity }
+    :socket | :tcp_socket => Stat { kind: :socket, identity }
     :pipe_reader | :pipe_writer => Stat { kind: :pipe, identity }
     :eventfd | :timerfd | :list => Stat { kind: :unknown, identity }
     :file => Stat { kind: :file, identity }
@@ -95,6 +105,7 @@ fn Server.fdinfo(self, number: Int) -> Text? {
 
   var text = "pos:\t0\nflags:\t{flags}\nmnt_id:\t{file.stat().identity.device.minor}\n"
   text.add("ino:\t{file.inode}\n")
+  if file.sort is :socket { text.add("scm_fds: 0\n") }
   if file.sort is :eventfd { text.add("eventfd-count:  0\neventfd-id: {at}\n") }
   if file.sort is :timerfd { text.add("clockid: 1\nticks: 0\n") }
   for item in @items.filter(item => item.list == at) {

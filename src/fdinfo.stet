@@ -12,6 +12,7 @@ pub data Info {
   kind: Kind? = none,
   serial: Int? = none,
   entries: List<Entry> = [],
+  is_unix_socket: Bool = false,
   has_other_lines: Bool = false,
 }
 
@@ -65,6 +66,7 @@ pub fn parse(number: Int, text: Str) -> Info? {
       "clockid" => info.kind = :timerfd
       "sigmask" => info.kind = :signalfd
       "inotify wd" | "fanotify flags" => info.kind = :file_watch
+      "scm_fds" => info.is_unix_socket = true
       else => info.has_other_lines = true
     }
   }

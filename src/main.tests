@@ -353,6 +353,14 @@ test "a network connection is named by its peer, even as a standard stream" {
   ]
 }
 
+test "a network connection that's in no table isn't a standard stream" {
+  var server = healthy()
+  number = each(0..3)
+  server.open(number, :tcp_socket)
+  expect findings_on(server)
+    == ["forgotten: descriptor {number}: no list has it (socket, inode 102)"]
+}
+
 // Returns what a watch prints after its first report, without the times.
 fn events(outcome: Outcome) -> List<Text> {
   outcome.lines.filter_map(line => {

@@ -32,13 +32,15 @@ claim every kind: Kind {
 }
 
 // `serial` is an eventfd's id or a pseudo-terminal's index. It tells apart such objects that are
-// open together, but it's soon reused, and a list's entries don't give it.
+// open together, but it's soon reused, and a list's entries don't give it. `is_network` is set for
+// a socket that fdinfo shows not to be a Unix one.
 pub data Descriptor {
   number: Int,
   identity: Identity,
   kind: Kind,
   can_read: Bool = true,
   serial: Int? = none,
+  is_network: Bool = false,
 }
 
 // What a program asked of the list whose descriptor is `list`. `number` is the descriptor that the
