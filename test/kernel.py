@@ -167,6 +167,32 @@ class Case(unittest.TestCase):
         self.addCleanup(os.close, number)
         self.expect(f"^forgotten: descriptor {number}: .*eventfd.*uncertain")
 
+    def test_a_stale_entry_for_the_last_terminal_is_uncertain(self):
+        ends = os.openpty()
+        holder = subprocess.Popen(["sleep", "60"], pass_fds=ends)
+        self.addCleanup(holder.wait)
+        self.addCleanup(holder.kill)
+        for number in ends:
+            self.loop.register(number, select.EPOLLIN)
+            os.close(number)
+        self.expect("^stale: .*uncertain", "^stale: .*uncertain")
+
+    def test_named_pipes_that_each_last_a_moment_are_no_certain_finding(self):
+        server = self.start(
+            "import os, select, time\n"
+            "loop, deadline = select.epoll(), time.monotonic() + 60\n"
+            "print(flush=True)\n"
+            "while time.monotonic() < deadline:\n"
+            "    name = f'reply-{time.monotonic_ns()}'\n"
+            "    os.mkfifo(name)\n"
+            "    with open(name, 'rb+', buffering=0):\n"
+            "        os.unlink(name)\n"
+            "        time.sleep(0.015)\n"
+        )
+        # Whether they're seen at all depends on whether the disk gives each the same inode.
+        for line in findings(pid=server.pid):
+            self.assertIn("[uncertain: ", line)
+
     def test_a_copy_of_a_heard_eventfd_or_terminal_is_not_forgotten(self):
         for number in os.eventfd(0), *os.openpty():
             self.addCleanup(os.close, number)
