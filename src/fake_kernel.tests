@@ -11,6 +11,7 @@ pub type Sort =
   | tcp_socket
   | pipe_reader
   | pipe_writer
+  | named_pipe
   | eventfd
   | timerfd
   | list
@@ -80,14 +81,14 @@ fn OpenFile.stat(self) -> Stat {
     :socket | :tcp_socket => 12
     :pipe_reader | :pipe_writer => 18
     :eventfd | :timerfd | :list => 19
-    :file => 32
+    :named_pipe | :file => 32
     :device(_) => 9
   }
 
   identity = Identity { device: Device { major: 0, minor: on }, inode: @inode }
   match @sort {
     :socket | :tcp_socket => Stat { kind: :socket, identity }
-    :pipe_reader | :pipe_writer => Stat { kind: :pipe, identity }
+    :pipe_reader | :pipe_writer | :named_pipe => Stat { kind: :pipe, identity }
     :eventfd | :timerfd | :list => Stat { kind: :unknown, identity }
     :file => Stat { kind: :file, identity }
     :device(driver) => Stat { kind: :char_device, identity, driver }

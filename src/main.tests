@@ -233,6 +233,62 @@ test "new connections or eventfds at one number don't add up" {
   expect run("42 -n 3", moments).code == 0
 }
 
+type Fault = unregistered | muted | fired | closed | reused
+
+// A server whose object at 5 has the fault.
+fn with_fault(sort: Sort, fault: Fault) -> Server {
+  var server = healthy()
+  server.open(5, sort)
+  match fault {
+    :unregistered => {}
+    :muted => server.register(3, 5, output)
+    :fired => server.register(3, 5, disarmed)
+    :closed | :reused => server.register(3, 5)
+  }
+
+  if fault is :closed { server.close(5) }
+  if fault is :reused { server.open(5, :file) }
+  server
+}
+
+// The kernel only counts up the inodes of sockets and unnamed pipes. Any other object may get the
+// inode of the one before it.
+test "objects that follow one another never add up to a certain finding" {
+  sort: Sort = each(
+    :socket,
+    :tcp_socket,
+    :pipe_reader,
+    :pipe_writer,
+    :named_pipe,
+    :eventfd,
+    :timerfd,
+    :list,
+    :file,
+    :device(5),
+    :device(10),
+    :device(136),
+  )
+  fault = each(Fault.all)
+  is_counted = sort is :socket | :tcp_socket | :pipe_reader | :pipe_writer
+  moments = List.filled_by(3, at => {
+    var server = with_fault(sort, fault)
+    if is_counted { server.files[2].inode = u64(200 + at) }
+    server
+  })
+
+  code = run("42 -n 3", moments).code
+  expect code == 0 or (code == 3 and not is_counted)
+}
+
+test "a socket, an unnamed pipe or an open serial line that stays wrong is a certain finding" {
+  expect run_steady(with_fault(each(:socket, :tcp_socket, :pipe_reader), each(Fault.all))).code == 1
+  expect run_steady(with_fault(:device(188), each(:unregistered, :muted, :fired))).code == 1
+}
+
+test "a named pipe or a pseudo-terminal that stays wrong is an uncertain finding" {
+  expect run_steady(with_fault(each(:named_pipe, :device(136)), each(Fault.all))).code == 3
+}
+
 test "a connection stays forgotten if it moves to another number" {
   var before = healthy()
   before.open(5, :socket)
