@@ -24,7 +24,8 @@
    the same underlying object. What stays wrong that long is reported.
 2. A registration isn't taken for a descriptor's just because their numbers agree. If its number is
    closed, or now means another object, it's reported.
-3. A finding about an object that can't be told from others is marked uncertain.
+3. A finding about an object that can't be told from others, or from one that had its inode before
+   it, is marked uncertain.
 4. An ordinary file is never reported as a forgotten connection.
 5. A connection that the loop hears, directly or through nested lists, is never called forgotten.
 6. Inspecting a server never changes it or takes its input.

@@ -43,8 +43,9 @@ inspect the process. A sample of 20,000 descriptors takes about 0.3 s.
 - What happens between samples is unseen. A one-time entry that's being handled at every sample
   looks as if it was never rearmed. More samples make that less likely, and with `-n 1` even a
   connection that has just been accepted can be reported.
-- A named pipe that's deleted and made again between samples can get its old inode back, and then
-  counts as the same one.
+- A disk gives a deleted file's inode to the next one, so a run of short-lived named pipes looks like
+  one that lasts. Findings about a named pipe, or anything else in a file system, are uncertain. A
+  serial line that the server has open is the exception.
 - Only one process is read. A socket that another process listens to looks forgotten, and an entry
   that another process added to a shared list looks stale. A nested list that only another process
   still has open is noticed by its stale entry. If a look-alike has taken that entry's number, the
@@ -59,19 +60,20 @@ In one sample:
 - **Entries.** An entry is found disarmed exactly if it's one-time and has no events left. It's found
   stale exactly if its number is closed, has another identity or is its own list's, or if that list
   has another entry with the same number and identity. The finding is uncertain exactly if there's
-  such a twin, or the process has a list, a notifier, a pseudo-terminal or another look-alike with
-  that identity. An entry that only matches a look-alike is among the uncertain matches.
+  such a twin, the process has a list, a notifier, a pseudo-terminal or another look-alike with that
+  identity, or the object is on a disk or a mounted file system and isn't an open serial line. An
+  entry that only matches a look-alike is among the uncertain matches.
 - **Lists.** The lists that count as heard are exactly the loops, and those that entries for input
   lead to from them, going by the entries' numbers, at any depth.
 - **Channels.** A channel is found forgotten exactly if it can be read, isn't taken for a standard
   stream, and has neither an entry for input in a heard list nor a disarmed one. The entry may be
   under any copy that /proc shows, or for a socket, a pipe or a serial line, under a number that it
   has lost. Nothing that was sampled as an ordinary file is found forgotten.
-- **Doubt.** Only a socket, a pipe or a serial line can be certainly forgotten, and never while an
-  entry with its identity asks for input in a list that could be heard, whatever the entries' numbers
-  once meant. Nor is anything, while a list that could be heard has a live, stale entry that may be
-  for a list. Otherwise such a finding is certain, unless an entry with its identity seems to be for
-  something else, such as a pipe's writing end.
+- **Doubt.** Only a serial line, or a socket or a pipe that's on no disk or mounted file system, can
+  be certainly forgotten, and never while an entry with its identity asks for input in a list that
+  could be heard, whatever the entries' numbers once meant. Nor is anything, while a list that could
+  be heard has a live, stale entry that may be for a list. Otherwise such a finding is certain, unless
+  an entry with its identity seems to be for something else, such as a pipe's writing end.
 
 Over several samples:
 - Each round takes one new sample. It returns exactly those of that sample's problems that were found
@@ -82,9 +84,9 @@ Over several samples:
   the inspection failed.
 
 ### Only tested
-- Reading /proc, telling an object's kind and identity, and noticing an exit. Of this, it's only
-  proved that what stat calls an ordinary file has that kind, unless its fdinfo has a list's or a
-  notifier's lines.
+- Reading /proc, telling an object's kind and identity and what's mounted, and noticing an exit. Of
+  this, it's only proved that what stat calls an ordinary file has that kind, unless its fdinfo has a
+  list's or a notifier's lines.
 - Which descriptors are standard streams, though it's proved that each looks just like 0, 1 or 2.
 - That a channel is reported once and under its lowest number, and the cause or doubt that's given.
 - The pause between samples, the watch and its exit code, and all that's printed.

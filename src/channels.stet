@@ -96,9 +96,19 @@ table cause_of(best: Hearing?) -> Cause? {
   some(:disarmed) or some(:heard) => none
 }
 
-fn doubt_about(descriptor: Descriptor, cause: Cause, reach: Reach, listeners: Listeners) -> Doubt? {
+fn doubt_about(
+  sample: Sample,
+  descriptor: Descriptor,
+  cause: Cause,
+  reach: Reach,
+  listeners: Listeners,
+) -> Doubt? {
   if not descriptor.kind.is_distinct or listeners.unclear.has(descriptor.identity) {
     return :look_alike
+  }
+
+  if descriptor.kind is not :serial_line and sample.may_reuse(descriptor.identity) {
+    return :reused_inode
   }
 
   if reach.may_miss_a_list { return :hidden_list }
@@ -111,7 +121,7 @@ fn check(sample: Sample, reach: Reach, listeners: Listeners, descriptor: Descrip
   if not descriptor.kind.is_channel or not descriptor.can_read { return none }
   if is_standard_stream(sample, descriptor) { return none }
   cause = try cause_of(listeners.best.get(channel_of(descriptor)))
-  doubt = doubt_about(descriptor, cause, reach, listeners)
+  doubt = doubt_about(sample, descriptor, cause, reach, listeners)
   Finding { problem: :forgotten(descriptor, cause), doubt }
 }
 
@@ -156,13 +166,19 @@ pub spec fn may_be_listened_to(sample: Sample, loops: [Int], channel: Descriptor
   }
 }
 
+// Whether a channel with this identity in another sample is sure to be this one.
+pub spec fn is_unmistakable(sample: Sample, channel: Descriptor) -> Bool {
+  channel.kind is :serial_line
+    or (channel.kind is :socket | :pipe and not sample.may_reuse(channel.identity))
+}
+
 // Returns the channels that are unheard in this one sample, each under its first descriptor.
 pub fn suspects(sample: Sample, loops: [Int]) -> List<Finding> {
-  // An ordinary file is never forgotten, and only what has an identity of its own certainly is.
+  // An ordinary file is never forgotten, and only what can't be mistaken certainly is.
   claim every finding in result {
     finding.problem is :forgotten(descriptor, _)
       and descriptor.kind is not :file
-      and (descriptor.kind is :socket | :pipe | :serial_line or finding.doubt is not none)
+      and (is_unmistakable(sample, descriptor) or finding.doubt is not none)
   }
 
   // Nor is a socket that has an entry for input under its number, in a list that the loop hears.
@@ -210,11 +226,11 @@ pub fn suspects(sample: Sample, loops: [Int]) -> List<Finding> {
     }
   }
 
-  // One that can't be is certain, if it has an identity of its own and all its entries are for it.
+  // One that can't be is certain, if it can't be mistaken and all its entries are for it.
   claim every finding in result {
     if finding.problem is :forgotten(channel, _) and finding.doubt is not none {
       may_be_listened_to(sample, loops, channel)
-        or not channel.kind.is_distinct
+        or not is_unmistakable(sample, channel)
         or any entry in sample.entries {
           entry.registration.identity == channel.identity and not is_for(sample, entry, channel)
         }

@@ -112,7 +112,13 @@ fn read_info(pid: Pid, number: Int) -> fdinfo.Info? {
 // moment. Such a mismatch isn't there in the next sample.
 pub fn read(pid: Pid) -> Sample {
   mounts = read_mounts(pid)
-  var sample = Sample { descriptors: Map(), entries: [], sockets: socket_tables.read(pid) }
+  var sample = Sample {
+    descriptors: Map(),
+    entries: [],
+    sockets: socket_tables.read(pid),
+    mounted: Set.of(mounts.values()),
+  }
+
   for number in procfs.list(pid, :descriptors) {
     (descriptor, entries) = read_one(pid, number, mounts) else continue
     sample.descriptors[number] = descriptor

@@ -20,6 +20,12 @@ test "a sample has each descriptor and each entry" with Proc = FakeProc([healthy
   expect sample.entries.map(entry => entry.registration.identity) == [identity(12, 101)]
 }
 
+test "inodes may be reused on a mounted file system, or on any disk" with Proc = with_a_file() {
+  sample = read(42)
+  expect sample.may_reuse(identity(32, 100)) and not sample.may_reuse(identity(12, 100))
+  expect sample.may_reuse(Identity { device: Device { major: 254, minor: 0 }, inode: 100 })
+}
+
 test "each sort of object gets its kind" {
   cases: List<(Sort, Kind)> = [
     (:pipe_reader, :pipe),

@@ -16,6 +16,7 @@ pub type Problem = forgotten(Descriptor, Cause) | disarmed(Registration) | stale
 
 pub table Doubt | reason: Str {
   look_alike    | "/proc can't tell this object from others like it"
+  reused_inode  | "different objects may have had this inode in turn"
   hidden_list   | "a stale entry may be for a nested list that has it"
   moved_list    | "an entry that's matched by number alone may be for that list"
   unknown_loop  | "the server may wait on that list itself; name its loops with --loop"

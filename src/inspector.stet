@@ -33,7 +33,8 @@ pub spec fn is_true_of(sample: Sample, loops: [Int], finding: Finding) -> Bool {
     sample.descriptors.values().has(channel)
       and channels.is_forgotten(sample, loops, channel)
       and (finding.doubt is not none
-        or (channel.kind.is_distinct and not channels.may_be_listened_to(sample, loops, channel)))
+        or (channels.is_unmistakable(sample, channel)
+          and not channels.may_be_listened_to(sample, loops, channel)))
   } else {
     any entry in sample.entries { registrations.is_true_of(sample, entry, finding) }
   }

@@ -47,6 +47,28 @@ fn look_alikes(sample: Sample) -> Set<Identity> {
   identities
 }
 
+// Whether the identity may have been another object's a sample ago. A serial line is the same line
+// however often it's opened.
+pub spec fn may_have_changed_hands(sample: Sample, identity: Identity) -> Bool {
+  sample.may_reuse(identity) and not any _, descriptor in sample.descriptors {
+    descriptor.kind is :serial_line and descriptor.identity == identity
+  }
+}
+
+fn serial_lines(sample: Sample) -> Set<Identity> {
+  claim every identity: Identity {
+    may_have_changed_hands(sample, identity)
+      == (sample.may_reuse(identity) and not result.has(identity))
+  }
+
+  var identities = Set<Identity>()
+  for _, descriptor in sample.descriptors {
+    if descriptor.kind is :serial_line { identities.add(descriptor.identity) }
+  }
+
+  identities
+}
+
 data Slot { list: Int, number: Int, identity: Identity }
 
 fn slot_of(registration: Registration) -> Slot {
@@ -107,7 +129,9 @@ spec fn has_fate(sample: Sample, registration: Registration, fate: Fate) -> Bool
 
 pub spec fn is_true_of(sample: Sample, entry: Entry, finding: Finding) -> Bool {
   registration = entry.registration
-  is_unclear = is_twin(sample, registration) or has_look_alike(sample, registration.identity)
+  is_unclear = is_twin(sample, registration)
+    or has_look_alike(sample, registration.identity)
+    or may_have_changed_hands(sample, registration.identity)
   (finding.doubt is not none) == is_unclear and match finding.problem {
     :disarmed(found) => found == registration and entry.is_disarmed()
     :stale(found, fate) => found == registration and has_fate(sample, registration, fate)
@@ -159,18 +183,26 @@ pub fn suspects(sample: Sample) -> List<Finding> {
     }
   }
 
-  // No other is, and a finding is certain unless the entry has a twin or a look-alike.
+  // No other is, and a finding is certain unless there's a twin, a look-alike or a reused inode.
   claim every finding in result {
     any entry in sample.entries { is_true_of(sample, entry, finding) }
   }
 
   unclear = look_alikes(sample)
+  lines = serial_lines(sample)
   twins = twin_slots(sample)
   var found = List<Finding>()
   for entry in sample.entries {
     registration = entry.registration
     has_twin = twins.has(slot_of(registration))
-    doubt: Doubt? = if has_twin or unclear.has(registration.identity) { :look_alike } else { none }
+    doubt: Doubt? = if has_twin or unclear.has(registration.identity) {
+      :look_alike
+    } else if sample.may_reuse(registration.identity) and not lines.has(registration.identity) {
+      :reused_inode
+    } else {
+      none
+    }
+
     if entry.is_disarmed() {
       found.push(Finding { problem: :disarmed(registration), doubt })
     }

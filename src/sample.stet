@@ -8,8 +8,8 @@ pub data Device { major: Int, minor: Int }
 pub data Identity { device: Device, inode: u64 }
 
 // - `is_channel`: input arrives on it, so somebody ought to listen.
-// - `is_distinct`: its identity is its own. All lists and notifiers share a single inode, and so do
-//   all that open one device, while a pseudo-terminal's goes straight to the next one.
+// - `is_distinct`: its identity is its own while it's open. All lists and notifiers share a single
+//   inode, and so do all that open one device, while a pseudo-terminal's goes straight to the next.
 pub table Kind    | label: Str        | is_channel: Bool | is_distinct: Bool {
   socket          | "socket"          | true             | true
   pipe            | "pipe"            | true             | true
@@ -84,10 +84,20 @@ pub data InternetSocket {
 
 pub type Socket = internet(InternetSocket) | unix(name: Text)
 
+// `mounted` has the file systems that the process can name files on.
 pub data Sample {
   descriptors: Map<Int, Descriptor>,
   entries: List<Entry>,
   sockets: Map<u64, Socket>,
+  mounted: Set<Device>,
+}
+
+// Whether the next object may be given this identity once its own has gone, as a named pipe's or a
+// pseudo-terminal's is. Sockets and unnamed pipes always get a new one. Their file systems are
+// never mounted, and have no disk, which is what a major number other than 0 shows even under
+// chroot.
+pub fn Sample.may_reuse(self, identity: Identity) -> Bool {
+  identity.device.major != 0 or @mounted.has(identity.device)
 }
 
 // Returns none for a socket that's in no table, such as one that has been reset.
