@@ -28,8 +28,12 @@ def inspect(*options, pid=os.getpid()):
 
 
 def findings(*options, pid=os.getpid()):
-    lines = inspect(*options, pid=pid).stdout.splitlines()
-    return [line for line in lines if line.startswith(("forgotten:", "disarmed:", "stale:"))]
+    result = inspect(*options, pid=pid)
+    lines = result.stdout.splitlines()
+    found = [line for line in lines if line.startswith(("forgotten:", "disarmed:", "stale:"))]
+    code = 1 if any("[uncertain: " not in line for line in found) else 3 if found else 0
+    assert result.returncode == code, result
+    return found
 
 
 class Case(unittest.TestCase):
