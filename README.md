@@ -76,9 +76,10 @@ In one sample:
   an entry with its identity seems to be for something else, such as a pipe's writing end.
 
 Over several samples:
-- Each round takes one new sample. It returns exactly those of that sample's problems that were found
-  in each of the required last samples, for the same entry or channel, and so with the same identity.
-  A finding is certain exactly if it was certain in all of them.
+- Each round takes one new sample, and refuses it only if it has no list or a named loop isn't one.
+  It returns exactly those of that sample's problems that were found in each of the required last
+  samples, for the same entry or channel, and so with the same identity. A finding is certain exactly
+  if it was certain in all of them.
 - The first report is given the findings of the round that completes `--samples`, for the process
   and the loops that were named. Without `--watch`, the exit code is that of those findings, or 2 if
   the inspection failed.

@@ -74,6 +74,15 @@ pub fn Inspector.next(edit self) -> Round {
   claim @loops == old @loops and @history.seen.required == old @history.seen.required
   claim if fails { identical(self, old self) }
 
+  // A sample counts exactly if it has a list, and each named loop is one.
+  claim every Process.take_sample returned answer {
+    if answer is some(taken) {
+      succeeds
+        == (not taken.lists().is_empty()
+          and every number in @loops { taken.descriptors.get(number)?.kind == :list })
+    }
+  }
+
   // It takes one new sample, and returns what the history confirms of that sample's suspects.
   claim Process.take_sample.calls.size == 1
   claim if succeeds {
