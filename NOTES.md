@@ -5,7 +5,16 @@
   that input arrives on: a socket, a pipe's reading end, a serial line, a pseudo-terminal, and the
   kernel's notifiers (eventfd, timerfd, signalfd, inotify and fanotify). One that the server reads
   without epoll, such as a blocking database connection, is reported too, since /proc can't show
-  that it's meant.
+  that it's meant. So a healthy, idle Node server has two certain findings, for pipes of its runtime.
+- **Which devices are connections?** Only pseudo-terminals, and serial lines with major 4, 166, 188
+  or 204. A serial card or a network serial port with another major, a tunnel or an input device is
+  never reported as forgotten. /proc/tty/drivers could name the other serial lines.
+- **May a Unix connection at descriptor 0, 1 or 2 go unreported?** It looks just like the stream that
+  a service manager hands over, so it does, as does a pipe there. Reporting them as uncertain would
+  give most healthy services exit code 3.
+- **Is a one-time entry that's busy at every sample a certain finding?** We say yes, since the spec's
+  test is persistence. A healthy connection that's being handled nearly all the time meets it. Else
+  every disarmed entry would have to be uncertain.
 - **How many samples are required?** The spec doesn't say. It's `--samples`, 5 by default.
 - **Is a connection that's registered only for output forgotten?** We say yes, since nobody listens
   to it, and the finding gives that cause. A server that holds back a peer for longer than the
@@ -18,6 +27,15 @@
   server can't ask that list which connection is ready. If its entry is visibly stale, findings are
   uncertain all the same. If a look-alike has its number, they aren't: allowing for that would make
   every finding uncertain on any server that has an eventfd or a timer in its loop.
+- **May the program call C, to ask the kernel what /proc doesn't say?** It doesn't now. kcmp should
+  settle the two questions above and the first two gaps below. The third needs readlink, which Stet
+  refuses in /proc.
+  - A list that has two descriptors looks like two lists, so each finding about its entries is
+    printed and counted twice.
+  - A copy of a heard timer, signalfd or file watch is reported as forgotten, though as uncertain.
+  - An object with no file type that's open to read and write, and of which fdinfo says nothing more,
+    is taken for an empty list. A Landlock ruleset is one. A process that has one and doesn't use
+    epoll isn't refused, and all its connections are reported.
 
 ## Rules that must always hold
 1. Nothing is reported unless it was wrong in each of the required number of samples in a row, for
@@ -42,18 +60,17 @@
 - A stale entry keeps its count while its number is closed and reused. A forgotten socket, pipe or
   serial line keeps its count if it moves to another number.
 - A finding is certain only if it was certain in each of the required samples.
-- A pipe or a named pipe is one object, whichever end is open and however often.
+- A pipe or a named pipe is one object, whichever end is open and however often. So a stale entry for
+  input on its writing end counts as hearing it, and only that entry is reported.
 - Two entries in one list with the same number and identity are both reported as stale and
   uncertain, since at most one of them is current.
 - While a list that the loop may hear has a live, stale entry that may be for another list, every
   forgotten connection is uncertain.
 - A connection that's only in a list that the loop doesn't hear is certainly forgotten only if the
   loops are named, and none of them has a live entry for a list, a notifier or the like.
-- A list that has two descriptors looks like two lists, so its entries are reported under each.
-- An object with no file type that's open to read and write, and of which /proc says nothing more,
-  is taken for an empty list.
-- Serial lines are the devices with major 4, 166, 188 or 204. Apart from pseudo-terminals, no other
-  device is a connection.
+- An entry is for input if it asks for EPOLLIN or EPOLLRDNORM, even on an eventfd, which never
+  signals the second.
+- An inotify descriptor that watches nothing isn't a connection.
 - A process with no epoll list is refused. If it exits, or closes its loop, before the first report,
   that's an error. After it, a watch just ends.
 - A later process with the same id is never taken for the server.

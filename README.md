@@ -46,6 +46,10 @@ inspect the process. A sample of 20,000 descriptors takes about 0.3 s.
 - A disk gives a deleted file's inode to the next one, so a run of short-lived named pipes looks like
   one that lasts. Findings about a named pipe, or anything else in a file system, are uncertain. A
   serial line that the server has open is the exception.
+- A list that has two descriptors looks like two lists, so findings about its entries appear twice. A
+  few rare objects, such as a Landlock ruleset, look like an empty list.
+- A Unix socket, a pipe or a terminal at descriptor 0, 1 or 2 is taken for a standard stream, and is
+  never called forgotten.
 - Only one process is read. A socket that another process listens to looks forgotten, and an entry
   that another process added to a shared list looks stale. A nested list that only another process
   still has open is noticed by its stale entry. If a look-alike has taken that entry's number, the
