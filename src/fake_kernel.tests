@@ -14,6 +14,8 @@ pub type Sort =
   | named_pipe
   | eventfd
   | timerfd
+  | signalfd
+  | file_watch
   | list
   | file
   | device(Int)
@@ -24,6 +26,7 @@ pub data OpenFile { sort: Sort, inode: u64 }
 pub data Item { list: Size, target: Size, number: Int, events: u32, token: u64 }
 
 pub const input: u32 = 0x19
+pub const normal_input: u32 = 0x58  // EPOLLRDNORM, without EPOLLIN
 pub const output: u32 = 0x1c
 pub const disarmed: u32 = 0x4000_0000
 
@@ -37,7 +40,7 @@ pub data Server {
 
 pub fn Server.open(edit self, number: Int, sort: Sort) {
   inode: u64 = match sort {
-    :eventfd | :timerfd | :list => 57
+    :eventfd | :timerfd | :signalfd | :file_watch | :list => 57
     :device(driver) => u64(driver)
     else => u64(100 + @files.size)
   }
@@ -80,7 +83,7 @@ fn OpenFile.stat(self) -> Stat {
   on = match @sort {
     :socket | :tcp_socket => 12
     :pipe_reader | :pipe_writer => 18
-    :eventfd | :timerfd | :list => 19
+    :eventfd | :timerfd | :signalfd | :file_watch | :list => 19
     :named_pipe | :file => 32
     :device(_) => 9
   }
@@ -89,7 +92,7 @@ fn OpenFile.stat(self) -> Stat {
   match @sort {
     :socket | :tcp_socket => Stat { kind: :socket, identity }
     :pipe_reader | :pipe_writer | :named_pipe => Stat { kind: :pipe, identity }
-    :eventfd | :timerfd | :list => Stat { kind: :unknown, identity }
+    :eventfd | :timerfd | :signalfd | :file_watch | :list => Stat { kind: :unknown, identity }
     :file => Stat { kind: :file, identity }
     :device(driver) => Stat { kind: :char_device, identity, driver }
   }
@@ -99,7 +102,7 @@ fn Server.fdinfo(self, number: Int) -> Text? {
   at = try @numbers.get(number)
   file = @files[at]
   flags = match file.sort {
-    :pipe_reader => "00"
+    :pipe_reader | :file_watch => "00"
     :pipe_writer => "01"
     else => "02"
   }
@@ -109,6 +112,8 @@ fn Server.fdinfo(self, number: Int) -> Text? {
   if file.sort is :socket { text.add("scm_fds: 0\n") }
   if file.sort is :eventfd { text.add("eventfd-count:  0\neventfd-id: {at}\n") }
   if file.sort is :timerfd { text.add("clockid: 1\nticks: 0\n") }
+  if file.sort is :signalfd { text.add("sigmask:\t0000000000000200\n") }
+  if file.sort is :file_watch { text.add("inotify wd:1 ino:2 sdev:3 mask:100\n") }
   for item in @items.filter(item => item.list == at) {
     target = @files[item.target].stat().identity
     text.add("tfd: {item.number} events: {item.events.hex(1)} data: {item.token.hex(1)}")

@@ -1,6 +1,6 @@
 // These tests run the real main against a model of a server.
 import system { FakeEnv, FakeLog, FakeStdout, Stdout }
-import ./fake_kernel { FakeProc, Server, Sort, disarmed, healthy, input, output }
+import ./fake_kernel { FakeProc, Server, Sort, disarmed, healthy, input, normal_input, output }
 import ./procfs { Proc }
 
 data Outcome { code: u8 = 0, lines: List<Text> = [], errors: List<Text> = [] }
@@ -387,6 +387,59 @@ test "a look-alike in the loop casts no doubt on a connection that's in no list"
   var server = with_a_moved_list(:eventfd)
   server.unregister(6, 5)
   expect run("42 -n 1 {each("", "--loop 3")}", [server]).code == 1
+}
+
+// The list at 3 has the one at 4 for `events`, and that has a socket at 5.
+fn with_a_list_for(events: u32) -> Server {
+  var server = Server {}
+  server.open(3, :list)
+  server.open(4, :list)
+  server.open(5, :socket)
+  server.register(3, 4, events)
+  server.register(4, 5)
+  server
+}
+
+// Takes two samples of a server that stays as it is.
+fn run_twice(server: Server, options: Str = "") -> Outcome {
+  run("42 -n 2 {options}", [server, server])
+}
+
+// Returns the exit code, and the lines for the findings and their total.
+fn Outcome.answer(self) -> (u8, List<Text>) {
+  (@code, @lines.filter(line => line[0] is 'a'..='z' | '0'..='9'))
+}
+
+test "a nested list isn't heard through EPOLLRDNORM alone" {
+  server = with_a_list_for(normal_input)
+  line =
+    "forgotten: descriptor 5: it's only in a list that the loop doesn't hear (socket, inode 102)"
+  doubt = "[uncertain: the server may wait on that list itself; name its loops with --loop]"
+  expect run_twice(server, "--loop 3").answer() == (1, [line, "1 finding, 0 uncertain."])
+  expect run_twice(server).answer() == (3, ["{line} {doubt}", "1 finding, 1 uncertain."])
+  expect run_twice(with_a_list_for(normal_input | input), each("", "--loop 3")).answer() == (0, [])
+}
+
+test "nor is an eventfd, a timer or a signalfd, though other channels are" {
+  var server = Server {}
+  server.open(3, :list)
+  sorts: List<Sort> = [:eventfd, :timerfd, :signalfd, :socket, :pipe_reader, :file_watch]
+  for at, sort in sorts {
+    server.open(4 + at, sort)
+    server.register(3, 4 + at, normal_input)
+  }
+
+  why = "it's registered, but not for input"
+  expect run_twice(server).answer()
+    == (
+      3,
+      [
+        "forgotten: descriptor 4: {why} (eventfd) {look_alike}",
+        "forgotten: descriptor 5: {why} (timerfd) {look_alike}",
+        "forgotten: descriptor 6: {why} (signalfd) {look_alike}",
+        "3 findings, 3 uncertain.",
+      ],
+    )
 }
 
 test "a list isn't taken to be inside itself" {
