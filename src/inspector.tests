@@ -1,12 +1,12 @@
 // Random servers are inspected through /proc, and the findings are compared with what the model
 // knows to be so.
-import ./fake_kernel { FakeProc, Item, Server, Sort, disarmed, input, output }
+import ./fake_kernel { FakeProc, Item, Server, Sort, disarmed, input, normal_input, output }
 import ./procfs { Proc }
 import ./sample { Registration }
 
 // The loop is always the list at 3. With few other numbers, they're often reused.
 type Number = Int where 4 <= it <= 8
-type Events = read | write | fired
+type Events = read | read_normal | write | fired
 type Opened = socket | eventfd | list | file
 
 type Step =
@@ -43,6 +43,7 @@ fn Server.apply(edit self, step: Step) {
     :register(list, number, events) => if @may_register(list else 3, number) {
       bits = match events {
         :read => input
+        :read_normal => normal_input
         :write => output
         :fired => disarmed
       }
@@ -70,11 +71,15 @@ fn server_after(steps: [Step]) -> Server {
   server
 }
 
+// Whether input on the entry's object wakes its list. A list or an eventfd only signals EPOLLIN.
+fn Server.is_live(self, item: Item) -> Bool {
+  item.events == input
+    or (item.events == normal_input and @files[item.target].sort is not :list | :eventfd)
+}
+
 fn Server.wakes_the_loop(self, file: Size) -> Bool {
   file == @numbers[3]
-    or @items.any(
-      item => item.target == file and item.events == input and @wakes_the_loop(item.list)
-    )
+    or @items.any(item => item.target == file and @is_live(item) and @wakes_the_loop(item.list))
 }
 
 fn Server.is_open(self, file: Size) -> Bool { @numbers.values().has(file) }
@@ -82,16 +87,13 @@ fn Server.is_open(self, file: Size) -> Bool { @numbers.values().has(file) }
 // The server can only learn that a connection is ready from a list that it has a descriptor for.
 fn Server.hears(self, file: Size) -> Bool {
   @items.any(item => {
-    item.target == file
-      and item.events == input
-      and @is_open(item.list)
-      and @wakes_the_loop(item.list)
+    item.target == file and @is_live(item) and @is_open(item.list) and @wakes_the_loop(item.list)
   })
 }
 
 // Whether the entry is live, and /proc would show the same if it were for a list.
 fn Server.looks_nested(self, item: Item) -> Bool {
-  item.events == input and @files[item.target].sort is :list | :eventfd
+  @is_live(item) and @files[item.target].sort is :list | :eventfd
 }
 
 // The lists that would be the loops, if no entry's number had gone to a look-alike.
@@ -114,13 +116,13 @@ fn Server.seems_to_hear(self, file: Size, is_named: Bool) -> Bool {
   var lists = @seeming_loops(is_named)
   for _ in 0..@numbers.size {
     for item in @items {
-      if lists.has(item.list) and item.events == input and @seems_nested(item) {
+      if lists.has(item.list) and @is_live(item) and @seems_nested(item) {
         lists.add(@numbers[item.number])
       }
     }
   }
 
-  @items.any(item => item.target == file and item.events == input and lists.has(item.list))
+  @items.any(item => item.target == file and @is_live(item) and lists.has(item.list))
 }
 
 fn Server.is_stale(self, item: Item) -> Bool { @numbers.get(item.number) != item.target }
@@ -173,8 +175,7 @@ fn Server.has_plainly_forgotten(self, socket: Size, is_named: Bool) -> Bool {
 
   @entries().all(((list, item)) => {
     is_suspect = @is_stale(item) or @has_twin(item) or item.number == list
-    not (item.target == socket and item.events == input)
-      and not (@looks_nested(item) and is_suspect)
+    not (item.target == socket and @is_live(item)) and not (@looks_nested(item) and is_suspect)
   })
 }
 
@@ -251,7 +252,7 @@ fn check_channels(window: [Server], is_named: Bool, round: Round) {
 
       // If the loops aren't named, the server may wait on any of its lists.
       if not is_named and is_certain {
-        expect not server.entries().any(((_, item)) => item.target == file and item.events == input)
+        expect not server.entries().any(((_, item)) => item.target == file and server.is_live(item))
       }
     }
 

@@ -1,5 +1,6 @@
 #!/usr/bin/env python3
 """Runs the built program, $PROGRAM, against real epoll lists, which this process holds."""
+import contextlib
 import ctypes
 import fcntl
 import itertools
@@ -15,6 +16,7 @@ import time
 import unittest
 
 IDLE_SERVER = "import select; loop = select.epoll(); print(flush=True); loop.poll(60)"
+LIBC = ctypes.CDLL(None)
 
 
 def inspect(*options, pid=os.getpid()):
@@ -34,6 +36,47 @@ def findings(*options, pid=os.getpid()):
     code = 1 if any("[uncertain: " not in line for line in found) else 3 if found else 0
     assert result.returncode == code, result
     return found
+
+
+def open_each_kind(stack, loop):
+    """Opens a channel of each kind. For each, returns the number to register, the number that's
+    forgotten if that entry does nothing, and a function that makes input arrive."""
+
+    def own(number):
+        stack.callback(os.close, number)
+        return number
+
+    def socket_pair():
+        end, peer = [own(end.detach()) for end in socket.socketpair()]
+        loop.register(peer, select.EPOLLIN)
+        return end, peer
+
+    (end, peer), (inner_end, inner_peer) = socket_pair(), socket_pair()
+    inner = stack.enter_context(select.epoll())
+    inner.register(inner_end, select.EPOLLIN)
+    reader, writer = map(own, os.pipe())
+    master, terminal = map(own, os.openpty())
+    loop.register(master, select.EPOLLIN)
+    counter = own(os.eventfd(0))
+    timer = own(LIBC.timerfd_create(time.CLOCK_MONOTONIC, 0))
+    at_once = struct.pack("4l", 0, 0, 0, 1)
+    signal.pthread_sigmask(signal.SIG_BLOCK, [signal.SIGUSR2])
+    stack.callback(signal.pthread_sigmask, signal.SIG_UNBLOCK, [signal.SIGUSR2])
+    stack.callback(signal.sigtimedwait, [signal.SIGUSR2], 0)
+    signals = own(LIBC.signalfd(-1, struct.pack("Q120x", 1 << (signal.SIGUSR2 - 1)), 0))
+    watch, watched = own(LIBC.inotify_init1(0)), own(os.open("watched", os.O_WRONLY | os.O_CREAT))
+    in_modify = 0x2
+    LIBC.inotify_add_watch(watch, b"watched", in_modify)
+    return {
+        "socket": (end, end, lambda: os.write(peer, b"lift")),
+        "list": (inner.fileno(), inner_end, lambda: os.write(inner_peer, b"lift")),
+        "pipe": (reader, reader, lambda: os.write(writer, b"lift")),
+        "terminal": (terminal, terminal, lambda: os.write(master, b"lift\n")),
+        "eventfd": (counter, counter, lambda: os.eventfd_write(counter, 1)),
+        "timer": (timer, timer, lambda: LIBC.timerfd_settime(timer, 0, at_once, None)),
+        "signalfd": (signals, signals, lambda: signal.raise_signal(signal.SIGUSR2)),
+        "file watch": (watch, watch, lambda: os.write(watched, b"lift")),
+    }
 
 
 class Case(unittest.TestCase):
@@ -133,8 +176,7 @@ class Case(unittest.TestCase):
     def test_inspecting_opens_no_channel_and_takes_no_input_or_event(self):
         os.mkfifo("orders")
         fifo, counter, (reader, writer) = os.open("orders", os.O_RDWR), os.eventfd(7), os.pipe()
-        libc = ctypes.CDLL(None)
-        watch = libc.inotify_init1(os.O_NONBLOCK)
+        watch = LIBC.inotify_init1(os.O_NONBLOCK)
         for number in fifo, counter, reader, writer, watch:
             self.addCleanup(os.close, number)
             os.set_blocking(number, False)
@@ -144,7 +186,7 @@ class Case(unittest.TestCase):
             self.loop.register(number, select.EPOLLIN | select.EPOLLONESHOT | select.EPOLLET)
         self.loop.register(watch, select.EPOLLIN)
         all_events = 0xFFF
-        self.assertGreater(libc.inotify_add_watch(watch, b"orders", all_events), 0)
+        self.assertGreater(LIBC.inotify_add_watch(watch, b"orders", all_events), 0)
 
         self.expect()
         self.assertRaises(BlockingIOError, os.read, watch, 4096)
@@ -252,6 +294,23 @@ class Case(unittest.TestCase):
         self.expect(options=options)
         self.loop.unregister(inner)
         self.expect(f"^forgotten: descriptor {end.fileno()}: it's only in a list", options=options)
+
+    def test_a_channel_is_forgotten_just_if_its_input_does_not_wake_the_loop(self):
+        asks = [select.EPOLLIN, select.EPOLLRDNORM, select.EPOLLRDHUP | select.EPOLLRDBAND]
+        for choice in itertools.product(*[(0, events) for events in asks]):
+            with self.subTest(events=hex(sum(choice))), contextlib.ExitStack() as stack:
+                kinds = open_each_kind(stack, self.loop)
+                for number, _, _ in kinds.values():
+                    self.loop.register(number, sum(choice))
+                lines = "\n".join(findings("--loop", self.loop.fileno()))
+                for _, _, send in kinds.values():
+                    send()
+                time.sleep(0.2)  # A terminal and a timer deliver theirs a moment later.
+                woken = dict(self.loop.poll(0))
+                self.assertEqual(
+                    [kind for kind in kinds if f"descriptor {kinds[kind][1]}: " in lines],
+                    [kind for kind in kinds if kinds[kind][0] not in woken],
+                )
 
     def test_a_nested_list_that_lost_its_number_may_still_be_heard(self):
         end, peer = self.heard_pair()
