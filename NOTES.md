@@ -47,6 +47,8 @@
 4. An ordinary file is never reported as a forgotten connection.
 5. A connection that the loop hears, directly or through nested lists, is never called forgotten.
 6. Inspecting a server never changes it or takes its input.
+7. An entry that can't wake the loop for input never hides a forgotten connection. The exceptions are
+   a stale entry for a pipe's writing end, below, and those under "What /proc can't show" in README.md.
 
 ## Other rules
 - Descriptors 0 to 2, and copies of them, aren't called forgotten, unless they're notifiers, or
@@ -68,8 +70,8 @@
   forgotten connection is uncertain.
 - A connection that's only in a list that the loop doesn't hear is certainly forgotten only if the
   loops are named, and none of them has a live entry for a list, a notifier or the like.
-- An entry is for input if it asks for EPOLLIN or EPOLLRDNORM, even on an eventfd, which never
-  signals the second.
+- An entry for a list, an eventfd, a timer or a signalfd is for input only if it asks for EPOLLIN.
+  For any other kind, EPOLLRDNORM counts too.
 - An inotify descriptor that watches nothing isn't a connection.
 - A process with no epoll list is refused. If it exits, or closes its loop, before the first report,
   that's an error. After it, a watch just ends.

@@ -48,6 +48,8 @@ inspect the process. A sample of 20,000 descriptors takes about 0.3 s.
   serial line that the server has open is the exception.
 - A list that has two descriptors looks like two lists, so findings about its entries appear twice. A
   few rare objects, such as a Landlock ruleset, look like an empty list.
+- Without `--loop`, a nested list's second descriptor counts as a loop. That hides an entry for that
+  list that isn't for input, and so the connections that it cuts off.
 - A Unix socket, a pipe or a terminal at descriptor 0, 1 or 2 is taken for a standard stream, and is
   never called forgotten.
 - Only one process is read. A socket that another process listens to looks forgotten, and an entry
@@ -58,7 +60,9 @@ inspect the process. A sample of 20,000 descriptors takes about 0.3 s.
 ## What's proved, and what's tested
 ### Proved
 These hold for any samples, with or without `--loop`. They start from a sample as it was read, and
-stop at the list of findings and the exit code. An identity is a device and an inode.
+stop at the list of findings and the exit code. An identity is a device and an inode. An entry is for
+input if it asks for EPOLLIN, or for EPOLLRDNORM on anything but a list, an eventfd, a timer or a
+signalfd.
 
 In one sample:
 - **Entries.** An entry is found disarmed exactly if it's one-time and has no events left. It's found
@@ -97,8 +101,9 @@ Over several samples:
 - The pause between samples, the watch and its exit code, and all that's printed.
 - That the rules above match what the kernel does. Random servers in a model of the kernel are
   inspected over one to five samples, with and without `--loop`, and the findings are compared with
-  what the model knows. test/kernel.py runs the built program on real epoll lists. Btrfs, overlayfs,
-  FUSE and serial lines were only tried in the model.
+  what the model knows. test/kernel.py runs the built program on real epoll lists, and sends input
+  to see which entries wake a loop. Btrfs, overlayfs, FUSE and serial lines were only tried in the
+  model.
 - That inspecting opens no named pipe, and leaves a server's input and pending events as they were.
 
 ### Checked by the build

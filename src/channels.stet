@@ -2,25 +2,28 @@
 import ./finding { Cause, Doubt, Finding }
 import ./nesting { Reach, is_heard, may_be_heard, may_have_lost_a_list }
 import ./registrations
-import ./sample { Descriptor, Entry, Identity, Sample }
+import ./sample { Descriptor, Entry, Identity, Kind, Sample }
 
 // A channel, as well as one sample can tell it from others. A serial shows which descriptors are
 // copies, but it's reused too soon to follow a channel to the next sample, as `finding.Object`
 // does.
-type Channel = distinct(Identity) | numbered(Identity, serial: Int) | look_alike(Descriptor)
+type Channel = distinct(Identity) | numbered(Kind, Identity, serial: Int) | look_alike(Descriptor)
 
 fn channel_of(descriptor: Descriptor) -> Channel {
   if descriptor.kind.is_distinct { return :distinct(descriptor.identity) }
   serial = descriptor.serial else return :look_alike(descriptor)
-  :numbered(descriptor.identity, serial)
+  :numbered(descriptor.kind, descriptor.identity, serial)
 }
 
 // What an entry does for its object, from the least to the most.
 type Hearing = muted | cut_off | disarmed | heard
 
-fn hearing_of(entry: Entry, reach: Reach) -> Hearing {
+fn hearing_of(sample: Sample, entry: Entry, reach: Reach) -> Hearing {
   if entry.is_disarmed() { return :disarmed }
-  if not entry.wants_input() { return :muted }
+
+  // An entry that has lost its number doesn't show its kind, but it never hears a notifier.
+  kind = registrations.owner(sample, entry.registration)?.kind else :other
+  if not entry.wants_input(kind) { return :muted }
   if reach.lists.has(entry.registration.list) { :heard } else { :cut_off }
 }
 
@@ -39,13 +42,13 @@ data Listeners { best: Map<Channel, Hearing> = Map(), unclear: Set<Identity> = S
 fn listeners_in(sample: Sample, reach: Reach) -> Listeners {
   claim every entry in sample.entries {
     if channel_heard_by(sample, entry) is some(channel) {
-      result.best.get(channel) is some(best) and Int(best) >= Int(hearing_of(entry, reach))
+      result.best.get(channel) is some(best) and Int(best) >= Int(hearing_of(sample, entry, reach))
     }
   }
 
   claim every channel, best in result.best {
     any entry in sample.entries {
-      channel_heard_by(sample, entry) == channel and hearing_of(entry, reach) == best
+      channel_heard_by(sample, entry) == channel and hearing_of(sample, entry, reach) == best
     }
   }
 
@@ -58,7 +61,7 @@ fn listeners_in(sample: Sample, reach: Reach) -> Listeners {
 
   var listeners = Listeners {}
   for entry in sample.entries {
-    hearing = hearing_of(entry, reach)
+    hearing = hearing_of(sample, entry, reach)
     identity = entry.registration.identity
     heard = channel_heard_by(sample, entry)
     if heard != :distinct(identity) { listeners.unclear.add(identity) }
@@ -129,7 +132,9 @@ fn check(sample: Sample, reach: Reach, listeners: Listeners, descriptor: Descrip
 pub spec fn is_same_channel(a: Descriptor, b: Descriptor) -> Bool {
   a.identity == b.identity
     and a.kind.is_distinct == b.kind.is_distinct
-    and (a.kind.is_distinct or a == b or (a.serial is not none and a.serial == b.serial))
+    and (a.kind.is_distinct
+      or a == b
+      or (a.kind == b.kind and a.serial is not none and a.serial == b.serial))
 }
 
 // Whether the entry is for the channel, under this descriptor, a copy, or a number that it once
@@ -152,7 +157,8 @@ pub spec fn is_forgotten(sample: Sample, loops: [Int], channel: Descriptor) -> B
     and every entry in sample.entries {
       if is_for(sample, entry, channel) {
         not entry.is_disarmed()
-          and not (entry.wants_input() and is_heard(sample, loops, entry.registration.list))
+          and not (entry.wants_input(channel.kind)
+            and is_heard(sample, loops, entry.registration.list))
       }
     }
 }
@@ -161,7 +167,7 @@ pub spec fn is_forgotten(sample: Sample, loops: [Int], channel: Descriptor) -> B
 pub spec fn may_be_listened_to(sample: Sample, loops: [Int], channel: Descriptor) -> Bool {
   may_have_lost_a_list(sample, loops) or any entry in sample.entries {
     entry.registration.identity == channel.identity
-      and entry.wants_input()
+      and entry.wants_input(channel.kind)
       and may_be_heard(sample, loops, entry.registration.list)
   }
 }
@@ -188,7 +194,7 @@ pub fn suspects(sample: Sample, loops: [Int]) -> List<Finding> {
           and descriptor.kind is :socket
           and sample.descriptors.get(entry.registration.number) == descriptor {
         entry.registration.identity != descriptor.identity
-          or not entry.wants_input()
+          or not entry.wants_input(:socket)
           or not is_heard(sample, loops, entry.registration.list)
       }
     }

@@ -7,7 +7,7 @@ import ./sample { Entry, Sample }
 // An entry in the list `outer` for the list `inner`. Events pass through it only if it's live.
 pub data Link { outer: Int, inner: Int, is_live: Bool }
 
-fn is_live(entry: Entry) -> Bool { entry.wants_input() and not entry.is_disarmed() }
+fn is_live(entry: Entry) -> Bool { entry.wants_input(:list) and not entry.is_disarmed() }
 
 // Whether the entry's number is that of another list, with the entry's identity.
 pub spec fn is_nesting(sample: Sample, entry: Entry) -> Bool {
@@ -17,7 +17,7 @@ pub spec fn is_nesting(sample: Sample, entry: Entry) -> Bool {
 
 // Whether the entry is for input, from something that /proc shows just as it shows a list.
 pub spec fn may_be_nesting(sample: Sample, entry: Entry) -> Bool {
-  entry.wants_input()
+  entry.wants_input(:list)
     and sample.descriptors.get(entry.registration.list) is some(outer)
     and outer.identity == entry.registration.identity
 }
@@ -39,7 +39,7 @@ pub spec fn is_heard_within(sample: Sample, loops: [Int], list: Int, levels: Int
   is_loop(sample, loops, list)
     or (levels > 0 and any entry in sample.entries {
       entry.registration.number == list
-        and entry.wants_input()
+        and entry.wants_input(:list)
         and is_nesting(sample, entry)
         and is_heard_within(sample, loops, entry.registration.list, levels - 1)
     })
@@ -71,7 +71,7 @@ spec fn link_of(entry: Entry) -> Link {
   Link {
     outer: entry.registration.list,
     inner: entry.registration.number,
-    is_live: entry.wants_input(),
+    is_live: entry.wants_input(:list),
   }
 }
 
@@ -123,7 +123,7 @@ spec fn leads_to(sample: Sample, outer: Int, inner: Int) -> Bool {
   any entry in sample.entries {
     entry.registration.list == outer
       and entry.registration.number == inner
-      and entry.wants_input()
+      and entry.wants_input(:list)
       and is_nesting(sample, entry)
   }
 }

@@ -219,7 +219,7 @@ pub fn suspects(sample: Sample) -> List<Finding> {
 // be for the other end.
 fn is_uncertain_match(entry: Entry, descriptor: Descriptor) -> Bool {
   if descriptor.kind is :pipe {
-    entry.wants_input() != descriptor.can_read and not entry.is_disarmed()
+    entry.wants_input(:pipe) != descriptor.can_read and not entry.is_disarmed()
   } else {
     not descriptor.kind.is_distinct
   }

@@ -49,7 +49,8 @@ pub data Registration { list: Int, number: Int, identity: Identity, token: u64 }
 
 pub data Entry { registration: Registration, events: u32 }
 
-const input_events: u32 = 0x1 | 0x40  // EPOLLIN and EPOLLRDNORM
+const input_event: u32 = 0x1          // EPOLLIN
+const normal_input_event: u32 = 0x40  // EPOLLRDNORM
 const one_shot_flag: u32 = 1 << 30
 const all_flags: u32 = 0xf000_0000  // EPOLLET, EPOLLONESHOT, EPOLLWAKEUP and EPOLLEXCLUSIVE
 
@@ -58,15 +59,24 @@ const all_flags: u32 = 0xf000_0000  // EPOLLET, EPOLLONESHOT, EPOLLWAKEUP and EP
 pub fn Entry.is_disarmed(self) -> Bool {
   // EPOLLONESHOT is bit 30, and the events are in the 28 bits below the flags.
   claim result == (@events / 0x4000_0000 % 2 == 1 and @events % 0x1000_0000 == 0)
-  claim not (result and @wants_input())
+  claim every kind: Kind { not (result and @wants_input(kind)) }
 
   (@events & one_shot_flag) != 0 and (@events & ~all_flags) == 0
 }
 
-pub fn Entry.wants_input(self) -> Bool {
-  claim result == (@events % 2 == 1 or @events / 0x40 % 2 == 1)
+// Whether input wakes the entry's list, if the entry is for this kind of object. Most kinds
+// announce their input with both events, but four use EPOLLIN alone.
+pub fn Entry.wants_input(self, kind: Kind) -> Bool {
+  claim result
+    == (@events % 2 == 1
+      or (@events / 0x40 % 2 == 1 and kind is not :list | :eventfd | :timerfd | :signalfd))
 
-  (@events & input_events) != 0
+  signaled = match kind {
+    :list | :eventfd | :timerfd | :signalfd => input_event
+    else => input_event | normal_input_event
+  }
+
+  (@events & signaled) != 0
 }
 
 pub type Protocol = tcp | udp

@@ -9,6 +9,8 @@ test "a one-time entry is disarmed once it has no events, whatever its other fla
 }
 
 test "only an entry that asks to read wants input" {
-  expect entry_with(each(0x19, 0x58, 0xc000_001d)).wants_input()
-  expect not entry_with(each(0x18, 0x1c, 0x2018, 0x4000_0000)).wants_input()
+  kind = each(Kind.all)
+  expect entry_with(each(0x19, 0x59, 0xc000_001d)).wants_input(kind)
+  expect not entry_with(each(0x18, 0x1c, 0x2018, 0x4000_0000)).wants_input(kind)
+  expect entry_with(0x58).wants_input(kind) == (kind is not :list | :eventfd | :timerfd | :signalfd)
 }
