@@ -98,6 +98,18 @@ test "of two entries for look-alikes with one number, either may be the stale on
   expect run_steady(server).code == 3
 }
 
+test "an entry that's just like a stale one still has to last for itself" {
+  var before = healthy()
+  before.open(5, :eventfd)
+  before.register(3, 5)
+  before.close(5)
+  var after = copy before
+  after.open(5, :eventfd)
+  after.register(3, 5)
+  expect run("42 -n 2", [before, after]).lines.last() == "1 finding, 1 uncertain."
+  expect run("42 -n 2", [after, after]).lines.last() == "2 findings, 2 uncertain."
+}
+
 test "a problem has to be there in every sample" {
   var broken = healthy()
   broken.close(4)
