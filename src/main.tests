@@ -570,3 +570,36 @@ test "a watch prints each change once, and exits by the worst" (later: List<Cran
   expect outcome.code
     == if confirmed.has(:forgotten) { 1 } else if confirmed.has(:doubtful) { 3 } else { 0 }
 }
+
+// How many entries a list has for one pipe, and how many of those have fired. They all have the
+// same data and the number 20, which is closed.
+table Held   | stale: Size | fired: Size {
+  nothing    | 0           | 0
+  one        | 1           | 0
+  one_fired  | 1           | 1
+  two        | 2           | 0
+  one_of_two | 2           | 1
+  two_fired  | 2           | 2
+}
+
+fn Server.hold(edit self, list: Int, held: Held) {
+  for at in 0..held.stale {
+    @open(20, :pipe_reader)
+    @files[@files.size - 1].inode = 99
+    @register(list, 20, if at < held.fired { disarmed } else { input })
+    @close(20)
+  }
+}
+
+test "of entries that look the same, as many are reported as were wrong throughout" {
+  window = [each(Held.all), each(Held.all), each(Held.all)]
+  moments = window.map(held => {
+    var server = healthy()
+    server.hold(3, held)
+    server
+  })
+
+  lines = run("42 -n 3", moments).lines
+  expect lines.count(line => line.starts_with("stale")) == window.map(held => held.stale).min()
+  expect lines.count(line => line.starts_with("disarmed")) == window.map(held => held.fired).min()
+}
