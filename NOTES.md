@@ -65,7 +65,8 @@
 - A pipe or a named pipe is one object, whichever end is open and however often. So a stale entry for
   input on its writing end counts as hearing it, and only that entry is reported.
 - Two entries in one list with the same number and identity are both reported as stale and
-  uncertain, since at most one of them is current.
+  uncertain, since at most one of them is current. If their data is the same too, as many are
+  reported as were wrong in each of the required samples.
 - While a list that the loop may hear has a live, stale entry that may be for another list, every
   forgotten connection is uncertain.
 - A connection that's only in a list that the loop doesn't hear is certainly forgotten only if the

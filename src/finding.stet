@@ -23,8 +23,9 @@ pub table Doubt | reason: Str {
   earlier       | "it was uncertain in an earlier sample"
 }
 
-// It's certain if it has no doubt.
-pub data Finding { problem: Problem, doubt: Doubt? = none }
+// It's certain if it has no doubt. A list can have several entries that /proc shows as the same, so
+// `rank` counts the findings before it in its sample that have the same problem.
+pub data Finding { problem: Problem, doubt: Doubt? = none, rank: Int = 0 }
 
 // A channel, as well as it can be told from others. One that has an identity of its own stays the
 // same if it moves to another number. For the rest, all that's known of the descriptor has to do.
@@ -36,13 +37,16 @@ pub fn object_of(descriptor: Descriptor) -> Object {
 
 // What has to stay the same from sample to sample. It leaves out how the problem shows, since a
 // stale entry's number is closed and reused as other connections come and go.
-pub type Subject = forgotten(Object) | disarmed(Registration) | stale(Registration)
+pub type Subject =
+  | forgotten(Object)
+  | disarmed(Registration, rank: Int)
+  | stale(Registration, rank: Int)
 
 pub fn Finding.subject(self) -> Subject {
   match @problem {
     :forgotten(descriptor, _) => :forgotten(object_of(descriptor))
-    :disarmed(registration) => :disarmed(registration)
-    :stale(registration, _) => :stale(registration)
+    :disarmed(registration) => :disarmed(registration, @rank)
+    :stale(registration, _) => :stale(registration, @rank)
   }
 }
 
@@ -64,7 +68,7 @@ pub proof fn one_object_has_one_subject(a: Finding, b: Finding) {
     (:forgotten(x, _), :forgotten(y, _)) => (a.subject() == b.subject())
       == (x == y or (x.kind.is_distinct and y.kind.is_distinct and x.identity == y.identity))
     (:disarmed(x), :disarmed(y)) | (:stale(x, _), :stale(y, _)) =>
-      (a.subject() == b.subject()) == (x == y)
+      (a.subject() == b.subject()) == (x == y and a.rank == b.rank)
     else => a.subject() != b.subject()
   }
 }

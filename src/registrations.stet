@@ -1,5 +1,5 @@
 // Matches the entries in a sample's lists with its descriptors.
-import ./finding { Doubt, Fate, Finding }
+import ./finding { Doubt, Fate, Finding, Problem }
 import ./sample { Descriptor, Entry, Identity, Registration, Sample }
 
 // Returns the descriptor that a registration is for, as far as /proc shows. A list can't hold
@@ -139,6 +139,40 @@ pub spec fn is_true_of(sample: Sample, entry: Entry, finding: Finding) -> Bool {
   }
 }
 
+// Gives each finding its rank, so that equal ones each have a streak of their own.
+fn ranked(findings: [Finding]) -> List<Finding> {
+  claim result.size == findings.size
+  claim every at, finding in findings {
+    result[at].problem == finding.problem
+      and result[at].doubt == finding.doubt
+      and result[at].rank == findings[..at].count(earlier => earlier.problem == finding.problem)
+  }
+
+  claim every finding in findings {
+    any kept in result { kept.problem == finding.problem }
+  }
+
+  claim every at, finding in result {
+    every earlier in result[..at] {
+      earlier.problem != finding.problem or earlier.rank < finding.rank
+    }
+  }
+
+  var counts = Map<Problem, Int>(), found = List<Finding>()
+  for at, finding in findings {
+    invariant every problem: Problem {
+      (counts.get(problem) else 0) == findings[..at].count(earlier => earlier.problem == problem)
+    }
+
+    invariant every earlier in found { earlier.rank < (counts.get(earlier.problem) else 0) }
+
+    found.push(Finding { ..finding, rank: counts.get(finding.problem) else 0 })
+    counts.increment(finding.problem)
+  }
+
+  found
+}
+
 // Returns what's wrong with the entries in this one sample.
 pub fn suspects(sample: Sample) -> List<Finding> {
   claim every finding in result { finding.problem is not :forgotten(_, _) }
@@ -188,11 +222,24 @@ pub fn suspects(sample: Sample) -> List<Finding> {
     any entry in sample.entries { is_true_of(sample, entry, finding) }
   }
 
+  // No two of them are ever taken for one.
+  claim every at, finding in result {
+    every earlier in result[..at] { earlier.subject() != finding.subject() }
+  }
+
   unclear = look_alikes(sample)
   lines = serial_lines(sample)
   twins = twin_slots(sample)
   var found = List<Finding>()
-  for entry in sample.entries {
+  for at, entry in sample.entries {
+    invariant every done in sample.entries[..at] {
+      if is_stale(sample, done.registration) {
+        any finding in found {
+          finding.problem is :stale(stale, _) and stale == done.registration
+        }
+      }
+    }
+
     registration = entry.registration
     has_twin = twins.has(slot_of(registration))
     doubt: Doubt? = if has_twin or unclear.has(registration.identity) {
@@ -212,7 +259,7 @@ pub fn suspects(sample: Sample) -> List<Finding> {
     }
   }
 
-  found
+  ranked(found)
 }
 
 // A pipe's two ends have one identity, so an entry that asks for what its descriptor can't do may
