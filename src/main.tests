@@ -571,6 +571,77 @@ test "a watch prints each change once, and exits by the worst" (later: List<Cran
     == if confirmed.has(:forgotten) { 1 } else if confirmed.has(:doubtful) { 3 } else { 0 }
 }
 
+// The list at 3 has a socket at 5, with the data 0x5.
+fn with_a_crane() -> Server {
+  var server = Server {}
+  server.open(3, :list)
+  server.open(5, :socket)
+  server.register(3, 5, token: 5)
+  server
+}
+
+test "a stale entry in a list with two descriptors is one finding" {
+  var single = with_a_crane()
+  single.duplicate(5, 6)
+  single.close(5)
+  var copied = copy single
+  copied.duplicate(3, 7)
+  why = "(data 0x5): descriptor 5 is closed; its object is open as descriptor 6 (socket, inode 101)"
+  total = "1 finding, 0 uncertain."
+  expect run_twice(copied).lines[1] == "Lists: 3 with 1 entry; 7 with 1 entry"
+  expect run_twice(copied).answer() == (1, ["stale: entry 5 in lists 3, 7 {why}", total])
+  expect run("42 -n 2", [single, copied]).answer() == (1, ["stale: entry 5 in list 3 {why}", total])
+}
+
+// Returns each finding's line as far as its data or its cause, and then the total.
+fn Outcome.heads(self) -> List<Text> {
+  @answer().1.map(line => line.split_text(": ").list().first_items(2).join(": "))
+}
+
+test "entries in two lists are two findings if their data differs" {
+  var server = with_a_crane()
+  server.open(4, :list)
+  server.register(4, 5, token: 6)
+  server.duplicate(5, 6)
+  server.close(5)
+  expect run_twice(server).heads() == [
+    "stale: entry 5 in list 3 (data 0x5)",
+    "stale: entry 5 in list 4 (data 0x6)",
+    "2 findings, 0 uncertain.",
+  ]
+}
+
+test "a watch doesn't clear a finding when its list's spare descriptor closes" {
+  var armed = with_a_crane()
+  armed.duplicate(3, 7)
+  var fired = copy armed
+  fired.register(3, 5, disarmed, token: 5)
+  var single = copy fired
+  single.close(7)
+  moments: List<Server> = [armed, armed, fired, fired, single, single]
+  line = "disarmed: entry 5 in lists 3, 7 (data 0x5): it fired once and hasn't been rearmed (socket, inode 101)"
+  expect events(run("42 -n 2 --watch", moments)) == [line, "the process has exited"]
+  expect events(run("42 -n 2 --watch", moments + [with_a_crane()]))
+    == [line, "cleared {line}", "the process has exited"]
+}
+
+test "two equal entries in a list with two descriptors are two findings" {
+  var server = Server {}
+  server.open(3, :list)
+  server.open(4, :eventfd)
+  server.register(3, 4, token: 4)
+  server.duplicate(4, 6)
+  server.open(4, :eventfd)
+  server.register(3, 4, token: 4)
+  server.duplicate(3, 7)
+  expect run_twice(server).heads() == [
+    "forgotten: descriptor 6",
+    "stale: entry 4 in lists 3, 7 (data 0x4)",
+    "stale: entry 4 in lists 3, 7 (data 0x4)",
+    "3 findings, 3 uncertain.",
+  ]
+}
+
 // How many entries a list has for one pipe, and how many of those have fired. They all have the
 // same data and the number 20, which is closed.
 table Held   | stale: Size | fired: Size {

@@ -148,6 +148,14 @@ class Case(unittest.TestCase):
         end.close()
         self.expect(f"^stale: entry {number} .* open as descriptor {copy.fileno()} ")
 
+    def test_a_stale_entry_in_a_list_with_two_descriptors_is_one_finding(self):
+        end, _ = self.heard_pair()
+        number, spare = end.fileno(), os.dup(self.loop.fileno())
+        self.addCleanup(os.close, spare)
+        self.keep(end.dup())
+        end.close()
+        self.expect(f"^stale: entry {number} in lists {self.loop.fileno()}, {spare} ")
+
     def test_a_number_comes_to_mean_a_file(self):
         end, _ = self.heard_pair()
         self.keep(end.dup())
