@@ -674,3 +674,83 @@ test "of entries that look the same, as many are reported as were wrong througho
   expect lines.count(line => line.starts_with("stale")) == window.map(held => held.stale).min()
   expect lines.count(line => line.starts_with("disarmed")) == window.map(held => held.fired).min()
 }
+
+const three_lists = [3, 7, 10]
+
+// Returns how each finding of one sort should begin, and whether it's certain, given what each of
+// the three lists held in each of the required samples.
+fn due_after(window: [[Held; 3]], sort: Str) -> List<(Text, Bool)> {
+  var due = List<(Text, Bool)>()
+  for count in 1..=2 {
+    named = [0, 1, 2].filter(at => window.all(held => {
+      (if sort == "stale" { held[at].stale } else { held[at].fired }) >= count
+    }))
+
+    if named.is_empty() { break }
+    noun = if named.size == 1 { "list" } else { "lists" }
+    numbers = named.map(at => "{three_lists[at]}").join(", ")
+    is_certain = named.any(at => window.all(held => held[at].stale == 1))
+    due.push(("{sort}: entry 20 in {noun} {numbers}", is_certain))
+  }
+
+  due
+}
+
+test "whatever several lists hold, each fault is printed and counted once" (
+  first: [Held; 3],
+  later: List<[Held; 3]>,
+  required: Few,
+) {
+  samples = List.filled(required, first) + later
+  outcome = run("42 -n {required} --watch", samples.map(held => {
+    var server = Server {}
+    for at, list in three_lists {
+      server.open(list, :list)
+      server.hold(list, held[at])
+    }
+
+    server
+  }))
+
+  opening = due_after([first], "stale") + due_after([first], "disarmed")
+  total =
+    "{opening.size.with_noun("finding", "findings")}, {opening.count(due => not due.1)} uncertain."
+  expect outcome.lines.has(if opening.is_empty() { "No findings." } else { total })
+
+  sort = each("stale", "disarmed")
+  var expected = List<(Text, Bool)>(), standing = List<(Text, Bool)>()
+  for at in 0..=later.size {
+    due = due_after(samples[at..at + required], sort)
+    for (head, is_certain) in standing[min(due.size, standing.size)..] {
+      expected.push(("cleared {head}", is_certain))
+    }
+
+    standing.truncate(due.size)
+    for place, finding in due {
+      if standing.get(place)?.1 == finding.1 { continue }
+      expected.push(finding)
+      if place < standing.size { standing[place] = finding } else { standing.push(finding) }
+    }
+  }
+
+  printed = (outcome.answer().1.filter(line => line[0] is 'a'..='z') + events(outcome)).filter(
+    line => line.contains("{sort}: ")
+  )
+  expect printed.map(line => (copy line.cut_text(" (data").0, not line.contains("[uncertain: ")))
+    == expected
+}
+
+test "entries in two lists are one finding only if their number, identity and data all agree" {
+  var server = Server {}
+  server.open(3, :list)
+  server.open(7, :list)
+  server.open(20, :socket)
+  server.register(3, 20)
+  (number, is_same_socket, token) = (each(20, 21), each(true, false), u64(each(0, 1)))
+  if is_same_socket { server.duplicate(20, number) } else { server.open(number, :socket) }
+  server.register(7, number, token: token)
+  for open in [20, 21] { server.close(open) }
+  is_one = number == 20 and is_same_socket and token == 0
+  expect run_twice(server).lines.last()
+    == if is_one { "1 finding, 0 uncertain." } else { "2 findings, 0 uncertain." }
+}
