@@ -28,10 +28,8 @@
   uncertain all the same. If a look-alike has its number, they aren't: allowing for that would make
   every finding uncertain on any server that has an eventfd or a timer in its loop.
 - **May the program call C, to ask the kernel what /proc doesn't say?** It doesn't now. kcmp should
-  settle the two questions above and the first two gaps below. The third needs readlink, which Stet
+  settle the two questions above and the first gap below. The second needs readlink, which Stet
   refuses in /proc.
-  - A list that has two descriptors looks like two lists, so each finding about its entries is
-    printed and counted twice.
   - A copy of a heard timer, signalfd or file watch is reported as forgotten, though as uncertain.
   - An object with no file type that's open to read and write, and of which fdinfo says nothing more,
     is taken for an empty list. A Landlock ruleset is one. A process that has one and doesn't use
@@ -49,6 +47,8 @@
 6. Inspecting a server never changes it or takes its input.
 7. An entry that can't wake the loop for input never hides a forgotten connection. The exceptions are
    a stale entry for a pipe's writing end, below, and those under "What /proc can't show" in README.md.
+8. Joining findings never loses one, and never reports one early: samples from different lists don't
+   add up.
 
 ## Other rules
 - Descriptors 0 to 2, and copies of them, aren't called forgotten, unless they're notifiers, or
@@ -67,6 +67,13 @@
 - Two entries in one list with the same number and identity are both reported as stale and
   uncertain, since at most one of them is current. If their data is the same too, as many are
   reported as were wrong in each of the required samples.
+- Findings of one sort, about entries in different lists with the same number, identity and data, are
+  one finding, with one line. It names a list, in rising order, once that list's own entry has been
+  wrong for the required samples, and is certain if it's certain in any list named. Its words are
+  those for the first list where it's certain, or else for the first.
+- Two such entries in one list are two findings. The first in each list are joined, and so on.
+- A watch clears a joined finding when no list is left to name, and prints nothing if just its lists
+  change. A `cleared` line repeats the finding as it was last printed, with the lists that it had then.
 - While a list that the loop may hear has a live, stale entry that may be for another list, every
   forgotten connection is uncertain.
 - A connection that's only in a list that the loop doesn't hear is certainly forgotten only if the

@@ -46,8 +46,12 @@ inspect the process. A sample of 20,000 descriptors takes about 0.3 s.
 - A disk gives a deleted file's inode to the next one, so a run of short-lived named pipes looks like
   one that lasts. Findings about a named pipe, or anything else in a file system, are uncertain. A
   serial line that the server has open is the exception.
-- A list that has two descriptors looks like two lists, so findings about its entries appear twice. A
-  few rare objects, such as a Landlock ruleset, look like an empty list.
+- A list that has two descriptors looks like two lists, and `Lists:` shows both. So findings of one
+  sort about entries with the same number, identity and data are joined, as in
+  `entry 5 in lists 3, 7 (data 0x5)`. Lists that really are separate are joined too, so one line may
+  call for a mend in each. Each descriptor of a list has its own count of samples, so if a list moves
+  to another number, a watch clears its findings and prints them again later.
+- A few rare objects, such as a Landlock ruleset, look like an empty list.
 - Without `--loop`, a nested list's second descriptor counts as a loop. That hides an entry for that
   list that isn't for input, and so the connections that it cuts off.
 - A Unix socket, a pipe or a terminal at descriptor 0, 1 or 2 is taken for a standard stream, and is
@@ -92,13 +96,21 @@ Over several samples:
   and the loops that were named. Without `--watch`, the exit code is that of those findings, or 2 if
   the inspection failed.
 
+In joining a round's findings:
+- Findings in different lists are joined exactly if they agree in sort, number, identity, data and
+  their place among one list's equal findings. Two in one list never are.
+- None is lost or made up. A joined finding names exactly the lists whose own findings it joins, and
+  is certain exactly if one of those is.
+
 ### Only tested
 - Reading /proc, telling an object's kind and identity and what's mounted, and noticing an exit. Of
   this, it's only proved that what stat calls an ordinary file has that kind, unless its fdinfo has a
   list's or a notifier's lines.
 - Which descriptors are standard streams, though it's proved that each looks just like 0, 1 or 2.
 - That a channel is reported once and under its lowest number, and the cause or doubt that's given.
-- The pause between samples, the watch and its exit code, and all that's printed.
+- That a list's equal entries get as many findings as there are of them.
+- The pause between samples, the watch and its exit code, and all that's printed, which includes that
+  it's each round's findings that are joined.
 - That the rules above match what the kernel does. Random servers in a model of the kernel are
   inspected over one to five samples, with and without `--loop`, and the findings are compared with
   what the model knows. test/kernel.py runs the built program on real epoll lists, and sends input

@@ -5,6 +5,7 @@ import tasks
 import ./changes { Announced }
 import ./finding { Finding }
 import ./inspector { Inspector, Refusal, Round }
+import ./joining
 import ./procfs { Pid }
 import ./report
 import ./streaks { Required }
@@ -52,8 +53,9 @@ fn print_report(round: Round) {
   Console.print(report.lists(round.sample))
   if report.uncertain_matches(round.sample) is some(line) { Console.print(line) }
   narrator = report.Narrator(round.sample)
-  for finding in round.findings { Console.print(narrator.line(finding)) }
-  Console.print(report.total(round.findings))
+  findings = joining.join(round.findings).values()
+  for finding in findings { Console.print(narrator.line(finding)) }
+  Console.print(report.total(findings))
 }
 
 // Goes on from the first report until the server stops, and returns the worst verdict of all.

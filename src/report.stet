@@ -1,6 +1,7 @@
 // Puts samples and findings into words.
 import printf
-import ./finding { Fate, Finding }
+import ./finding { Fate }
+import ./joining { Joined }
 import ./nesting
 import ./process { Process }
 import ./registrations
@@ -89,8 +90,9 @@ fn Narrator.object(self, descriptor: Descriptor) -> Text {
   }
 }
 
-fn entry_name(registration: Registration) -> Text {
-  "entry {registration.number} in list {registration.list} (data 0x{registration.token.hex(1)})"
+fn entry_name(registration: Registration, numbers: [Int]) -> Text {
+  noun = if numbers.size == 1 { "list" } else { "lists" }
+  "entry {registration.number} in {noun} {in_order(numbers)} (data 0x{registration.token.hex(1)})"
 }
 
 fn Narrator.disarmed(self, registration: Registration) -> Text {
@@ -116,19 +118,22 @@ fn Narrator.stale(self, registration: Registration, fate: Fate) -> Text {
   "{meaning}; its object is inode {identity.inode} on device {device.major}:{device.minor}"
 }
 
-pub fn Narrator.line(self, finding: Finding) -> Text {
+pub fn Narrator.line(self, joined: Joined) -> Text {
+  finding = joined.finding
   words = match finding.problem {
     :forgotten(descriptor, cause) =>
       "forgotten: descriptor {descriptor.number}: {cause.reason} ({@object(descriptor)})"
-    :disarmed(registration) => "disarmed: {entry_name(registration)}: {@disarmed(registration)}"
-    :stale(registration, fate) => "stale: {entry_name(registration)}: {@stale(registration, fate)}"
+    :disarmed(registration) =>
+      "disarmed: {entry_name(registration, joined.lists)}: {@disarmed(registration)}"
+    :stale(registration, fate) =>
+      "stale: {entry_name(registration, joined.lists)}: {@stale(registration, fate)}"
   }
 
   if finding.doubt is some(doubt) { "{words} [uncertain: {doubt.reason}]" } else { words }
 }
 
-pub fn total(findings: [Finding]) -> Text {
+pub fn total(findings: [Joined]) -> Text {
   if findings.is_empty() { return "No findings." }
-  uncertain = findings.count(finding => finding.doubt is not none)
+  uncertain = findings.count(joined => joined.finding.doubt is not none)
   "{findings.size.with_noun("finding", "findings")}, {uncertain} uncertain."
 }
