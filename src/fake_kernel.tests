@@ -5,7 +5,7 @@ import system
 import ./procfs { File, Folder, Pid, Proc, Stat }
 import ./sample { Device, Identity }
 
-// A `socket` is a Unix one.
+// A `socket` is a Unix one. A `ruleset` is Landlock's, which /proc shows as it does an empty list.
 pub type Sort =
   | socket
   | tcp_socket
@@ -17,6 +17,7 @@ pub type Sort =
   | signalfd
   | file_watch
   | list
+  | ruleset
   | file
   | device(Int)
 
@@ -40,7 +41,7 @@ pub data Server {
 
 pub fn Server.open(edit self, number: Int, sort: Sort) {
   inode: u64 = match sort {
-    :eventfd | :timerfd | :signalfd | :file_watch | :list => 57
+    :eventfd | :timerfd | :signalfd | :file_watch | :list | :ruleset => 57
     :device(driver) => u64(driver)
     else => u64(100 + @files.size)
   }
@@ -83,7 +84,7 @@ fn OpenFile.stat(self) -> Stat {
   on = match @sort {
     :socket | :tcp_socket => 12
     :pipe_reader | :pipe_writer => 18
-    :eventfd | :timerfd | :signalfd | :file_watch | :list => 19
+    :eventfd | :timerfd | :signalfd | :file_watch | :list | :ruleset => 19
     :named_pipe | :file => 32
     :device(_) => 9
   }
@@ -92,7 +93,10 @@ fn OpenFile.stat(self) -> Stat {
   match @sort {
     :socket | :tcp_socket => Stat { kind: :socket, identity }
     :pipe_reader | :pipe_writer | :named_pipe => Stat { kind: :pipe, identity }
-    :eventfd | :timerfd | :signalfd | :file_watch | :list => Stat { kind: :unknown, identity }
+    :eventfd | :timerfd | :signalfd | :file_watch | :list | :ruleset => Stat {
+      kind: :unknown,
+      identity,
+    }
     :file => Stat { kind: :file, identity }
     :device(driver) => Stat { kind: :char_device, identity, driver }
   }

@@ -454,6 +454,42 @@ test "nor is an eventfd, a timer or a signalfd, though other channels are" {
     )
 }
 
+const unlisted = "forgotten: descriptor 5: no list has it (socket, inode 101)"
+
+const no_entries =
+  "[uncertain: no list has an entry, so the process may not use epoll; name its loops with --loop]"
+
+// A process with a network socket at 5, and no entry in what it has at 3.
+fn without_entries(sort: Sort) -> Server {
+  var server = Server {}
+  server.open(3, sort)
+  server.open(5, :tcp_socket)
+  server
+}
+
+test "a process that has no entry may not use epoll" {
+  expect run_twice(without_entries(each(:ruleset, :list))).answer()
+    == (3, ["{unlisted} {no_entries}", "1 finding, 1 uncertain."])
+}
+
+test "it does if its loop is named, or once its list has an entry" {
+  var server = without_entries(:list)
+  expect run_twice(server, "--loop 3").answer() == (1, [unlisted, "1 finding, 0 uncertain."])
+  server.open(6, :socket)
+  server.register(3, 6)
+  expect run_twice(server).answer() == (1, [unlisted, "1 finding, 0 uncertain."])
+}
+
+test "a finding that has another doubt keeps it, where there's no entry" {
+  var server = without_entries(:list)
+  server.open(5, :eventfd)
+  server.open(6, :named_pipe)
+  expect findings_on(server) == [
+    "forgotten: descriptor 5: no list has it (eventfd) {look_alike}",
+    "forgotten: descriptor 6: no list has it (pipe, inode 103) [uncertain: different objects may have had this inode in turn]",
+  ]
+}
+
 test "a list isn't taken to be inside itself" {
   var server = healthy()
   server.duplicate(3, 5)

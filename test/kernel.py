@@ -131,6 +131,16 @@ class Case(unittest.TestCase):
         self.assertEqual(result.returncode, 2)
         self.assertIn("it exited", result.stdout)
 
+    def test_a_landlock_ruleset_is_no_sign_that_a_process_uses_epoll(self):
+        self.loop.close()
+        create_ruleset, may_execute = 444, struct.pack("Q", 1)
+        ruleset = LIBC.syscall(create_ruleset, may_execute, len(may_execute), 0)
+        if ruleset < 0:
+            self.skipTest("this kernel has no Landlock")
+        self.addCleanup(os.close, ruleset)
+        number = self.keep(socket.socket(type=socket.SOCK_DGRAM)).fileno()
+        self.expect(f"^forgotten: descriptor {number}: .*uncertain: no list has an entry")
+
     def test_every_sort_of_entry_matches_its_descriptor(self):
         os.mkfifo("fifo")
         numbers = [os.open("fifo", os.O_RDWR), os.eventfd(0), *os.pipe(), *os.openpty()]
