@@ -2,6 +2,7 @@
 import ./channels
 import ./finding { Finding }
 import ./history { History }
+import ./nesting
 import ./process { Process }
 import ./procfs { Pid }
 import ./registrations
@@ -33,7 +34,8 @@ pub spec fn is_true_of(sample: Sample, loops: [Int], finding: Finding) -> Bool {
     sample.descriptors.values().has(channel)
       and channels.is_forgotten(sample, loops, channel)
       and (finding.doubt is not none
-        or (channels.is_unmistakable(sample, channel)
+        or (nesting.surely_uses_epoll(sample, loops)
+          and channels.is_unmistakable(sample, channel)
           and not channels.may_be_listened_to(sample, loops, channel)))
   } else {
     any entry in sample.entries { registrations.is_true_of(sample, entry, finding) }

@@ -30,6 +30,11 @@ pub spec fn is_loop(sample: Sample, loops: [Int], list: Int) -> Bool {
   }
 }
 
+// Whether the user or an entry vouches for a list. Other objects can pass for an empty one.
+pub spec fn surely_uses_epoll(sample: Sample, loops: [Int]) -> Bool {
+  loops.size > 0 or sample.entries.size > 0
+}
+
 pub spec data Depth { levels: Int }
 
 // Whether the list is a loop, or at most `levels` entries for input lead down to it from one.
