@@ -28,12 +28,8 @@
   uncertain all the same. If a look-alike has its number, they aren't: allowing for that would make
   every finding uncertain on any server that has an eventfd or a timer in its loop.
 - **May the program call C, to ask the kernel what /proc doesn't say?** It doesn't now. kcmp should
-  settle the two questions above and the first gap below. The second needs readlink, which Stet
-  refuses in /proc.
+  settle the two questions above and the gap below.
   - A copy of a heard timer, signalfd or file watch is reported as forgotten, though as uncertain.
-  - An object with no file type that's open to read and write, and of which fdinfo says nothing more,
-    is taken for an empty list. A Landlock ruleset is one. A process that has one and doesn't use
-    epoll isn't refused, and all its connections are reported.
 
 ## Rules that must always hold
 1. Nothing is reported unless it was wrong in each of the required number of samples in a row, for
@@ -81,6 +77,9 @@
 - An entry for a list, an eventfd, a timer or a signalfd is for input only if it asks for EPOLLIN.
   For any other kind, EPOLLRDNORM counts too.
 - An inotify descriptor that watches nothing isn't a connection.
-- A process with no epoll list is refused. If it exits, or closes its loop, before the first report,
-  that's an error. After it, a watch just ends.
+- An object with no file type that's open to read and write, and of which fdinfo says nothing more,
+  is taken for an empty list. In a sample where no list has an entry, every finding is uncertain
+  unless `--loop` is given. That doubt is only given if the sample shows no other.
+- A process with nothing that looks like a list is refused. If it exits, or closes its loop, before
+  the first report, that's an error. After it, a watch just ends.
 - A later process with the same id is never taken for the server.

@@ -51,7 +51,10 @@ inspect the process. A sample of 20,000 descriptors takes about 0.3 s.
   `entry 5 in lists 3, 7 (data 0x5)`. Lists that really are separate are joined too, so one line may
   call for a mend in each. Each descriptor of a list has its own count of samples, so if a list moves
   to another number, a watch clears its findings and prints them again later.
-- A few rare objects, such as a Landlock ruleset, look like an empty list.
+- A few rare objects, such as a Landlock ruleset, look like an empty list. So if no list has an entry
+  and `--loop` isn't given, every finding is uncertain, even on a real server that has forgotten all
+  its connections. One entry in any list, even a library's, lifts that doubt. So does `--loop`, which
+  can't tell if it was given such an object.
 - Without `--loop`, a nested list's second descriptor counts as a loop. That hides an entry for that
   list that isn't for input, and so the connections that it cuts off.
 - A Unix socket, a pipe or a terminal at descriptor 0, 1 or 2 is taken for a standard stream, and is
@@ -84,8 +87,9 @@ In one sample:
 - **Doubt.** Only a serial line, or a socket or a pipe that's on no disk or mounted file system, can
   be certainly forgotten, and never while an entry with its identity asks for input in a list that
   could be heard, whatever the entries' numbers once meant. Nor is anything, while a list that could
-  be heard has a live, stale entry that may be for a list. Otherwise such a finding is certain, unless
-  an entry with its identity seems to be for something else, such as a pipe's writing end.
+  be heard has a live, stale entry that may be for a list, or if there's no entry at all and no loop
+  was named. Otherwise such a finding is certain, unless an entry with its identity seems to be for
+  something else, such as a pipe's writing end.
 
 Over several samples:
 - Each round takes one new sample, and refuses it only if it has no list or a named loop isn't one.

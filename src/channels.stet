@@ -1,6 +1,6 @@
 // Finds the channels that nobody listens to.
 import ./finding { Cause, Doubt, Finding }
-import ./nesting { Reach, is_heard, may_be_heard, may_have_lost_a_list }
+import ./nesting { Reach, is_heard, may_be_heard, may_have_lost_a_list, surely_uses_epoll }
 import ./registrations
 import ./sample { Descriptor, Entry, Identity, Kind, Sample }
 
@@ -115,6 +115,7 @@ fn doubt_about(
   }
 
   if reach.may_miss_a_list { return :hidden_list }
+  if reach.is_guessed and sample.entries.is_empty() { return :no_entries }
   if cause is not :cut_off { return none }
   if reach.is_guessed { return :unknown_loop }
   if reach.may_hear_others { :moved_list } else { none }
@@ -232,10 +233,16 @@ pub fn suspects(sample: Sample, loops: [Int]) -> List<Finding> {
     }
   }
 
-  // One that can't be is certain, if it can't be mistaken and all its entries are for it.
+  // Nor is any, in a process that may not use epoll.
+  claim every finding in result {
+    surely_uses_epoll(sample, loops) or finding.doubt is not none
+  }
+
+  // Any other is certain, if it can't be mistaken and all its entries are for it.
   claim every finding in result {
     if finding.problem is :forgotten(channel, _) and finding.doubt is not none {
       may_be_listened_to(sample, loops, channel)
+        or not surely_uses_epoll(sample, loops)
         or not is_unmistakable(sample, channel)
         or any entry in sample.entries {
           entry.registration.identity == channel.identity and not is_for(sample, entry, channel)

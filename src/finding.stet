@@ -20,6 +20,7 @@ pub table Doubt | reason: Str {
   hidden_list   | "a stale entry may be for a nested list that has it"
   moved_list    | "an entry that's matched by number alone may be for that list"
   unknown_loop  | "the server may wait on that list itself; name its loops with --loop"
+  no_entries    | "no list has an entry, so the process may not use epoll; name its loops with --loop"
   earlier       | "it was uncertain in an earlier sample"
 }
 

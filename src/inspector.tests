@@ -167,8 +167,9 @@ fn Server.shows_a_lost_list(self) -> Bool {
   })
 }
 
-// Whether nothing that /proc shows could be hearing the socket.
+// Whether nothing that /proc shows could be hearing the socket, and the server plainly uses epoll.
 fn Server.has_plainly_forgotten(self, socket: Size, is_named: Bool) -> Bool {
+  if not is_named and @entries().is_empty() { return false }
   if is_named and not @items.any(item => item.list == @numbers[3] and @looks_nested(item)) {
     return true
   }

@@ -529,8 +529,8 @@ fn events(outcome: Outcome) -> List<Text> {
 test "a watch prints a finding once when it's confirmed, and once when it ends" {
   var broken = healthy()
   broken.unregister(3, 4)
-  outcome =
-    run("42 -n 2 --watch", [healthy(), broken, healthy(), broken, broken, broken, healthy()])
+  moments: List<Server> = [healthy(), broken, healthy(), broken, broken, broken, healthy()]
+  outcome = run("42 -n 2 --loop 3 --watch", moments)
   line = "forgotten: descriptor 4: no list has it (socket, inode 101)"
   expect events(outcome) == [line, "cleared {line}", "the process has exited"]
   expect outcome.code == 1

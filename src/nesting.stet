@@ -202,6 +202,7 @@ fn heard_lists(sample: Sample, loops: [Int]) -> Set<Int> {
 
 pub fn reach(sample: Sample, loops: [Int]) -> Reach {
   claim every list: Int { result.lists.has(list) == is_heard(sample, loops, list) }
+  claim result.is_guessed == loops.is_empty()
   claim result.may_miss_a_list == may_have_lost_a_list(sample, loops)
   claim every list: Int {
     if not result.lists.has(list) {

@@ -229,6 +229,7 @@ class Case(unittest.TestCase):
     def test_a_forgotten_eventfd_is_uncertain(self):
         number = os.eventfd(0)
         self.addCleanup(os.close, number)
+        self.heard_pair()
         self.expect(f"^forgotten: descriptor {number}: .*eventfd.*uncertain")
 
     def test_a_stale_entry_for_the_last_terminal_is_uncertain(self):
@@ -254,7 +255,7 @@ class Case(unittest.TestCase):
             "        time.sleep(0.015)\n"
         )
         # Whether they're seen at all depends on whether the disk gives each the same inode.
-        for line in findings(pid=server.pid):
+        for line in findings("--loop", 3, pid=server.pid):
             self.assertIn("[uncertain: ", line)
 
     def test_a_copy_of_a_heard_eventfd_or_terminal_is_not_forgotten(self):
