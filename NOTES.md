@@ -1,35 +1,7 @@
 # Notes
 
 ## Open questions
-- **What counts as a connection?** The spec only rules out ordinary files. We take it to be anything
-  that input arrives on: a socket, a pipe's reading end, a serial line, a pseudo-terminal, and the
-  kernel's notifiers (eventfd, timerfd, signalfd, inotify and fanotify). One that the server reads
-  without epoll, such as a blocking database connection, is reported too, since /proc can't show
-  that it's meant. So a healthy, idle Node server has two certain findings, for pipes of its runtime.
-- **Which devices are connections?** Only pseudo-terminals, and serial lines with major 4, 166, 188
-  or 204. A serial card or a network serial port with another major, a tunnel or an input device is
-  never reported as forgotten. /proc/tty/drivers could name the other serial lines.
-- **May a Unix connection at descriptor 0, 1 or 2 go unreported?** It looks just like the stream that
-  a service manager hands over, so it does, as does a pipe there. Reporting them as uncertain would
-  give most healthy services exit code 3.
-- **Is a one-time entry that's busy at every sample a certain finding?** We say yes, since the spec's
-  test is persistence. A healthy connection that's being handled nearly all the time meets it. Else
-  every disarmed entry would have to be uncertain.
-- **How many samples are required?** The spec doesn't say. It's `--samples`, 5 by default.
-- **Is a connection that's registered only for output forgotten?** We say yes, since nobody listens
-  to it, and the finding gives that cause. A server that holds back a peer for longer than the
-  samples last is reported too.
-- **May a connection that's perhaps heard be reported as uncertain (rule 5)?** /proc shows an
-  eventfd's entry just as it shows a nested list's, so a list that has moved to another number looks
-  the same as one that was dropped from the loop. We report its connections as uncertain, since
-  silence would hide the real fault, and take rule 5 to forbid a finding that's certain.
-- **Does the loop hear through a list that only another process has open?** We say no, since the
-  server can't ask that list which connection is ready. If its entry is visibly stale, findings are
-  uncertain all the same. If a look-alike has its number, they aren't: allowing for that would make
-  every finding uncertain on any server that has an eventfd or a timer in its loop.
-- **May the program call C, to ask the kernel what /proc doesn't say?** It doesn't now. kcmp should
-  settle the two questions above and the gap below.
-  - A copy of a heard timer, signalfd or file watch is reported as forgotten, though as uncertain.
+None.
 
 ## Rules that must always hold
 1. Nothing is reported unless it was wrong in each of the required number of samples in a row, for
@@ -39,14 +11,24 @@
 3. A finding about an object that can't be told from others, or from one that had its inode before
    it, is marked uncertain.
 4. An ordinary file is never reported as a forgotten connection.
-5. A connection that the loop hears, directly or through nested lists, is never called forgotten.
+5. A connection that the loop hears, directly or through nested lists, is never certainly forgotten.
 6. Inspecting a server never changes it or takes its input.
 7. An entry that can't wake the loop for input never hides a forgotten connection. The exceptions are
    a stale entry for a pipe's writing end, below, and those under "What /proc can't show" in README.md.
 8. Joining findings never loses one, and never reports one early: samples from different lists don't
    add up.
+9. The program doesn't call C, so that the build can check that it only reads files.
 
 ## Other rules
+- A connection is anything that input arrives on: a socket, a pipe's reading end, a serial line, a
+  pseudo-terminal, or a notifier (eventfd, timerfd, signalfd, inotify or fanotify). A serial line is a
+  device with major 4, 166, 188 or 204.
+- A connection that's registered only for output is forgotten, even if the server is just holding
+  back its peer for longer than the samples last.
+- A one-time entry that has fired at every sample is as certain as any other finding, even if it was
+  only busy.
+- The loop doesn't hear through a list that only another process has open, since the server can't ask
+  that list which connection is ready.
 - Descriptors 0 to 2, and copies of them, aren't called forgotten, unless they're notifiers, or
   sockets other than Unix ones. The reading end of a pipe that 1 or 2 writes to isn't a copy. Before
   Linux 5.14, a socket counts as a Unix one unless /proc/net lists it under TCP or UDP.

@@ -57,6 +57,11 @@ inspect the process. A sample of 20,000 descriptors takes about 0.3 s.
   can't tell if it was given such an object.
 - Without `--loop`, a nested list's second descriptor counts as a loop. That hides an entry for that
   list that isn't for input, and so the connections that it cuts off.
+- A channel that the server reads without epoll, such as a blocking database connection, is reported
+  too. So a healthy, idle Node server has two certain findings, for pipes of its runtime.
+- A copy of a heard timer, signalfd or file watch is reported as forgotten, though as uncertain.
+- Of devices, only pseudo-terminals and the usual serial lines count. A serial card or a network serial
+  port with another driver, a tunnel or an input device is never reported as forgotten.
 - A Unix socket, a pipe or a terminal at descriptor 0, 1 or 2 is taken for a standard stream, and is
   never called forgotten.
 - Only one process is read. A socket that another process listens to looks forgotten, and an entry
@@ -123,5 +128,5 @@ In joining a round's findings:
 - That inspecting opens no named pipe, and leaves a server's input and pending events as they were.
 
 ### Checked by the build
-The program reads files, but doesn't write them, use the network or run other programs. The function
-that follows a link in /proc/PID/fd only stats it. No rule above relies on a check at run time.
+The program reads files, but doesn't write them, use the network, call C or run other programs. The
+function that follows a link in /proc/PID/fd only stats it. No rule above relies on a check at run time.
