@@ -99,8 +99,9 @@ In one sample:
 Over several samples:
 - Each round takes one new sample, and refuses it only if it has no list or a named loop isn't one.
   It returns exactly those of that sample's problems that were found in each of the required last
-  samples, for the same entry or channel, and so with the same identity. A finding is certain exactly
-  if it was certain in all of them.
+  samples, for the same entry or channel, and so with the same identity. Equal findings in one list
+  are told apart only by their place among each other. A finding is certain exactly if it was certain
+  in all of those samples.
 - The first report is given the findings of the round that completes `--samples`, for the process
   and the loops that were named. Without `--watch`, the exit code is that of those findings, or 2 if
   the inspection failed.
