@@ -18,6 +18,10 @@ None.
 8. Joining findings never loses one, and never reports one early: samples from different lists don't
    add up.
 9. The program doesn't call C, so that the build can check that it only reads files.
+10. No `--expect` rule ever hides a finding whose input isn't being read, or more findings than its
+    COUNT.
+11. Every finding is either reported or counted as expected, never both. Rules never make one up,
+    bring one early or change how certain it is.
 
 ## Other rules
 - A connection is anything that input arrives on: a socket, a pipe's reading end, a serial line, a
@@ -65,3 +69,15 @@ None.
 - A process with nothing that looks like a list is refused. If it exits, or closes its loop, before
   the first report, that's an error. After it, a watch just ends.
 - A later process with the same id is never taken for the server.
+- A rule goes by the object that the finding's line describes as its own. So none matches a stale
+  entry whose line gives only an inode, or says that another entry has its number too.
+- A rule file may have CR LF line ends, a byte-order mark, and any bytes in a comment. Its words are
+  in lower case. A COUNT may be of any size, and a port is from 0 to 65535. Both may have leading
+  zeros, which an IPv4 address may not. An address has no zone. Only the first bad line is named.
+- `0.0.0.0` and `[::]` in a rule are two addresses like any others, and not wildcards. A socket that's
+  still connecting, or is closing, has a peer.
+- A socket's waiting input is followed from the first sample, whether or not it's a finding yet. With
+  `-n 1`, any input that's waiting isn't being read.
+- The number after `found` leaves out the rule's findings whose input isn't being read.
+- For one sample, a watch prints its `cleared` lines, then its `expected` lines, and then what's new.
+  The first two repeat the note that was last printed, even if it has changed since.
