@@ -3,9 +3,10 @@ import printf
 import ./finding { Fate }
 import ./joining { Joined }
 import ./nesting
+import ./objects { Objects }
 import ./process { Process }
 import ./registrations
-import ./sample { Descriptor, Identity, InternetSocket, Registration, Sample }
+import ./sample { Descriptor, InternetSocket, Registration, Sample }
 
 pub fn heading(process: Process, samples: Int, interval: Duration) -> Text {
   name = printf.replace_control_chars(process.name)
@@ -36,20 +37,10 @@ pub fn uncertain_matches(sample: Sample) -> Text? {
   "Uncertain matches, by number alone: {in_order(numbers)}"
 }
 
-// Describes findings by what their sample shows. `holders` has the lowest descriptor of each object
-// that has an identity of its own.
-pub type Narrator { sample: read Sample, holders: Map<Identity, Descriptor> }
+// Describes findings by what their sample shows.
+pub type Narrator { sample: read Sample, objects: Objects }
 
-pub fn Narrator.new(sample: Sample) -> Narrator {
-  var holders = Map<Identity, Descriptor>()
-  for _, descriptor in sample.descriptors {
-    if descriptor.kind.is_distinct and not holders.has(descriptor.identity) {
-      holders[descriptor.identity] = descriptor
-    }
-  }
-
-  Narrator { sample, holders }
-}
+pub fn Narrator.new(sample: Sample) -> Narrator { Narrator { sample, objects: Objects(sample) } }
 
 fn addresses(socket: InternetSocket) -> Text {
   local = "{socket.protocol.name.upper_ascii()} {socket.local}"
@@ -95,13 +86,12 @@ fn entry_name(registration: Registration, numbers: [Int]) -> Text {
   "entry {registration.number} in {noun} {in_order(numbers)} (data 0x{registration.token.hex(1)})"
 }
 
-fn Narrator.disarmed(self, registration: Registration) -> Text {
+fn Narrator.disarmed(self, own: Descriptor?) -> Text {
   words = "it fired once and hasn't been rearmed"
-  owner = registrations.owner(@sample, registration) else @holders.get(registration.identity)
-  if owner is some(descriptor) { "{words} ({@object(descriptor)})" } else { words }
+  if own is some(descriptor) { "{words} ({@object(descriptor)})" } else { words }
 }
 
-fn Narrator.stale(self, registration: Registration, fate: Fate) -> Text {
+fn Narrator.stale(self, registration: Registration, fate: Fate, own: Descriptor?) -> Text {
   number = registration.number
   meaning = match fate {
     :closed => "descriptor {number} is closed"
@@ -109,24 +99,25 @@ fn Narrator.stale(self, registration: Registration, fate: Fate) -> Text {
     :shared => return "another entry has this number too, and at most one of them is current"
   }
 
-  identity = registration.identity
-  if @holders.get(identity) is some(holder) {
+  if own is some(holder) {
     return "{meaning}; its object is open as descriptor {holder.number} ({@object(holder)})"
   }
 
+  identity = registration.identity
   device = identity.device
   "{meaning}; its object is inode {identity.inode} on device {device.major}:{device.minor}"
 }
 
 pub fn Narrator.line(self, joined: Joined) -> Text {
   finding = joined.finding
+  own = @objects.behind(finding)
   words = match finding.problem {
     :forgotten(descriptor, cause) =>
       "forgotten: descriptor {descriptor.number}: {cause.reason} ({@object(descriptor)})"
     :disarmed(registration) =>
-      "disarmed: {entry_name(registration, joined.lists)}: {@disarmed(registration)}"
+      "disarmed: {entry_name(registration, joined.lists)}: {@disarmed(own)}"
     :stale(registration, fate) =>
-      "stale: {entry_name(registration, joined.lists)}: {@stale(registration, fate)}"
+      "stale: {entry_name(registration, joined.lists)}: {@stale(registration, fate, own)}"
   }
 
   if finding.doubt is some(doubt) { "{words} [uncertain: {doubt.reason}]" } else { words }
