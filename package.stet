@@ -2,6 +2,7 @@ stet 55 sha384:26ddffcae810c9e652173bd82c143449b901fbec22662ef3d37be99e9c436ea6b
 
 // All that this program may access. If its code needs more, stet check says what to add.
 limits src/main.stet
-  // Only /proc is named, but a stat of /proc/PID/fd/N follows a link that can lead anywhere.
+  // Only /proc and the file of --expect are named, but a stat of /proc/PID/fd/N follows a link that
+  // can lead anywhere.
   may read anything
-  only src/procfs may use files
+  only src/procfs, src/rule_file may use files

@@ -8,6 +8,7 @@ import ./inspector { Inspector, Refusal, Round }
 import ./joining
 import ./procfs { Pid }
 import ./report
+import ./rule_file
 import ./streaks { Required }
 
 // Finds the connections that a server's epoll loop forgot, and its entries that have gone stale.
@@ -17,6 +18,7 @@ data Options {
   interval: Duration = 1s,  // the pause between samples
   loops: List<Int>,         // a list that the server waits on (by default, each outermost one)
   watch: Bool,              // keep sampling, and print each finding as it begins and ends
+  rule_file: cli.File?,     // leave out the findings that this file's rules expect
 }
 
 Options is cli.Cli {
@@ -25,6 +27,7 @@ Options is cli.Cli {
   interval as "-i --interval"
   loops as "--loop FD"
   watch as "-w --watch"
+  rule_file as "--expect FILE"
 }
 
 // From the best to the worst.
@@ -96,6 +99,7 @@ fn inspect(options: Options) -> Verdict {
     last print_report(shown) returned _ and result == verdict_on(shown.findings)
   }
 
+  if options.rule_file is some(file) { _ = rule_file.read(file) }
   var inspector = Inspector(options.pid, options.loops, options.samples)
   var round = inspector.next()
   for _ in 1..options.samples { round = next_after_pause(edit inspector, options.interval) }
@@ -125,6 +129,7 @@ fn main() -> u8 {
         "{error.unquoted()} (run this as the server's user, or as root)"
       io.Error(error) => error.unquoted()
       procfs.Unexpected(unexpected) => unexpected.text()
+      rule_file.Unusable(unusable) => unusable.message
       NoAnswer(_) => "/proc gave no answer"
     }
 

@@ -1,15 +1,18 @@
 // These tests run the real main against a model of a server.
-import system { FakeEnv, FakeLog, FakeStdout, Stdout }
+import system { FakeDisk, FakeEnv, FakeLog, FakeStdout, Stdout }
 import ./fake_kernel { FakeProc, Server, Sort, disarmed, healthy, input, normal_input, output }
 import ./procfs { Proc }
 
 data Outcome { code: u8 = 0, lines: List<Text> = [], errors: List<Text> = [] }
 
-// The server looks like each of `moments` in turn, and then exits.
-fn run(arguments: Str, moments: List<Server>) -> Outcome {
+// The server looks like each of `moments` in turn, and then exits. `rules` is what rules.txt holds.
+fn run(arguments: Str, moments: List<Server>, rules: [u8] = []) -> Outcome {
+  var disk = FakeDisk.new()
+  disk.write_file("rules.txt", rules)
   var env = FakeEnv { arguments: arguments.words().map(word => copy word) }
   var stdout = FakeStdout.new(), log = FakeLog.new()
   code = with Proc = FakeProc(moments),
+      Fs, Disk, FileInfo, FileControl = take disk,
       Env = edit env,
       Console, Stdout = edit stdout,
       Log = edit log {
@@ -789,4 +792,38 @@ test "entries in two lists are one finding only if their number, identity and da
   is_one = number == 20 and is_same_socket and token == 0
   expect run_twice(server).lines.last()
     == if is_one { "1 finding, 0 uncertain." } else { "2 findings, 0 uncertain." }
+}
+
+// The server has no moments, so a sample would end in another error.
+test "a bad rule is refused before any sample" {
+  kinds = "tcp, udp, unix, socket, pipe, serial, terminal, eventfd, timerfd, signalfd, watch"
+  cases: List<(Text, Text)> = [
+    ("0 forgotten pipe", `a count (a whole number from 1, or any), but found "0"`),
+    ("2 forgotten", "a kind ({kinds}), but the line ends"),
+    ("1 lost pipe", `a sort (forgotten, disarmed, stale), but found "lost"`),
+    ("1 forgotten file", "a kind ({kinds}), but found \"file\""),
+    ("1 forgotten pipe peer *:80", `nothing after pipe, but found "peer"`),
+    (
+      "1 forgotten tcp peer database:5432",
+      `a numeric address (IPv6 in brackets) or *, but found "database"`,
+    ),
+    ("1 forgotten tcp peer *:65536", `a port from 0 to 65535 or *, but found "65536"`),
+    (
+      "1 forgotten tcp peer *:1 local *:2",
+      `at most local ADDRESS:PORT and then peer ADDRESS:PORT, but found "local"`,
+    ),
+  ]
+  for (line, complaint) in cases {
+    expect run("42 --expect rules.txt", [], "# A comment\n\n{line}\n")
+      == refused("rules.txt: line 3: expected {complaint}")
+  }
+}
+
+test "so is a rule file that can't be read" {
+  expect run("42 --expect lost.txt", []) == refused("lost.txt: no such file or folder")
+}
+
+test "an empty file, an unused rule and a comment that isn't UTF-8 are fine" {
+  rules = each(List<u8>(), concat(["3 stale udp"]), concat(["# caf", [0xe9]]))
+  expect run("42 -n 1 --expect rules.txt", [healthy()], rules).code == 0
 }

@@ -1,4 +1,4 @@
-// The program's only way to the outside: a few listings and files in /proc/PID.
+// The program's only way to the server: a few listings and files in /proc/PID.
 import file_details
 import io
 import system { FileKind }
