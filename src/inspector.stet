@@ -1,4 +1,5 @@
 // Takes samples of one server, and says which findings each of them confirms.
+import ./backlogs { Backlogs }
 import ./channels
 import ./finding { Finding }
 import ./history { History }
@@ -21,6 +22,7 @@ pub type Inspector {
   pub readonly server: Process,
   pub readonly loops: List<Int>,
   pub readonly history: History,
+  backlogs: Backlogs,
   pub readonly samples: ProofOnly<List<Sample>> = proof_only([]),
 }
   claim @samples.size == @history.found.size
@@ -42,7 +44,8 @@ pub spec fn is_true_of(sample: Sample, loops: [Int], finding: Finding) -> Bool {
   }
 }
 
-pub data Round { sample: Sample, findings: List<Finding> }
+// `unread` has the inodes of the sockets whose input isn't being read.
+pub data Round { sample: Sample, findings: List<Finding>, unread: Set<u64> }
 
 // `loops` are the lists that the server waits on, if the user named any.
 pub fn Inspector.new(pid: Pid, take loops: List<Int>, required: Required) -> Inspector {
@@ -54,7 +57,7 @@ pub fn Inspector.new(pid: Pid, take loops: List<Int>, required: Required) -> Ins
   }
 
   server = process.find(pid) else fail Refusal.no_process
-  Inspector { server, loops, history: History(required) }
+  Inspector { server, loops, history: History(required), backlogs: Backlogs(required) }
 }
 
 // Returns what's wrong in one sample.
@@ -119,6 +122,7 @@ pub fn Inspector.next(edit self) -> Round {
   if not @loops.all(number => lists.has(number)) { fail Refusal.wrong_loop }
 
   findings = @history.add(suspects(sample, @loops))
+  @backlogs.observe(sample)
   @samples = proof_only(@samples + [sample])
-  Round { sample, findings }
+  Round { sample, findings, unread: @backlogs.unread() }
 }

@@ -55,8 +55,7 @@ fn addresses(socket: InternetSocket) -> Text {
 }
 
 fn backlog(socket: InternetSocket) -> Text? {
-  // TCP counts the peer's close as one more byte, until it has been read.
-  waiting = if socket.state is :peer_closed { socket.waiting - 1 } else { socket.waiting }
+  waiting = socket.input()
   if waiting <= 0 { return none }
   if socket.protocol is :udp { return "input waiting" }
   if socket.state is :listening {

@@ -92,6 +92,12 @@ pub data InternetSocket {
   waiting: Int,
 }
 
+// Returns how much input waits. TCP counts the peer's close as one more byte, until it has been
+// read.
+pub fn InternetSocket.input(self) -> Int {
+  if @state is :peer_closed and @waiting > 0 { @waiting - 1 } else { @waiting }
+}
+
 pub type Socket = internet(InternetSocket) | unix(name: Text)
 
 // `mounted` has the file systems that the process can name files on.
