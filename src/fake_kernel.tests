@@ -1,8 +1,9 @@
 // A model of a server's descriptors and epoll lists, and a /proc that shows it. The model knows
 // which open file each entry is really for, which /proc hides.
+import addr
 import io
 import system
-import ./procfs { File, Folder, Pid, Proc, Stat }
+import ./procfs { File, Folder, Pid, Proc, SocketTable, Stat }
 import ./sample { Device, Identity }
 
 // A `socket` is a Unix one. A `ruleset` is Landlock's, which /proc shows as it does an empty list.
@@ -32,11 +33,12 @@ pub const output: u32 = 0x1c
 pub const disarmed: u32 = 0x4000_0000
 
 // No file is ever freed, as if a child process held them all, so closing one leaves its entries.
+// `rows` has what /proc/net says of each socket, by inode.
 pub data Server {
   files: List<OpenFile> = [],
   numbers: Map<Int, Size> = Map(),
   items: List<Item> = [],
-  tcp_table: Text = "",
+  rows: Map<u64, (SocketTable, Text)> = Map(),
 }
 
 pub fn Server.open(edit self, number: Int, sort: Sort) {
@@ -68,6 +70,49 @@ pub fn Server.unregister(edit self, list: Int, number: Int) {
 pub fn Server.register(edit self, list: Int, number: Int, events: u32 = input, token: u64 = 0) {
   @unregister(list, number)
   @items.push(Item { list: @numbers[list], target: @numbers[number], number, events, token })
+}
+
+pub table State | code: Int {
+  established   | 1
+  closed        | 7
+  close_wait    | 8
+  listen        | 10
+}
+
+pub data Row {
+  source: SocketTable = :tcp,
+  local: Text = "127.0.0.1:7000",
+  peer: Text = "127.0.0.1:5432",
+  state: State = :established,
+  waiting: Int = 0,
+}
+
+fn in_kernel_order(text: Str) -> Text {
+  end = addr.parse_endpoint(text) else panic("a test has a bad address")
+  var digits = ""
+  for word in end.address.bytes().chunks(4) {
+    for byte in reverse word { digits.add(byte.hex(2)) }
+  }
+
+  "{digits}:{end.port.hex(4)}"
+}
+
+// Sets what /proc/net says of a TCP or UDP socket.
+pub fn Server.show(edit self, number: Int, row: Row) {
+  inode = @files[@numbers[number]].inode
+  ends = "{in_kernel_order(row.local)} {in_kernel_order(row.peer)}"
+  text = "0: {ends} {row.state.code.hex(2)} 0:{row.waiting.hex(8)} 00:0 0 0 0 {inode}"
+  @rows[inode] = (row.source, text)
+}
+
+pub fn Server.connect(edit self, number: Int, row: Row = Row {}) {
+  @open(number, :tcp_socket)
+  @show(number, row)
+}
+
+fn Server.socket_table(self, source: SocketTable) -> Text? {
+  lines = @rows.values().filter(row => row.0 == source).map(row => row.1)
+  if lines.is_empty() { none } else { lines.join("\n") }
 }
 
 // A server with a list at 3, which hears a socket at 4.
@@ -153,8 +198,8 @@ pub FakeProc is Proc {
     match file {
       :status => :ok("42 (dispatch) S 1 42 42 0 -1 4194304 0 0 0 0 3 2 3 0 20 0 1 0 22837 0\n")
       :mounts => :ok("32 2 0:32 / / rw - btrfs /dev/vda rw\n9 32 0:9 / /dev rw - devtmpfs dev rw\n")
-      :sockets(:tcp) => :ok(@moments.get(@listings)?.tcp_table else "")
-      :sockets(_) => :failed(failure(:missing))
+      :sockets(source) =>
+        :ok(@moments.get(@listings)?.socket_table(source) else return :failed(failure(:missing)))
       :descriptor(number) => :ok(@server().fdinfo(number) else return :failed(failure(:missing)))
     }
   }

@@ -16,7 +16,7 @@ fn mark_of(entry: Registration, rank: Int) -> Mark {
   Mark { number: entry.number, identity: entry.identity, token: entry.token, rank }
 }
 
-fn topic_of(finding: Finding) -> Topic {
+pub fn topic_of(finding: Finding) -> Topic {
   match finding.problem {
     :forgotten(descriptor, _) => :forgotten(object_of(descriptor))
     :disarmed(registration) => :disarmed(mark_of(registration, finding.rank))

@@ -3,12 +3,13 @@ import io
 import system
 import tasks
 import ./changes { Announced }
-import ./finding { Finding }
 import ./inspector { Inspector, Refusal, Round }
-import ./joining
+import ./judging { Judged, judge }
 import ./procfs { Pid }
 import ./report
 import ./rule_file
+import ./rules { Rule }
+import ./sample { Sample }
 import ./streaks { Required }
 
 // Finds the connections that a server's epoll loop forgot, and its entries that have gone stale.
@@ -37,14 +38,19 @@ table Verdict | exit_code: u8 {
   certain     | 1
 }
 
-fn verdict_on(findings: [Finding]) -> Verdict {
-  claim (result.exit_code == 0) == findings.is_empty()
-  claim (result.exit_code == 1) == any finding in findings { finding.doubt is none }
-  claim (result.exit_code == 3)
-    == (not findings.is_empty() and every finding in findings { finding.doubt is not none })
+fn verdict_on(findings: [Judged]) -> Verdict {
+  spec has_any = any judged in findings { judged.ruling is not :expected }
+  spec has_certain = any judged in findings {
+    judged.ruling is not :expected and judged.joined.finding.doubt is none
+  }
 
-  if findings.is_empty() { return :clean }
-  if findings.any(finding => finding.doubt is none) { :certain } else { :uncertain }
+  claim (result.exit_code == 0) == not has_any
+  claim (result.exit_code == 1) == has_certain
+  claim (result.exit_code == 3) == (has_any and not has_certain)
+
+  reported = findings.filter(judged => judged.is_reported())
+  if reported.is_empty() { return :clean }
+  if reported.any(judged => judged.joined.finding.doubt is none) { :certain } else { :uncertain }
 }
 
 fn next_after_pause(edit inspector: Inspector, interval: Duration) -> Round {
@@ -52,19 +58,27 @@ fn next_after_pause(edit inspector: Inspector, interval: Duration) -> Round {
   inspector.next()
 }
 
-fn print_report(round: Round) {
-  Console.print(report.lists(round.sample))
-  if report.uncertain_matches(round.sample) is some(line) { Console.print(line) }
-  narrator = report.Narrator(round.sample)
-  findings = joining.join(round.findings).values()
-  for finding in findings { Console.print(narrator.line(finding)) }
-  Console.print(report.total(findings))
+fn print_report(sample: Sample, findings: [Judged], counts_expected: Bool) {
+  Console.print(report.lists(sample))
+  if report.uncertain_matches(sample) is some(line) { Console.print(line) }
+  narrator = report.Narrator(sample)
+  for judged in findings {
+    if judged.is_reported() { Console.print(narrator.line(judged)) }
+  }
+
+  Console.print(report.total(findings, counts_expected))
 }
 
 // Goes on from the first report until the server stops, and returns the worst verdict of all.
-fn watch(edit inspector: Inspector, first: Round, interval: Duration) -> Verdict {
-  var announced = Announced(), worst = verdict_on(first.findings)
-  _ = announced.update(first.sample, first.findings)
+fn watch(
+  edit inspector: Inspector,
+  rules: [Rule],
+  sample: Sample,
+  first: [Judged],
+  interval: Duration,
+) -> Verdict {
+  var announced = Announced(), worst = verdict_on(first)
+  _ = announced.update(sample, first)
   loop {
     round = next_after_pause(edit inspector, interval) catch Refusal(refusal) {
       // A server that shuts down in good order closes its lists some time before it exits.
@@ -73,11 +87,10 @@ fn watch(edit inspector: Inspector, first: Round, interval: Duration) -> Verdict
       return worst
     }
 
-    for line in announced.update(round.sample, round.findings) {
-      Console.print("{Clock.now()} {line}")
-    }
+    findings = judge(rules, round)
+    for line in announced.update(round.sample, findings) { Console.print("{Clock.now()} {line}") }
 
-    verdict = verdict_on(round.findings)
+    verdict = verdict_on(findings)
     if Int(verdict) > Int(worst) { worst = verdict }
   }
 }
@@ -88,27 +101,30 @@ fn inspect(options: Options) -> Verdict {
   }
 
   // The report is of the round that completes the required samples, and so is the verdict.
-  claim before print_report(shown) {
+  claim before print_report(_, shown, _) {
     Inspector.next.calls.size == options.samples
       and last Inspector.next returned latest
-      and latest.findings == shown.findings
+      and last judge(_, given) returned rulings
+      and given.findings == latest.findings
+      and rulings == shown
   }
 
   claim if succeeds { print_report called }
   claim if succeeds and not options.watch {
-    last print_report(shown) returned _ and result == verdict_on(shown.findings)
+    last print_report(_, shown, _) returned _ and result == verdict_on(shown)
   }
 
-  if options.rule_file is some(file) { _ = rule_file.read(file) }
+  rules: List<Rule> = if options.rule_file is some(file) { rule_file.read(file) } else { [] }
   var inspector = Inspector(options.pid, options.loops, options.samples)
   var round = inspector.next()
   for _ in 1..options.samples { round = next_after_pause(edit inspector, options.interval) }
   Console.print(report.heading(inspector.server, options.samples, options.interval))
-  print_report(round)
+  findings = judge(rules, round)
+  print_report(round.sample, findings, counts_expected: options.rule_file is not none)
   if options.watch {
-    watch(edit inspector, round, options.interval)
+    watch(edit inspector, rules, round.sample, findings, options.interval)
   } else {
-    verdict_on(round.findings)
+    verdict_on(findings)
   }
 }
 

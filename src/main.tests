@@ -1,6 +1,6 @@
 // These tests run the real main against a model of a server.
 import system { FakeDisk, FakeEnv, FakeLog, FakeStdout, Stdout }
-import ./fake_kernel { FakeProc, Server, Sort, disarmed, healthy, input, normal_input, output }
+import ./fake_kernel { FakeProc, Row, Server, Sort, disarmed, healthy, input, normal_input, output }
 import ./procfs { Proc }
 
 data Outcome { code: u8 = 0, lines: List<Text> = [], errors: List<Text> = [] }
@@ -506,8 +506,8 @@ test "a list isn't taken to be inside itself" {
 test "a network connection is named by its peer, even as a standard stream" {
   var server = healthy()
   server.open(0, :socket)
-  server.tcp_table =
-    "0: 0100000A:1B58 0700000A:C350 01 00000000:0000002A 00:00000000 00000000 0 0 102"
+  server.rows[102] =
+    (:tcp, "0: 0100000A:1B58 0700000A:C350 01 00000000:0000002A 00:00000000 00000000 0 0 102")
   expect findings_on(server) == [
     "forgotten: descriptor 0: no list has it (TCP 10.0.0.1:7000 with 10.0.0.7:50000, 42 bytes unread)",
   ]
@@ -826,4 +826,122 @@ test "so is a rule file that can't be read" {
 test "an empty file, an unused rule and a comment that isn't UTF-8 are fine" {
   rules = each(List<u8>(), concat(["3 stale udp"]), concat(["# caf", [0xe9]]))
   expect run("42 -n 1 --expect rules.txt", [healthy()], rules).code == 0
+}
+
+// Takes two samples, of `server` and then of `later`, which is the same unless it's given.
+fn run_expecting(rules: Str, server: Server, later: Server? = none) -> Outcome {
+  run("42 -n 2 --expect rules.txt", [server, later else server], rules)
+}
+
+// Returns the exit code, and all the lines after `Lists:`.
+fn Outcome.ending(self) -> (u8, List<Text>) { (@code, copy @lines[2..]) }
+
+fn in_no_list(number: Int, object: Str) -> Text {
+  "forgotten: descriptor {number}: no list has it ({object})"
+}
+
+const own_rules = """
+  # The server's own
+  2 forgotten pipe
+  1 forgotten eventfd
+  any forgotten tcp peer *:5432  # the database
+  """
+
+fn with_its_own() -> Server {
+  var server = healthy()
+  server.open(5, :pipe_reader)
+  server.open(6, :pipe_reader)
+  server.open(7, :eventfd)
+  server.connect(8)
+  server
+}
+
+test "expected findings are only counted" {
+  server = with_its_own()
+  plain = run_twice(server)
+  expect plain.code == 1 and plain.lines.last() == "4 findings, 1 uncertain."
+  expect run_expecting(own_rules, server).ending() == (0, ["No findings. 4 expected."])
+  expect run_expecting(own_rules.replace("1 forgotten eventfd\n", ""), server).ending()
+    == (3, ["{in_no_list(7, "eventfd")} {look_alike}", "1 finding, 1 uncertain. 3 expected."])
+  expect run_expecting("", healthy()).ending() == (0, ["No findings. 0 expected."])
+}
+
+test "if a rule has too many findings that have lasted, all are reported" {
+  var server = with_its_own()
+  server.open(9, :pipe_reader)
+  pipes = [5, 6, 9].map(number => {
+    "{in_no_list(number, "pipe, inode {97 + number}")} [not expected: line 2 allows 2, found 3]"
+  })
+
+  expect run_expecting(own_rules, server).ending()
+    == (1, pipes + ["3 findings, 0 uncertain. 2 expected."])
+  expect run_expecting(own_rules, with_its_own(), server).ending()
+    == (0, ["No findings. 4 expected."])
+}
+
+const not_read = "[not expected: its input isn't being read]"
+const to_database = "TCP 127.0.0.1:7000 with 127.0.0.1:5432"
+
+// The connection at 5 is idle, and the one at 6 is as `row` says.
+fn with_two_connections(row: Row) -> Server {
+  var server = healthy()
+  server.connect(5)
+  server.connect(6, row)
+  server
+}
+
+fn with_unread(waiting: Int) -> Server { with_two_connections(Row { waiting }) }
+
+test "a finding whose input isn't being read is reported, and doesn't count against its rule" {
+  later = each(14, 28)
+  line = "{in_no_list(6, "{to_database}, {later} bytes unread")} {not_read}"
+  expect run_expecting("{each("1", "any")} forgotten tcp", with_unread(14), with_unread(later))
+      .ending()
+    == (1, [line, "1 finding, 0 uncertain. 1 expected."])
+}
+
+test "input that falls or has just come is no sign of that, and nor is a peer's close" {
+  closed = with_two_connections(Row { state: :close_wait, waiting: 1 })
+  (first, second) =
+    each((with_unread(14), with_unread(7)), (with_unread(0), with_unread(14)), (closed, closed))
+  expect run_expecting("any forgotten tcp", first, second).ending()
+    == (0, ["No findings. 2 expected."])
+}
+
+test "a finding belongs only to the first rule that matches it" {
+  var server = with_two_connections(Row {})
+  server.connect(7, Row { peer: "0.0.0.0:0", state: :listen })
+  both = [5, 6].map(
+    number => "{in_no_list(number, to_database)} [not expected: line 1 allows 1, found 2]"
+  )
+  expect run_expecting("1 forgotten tcp peer *:5432\nany forgotten tcp", server).ending()
+    == (1, both + ["2 findings, 0 uncertain. 1 expected."])
+  expect run_expecting("any forgotten tcp peer *:*", server).ending()
+    == (1, [in_no_list(7, "TCP 127.0.0.1:7000, listening"), "1 finding, 0 uncertain. 2 expected."])
+}
+
+test "a joined finding counts once, and goes by its own object" {
+  var server = healthy()
+  server.connect(5)
+  server.register(3, 5)
+  server.duplicate(5, 6)
+  server.open(5, :pipe_writer)
+  server.duplicate(3, 7)
+  expect run_expecting("1 stale tcp", server).ending() == (0, ["No findings. 1 expected."])
+  expect run_expecting("any stale pipe\nany forgotten tcp", server).ending()
+    == (1, findings_on(server) + ["1 finding, 0 uncertain. 0 expected."])
+}
+
+test "addresses are compared by value" {
+  (ipv6, mapped) = ("[::1]:5432", "[::ffff:127.0.0.1]:50000")
+  (peer, rule, code) = each(
+    (ipv6, "tcp peer [0:0:0:0:0:0:0:1]:5432", 0),
+    (ipv6, "tcp peer 127.0.0.1:*", 1),
+    (ipv6, "socket", 1),
+    (mapped, "tcp peer 127.0.0.1:*", 0),
+    (mapped, "tcp peer [::ffff:127.0.0.1]:*", 0),
+  )
+  var server = healthy()
+  server.connect(5, Row { source: :tcp6, peer })
+  expect run_expecting("1 forgotten {rule}", server).code == code
 }

@@ -2,6 +2,7 @@
 import printf
 import ./finding { Fate }
 import ./joining { Joined }
+import ./judging { Judged }
 import ./nesting
 import ./objects { Objects }
 import ./process { Process }
@@ -107,7 +108,7 @@ fn Narrator.stale(self, registration: Registration, fate: Fate, own: Descriptor?
   "{meaning}; its object is inode {identity.inode} on device {device.major}:{device.minor}"
 }
 
-pub fn Narrator.line(self, joined: Joined) -> Text {
+fn Narrator.finding(self, joined: Joined) -> Text {
   finding = joined.finding
   own = @objects.behind(finding)
   words = match finding.problem {
@@ -122,8 +123,24 @@ pub fn Narrator.line(self, joined: Joined) -> Text {
   if finding.doubt is some(doubt) { "{words} [uncertain: {doubt.reason}]" } else { words }
 }
 
-pub fn total(findings: [Joined]) -> Text {
-  if findings.is_empty() { return "No findings." }
-  uncertain = findings.count(joined => joined.finding.doubt is not none)
-  "{findings.size.with_noun("finding", "findings")}, {uncertain} uncertain."
+pub fn Narrator.line(self, judged: Judged) -> Text {
+  words = @finding(judged.joined)
+  match judged.ruling {
+    :expected | :unmatched => words
+    :unread => "{words} [not expected: its input isn't being read]"
+    :too_many(line, allowed, found) =>
+      "{words} [not expected: line {line} allows {allowed}, found {found}]"
+  }
+}
+
+pub fn total(findings: [Judged], counts_expected: Bool) -> Text {
+  reported = findings.filter(judged => judged.is_reported())
+  uncertain = reported.count(judged => judged.joined.finding.doubt is not none)
+  words: Text = if reported.is_empty() {
+    "No findings."
+  } else {
+    "{reported.size.with_noun("finding", "findings")}, {uncertain} uncertain."
+  }
+
+  if counts_expected { "{words} {findings.size - reported.size} expected." } else { words }
 }
