@@ -10,19 +10,23 @@ pub type Announced { standing: Map<Topic, Announcement> = Map() }
 
 pub fn Announced.new() -> Announced { Announced {} }
 
-// Returns a line for each finding that has ended, and then for each that's new or has become more
-// or less certain.
+// Returns a line for each printed finding that has ended, then for each that has become expected,
+// and then for each that's newly reported or has become more or less certain.
 pub fn Announced.update(edit self, sample: Sample, findings: [Judged]) -> List<Text> {
-  reported = findings.filter(judged => judged.is_reported())
-  current = Map.of(reported, judged => (topic_of(judged.joined.finding), judged))
+  current = Map.of(findings, judged => (topic_of(judged.joined.finding), judged))
   var lines = List<Text>()
   for topic, announcement in @standing {
     if not current.has(topic) { lines.push("cleared {announcement.line}") }
   }
 
-  @standing.retain((topic, _) => current.has(topic))
+  for topic, announcement in @standing {
+    if current.get(topic)?.ruling == :expected { lines.push("expected {announcement.line}") }
+  }
+
+  @standing.retain((topic, _) => current.get(topic) is some(judged) and judged.is_reported())
   narrator = Narrator(sample)
   for topic, judged in current {
+    if not judged.is_reported() { continue }
     is_certain = judged.joined.finding.doubt is none
     if @standing.get(topic)?.is_certain == is_certain { continue }
     line = narrator.line(judged)

@@ -945,3 +945,162 @@ test "addresses are compared by value" {
   server.connect(5, Row { source: :tcp6, peer })
   expect run_expecting("1 forgotten {rule}", server).code == code
 }
+
+fn with_pipes(numbers: [Int]) -> Server {
+  var server = healthy()
+  for number in numbers { server.open(number, :pipe_reader) }
+  server
+}
+
+fn watch_expecting(rules: Str, moments: List<Server>) -> Outcome {
+  run("42 -n 2 --watch --expect rules.txt", moments, rules)
+}
+
+test "a watch prints a finding while it isn't expected" {
+  (one, two) = (with_pipes([5]), with_pipes([5, 6]))
+  note = "[not expected: line 1 allows 1, found 2]"
+  first = "{in_no_list(5, "pipe, inode 102")} {note}"
+  second = "{in_no_list(6, "pipe, inode 103")} {note}"
+  steps: List<(Server, List<Text>)> = [
+    (one, []),
+    (two, []),
+    (two, [first, second]),
+    (one, ["cleared {second}", "expected {first}"]),
+    (healthy(), []),
+  ]
+
+  var moments: List<Server> = [one], printed = List<Text>()
+  for (server, lines) in steps {
+    moments.push(server)
+    printed.extend(lines)
+    outcome = watch_expecting("1 forgotten pipe", moments)
+    expect outcome.lines[2] == "No findings. 1 expected."
+    expect events(outcome) == printed + ["the process has exited"]
+    expect outcome.code == if printed.is_empty() { 0 } else { 1 }
+  }
+}
+
+test "an expected finding begins and ends silently" {
+  one = with_pipes([5])
+  outcome = watch_expecting("1 forgotten pipe", [one, one, healthy(), one, one, healthy()])
+  expect outcome.code == 0 and events(outcome) == ["the process has exited"]
+}
+
+// What a sample shows of one of three TCP connections. Each is at 5 plus its position, and has that
+// position for its peer's port.
+table Link | sort: Str   | waiting: Int {
+  heard    | ""          | 1
+  idle     | "forgotten" | 0
+  behind   | "forgotten" | 1
+  swamped  | "forgotten" | 2
+  fired    | "disarmed"  | 0
+  stuck    | "disarmed"  | 2
+}
+
+type Position = Int where 0 <= it <= 2
+data Wish { count: Few?, is_for_disarmed: Bool, port: Position? }
+
+fn Wish.sort(self) -> Str {
+  if @is_for_disarmed { "disarmed" } else { "forgotten" }
+}
+
+fn Wish.rule(self) -> Text {
+  "{@count.map(count => "{count}") else "any"} {@sort()} tcp peer *:{@port.map(port => "{port}") else "*"}"
+}
+
+fn with_links(links: [Link; 3]) -> Server {
+  var server = healthy()
+  for at, link in links {
+    server.connect(5 + at, Row { peer: "127.0.0.1:{at}", waiting: link.waiting })
+    if link is :heard { server.register(3, 5 + at) }
+    if link.sort == "disarmed" { server.register(3, 5 + at, disarmed) }
+  }
+
+  server
+}
+
+type Due = nothing | expected | reported(note: Text)
+
+// Follows the ticket's words, given the connections in each of the required samples.
+fn due_under(wishes: [Wish], window: [[Link; 3]]) -> List<Due> {
+  sorts = window[0].map(link => link.sort)
+  lasted =
+    [0, 1, 2].filter(at => sorts[at] != "" and window.all(links => links[at].sort == sorts[at]))
+  firsts = [0, 1, 2].map(
+    at => wishes.find_where(wish => wish.sort() == sorts[at] and (wish.port else at) == at)
+  )
+  unread = lasted.filter(at => {
+    amounts = window.map(links => links[at].waiting)
+    not amounts.has(0) and amounts.is_sorted()
+  })
+
+  List.filled_by(3, at => {
+    if not lasted.has(at) { return Due.nothing }
+    first = firsts[at] else return :reported("")
+    if unread.has(at) { return :reported(" {not_read}") }
+    allowed = wishes[first].count else return :expected
+    found = lasted.count(other => firsts[other] == first and not unread.has(other))
+    if found <= allowed { return :expected }
+    :reported(" [not expected: line {first + 1} allows {allowed}, found {found}]")
+  })
+}
+
+// Returns the line that a connection's finding has without --expect.
+fn plain_line(links: [Link; 3], at: Int) -> Text {
+  run("42 -n 1", [with_links(links)]).lines
+      .first_where(line => line.contains("with 127.0.0.1:{at}"))
+    else panic("the connection is a finding")
+}
+
+test "whatever the rules and the history, a watch prints just what's due" (
+  wishes: List<Wish>,
+  first: [Link; 3],
+  changes: List<(Position, Link)>,
+  required: Few,
+) {
+  var samples = List.filled(required, first), links = first
+  for (at, link) in changes {
+    links[at] = link
+    samples.push(links)
+  }
+
+  var opening = List<Text>(), later = List<Text>(), standing = Map<Int, Text>(), code: u8 = 0
+  for step in 0..=changes.size {
+    due = due_under(wishes, samples[step..step + required])
+    latest = samples[step + required - 1]
+    var cleared = List<Text>(), excused = List<Text>(), begun = List<Text>()
+    standing.retain((at, line) => {
+      has_ended = due[at] is :nothing or not line.starts_with(latest[at].sort)
+      if has_ended { cleared.push("cleared {line}") }
+      if not has_ended and due[at] is :expected { excused.push("expected {line}") }
+      not has_ended and due[at] is :reported(_)
+    })
+
+    for at in [0, 1, 2].sorted_by(at => latest[at].sort != "forgotten") {
+      if due[at] is :reported(note) and not standing.has(at) {
+        standing[at] = plain_line(latest, at) + note
+        begun.push(standing[at])
+        code = 1
+      }
+    }
+
+    if step > 0 {
+      later += cleared + excused + begun
+    } else {
+      total: Text = if begun.is_empty() {
+        "No findings"
+      } else {
+        "{begun.size.with_noun("finding")}, 0 uncertain"
+      }
+
+      opening = begun + ["{total}. {due.count(one => one is :expected)} expected."]
+    }
+  }
+
+  rules = wishes.map(wish => wish.rule()).join("\n")
+  moments = samples.map(sample => with_links(sample))
+  outcome = run("42 -n {required} --watch --expect rules.txt", moments, rules)
+  expect outcome.lines[2..].first_items(opening.size) == opening
+  expect events(outcome) == later + ["the process has exited"]
+  expect outcome.code == code
+}
