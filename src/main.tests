@@ -1104,3 +1104,84 @@ test "whatever the rules and the history, a watch prints just what's due" (
   expect events(outcome) == later + ["the process has exited"]
   expect outcome.code == code
 }
+
+test "each kind matches just what the report calls by that name" {
+  var server = healthy()
+  server.connect(5)
+  server.connect(6, Row { source: :udp })
+  sorts: List<Sort> = [
+    :socket,
+    :socket,
+    :pipe_reader,
+    :device(188),
+    :device(136),
+    :eventfd,
+    :timerfd,
+    :signalfd,
+    :file_watch,
+  ]
+  for at, sort in sorts { server.open(7 + at, sort) }
+  server.rows[104] = (:unix, "0: 3 0 0 0001 03 104")
+  problem = each("forgotten", "disarmed")
+  if problem == "disarmed" {
+    for number in 5..16 { server.register(3, number, disarmed) }
+  }
+
+  kinds = "tcp udp unix socket pipe serial terminal eventfd timerfd signalfd watch"
+  for at, kind in kinds.words().list() {
+    var others = findings_on(server)
+    _ = others.remove(at)
+    lines = run_expecting("1 {problem} {kind}", server).answer().1
+    expect lines[..10] == others and lines[10].ends_with(" 1 expected.")
+  }
+}
+
+test "no rule matches a finding whose line doesn't give its kind" {
+  var twins = healthy()
+  twins.hold(3, :two)
+  twins.open(20, :pipe_reader)
+  twins.files[twins.files.size - 1].inode = 99
+  var replaced = with_fault(:tcp_socket, :fired)
+  replaced.show(5, Row {})
+  replaced.open(5, :pipe_writer)
+  rules = ["tcp", "socket", "pipe", "eventfd"].map(kind => "any stale {kind}\nany disarmed {kind}")
+  server = each(twins, replaced, with_fault(:eventfd, :closed))
+  lines = run_expecting(rules.join("\n"), server).answer().1
+  expect lines[..lines.size - 1] == findings_on(server)
+  expect lines[lines.size - 1].ends_with(" 0 expected.")
+}
+
+test "a listener's, a UDP socket's and a stale entry's input can go unread too" {
+  var server = healthy()
+  server.connect(5, Row { state: :listen, waiting: 1 })
+  server.connect(6, Row { source: :udp, state: :closed, waiting: 768 })
+  server.connect(7, Row { state: :close_wait, waiting: 2 })
+  server.register(3, 7)
+  server.duplicate(7, 8)
+  server.close(7)
+  expect run_expecting("any forgotten tcp\nany forgotten udp\nany stale tcp", server).ending()
+    == (
+      1,
+      findings_on(server).map(line => "{line} {not_read}")
+        + ["3 findings, 0 uncertain. 0 expected."],
+    )
+}
+
+test "a pipe isn't taken for an unread socket with its inode" {
+  var server = with_pipes([5])
+  server.show(5, Row { waiting: 14 })
+  expect run_expecting("1 forgotten pipe", server).code == 0
+}
+
+test "a note follows the doubt, and a change in it alone prints nothing" {
+  var two = healthy()
+  for number in [5, 6] { two.open(number, :eventfd) }
+  var three = copy two
+  three.open(7, :eventfd)
+  outcome = watch_expecting("1 forgotten eventfd", [two, three, three])
+  expect outcome.code == 3
+  expect events(outcome) == [
+    "{in_no_list(7, "eventfd")} {look_alike} [not expected: line 1 allows 1, found 3]",
+    "the process has exited",
+  ]
+}

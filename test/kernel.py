@@ -17,6 +17,7 @@ import unittest
 
 IDLE_SERVER = "import select; loop = select.epoll(); print(flush=True); loop.poll(60)"
 LIBC = ctypes.CDLL(None)
+NOT_READ = r"\) \[not expected: its input isn't being read\]$"
 
 
 def inspect(*options, pid=os.getpid()):
@@ -36,6 +37,13 @@ def findings(*options, pid=os.getpid()):
     code = 1 if any("[uncertain: " not in line for line in found) else 3 if found else 0
     assert result.returncode == code, result
     return found
+
+
+def expecting(*rules):
+    """Writes the rules to a file, and returns the options that name it."""
+    with open("rules", "w") as file:
+        file.write("\n".join(rules))
+    return ["--samples", 2, "--expect", "rules"]
 
 
 def open_each_kind(stack, loop):
@@ -79,6 +87,12 @@ def open_each_kind(stack, loop):
     }
 
 
+def raise_descriptor_limit():
+    limit = min(resource.getrlimit(resource.RLIMIT_NOFILE)[1], 20_000)
+    resource.setrlimit(resource.RLIMIT_NOFILE, (limit, limit))
+    return limit
+
+
 class Case(unittest.TestCase):
     def setUp(self):
         self.loop = self.keep(select.epoll())
@@ -92,6 +106,14 @@ class Case(unittest.TestCase):
         for end in ends:
             self.loop.register(end, select.EPOLLIN)
         return ends
+
+    def tcp_pair(self, host="127.0.0.1", **listening):
+        """Returns an accepted connection that's in no list, and its peer, which is heard."""
+        with socket.create_server((host, 0), **listening) as listener:
+            address = host.removeprefix("::ffff:"), listener.getsockname()[1]
+            peer = self.keep(socket.create_connection(address))
+            self.loop.register(peer, select.EPOLLIN)
+            return self.keep(listener.accept()[0]), peer
 
     def expect(self, *patterns, options=(), pid=os.getpid()):
         found = findings(*options, pid=pid)
@@ -369,6 +391,54 @@ class Case(unittest.TestCase):
         self.keep(socket.socket(socket.AF_UNIX)).bind(f"\0crane\x1b{os.getpid()}\nrest")
         self.expect("UDP 127.0.0.1:[0-9]+, input waiting", "Unix socket @crane\ufffd[0-9]+, inode")
 
+    def test_a_servers_own_channels_are_expected(self):
+        _, database = self.tcp_pair()
+        for number in *os.pipe(), *os.pipe(), os.eventfd(0):
+            self.addCleanup(os.close, number)
+        to_database = f"any forgotten tcp peer *:{database.getsockname()[1]}"
+        result = inspect(*expecting("2 forgotten pipe", "1 forgotten eventfd", to_database))
+        self.assertEqual(result.stdout.splitlines()[2:], ["No findings. 4 expected."])
+        self.assertEqual(result.returncode, 0)
+
+    def test_no_rule_hides_unread_input_and_a_close_is_not_input(self):
+        self.heard_pair()
+        end, crane = self.tcp_pair()
+        options = expecting("any forgotten tcp")
+        crane.send(b"lifted box 17\n")
+        self.expect("14 bytes unread" + NOT_READ, options=options)
+        crane.close()
+        self.expect("closed by the peer, 14 bytes unread" + NOT_READ, options=options)
+        for _ in "the input", "the close":
+            end.recv(14)
+            self.expect(options=options)
+        self.tcp_pair()[1].close()
+        self.expect(options=options)
+
+    def test_no_rule_hides_a_waiting_connection_or_datagram(self):
+        self.heard_pair()
+        listener = self.keep(socket.create_server(("127.0.0.1", 0)))
+        udp = self.keep(socket.socket(type=socket.SOCK_DGRAM))
+        udp.bind(("127.0.0.1", 0))
+        with_peers = expecting("any forgotten tcp peer *:*", "any forgotten udp peer *:*")
+        self.expect(r"listening\)$", r"UDP [0-9.:]+\)$", options=with_peers)
+        options = expecting("any forgotten tcp", "any forgotten udp")
+        self.expect(options=options)
+        crane = self.keep(socket.create_connection(listener.getsockname()))
+        self.loop.register(crane, select.EPOLLIN)
+        udp.sendto(b"lift", udp.getsockname())
+        self.expect("1 connection waiting" + NOT_READ, "input waiting" + NOT_READ, options=options)
+
+    def test_a_rule_names_an_ipv6_or_a_mapped_peer_by_value(self):
+        try:
+            self.tcp_pair("::1", family=socket.AF_INET6)
+        except OSError:
+            self.skipTest("this machine has no IPv6")
+        self.tcp_pair("::ffff:127.0.0.1", family=socket.AF_INET6, dualstack_ipv6=True)
+        for ipv4 in "127.0.0.1", "[::ffff:127.0.0.1]":
+            rule = f"1 forgotten tcp peer {ipv4}:*"
+            self.expect(r"with \[::1\]:[0-9]+\)$", options=expecting(rule, "1 forgotten socket"))
+            self.expect(options=expecting(rule, "1 forgotten tcp peer [0:0:0:0:0:0:0:1]:*"))
+
     def test_a_watch_prints_as_it_goes_and_ends_with_the_server(self):
         server = self.start(
             "import select, signal, socket\n"
@@ -388,11 +458,17 @@ class Case(unittest.TestCase):
         self.assertEqual(watch.returncode, 1)
 
     def test_one_forgotten_connection_is_found_among_thousands(self):
-        limit = min(resource.getrlimit(resource.RLIMIT_NOFILE)[1], 20_000)
-        resource.setrlimit(resource.RLIMIT_NOFILE, (limit, limit))
+        limit = raise_descriptor_limit()
         ends = [end for _ in range(limit // 2 - 20) for end in self.heard_pair()]
         self.loop.unregister(ends[-7])
         self.expect(f"^forgotten: descriptor {ends[-7].fileno()}: ")
+
+    def test_a_rule_counts_thousands_of_findings_exactly(self):
+        count = raise_descriptor_limit() - 40
+        for _ in range(count):
+            self.addCleanup(os.close, os.eventfd(0))
+        self.expect(options=expecting(f"{count} forgotten eventfd"))
+        self.assertEqual(len(findings(*expecting(f"{count - 1} forgotten eventfd"))), count)
 
     def test_connections_that_come_and_go_are_not_findings(self):
         server = self.start(
