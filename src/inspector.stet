@@ -1,5 +1,5 @@
 // Takes samples of one server, and says which findings each of them confirms.
-import ./backlogs { Backlogs }
+import ./backlogs { Backlogs, is_unread }
 import ./channels
 import ./finding { Finding }
 import ./history { History }
@@ -25,6 +25,7 @@ pub type Inspector {
   backlogs: Backlogs,
   pub readonly samples: ProofOnly<List<Sample>> = proof_only([]),
 }
+  claim identical(@backlogs.samples, @samples) and @backlogs.required == @history.seen.required
   claim @samples.size == @history.found.size
   claim every at, sample in @samples {
     every suspect in @history.found[at] { is_true_of(sample, @loops, suspect) }
@@ -111,6 +112,13 @@ pub fn Inspector.next(edit self) -> Round {
               and is_true_of(@samples[at], @loops, earlier)
           }
         }
+    }
+  }
+
+  // Whether input is being read is judged on those same samples.
+  claim if succeeds {
+    every inode: u64 {
+      result.unread.has(inode) == is_unread(@samples, @history.seen.required, inode)
     }
   }
 

@@ -105,7 +105,7 @@ fn inspect(options: Options) -> Verdict {
     Inspector.next.calls.size == options.samples
       and last Inspector.next returned latest
       and last judge(_, given) returned rulings
-      and given.findings == latest.findings
+      and identical(given, latest)
       and rulings == shown
   }
 
@@ -117,7 +117,13 @@ fn inspect(options: Options) -> Verdict {
   rules: List<Rule> = if options.rule_file is some(file) { rule_file.read(file) } else { [] }
   var inspector = Inspector(options.pid, options.loops, options.samples)
   var round = inspector.next()
-  for _ in 1..options.samples { round = next_after_pause(edit inspector, options.interval) }
+  for taken in 1..options.samples {
+    invariant Inspector.next.calls.size == taken
+    invariant last Inspector.next returned latest and identical(latest, round)
+
+    round = next_after_pause(edit inspector, options.interval)
+  }
+
   Console.print(report.heading(inspector.server, options.samples, options.interval))
   findings = judge(rules, round)
   print_report(round.sample, findings, counts_expected: options.rule_file is not none)
