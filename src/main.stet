@@ -53,6 +53,14 @@ fn verdict_on(findings: [Judged]) -> Verdict {
   if reported.any(judged => judged.joined.finding.doubt is none) { :certain } else { :uncertain }
 }
 
+pub proof fn without_rules_every_finding_counts(round: Round) {
+  claim if judge([], round) returns findings {
+    code = verdict_on(findings).exit_code
+    (code == 0) == round.findings.is_empty()
+      and (code == 1) == any finding in round.findings { finding.doubt is none }
+  }
+}
+
 fn next_after_pause(edit inspector: Inspector, interval: Duration) -> Round {
   if tasks.sleep(interval) is not :woke { fail NoAnswer {} }
   inspector.next()
@@ -107,6 +115,17 @@ fn inspect(options: Options) -> Verdict {
       and last judge(_, given) returned rulings
       and identical(given, latest)
       and rulings == shown
+  }
+
+  // The rules are those that the file had at the start, and there are none without it.
+  claim rule_file.read.calls.size <= 1
+  claim if rule_file.read failed _ { fails and Inspector.next never called }
+  claim before judge(given, _) {
+    if options.rule_file is none {
+      given.is_empty()
+    } else {
+      last rule_file.read returned listed and given == listed
+    }
   }
 
   claim if succeeds { print_report called }

@@ -4,11 +4,40 @@ import ./registrations
 import ./sample { Descriptor, Identity, Sample }
 
 // `holders` has the lowest descriptor of each object that has an identity of its own.
-pub type Objects { sample: read Sample, holders: Map<Identity, Descriptor> }
+pub type Objects { pub readonly sample: read Sample, holders: Map<Identity, Descriptor> }
+  claim every identity: Identity {
+    @holders.get(identity) == holder_among(@sample.descriptors.values(), identity)
+  }
+
+spec fn holder_among(descriptors: [Descriptor], identity: Identity) -> Descriptor? {
+  descriptors.first_where(
+    descriptor => descriptor.kind.is_distinct and descriptor.identity == identity
+  )
+}
+
+pub spec fn own_object(sample: Sample, finding: Finding) -> Descriptor? {
+  // It's never another object that has taken an entry's number, as far as /proc can tell.
+  claim if result is some(own) { own.identity == finding.identity() }
+
+  match finding.problem {
+    :forgotten(descriptor, _) => descriptor
+    :disarmed(entry) if not registrations.has_lost_number(sample, entry) =>
+      sample.descriptors.get(entry.number)
+    :stale(_, :shared) => none
+    else => holder_among(sample.descriptors.values(), finding.identity())
+  }
+}
 
 pub fn Objects.new(sample: Sample) -> Objects {
+  claim identical(result.sample, sample)
+
+  descriptors = sample.descriptors.values()
   var holders = Map<Identity, Descriptor>()
-  for _, descriptor in sample.descriptors {
+  for at, descriptor in descriptors {
+    invariant every identity: Identity {
+      holders.get(identity) == holder_among(descriptors[..at], identity)
+    }
+
     if descriptor.kind.is_distinct and not holders.has(descriptor.identity) {
       holders[descriptor.identity] = descriptor
     }
@@ -20,6 +49,8 @@ pub fn Objects.new(sample: Sample) -> Objects {
 // Returns a descriptor for the finding's own object, and not for what has taken its entry's number.
 // Returns none if the sample doesn't show one.
 pub fn Objects.behind(self, finding: Finding) -> Descriptor? {
+  claim result == own_object(@sample, finding)
+
   match finding.problem {
     :forgotten(descriptor, _) => descriptor
     :disarmed(registration) =>
