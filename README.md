@@ -30,9 +30,58 @@ It prints something like this:
 | `-i`, `--interval TIME` | The pause between samples, such as `200ms`. The default is `1s`. |
 | `--loop FD` | A list that the server waits on. Repeat it for each. Without it, every list that isn't inside another counts, so one that was dropped from its outer list goes unnoticed. |
 | `-w`, `--watch` | After the report, keep sampling until the server stops, and print each finding with the time as it's confirmed and as it's cleared. |
+| `--expect FILE` | Leave out the findings that the file's rules expect, as below. |
 
 It exits with 0 for no findings, 1 if any was certain, 3 if all were uncertain, and 2 if it couldn't
-inspect the process. A sample of 20,000 descriptors takes about 0.3 s.
+inspect the process or use the rule file. A sample of 20,000 descriptors takes about 0.3 s.
+
+## Saying what's expected
+A healthy server can have findings, such as its own pipes or a blocking database connection. To drive
+an alert from the exit code, list those in a file, and run `loopcheck PID --expect FILE`:
+
+    # The server's own
+    2 forgotten pipe
+    1 forgotten eventfd
+    any forgotten tcp peer *:5432  # the database
+
+That server's report now ends with `No findings. 4 expected.`, and the exit code is 0. With a third
+pipe the code is 1, and it prints:
+
+    forgotten: descriptor 5: no list has it (pipe, inode 8102) [not expected: line 2 allows 2, found 3]
+    forgotten: descriptor 6: no list has it (pipe, inode 8103) [not expected: line 2 allows 2, found 3]
+    forgotten: descriptor 9: no list has it (pipe, inode 8106) [not expected: line 2 allows 2, found 3]
+    3 findings, 0 uncertain. 2 expected.
+
+The file is read once, before any sample. A rule is `COUNT SORT KIND`, with spaces or tabs between its
+words. Blank lines, and all from `#` to a line's end, are skipped.
+
+- COUNT is a whole number from 1, or `any`.
+- SORT is `forgotten`, `disarmed` or `stale`.
+- KIND is `tcp`, `udp`, `unix`, `socket` (only what the report calls just "socket"), `pipe`, `serial`,
+  `terminal` (a pseudo-terminal), `eventfd`, `timerfd`, `signalfd` or `watch` (a file watch).
+- After `tcp` or `udp` may come `local ADDRESS:PORT`, `peer ADDRESS:PORT`, or both in that order. Either
+  part may be `*`. Addresses are numeric, with IPv6 in brackets, and are compared by value. An IPv4
+  address equals its mapped IPv6 form. A listening or unconnected socket never matches `peer`.
+
+Rules apply to the findings that have lasted the required samples, certain or not, and a joined one
+counts once. They go by the finding's own object in the latest sample, and not by what has taken an
+entry's number. If the report can't give that object's kind, no rule matches.
+
+A finding belongs only to the first rule that matches it. It's then expected, unless:
+
+1. **Its input isn't being read.** It's a TCP or UDP socket that had input waiting in each of the
+   required last samples, and the amount never fell. A listener's waiting connections count, and a
+   peer's close doesn't. It's reported with `[not expected: its input isn't being read]`, and doesn't
+   count against its rule.
+2. **There are too many.** If a rule has more findings than its COUNT, all are reported, as above.
+
+A watch judges again at every sample. An expected finding begins and ends silently, and is printed as
+soon as it stops being expected. A printed one that becomes expected is repeated after the word
+`expected`. A change in its note alone prints nothing. The exit code is the worst of what was reported.
+
+**Keep rules narrow.** Waiting input is seen only for TCP and UDP, so a rule for pipes or Unix sockets
+hides one however much it holds. And a wide rule, such as `any forgotten tcp`, hides a lost connection
+that sends nothing.
 
 ## What /proc can't show
 - An entry names its object by device and inode. Lists, eventfds and timers all share one inode, and
@@ -59,6 +108,10 @@ inspect the process. A sample of 20,000 descriptors takes about 0.3 s.
   list that isn't for input, and so the connections that it cuts off.
 - A channel that the server reads without epoll, such as a blocking database connection, is reported
   too. So a healthy, idle Node server has two certain findings, for pipes of its runtime.
+- Waiting input comes from /proc/PID/net. A socket that a sample doesn't find there, such as one that
+  has been reset or is from another network namespace, is just a "socket" in it, with no input.
+- A disarmed entry that's matched by number alone is taken, by the report and by the rules, to be for
+  the look-alike that has its number now.
 - A copy of a heard timer, signalfd or file watch is reported as forgotten, though as uncertain.
 - Of devices, only pseudo-terminals and the usual serial lines count. A serial card or a network serial
   port with another driver, a tunnel or an input device is never reported as forgotten.
@@ -103,8 +156,8 @@ Over several samples:
   are told apart only by their place among each other. A finding is certain exactly if it was certain
   in all of those samples.
 - The first report is given the findings of the round that completes `--samples`, for the process
-  and the loops that were named. Without `--watch`, the exit code is that of those findings, or 2 if
-  the inspection failed.
+  and the loops that were named. Without `--watch`, the exit code is that of those findings that
+  aren't expected, or 2 if the inspection failed. Without `--expect`, none is expected.
 
 In joining a round's findings:
 - Findings in different lists are joined exactly if they agree in sort, number, identity, data and
@@ -112,15 +165,27 @@ In joining a round's findings:
 - None is lost or made up. A joined finding names exactly the lists whose own findings it joins, and
   is certain exactly if one of those is.
 
+In applying rules, where whether a rule fits an object's sort, kind and addresses is only tested:
+- Each joined finding is either expected or reported. No rule adds or drops one, or changes its
+  certainty.
+- A finding goes by an object with its own identity, and belongs to the first rule that fits.
+- No rule hides a finding whose input isn't being read, or more findings than its COUNT. Any other
+  that belongs to a rule is expected, unless that rule has too many. Then its note is given that rule's
+  line, its COUNT and the number found.
+- A socket's input counts as not being read exactly if some waited in each of the required last
+  samples, and it never fell. Working out each sample's amount, without a peer's close, is only tested.
+- The file is read at most once, and if it's refused, no sample is taken.
+
 ### Only tested
 - Reading /proc, telling an object's kind and identity and what's mounted, and noticing an exit. Of
   this, it's only proved that what stat calls an ordinary file has that kind, unless its fdinfo has a
   list's or a notifier's lines.
+- Reading the rule file's lines, and the errors for bad ones.
 - Which descriptors are standard streams, though it's proved that each looks just like 0, 1 or 2.
 - That a channel is reported once and under its lowest number, and the cause or doubt that's given.
 - That a list's equal entries get as many findings as there are of them.
 - The pause between samples, the watch and its exit code, and all that's printed, which includes that
-  it's each round's findings that are joined.
+  it's each round's findings that a watch joins and judges.
 - That the rules above match what the kernel does. Random servers in a model of the kernel are
   inspected over one to five samples, with and without `--loop`, and the findings are compared with
   what the model knows. test/kernel.py runs the built program on real epoll lists, and sends input
