@@ -168,7 +168,8 @@ In joining a round's findings:
 In applying rules, where whether a rule fits an object's sort, kind and addresses is only tested:
 - Each joined finding is either expected or reported. No rule adds or drops one, or changes its
   certainty.
-- A finding goes by an object with its own identity, and belongs to the first rule that fits.
+- A finding belongs to the first rule that fits its object, and is never judged by an object with
+  another identity.
 - No rule hides a finding whose input isn't being read, or more findings than its COUNT. Any other
   that belongs to a rule is expected, unless that rule has too many. Then its note is given that rule's
   line, its COUNT and the number found.
