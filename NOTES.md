@@ -1,7 +1,10 @@
 # Notes
 
 ## Open questions
-None.
+- Should `--connection` report an ordinary file? Its ticket says that whatever is open for reading at a
+  named number counts, but SPEC.md and rule 4 say that an ordinary file is never forgotten. Rule 4 is
+  kept, so a named ordinary file adds no finding. Nor does a named object that refuses stat, as a file
+  on FUSE or a stale NFS mount can, since it may be an ordinary file.
 
 ## Rules that must always hold
 1. Nothing is reported unless it was wrong in each of the required number of samples in a row, for
@@ -22,23 +25,35 @@ None.
     COUNT.
 11. Every finding is either reported or counted as expected, never both. Rules never make one up,
     bring one early or change how certain it is.
+12. Naming a descriptor with `--connection` never hides a finding, or brings one early.
+13. A named descriptor that the loop hears is never certainly forgotten.
 
 ## Other rules
 - A connection is anything that input arrives on: a socket, a pipe's reading end, a serial line, a
   pseudo-terminal, or a notifier (eventfd, timerfd, signalfd, inotify or fanotify). A serial line is a
-  device with major 4, 166, 188 or 204.
+  device with major 4, 166, 188 or 204. So is anything else that's open for reading at a named number,
+  but for a list or an ordinary file.
 - A connection that's registered only for output is forgotten, even if the server is just holding
   back its peer for longer than the samples last.
 - A one-time entry that has fired at every sample is as certain as any other finding, even if it was
   only busy.
 - The loop doesn't hear through a list that only another process has open, since the server can't ask
   that list which connection is ready.
-- Descriptors 0 to 2, and copies of them, aren't called forgotten, unless they're notifiers, or
-  sockets other than Unix ones. The reading end of a pipe that 1 or 2 writes to isn't a copy. Before
-  Linux 5.14, a socket counts as a Unix one unless /proc/net lists it under TCP or UDP.
-- A channel with several descriptors is reported once, under the lowest. It's heard if any entry
-  hears it, even a stale one. But /proc doesn't show the copies of a timer, a signalfd or a file
+- Descriptors 0 to 2, and copies of them, aren't called forgotten, unless they're named, or are
+  notifiers, or sockets other than Unix ones. The reading end of a pipe that 1 or 2 writes to isn't a
+  copy. Before Linux 5.14, a socket counts as a Unix one unless /proc/net lists it under TCP or UDP.
+- A channel with several descriptors is reported once, under the lowest that counts. It's heard if any
+  entry hears it, even a stale one. But /proc doesn't show the copies of a timer, a signalfd or a file
   watch, so each counts by itself, and no notifier or pseudo-terminal is heard through a stale entry.
+- A serial line or a pseudo-terminal that's a named standard stream is judged as it would be at any
+  other number, and not as the devices that count only by being named. A named folder is uncertain,
+  as all in a file system is. Any other object that counts only by being named, such as a pidfd, is
+  judged as those devices are.
+- A sample in which a standard stream was forgotten at a named number counts toward its finding, even
+  if the socket, pipe or serial line then moves to a number that isn't named.
+- Each named number of a folder, or of a pseudo-terminal that's a standard stream, has its own count
+  of samples. The object is reported once any of them has lasted.
+- The FD of `--connection` is decimal digits alone. It may be of any size, and have leading zeros.
 - A channel whose entry is disarmed is reported as that, and not also as forgotten.
 - A disarmed or stale entry whose data has changed was registered anew, so its count starts again.
 - A stale entry keeps its count while its number is closed and reused. A forgotten socket, pipe or
@@ -62,7 +77,7 @@ None.
   loops are named, and none of them has a live entry for a list, a notifier or the like.
 - An entry for a list, an eventfd, a timer or a signalfd is for input only if it asks for EPOLLIN.
   For any other kind, EPOLLRDNORM counts too.
-- An inotify descriptor that watches nothing isn't a connection.
+- An inotify descriptor that watches nothing isn't a connection, unless it's named.
 - An object with no file type that's open to read and write, and of which fdinfo says nothing more,
   is taken for an empty list. In a sample where no list has an entry, every finding is uncertain
   unless `--loop` is given. That doubt is only given if the sample shows no other.
