@@ -152,7 +152,7 @@ pub spec fn is_for(sample: Sample, entry: Entry, channel: Descriptor) -> Bool {
 
 // Whether it's a connection that no loop hears. One with a disarmed entry is reported as that.
 pub spec fn is_forgotten(sample: Sample, loops: [Int], channel: Descriptor) -> Bool {
-  channel.kind is not :list | :file | :folder | :device | :other
+  channel.kind is not :list | :file | :folder | :device | :other | :unknown
     and channel.can_read
     and not is_standard_stream(sample, channel)
     and every entry in sample.entries {

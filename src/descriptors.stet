@@ -100,7 +100,7 @@ fn read_refused(
 ) -> (Descriptor, List<Entry>)? {
   info = try read_info(pid, number)
   identity = identity_of(none, info, mounts) else fail refusal
-  (Descriptor { number, identity, kind: :other }, [])
+  (Descriptor { number, identity, kind: :unknown }, [])
 }
 
 fn read_info(pid: Pid, number: Int) -> fdinfo.Info? {

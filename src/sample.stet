@@ -10,6 +10,7 @@ pub data Identity { device: Device, inode: u64 }
 // - `is_channel`: input arrives on it, so somebody ought to listen.
 // - `is_distinct`: its identity is its own while it's open. All lists and notifiers share a single
 //   inode, and so do all that open one device, while a pseudo-terminal's goes straight to the next.
+// An `unknown` object refused stat, so it may be of any kind.
 pub table Kind    | label: Str        | is_channel: Bool | is_distinct: Bool {
   socket          | "socket"          | true             | true
   pipe            | "pipe"            | true             | true
@@ -24,6 +25,7 @@ pub table Kind    | label: Str        | is_channel: Bool | is_distinct: Bool {
   folder          | "folder"          | false            | true
   device          | "device"          | false            | false
   other           | "other object"    | false            | false
+  unknown         | "other object"    | false            | false
 }
 
 // Every claim about doubt rests on this column.
