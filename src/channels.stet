@@ -91,6 +91,16 @@ fn is_standard_stream(sample: Sample, descriptor: Descriptor) -> Bool {
     )
 }
 
+// Whether the descriptor is a connection even if the user doesn't name it.
+fn counts_unnamed(sample: Sample, descriptor: Descriptor) -> Bool {
+  descriptor.kind.is_channel and not is_standard_stream(sample, descriptor)
+}
+
+// No name makes a connection of a list, or of what may be an ordinary file.
+fn counts_by_name(named: Set<Int>, descriptor: Descriptor) -> Bool {
+  named.has(descriptor.number) and descriptor.kind is not :list | :file | :unknown
+}
+
 // Returns none if the channel is heard, or if its entry is reported as disarmed.
 table cause_of(best: Hearing?) -> Cause? {
   none                            => :unregistered
@@ -110,6 +120,8 @@ fn doubt_about(
     return :look_alike
   }
 
+  // A folder is in a file system, even if that's no longer mounted.
+  if descriptor.kind is :folder { return :reused_inode }
   if descriptor.kind is not :serial_line and sample.may_reuse(descriptor.identity) {
     return :reused_inode
   }
@@ -121,9 +133,18 @@ fn doubt_about(
   if reach.may_hear_others { :moved_list } else { none }
 }
 
-fn check(sample: Sample, reach: Reach, listeners: Listeners, descriptor: Descriptor) -> Finding? {
-  if not descriptor.kind.is_channel or not descriptor.can_read { return none }
-  if is_standard_stream(sample, descriptor) { return none }
+fn check(
+  sample: Sample,
+  named: Set<Int>,
+  reach: Reach,
+  listeners: Listeners,
+  descriptor: Descriptor,
+) -> Finding? {
+  if not descriptor.can_read { return none }
+  if not counts_unnamed(sample, descriptor) and not counts_by_name(named, descriptor) {
+    return none
+  }
+
   cause = try cause_of(listeners.best.get(channel_of(descriptor)))
   doubt = doubt_about(sample, descriptor, cause, reach, listeners)
   Finding { problem: :forgotten(descriptor, cause), doubt }
@@ -150,18 +171,27 @@ pub spec fn is_for(sample: Sample, entry: Entry, channel: Descriptor) -> Bool {
     and is_same_channel(holder, channel)
 }
 
+pub spec fn is_connection(sample: Sample, named: Set<Int>, descriptor: Descriptor) -> Bool {
+  if not descriptor.can_read or descriptor.kind is :list | :file | :unknown { return false }
+  named.has(descriptor.number)
+    or (descriptor.kind is not :folder | :device | :other
+      and not is_standard_stream(sample, descriptor))
+}
+
 // Whether it's a connection that no loop hears. One with a disarmed entry is reported as that.
-pub spec fn is_forgotten(sample: Sample, loops: [Int], channel: Descriptor) -> Bool {
-  channel.kind is not :list | :file | :folder | :device | :other | :unknown
-    and channel.can_read
-    and not is_standard_stream(sample, channel)
-    and every entry in sample.entries {
-      if is_for(sample, entry, channel) {
-        not entry.is_disarmed()
-          and not (entry.wants_input(channel.kind)
-            and is_heard(sample, loops, entry.registration.list))
-      }
+pub spec fn is_forgotten(
+  sample: Sample,
+  loops: [Int],
+  named: Set<Int>,
+  channel: Descriptor,
+) -> Bool {
+  is_connection(sample, named, channel) and every entry in sample.entries {
+    if is_for(sample, entry, channel) {
+      not entry.is_disarmed()
+        and not (entry.wants_input(channel.kind)
+          and is_heard(sample, loops, entry.registration.list))
     }
+  }
 }
 
 // Whether anything could be hearing the channel, whatever the entries' numbers once meant.
@@ -180,11 +210,11 @@ pub spec fn is_unmistakable(sample: Sample, channel: Descriptor) -> Bool {
 }
 
 // Returns the channels that are unheard in this one sample, each under its first descriptor.
-pub fn suspects(sample: Sample, loops: [Int]) -> List<Finding> {
+pub fn suspects(sample: Sample, loops: [Int], named: Set<Int>) -> List<Finding> {
   // An ordinary file is never forgotten, and only what can't be mistaken certainly is.
   claim every finding in result {
     finding.problem is :forgotten(descriptor, _)
-      and descriptor.kind is not :file
+      and descriptor.kind is not :file | :unknown
       and (is_unmistakable(sample, descriptor) or finding.doubt is not none)
   }
 
@@ -215,11 +245,11 @@ pub fn suspects(sample: Sample, loops: [Int]) -> List<Finding> {
   claim every finding in result {
     finding.problem is :forgotten(channel, _)
       and sample.descriptors.values().has(channel)
-      and is_forgotten(sample, loops, channel)
+      and is_forgotten(sample, loops, named, channel)
   }
 
   claim every _, channel in sample.descriptors {
-    if is_forgotten(sample, loops, channel) {
+    if is_forgotten(sample, loops, named, channel) {
       any finding in result {
         finding.problem is :forgotten(found, _) and is_same_channel(found, channel)
       }
@@ -262,11 +292,11 @@ pub fn suspects(sample: Sample, loops: [Int]) -> List<Finding> {
 
     invariant every number, other in sample.descriptors {
       _rest.has(number)
-        or check(sample, reach, listeners, other) is none
+        or check(sample, named, reach, listeners, other) is none
         or done.has(channel_of(other))
     }
 
-    finding = check(sample, reach, listeners, descriptor) else continue
+    finding = check(sample, named, reach, listeners, descriptor) else continue
     if done.add(channel_of(descriptor)) { found.push(finding) }
   }
 

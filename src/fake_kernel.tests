@@ -7,6 +7,7 @@ import ./procfs { File, Folder, Pid, Proc, SocketTable, Stat }
 import ./sample { Device, Identity }
 
 // A `socket` is a Unix one. A `ruleset` is Landlock's, which /proc shows as it does an empty list.
+// An `idle_watch` is an inotify descriptor that watches nothing, and a `fuse_file` refuses stat.
 pub type Sort =
   | socket
   | tcp_socket
@@ -17,10 +18,14 @@ pub type Sort =
   | timerfd
   | signalfd
   | file_watch
+  | idle_watch
   | list
   | ruleset
   | file
+  | fuse_file
+  | folder
   | device(Int)
+  | device_writer
 
 pub data OpenFile { sort: Sort, inode: u64 }
 
@@ -43,7 +48,7 @@ pub data Server {
 
 pub fn Server.open(edit self, number: Int, sort: Sort) {
   inode: u64 = match sort {
-    :eventfd | :timerfd | :signalfd | :file_watch | :list | :ruleset => 57
+    :eventfd | :timerfd | :signalfd | :file_watch | :idle_watch | :list | :ruleset => 57
     :device(driver) => u64(driver)
     else => u64(100 + @files.size)
   }
@@ -129,21 +134,23 @@ fn OpenFile.stat(self) -> Stat {
   on = match @sort {
     :socket | :tcp_socket => 12
     :pipe_reader | :pipe_writer => 18
-    :eventfd | :timerfd | :signalfd | :file_watch | :list | :ruleset => 19
-    :named_pipe | :file => 32
-    :device(_) => 9
+    :eventfd | :timerfd | :signalfd | :file_watch | :idle_watch | :list | :ruleset => 19
+    :named_pipe | :file | :fuse_file | :folder => 32
+    :device(_) | :device_writer => 9
   }
 
   identity = Identity { device: Device { major: 0, minor: on }, inode: @inode }
   match @sort {
     :socket | :tcp_socket => Stat { kind: :socket, identity }
     :pipe_reader | :pipe_writer | :named_pipe => Stat { kind: :pipe, identity }
-    :eventfd | :timerfd | :signalfd | :file_watch | :list | :ruleset => Stat {
+    :eventfd | :timerfd | :signalfd | :file_watch | :idle_watch | :list | :ruleset => Stat {
       kind: :unknown,
       identity,
     }
-    :file => Stat { kind: :file, identity }
+    :file | :fuse_file => Stat { kind: :file, identity }
+    :folder => Stat { kind: :folder, identity }
     :device(driver) => Stat { kind: :char_device, identity, driver }
+    :device_writer => Stat { kind: :char_device, identity, driver: 1 }
   }
 }
 
@@ -151,8 +158,8 @@ fn Server.fdinfo(self, number: Int) -> Text? {
   at = try @numbers.get(number)
   file = @files[at]
   flags = match file.sort {
-    :pipe_reader | :file_watch => "00"
-    :pipe_writer => "01"
+    :pipe_reader | :file_watch | :idle_watch | :folder => "00"
+    :pipe_writer | :device_writer => "01"
     else => "02"
   }
 
@@ -207,6 +214,8 @@ pub FakeProc is Proc {
   fn stat(self, _pid: Pid, number: Int) -> Stat? {
     if @refuses_stat { fail failure(:denied) }
     server = @server()
-    server.files[try server.numbers.get(number)].stat()
+    file = server.files[try server.numbers.get(number)]
+    if file.sort is :fuse_file { fail failure(:denied) }
+    file.stat()
   }
 }

@@ -21,6 +21,7 @@ pub table Refusal | message: Str {
 pub type Inspector {
   pub readonly server: Process,
   pub readonly loops: List<Int>,
+  pub readonly named: Set<Int>,
   pub readonly history: History,
   backlogs: Backlogs,
   pub readonly samples: ProofOnly<List<Sample>> = proof_only([]),
@@ -28,14 +29,14 @@ pub type Inspector {
   claim identical(@backlogs.samples, @samples) and @backlogs.required == @history.seen.required
   claim @samples.size == @history.found.size
   claim every at, sample in @samples {
-    every suspect in @history.found[at] { is_true_of(sample, @loops, suspect) }
+    every suspect in @history.found[at] { is_true_of(sample, @loops, @named, suspect) }
   }
 
 // Whether the sample shows the problem, and leaves no room for doubt if the finding has none.
-pub spec fn is_true_of(sample: Sample, loops: [Int], finding: Finding) -> Bool {
+pub spec fn is_true_of(sample: Sample, loops: [Int], named: Set<Int>, finding: Finding) -> Bool {
   if finding.problem is :forgotten(channel, _) {
     sample.descriptors.values().has(channel)
-      and channels.is_forgotten(sample, loops, channel)
+      and channels.is_forgotten(sample, loops, named, channel)
       and (finding.doubt is not none
         or (nesting.surely_uses_epoll(sample, loops)
           and channels.is_unmistakable(sample, channel)
@@ -48,26 +49,33 @@ pub spec fn is_true_of(sample: Sample, loops: [Int], finding: Finding) -> Bool {
 // `unread` has the inodes of the sockets whose input isn't being read.
 pub data Round { sample: Sample, findings: List<Finding>, unread: Set<u64> }
 
-// `loops` are the lists that the server waits on, if the user named any.
-pub fn Inspector.new(pid: Pid, take loops: List<Int>, required: Required) -> Inspector {
+// `loops` are the lists that the server waits on, if the user named any. `named` has the numbers
+// that the user says are connections.
+pub fn Inspector.new(
+  pid: Pid,
+  take loops: List<Int>,
+  take named: Set<Int>,
+  required: Required,
+) -> Inspector {
   claim if succeeds {
     result.server.pid == pid
       and result.loops == old loops
+      and identical(result.named, old named)
       and result.history.seen.required == required
       and result.samples.is_empty()
   }
 
   server = process.find(pid) else fail Refusal.no_process
-  Inspector { server, loops, history: History(required), backlogs: Backlogs(required) }
+  Inspector { server, loops, named, history: History(required), backlogs: Backlogs(required) }
 }
 
 // Returns what's wrong in one sample.
-pub fn suspects(sample: Sample, loops: [Int]) -> List<Finding> {
+pub fn suspects(sample: Sample, loops: [Int], named: Set<Int>) -> List<Finding> {
   // Nothing that either check finds is left out.
-  claim result == channels.suspects(sample, loops) + registrations.suspects(sample)
-  claim every finding in result { is_true_of(sample, loops, finding) }
+  claim result == channels.suspects(sample, loops, named) + registrations.suspects(sample)
+  claim every finding in result { is_true_of(sample, loops, named, finding) }
 
-  channels.suspects(sample, loops) + registrations.suspects(sample)
+  channels.suspects(sample, loops, named) + registrations.suspects(sample)
 }
 
 pub fn Inspector.next(edit self) -> Round {
@@ -78,6 +86,7 @@ pub fn Inspector.next(edit self) -> Round {
   }
 
   claim @loops == old @loops and @history.seen.required == old @history.seen.required
+  claim identical(@named, old @named)
   claim if fails { identical(self, old self) }
 
   // A sample counts exactly if it has a list, and each named loop is one.
@@ -97,7 +106,7 @@ pub fn Inspector.next(edit self) -> Round {
 
   claim if succeeds {
     identical(@samples, old @samples + [result.sample])
-      and @history.found == old @history.found + [suspects(result.sample, @loops)]
+      and @history.found == old @history.found + [suspects(result.sample, @loops, @named)]
       and @history.confirms(result.findings)
   }
 
@@ -109,7 +118,7 @@ pub fn Inspector.next(edit self) -> Round {
           any earlier in @history.found[at] {
             earlier.subject() == finding.subject()
               and (earlier.doubt is none or finding.doubt is not none)
-              and is_true_of(@samples[at], @loops, earlier)
+              and is_true_of(@samples[at], @loops, @named, earlier)
           }
         }
     }
@@ -129,7 +138,7 @@ pub fn Inspector.next(edit self) -> Round {
   if lists.is_empty() { fail Refusal.no_list }
   if not @loops.all(number => lists.has(number)) { fail Refusal.wrong_loop }
 
-  findings = @history.add(suspects(sample, @loops))
+  findings = @history.add(suspects(sample, @loops, @named))
   @backlogs.observe(sample)
   @samples = proof_only(@samples + [sample])
   Round { sample, findings, unread: @backlogs.unread() }

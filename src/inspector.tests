@@ -274,7 +274,7 @@ fn check_channels(window: [Server], is_named: Bool, round: Round) {
 // Samples the server once at each of `moments`.
 fn check_inspection(moments: List<Server>, is_named: Bool, required: Required) {
   with Proc = FakeProc(moments) {
-    var inspector = Inspector(42, if is_named { [3] } else { [] }, required)
+    var inspector = Inspector(42, if is_named { [3] } else { [] }, Set(), required)
     for taken in 1..=moments.size {
       round = inspector.next()
       if taken < required {

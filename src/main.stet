@@ -12,12 +12,26 @@ import ./rules { Rule }
 import ./sample { Sample }
 import ./streaks { Required }
 
+// A descriptor's number. No process has one so large that the clamp could matter.
+data Fd { number: Size }
+
+Fd is Shown {
+  fn text(self) -> Text { "{@number}" }
+}
+
+Fd is FromText {
+  misfit = "must be a whole number from 0"
+
+  fn read(text: Str) -> Fd? { Fd { number: try text.parse_size_clamped() } }
+}
+
 // Finds the connections that a server's epoll loop forgot, and its entries that have gone stale.
 data Options {
   pid: Pid,
   samples: Required = 5,    // report what's wrong in N samples in a row
   interval: Duration = 1s,  // the pause between samples
   loops: List<Int>,         // a list that the server waits on (by default, each outermost one)
+  connections: List<Fd>,    // count what's open for reading at this number as a connection
   watch: Bool,              // keep sampling, and print each finding as it begins and ends
   rule_file: cli.File?,     // leave out the findings that this file's rules expect
 }
@@ -27,6 +41,7 @@ Options is cli.Cli {
   samples as "-n --samples"
   interval as "-i --interval"
   loops as "--loop FD"
+  connections as "--connection FD"
   watch as "-w --watch"
   rule_file as "--expect FILE"
 }
@@ -104,8 +119,13 @@ fn watch(
 }
 
 fn inspect(options: Options) -> Verdict {
-  claim before Inspector.new(pid, loops, required) {
-    pid == options.pid and loops == options.loops and required == options.samples
+  claim before Inspector.new(pid, loops, named, required) {
+    pid == options.pid
+      and loops == options.loops
+      and required == options.samples
+      and every number: Int {
+        named.has(number) == any fd in options.connections { fd.number == number }
+      }
   }
 
   // The report is of the round that completes the required samples, and so is the verdict.
@@ -134,7 +154,8 @@ fn inspect(options: Options) -> Verdict {
   }
 
   rules: List<Rule> = if options.rule_file is some(file) { rule_file.read(file) } else { [] }
-  var inspector = Inspector(options.pid, options.loops, options.samples)
+  named = Set.of(options.connections.map(fd => Int(fd.number)))
+  var inspector = Inspector(options.pid, options.loops, named, options.samples)
   var round = inspector.next()
   for taken in 1..options.samples {
     invariant Inspector.next.calls.size == taken

@@ -1185,3 +1185,167 @@ test "a note follows the doubt, and a change in it alone prints nothing" {
     "the process has exited",
   ]
 }
+
+const random_device: Sort = :device(1)
+
+// Descriptors 0 to 2 are /dev/null.
+fn daemon() -> Server {
+  var server = healthy()
+  server.open(0, :device(1))
+  server.files[2].inode = 3
+  for number in [1, 2] { server.duplicate(0, number) }
+  server
+}
+
+// Opens an object anew at each of the numbers.
+fn daemon_with(sort: Sort, numbers: [Int]) -> Server {
+  var server = daemon()
+  for number in numbers { server.open(number, sort) }
+  server
+}
+
+fn options_for(named: [Int]) -> Text { named.map(number => "--connection {number}").join(" ") }
+
+// Takes two samples, and returns the exit code and the lines for the findings and their total.
+fn naming(named: [Int], server: Server) -> (u8, List<Text>) {
+  outcome = run_twice(server, options_for(named))
+  (outcome.code, outcome.lines.filter(line => line[0] is 'a'..='z' | '0'..='9' | 'N'))
+}
+
+const no_findings: (u8, List<Text>) = (0, ["No findings."])
+
+fn one_certain(line: Str) -> (u8, List<Text>) { (1, [line, "1 finding, 0 uncertain."]) }
+
+fn one_uncertain(line: Str, doubt: Str = look_alike) -> (u8, List<Text>) {
+  (3, ["{line} {doubt}", "1 finding, 1 uncertain."])
+}
+
+test "a device is a connection if it's named, however often" {
+  server = daemon_with(random_device, [5])
+  expect naming([], server) == no_findings
+  expect naming([5], server) == one_uncertain("forgotten: descriptor 5: no list has it (device)")
+  expect naming([5, 5], server) == naming([5], server)
+}
+
+test "a named device is heard only through an entry under its own number" {
+  var server = daemon_with(random_device, [5, 6])
+  if each(false, true) { server.duplicate(5, 6) }
+  server.register(3, 5)
+  expect naming([5, 6], server) == one_uncertain(in_no_list(6, "device"))
+  expect naming([5], server) == no_findings
+  server.register(3, 6, output)
+  expect naming([5, 6], server)
+    == one_uncertain("forgotten: descriptor 6: it's registered, but not for input (device)")
+  server.register(3, 6, each(input, normal_input))
+  expect naming([5, 6], server) == no_findings
+}
+
+test "so each named copy of /dev/null is a finding" {
+  lines = [0, 2].map(number => "{in_no_list(number, "device")} {look_alike}")
+  expect naming([2, 0], daemon()) == (3, lines + ["2 findings, 2 uncertain."])
+}
+
+fn with_unix_input() -> Server {
+  var server = daemon_with(:socket, [0])
+  server.rows[103] = (:unix, "0: 3 0 0 0001 03 103")
+  server
+}
+
+test "a standard stream is a connection if it's named" {
+  server = with_unix_input()
+  expect naming([], server) == no_findings
+  expect naming([0], server) == one_certain(in_no_list(0, "Unix socket, inode 103"))
+  expect run("42 -n 2 --connection 0 --expect rules.txt", [server, server], "1 forgotten unix")
+      .ending()
+    == (0, ["No findings. 1 expected."])
+}
+
+test "it's reported under its lowest named number, and is heard if a copy is" {
+  var server = with_unix_input()
+  server.duplicate(0, 5)
+  expect naming([5], server) == one_certain(in_no_list(5, "Unix socket, inode 103"))
+  expect naming([5, 0], server) == one_certain(in_no_list(0, "Unix socket, inode 103"))
+  server.register(3, 5)
+  expect naming([0], server) == no_findings
+}
+
+fn with_one_at(number: Int, sort: Sort, is_muted: Bool) -> Server {
+  var server = daemon_with(sort, [number])
+  if is_muted { server.register(3, number, output) }
+  server
+}
+
+test "it's judged as the same object would be at any other number" {
+  sort: Sort = each(:socket, :tcp_socket, :pipe_reader, :named_pipe, :device(188), :device(136))
+  is_muted = each(false, true)
+  (code, lines) = naming([], with_one_at(5, sort, is_muted))
+  expect code != 0
+  number = each(0, 1, 2, 5)
+  expect naming([number], with_one_at(number, sort, is_muted))
+    == (code, lines.map(line => line.replace("descriptor 5", "descriptor {number}")))
+}
+
+test "a name for what's closed, can't be read or is a list adds nothing" {
+  var server = daemon_with(:device_writer, [6])
+  server.open(1, :pipe_writer)
+  server.open(7, :list)
+  expect naming([1, 3, 5, 6, 7], server) == no_findings
+}
+
+test "nor does one for an ordinary file, or for what refuses stat and so may be one" {
+  expect naming([0, 5], daemon_with(:file, [0, 5])) == no_findings
+  expect naming([5], daemon_with(:fuse_file, [5])) == no_findings
+}
+
+const reused_inode = "[uncertain: different objects may have had this inode in turn]"
+
+test "anything else that can be read counts, and is uncertain" {
+  expect naming([5], daemon_with(:idle_watch, [5])) == one_uncertain(in_no_list(5, "other object"))
+  expect naming([5], daemon_with(:folder, [5]))
+    == one_uncertain(in_no_list(5, "folder, inode 103"), reused_inode)
+  expect naming([], daemon_with(each(:idle_watch, :folder), [5])) == no_findings
+}
+
+test "a named device's disarmed entry is reported just as that" {
+  var server = daemon_with(random_device, [5])
+  server.register(3, 5, disarmed)
+  line = "disarmed: entry 5 in list 3 (data 0x0): it fired once and hasn't been rearmed (device)"
+  expect naming([], server) == one_uncertain(line) and naming([5], server) == one_uncertain(line)
+}
+
+test "no rule matches a named device" {
+  server = daemon_with(random_device, [5])
+  rules = rules.ObjectKind.all.map(kind => "any forgotten {kind.name}").join("\n")
+  expect run("42 -n 2 --connection 5 --expect rules.txt", [server, server], rules).ending()
+    == (3, ["{in_no_list(5, "device")} {look_alike}", "1 finding, 1 uncertain. 0 expected."])
+}
+
+test "a watch follows a named number" {
+  opened = daemon_with(random_device, [5])
+  var heard = copy opened
+  heard.register(3, 5)
+  moments: List<Server> = [daemon(), daemon(), opened, opened, heard]
+  line = "{in_no_list(5, "device")} {look_alike}"
+  printed: List<Text> = [line, "cleared {line}"]
+  taken = each(3..=5)
+  outcome = run("42 -n 2 --watch --connection 5", copy moments[..taken])
+  expect outcome.lines[2] == "No findings."
+  expect events(outcome) == printed[..taken - 3] + ["the process has exited"]
+  expect outcome.code == if taken == 3 { 0 } else { 3 }
+}
+
+test "different devices at a named number don't add up" {
+  moments: List<Server> = [daemon_with(random_device, [5]), daemon_with(:device(10), [5])]
+  expect run("42 -n 2 --connection 5", moments).code == 0
+}
+
+// The server has no moments, so a sample would end in another error.
+test "an FD has to be a whole number from 0, of any size" {
+  expect run("42 --connection={each("x", "-1", "", "1.5", "5,6", "+5")}", [])
+    == refused("--connection must be a whole number from 0 (see --help)")
+  expect run("42 --connection {each("x", "-1")}", [])
+    == refused("--connection must be a whole number from 0 (see --help)")
+  server = daemon_with(random_device, [5])
+  expect run_twice(server, "--connection 18446744073709551621").code == 0
+  expect run_twice(server, "--connection 05").code == 3
+}
