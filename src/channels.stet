@@ -209,7 +209,9 @@ pub spec fn is_unmistakable(sample: Sample, channel: Descriptor) -> Bool {
     or (channel.kind is :socket | :pipe and not sample.may_reuse(channel.identity))
 }
 
-// Returns the channels that are unheard in this one sample, each under its first descriptor.
+// Returns the channels that are unheard in this one sample, each under its first descriptor. One
+// that counts only by name is returned under each of its named numbers, or else naming a copy that
+// comes and goes could keep the channel from lasting.
 pub fn suspects(sample: Sample, loops: [Int], named: Set<Int>) -> List<Finding> {
   // An ordinary file is never forgotten, and only what can't be mistaken certainly is.
   claim every finding in result {
@@ -282,7 +284,7 @@ pub fn suspects(sample: Sample, loops: [Int], named: Set<Int>) -> List<Finding> 
 
   reach = nesting.reach(sample, loops)
   listeners = listeners_in(sample, reach)
-  var found = List<Finding>(), done = Set<Channel>()
+  var found = List<Finding>(), done = Set<Channel>(), lowest = Map<(Kind, Channel), Int>()
   for _, descriptor in sample.descriptors {
     invariant every channel in done {
       any finding in found {
@@ -293,11 +295,19 @@ pub fn suspects(sample: Sample, loops: [Int], named: Set<Int>) -> List<Finding> 
     invariant every number, other in sample.descriptors {
       _rest.has(number)
         or check(sample, named, reach, listeners, other) is none
-        or done.has(channel_of(other))
+        or (counts_unnamed(sample, other) and done.has(channel_of(other)))
+        or any finding in found { finding.problem is :forgotten(own, _) and own == other }
     }
 
     finding = check(sample, named, reach, listeners, descriptor) else continue
-    if done.add(channel_of(descriptor)) { found.push(finding) }
+    if counts_unnamed(sample, descriptor) {
+      if done.add(channel_of(descriptor)) { found.push(finding) }
+    } else {
+      first = lowest.get_or_insert((descriptor.kind, channel_of(descriptor)), descriptor.number)
+      found.push(
+        if first == descriptor.number { finding } else { Finding { ..finding, copy_of: first } }
+      )
+    }
   }
 
   found

@@ -25,14 +25,17 @@ pub table Doubt | reason: Str {
 }
 
 // It's certain if it has no doubt. A list can have several entries that /proc shows as the same, so
-// `rank` counts the findings before it in its sample that have the same problem.
-pub data Finding { problem: Problem, doubt: Doubt? = none, rank: Int = 0 }
+// `rank` counts the findings before it in its sample that have the same problem. If it's about
+// a named copy of a forgotten channel, `copy_of` is the lower number that it's reported under.
+pub data Finding { problem: Problem, doubt: Doubt? = none, rank: Int = 0, copy_of: Int? = none }
 
 // A channel, as well as it can be told from others. One that has an identity of its own stays the
 // same if it moves to another number. For the rest, all that's known of the descriptor has to do.
+// That goes for a named folder too, or its samples could add up with those of a named pipe.
 pub type Object = distinct(Identity) | look_alike(Descriptor)
 
 pub fn object_of(descriptor: Descriptor) -> Object {
+  if descriptor.kind is :folder { return :look_alike(descriptor) }
   if descriptor.kind.is_distinct { :distinct(descriptor.identity) } else { :look_alike(descriptor) }
 }
 
@@ -67,7 +70,10 @@ pub proof fn one_subject_has_one_identity(a: Finding, b: Finding) {
 pub proof fn one_object_has_one_subject(a: Finding, b: Finding) {
   claim match (a.problem, b.problem) {
     (:forgotten(x, _), :forgotten(y, _)) => (a.subject() == b.subject())
-      == (x == y or (x.kind.is_distinct and y.kind.is_distinct and x.identity == y.identity))
+      == (x == y
+        or (x.identity == y.identity
+          and x.kind is :socket | :pipe | :serial_line | :file
+          and y.kind is :socket | :pipe | :serial_line | :file))
     (:disarmed(x), :disarmed(y)) | (:stale(x, _), :stale(y, _)) =>
       (a.subject() == b.subject()) == (x == y and a.rank == b.rank)
     else => a.subject() != b.subject()

@@ -1,7 +1,8 @@
 // Makes one finding of what several lists show. /proc can't say whether two lists are one list with
-// two descriptors, so entries that are alike in all but their list are taken for one.
+// two descriptors, so entries that are alike in all but their list are taken for one. So are the
+// named copies of one channel.
 import ./finding { Finding, Object, object_of }
-import ./sample { Identity, Registration }
+import ./sample { Descriptor, Identity, Registration }
 
 // An entry, whichever list it's in. The rank keeps apart the equal entries of one list.
 pub data Mark { number: Int, identity: Identity, token: u64, rank: Int }
@@ -18,7 +19,10 @@ fn mark_of(entry: Registration, rank: Int) -> Mark {
 
 pub fn topic_of(finding: Finding) -> Topic {
   match finding.problem {
-    :forgotten(descriptor, _) => :forgotten(object_of(descriptor))
+    :forgotten(descriptor, _) => :forgotten(object_of(Descriptor {
+      ..descriptor,
+      number: finding.copy_of else descriptor.number,
+    }))
     :disarmed(registration) => :disarmed(mark_of(registration, finding.rank))
     :stale(registration, _) => :stale(mark_of(registration, finding.rank))
   }
@@ -35,11 +39,19 @@ pub proof fn only_like_entries_are_joined(a: Finding, b: Finding) {
   claim match (a.problem, b.problem) {
     (:disarmed(x), :disarmed(y)) | (:stale(x, _), :stale(y, _)) =>
       (topic_of(a) == topic_of(b)) == (x == Registration { ..y, list: x.list } and a.rank == b.rank)
+    // A named copy is joined just with what's like it, and is reported under the same number.
+    (:forgotten(x, _), :forgotten(y, _)) if a.copy_of is not none or b.copy_of is not none =>
+      (topic_of(a) == topic_of(b))
+        == (object_of(x) == object_of(Descriptor { ..y, number: x.number })
+          and (object_of(x) is :distinct(_)
+            or (a.copy_of else x.number) == (b.copy_of else y.number)))
     else => (topic_of(a) == topic_of(b)) == (a.subject() == b.subject())
   }
 
   // One list's findings never swallow each other.
-  claim if list_of(a) == list_of(b) and a.subject() != b.subject() { topic_of(a) != topic_of(b) }
+  claim if list_of(a) is not none and list_of(a) == list_of(b) and a.subject() != b.subject() {
+    topic_of(a) != topic_of(b)
+  }
 }
 
 // Give this only confirmed findings, so that samples from different lists don't add up.

@@ -1349,3 +1349,37 @@ test "an FD has to be a whole number from 0, of any size" {
   expect run_twice(server, "--connection 18446744073709551621").code == 0
   expect run_twice(server, "--connection 05").code == 3
 }
+
+test "naming a copy that comes or goes doesn't hide a terminal or a folder" {
+  (sort, object, doubt): (Sort, Str, Str) = each(
+    (:device(136), "pseudo-terminal", look_alike),
+    (:folder, "folder, inode 103", reused_inode),
+  )
+  alone = daemon_with(sort, [1])
+  var copied = copy alone
+  copied.duplicate(1, 0)
+  var before = copy alone
+  before.close(0)
+  for (moments, lowest) in [([before, copied], 0), ([copied, before], 1), ([copied, copied], 0)] {
+    expect run("42 -n 2 --connection 1", copy moments[..]).answer()
+      == one_uncertain(in_no_list(1, object), doubt)
+    expect run("42 -n 2 --connection 0 --connection 1", copy moments[..]).answer()
+      == one_uncertain(in_no_list(lowest, object), doubt)
+  }
+}
+
+// A disk gives a deleted folder's inode to the next file, and Btrfs has each in every subvolume.
+test "a named folder neither hides a named pipe with its inode, nor brings it early" {
+  folder = daemon_with(:folder, [5])
+  var both = copy folder
+  both.open(6, :named_pipe)
+  both.files[4].inode = 103
+  var pipe = copy both
+  pipe.close(5)
+  expect run("42 -n 2 --connection 5", [folder, pipe]).code == 0
+  expect naming([5], both).1 == [
+    "{in_no_list(5, "folder, inode 103")} {reused_inode}",
+    "{in_no_list(6, "pipe, inode 103")} {reused_inode}",
+    "2 findings, 2 uncertain.",
+  ]
+}
