@@ -17,6 +17,7 @@ import unittest
 
 IDLE_SERVER = "import select; loop = select.epoll(); print(flush=True); loop.poll(60)"
 LIBC = ctypes.CDLL(None)
+LOOK_ALIKE = r" \[uncertain: /proc can't tell this object from others like it\]$"
 NOT_READ = r"\) \[not expected: its input isn't being read\]$"
 
 
@@ -44,6 +45,10 @@ def expecting(*rules):
     with open("rules", "w") as file:
         file.write("\n".join(rules))
     return ["--samples", 2, "--expect", "rules"]
+
+
+def naming(*numbers):
+    return ["--samples", 2, *[f"--connection={number}" for number in numbers]]
 
 
 def open_each_kind(stack, loop):
@@ -129,6 +134,18 @@ class Case(unittest.TestCase):
         self.addCleanup(server.kill)
         server.stdout.readline()
         return server
+
+    def start_after(self, script, stdin=None):
+        """Starts a server whose list at 3 hears a socket at 4, and returns its id."""
+        return self.start(
+            "import os, select, socket, time\n"
+            "loop, healthy = select.epoll(), socket.socket(type=socket.SOCK_DGRAM)\n"
+            "loop.register(healthy, select.EPOLLIN)\n"
+            f"{script}\n"
+            "print(flush=True)\n"
+            "time.sleep(60)\n",
+            stdin,
+        ).pid
 
     def test_a_list_is_read(self):
         self.heard_pair()
@@ -438,6 +455,61 @@ class Case(unittest.TestCase):
             rule = f"1 forgotten tcp peer {ipv4}:*"
             self.expect(r"with \[::1\]:[0-9]+\)$", options=expecting(rule, "1 forgotten socket"))
             self.expect(options=expecting(rule, "1 forgotten tcp peer [0:0:0:0:0:0:0:1]:*"))
+
+    def test_a_named_device_is_heard_only_under_its_own_number(self):
+        first, second = [self.keep(open("/dev/random", "rb")).fileno() for _ in range(2)]
+        self.expect()
+        self.loop.register(first, select.EPOLLIN)
+        self.expect(options=naming(first))
+        both, line = naming(first, second, second), f"^forgotten: descriptor {second}: "
+        self.expect(line + r"no list has it \(device\)" + LOOK_ALIKE, options=both)
+        self.loop.register(second, select.EPOLLOUT)
+        self.expect(line + r"it's registered, but not for input \(device\)", options=both)
+        self.loop.modify(second, select.EPOLLIN | select.EPOLLONESHOT)
+        self.expect(options=both)
+        self.loop.poll(1)
+        self.expect(f"^disarmed: entry {second} .*" + LOOK_ALIKE, options=both)
+
+    def test_a_named_standard_stream_is_forgotten_unless_a_copy_is_heard(self):
+        end, _ = map(self.keep, socket.socketpair())
+        line = r"^forgotten: descriptor {}: no list has it \(Unix socket, inode [0-9]+\)$"
+        pid = self.start_after("os.dup(0)", end)
+        self.expect(pid=pid)
+        for named in [0], [5], [5, 0]:
+            self.expect(line.format(min(named)), options=naming(*named), pid=pid)
+        self.expect(options=naming(0, 5) + expecting("1 forgotten unix"), pid=pid)
+        pid = self.start_after("loop.register(os.dup(0), select.EPOLLIN)", end)
+        self.expect(options=naming(0), pid=pid)
+
+    def test_a_named_terminal_is_reported_once(self):
+        _, terminal = [self.keep(open(number, "rb")) for number in os.openpty()]
+        pid = self.start_after("os.dup(0)", terminal)
+        self.expect("^forgotten: descriptor 0: .*pseudo-terminal", options=naming(0, 5), pid=pid)
+
+    def test_no_name_makes_a_connection_of_a_file_or_of_what_cannot_be_read(self):
+        self.heard_pair()
+        numbers = [os.open("/dev/random", mode) for mode in [os.O_WRONLY, os.O_PATH]]
+        numbers += [os.open(name, os.O_RDONLY) for name in [__file__, "/proc/self/mounts"]]
+        numbers.append(os.memfd_create("cargo"))
+        for number in numbers:
+            self.addCleanup(os.close, number)
+        self.expect(options=naming(self.loop.fileno(), 999, *numbers))
+
+    def test_any_other_named_object_is_uncertain(self):
+        self.heard_pair()
+        numbers = [os.open(".", os.O_RDONLY), LIBC.inotify_init1(0)]
+        for number in numbers:
+            self.addCleanup(os.close, number)
+        self.expect("folder.*uncertain", "other object.*uncertain", options=naming(*numbers))
+
+    def test_thousands_of_devices_can_be_named(self):
+        count = raise_descriptor_limit() - 40
+        numbers = [os.open("/dev/random", os.O_RDONLY) for _ in range(count)]
+        for number in numbers:
+            self.addCleanup(os.close, number)
+        for number in numbers[:100]:
+            self.loop.register(number, select.EPOLLIN)
+        self.assertEqual(len(findings(*naming(*numbers))), count - 100)
 
     def test_a_watch_prints_as_it_goes_and_ends_with_the_server(self):
         server = self.start(
