@@ -209,9 +209,107 @@ pub spec fn is_unmistakable(sample: Sample, channel: Descriptor) -> Bool {
     or (channel.kind is :socket | :pipe and not sample.may_reuse(channel.identity))
 }
 
-// Returns the channels that are unheard in this one sample, each under its first descriptor. One
-// that counts only by name is returned under each of its named numbers, or else naming a copy that
-// comes and goes could keep the channel from lasting.
+// Whether a copy that comes before it would be reported in its place, with no name given.
+spec fn has_earlier_copy(sample: Sample, earlier: [Descriptor], descriptor: Descriptor) -> Bool {
+  counts_unnamed(sample, descriptor) and any other in earlier {
+    other.can_read and counts_unnamed(sample, other) and channel_of(other) == channel_of(descriptor)
+  }
+}
+
+spec fn has_channel_at(
+  descriptors: [Descriptor],
+  number: Int,
+  kind: Kind,
+  channel: Channel,
+) -> Bool {
+  any other in descriptors {
+    other.number == number and other.kind == kind and channel_of(other) == channel
+  }
+}
+
+spec fn says_the_same(a: Finding, b: Finding) -> Bool {
+  a.problem == b.problem and a.doubt == b.doubt
+}
+
+// Returns each channel's finding under its first descriptor. One that counts only by name has a
+// finding for each of its named numbers, or else naming a copy that comes and goes could keep the
+// channel from lasting.
+fn check_all(sample: Sample, named: Set<Int>, reach: Reach, listeners: Listeners) -> List<Finding> {
+  spec all = sample.descriptors.values()
+  claim every at, descriptor in all {
+    if check(sample, named, reach, listeners, descriptor) is some(due)
+        and not has_earlier_copy(sample, all[..at], descriptor) {
+      any finding in result { says_the_same(finding, due) }
+    }
+  }
+
+  claim every finding in result {
+    any at, descriptor in all {
+      check(sample, named, reach, listeners, descriptor) is some(due)
+        and not has_earlier_copy(sample, all[..at], descriptor)
+        and says_the_same(finding, due)
+    }
+  }
+
+  claim every finding in result {
+    finding.problem is :forgotten(own, cause)
+      and check(sample, named, reach, listeners, own) is some(due)
+      and says_the_same(finding, due)
+      and finding.doubt == doubt_about(sample, own, cause, reach, listeners)
+  }
+
+  claim every descriptor in all {
+    check(sample, named, reach, listeners, descriptor) is none or any finding in result {
+      finding.problem is :forgotten(first, _) and channel_of(first) == channel_of(descriptor)
+    }
+  }
+
+  claim every finding in result {
+    if finding.problem is :forgotten(own, _) and finding.copy_of is some(number) {
+      named.has(number) and has_channel_at(all, number, own.kind, channel_of(own))
+    }
+  }
+
+  descriptors = sample.descriptors.values()
+  var found = List<Finding>(), done = Set<Channel>(), lowest = Map<(Kind, Channel), Int>()
+  for at, descriptor in descriptors {
+    invariant every channel in done {
+      any finding in found {
+        finding.problem is :forgotten(first, _) and channel_of(first) == channel
+      }
+    }
+
+    invariant every channel in done {
+      any other in descriptors[..at] {
+        other.can_read and counts_unnamed(sample, other) and channel_of(other) == channel
+      }
+    }
+
+    invariant every other in descriptors[..at] {
+      check(sample, named, reach, listeners, other) is none
+        or not counts_unnamed(sample, other)
+        or done.has(channel_of(other))
+    }
+
+    invariant every key, number in lowest {
+      named.has(number) and has_channel_at(descriptors, number, key.0, key.1)
+    }
+
+    finding = check(sample, named, reach, listeners, descriptor) else continue
+    if counts_unnamed(sample, descriptor) {
+      if done.add(channel_of(descriptor)) { found.push(finding) }
+    } else {
+      first = lowest.get_or_insert((descriptor.kind, channel_of(descriptor)), descriptor.number)
+      found.push(
+        if first == descriptor.number { finding } else { Finding { ..finding, copy_of: first } }
+      )
+    }
+  }
+
+  found
+}
+
+// Returns the channels that are unheard in this one sample.
 pub fn suspects(sample: Sample, loops: [Int], named: Set<Int>) -> List<Finding> {
   // An ordinary file is never forgotten, and only what can't be mistaken certainly is.
   claim every finding in result {
@@ -243,6 +341,31 @@ pub fn suspects(sample: Sample, loops: [Int], named: Set<Int>) -> List<Finding> 
     }
   }
 
+  // Nor is anything else that has one, such as a named device.
+  claim every finding in result {
+    every entry in sample.entries {
+      if finding.problem is :forgotten(descriptor, _)
+          and sample.descriptors.get(entry.registration.number) == descriptor {
+        registrations.has_lost_number(sample, entry.registration)
+          or not entry.wants_input(descriptor.kind)
+          or not is_heard(sample, loops, entry.registration.list)
+      }
+    }
+  }
+
+  // A named device with no entry under its own number is reported, whatever the others have.
+  claim every _, device in sample.descriptors {
+    if device.kind is :device
+        and device.serial is none
+        and device.can_read
+        and named.has(device.number)
+        and every entry in sample.entries {
+          sample.descriptors.get(entry.registration.number) != device
+        } {
+      any finding in result { finding.problem == :forgotten(device, :unregistered) }
+    }
+  }
+
   // Just the forgotten channels are reported.
   claim every finding in result {
     finding.problem is :forgotten(channel, _)
@@ -254,6 +377,15 @@ pub fn suspects(sample: Sample, loops: [Int], named: Set<Int>) -> List<Finding> 
     if is_forgotten(sample, loops, named, channel) {
       any finding in result {
         finding.problem is :forgotten(found, _) and is_same_channel(found, channel)
+      }
+    }
+  }
+
+  // One is only reported under another number if that's a named copy's.
+  claim every finding in result {
+    if finding.problem is :forgotten(channel, _) and finding.copy_of is some(number) {
+      named.has(number) and any other in sample.descriptors.values() {
+        other.number == number and other.kind == channel.kind and is_same_channel(other, channel)
       }
     }
   }
@@ -283,32 +415,33 @@ pub fn suspects(sample: Sample, loops: [Int], named: Set<Int>) -> List<Finding> 
   }
 
   reach = nesting.reach(sample, loops)
-  listeners = listeners_in(sample, reach)
-  var found = List<Finding>(), done = Set<Channel>(), lowest = Map<(Kind, Channel), Int>()
-  for _, descriptor in sample.descriptors {
-    invariant every channel in done {
-      any finding in found {
-        finding.problem is :forgotten(first, _) and channel_of(first) == channel
-      }
-    }
+  check_all(sample, named, reach, listeners_in(sample, reach))
+}
 
-    invariant every number, other in sample.descriptors {
-      _rest.has(number)
-        or check(sample, named, reach, listeners, other) is none
-        or (counts_unnamed(sample, other) and done.has(channel_of(other)))
-        or any finding in found { finding.problem is :forgotten(own, _) and own == other }
-    }
-
-    finding = check(sample, named, reach, listeners, descriptor) else continue
-    if counts_unnamed(sample, descriptor) {
-      if done.add(channel_of(descriptor)) { found.push(finding) }
-    } else {
-      first = lowest.get_or_insert((descriptor.kind, channel_of(descriptor)), descriptor.number)
-      found.push(
-        if first == descriptor.number { finding } else { Finding { ..finding, copy_of: first } }
-      )
+// Naming more numbers loses no suspect, and changes no cause or doubt.
+pub proof fn naming_hides_nothing(sample: Sample, loops: [Int], fewer: Set<Int>, more: Set<Int>) {
+  require every number in fewer { more.has(number) }
+  claim if suspects(sample, loops, fewer) returns before
+      and suspects(sample, loops, more) returns after {
+    every finding in before {
+      any kept in after { says_the_same(kept, finding) }
     }
   }
+}
 
-  found
+// All that it adds is about descriptors that weren't connections before.
+pub proof fn naming_changes_nothing_else(
+  sample: Sample,
+  loops: [Int],
+  fewer: Set<Int>,
+  more: Set<Int>,
+) {
+  claim if suspects(sample, loops, fewer) returns before
+      and suspects(sample, loops, more) returns after {
+    every finding in after {
+      if finding.problem is :forgotten(own, _) and is_connection(sample, fewer, own) {
+        any earlier in before { says_the_same(earlier, finding) }
+      }
+    }
+  }
 }
