@@ -29,11 +29,32 @@ It prints something like this:
 | `-n`, `--samples N` | Report what's wrong in N samples in a row. The default is 5. |
 | `-i`, `--interval TIME` | The pause between samples, such as `200ms`. The default is `1s`. |
 | `--loop FD` | A list that the server waits on. Repeat it for each. Without it, every list that isn't inside another counts, so one that was dropped from its outer list goes unnoticed. |
+| `--connection FD` | Count what's open for reading at this number as a connection, as below. Repeat it for each. |
 | `-w`, `--watch` | After the report, keep sampling until the server stops, and print each finding with the time as it's confirmed and as it's cleared. |
 | `--expect FILE` | Leave out the findings that the file's rules expect, as below. |
 
 It exits with 0 for no findings, 1 if any was certain, 3 if all were uncertain, and 2 if it couldn't
 inspect the process or use the rule file. A sample of 20,000 descriptors takes about 0.3 s.
+
+## Naming a connection
+A tunnel, a serial card with its own driver or a Unix socket at descriptor 0 isn't taken for a
+connection. If you know its number, name it, as in `loopcheck PID --connection 0 --connection 5`. If
+the loop doesn't hear those two, the report has:
+
+    forgotten: descriptor 0: no list has it (Unix socket, inode 8214)
+    forgotten: descriptor 5: no list has it (device) [uncertain: /proc can't tell this object from others like it]
+
+- FD is a whole number from 0. A number that's closed, isn't open for reading, or is an epoll list or
+  an ordinary file adds nothing. Nor does one that's a connection already.
+- A named standard stream is judged as it would be at any other number, so it's heard if a copy is.
+  It's reported once, under the lowest of its named numbers.
+- /proc can't tell one opening of a device from another. So a device that counts only because it's
+  named is heard only through an entry under its own number, and is uncertain when reported. No rule
+  of `--expect` matches it.
+
+**It follows the number, which may differ after a restart.** Each sample judges whatever has that
+number then. If the connection is at another number, the name does nothing for it, and you get no
+warning.
 
 ## Saying what's expected
 A healthy server can have findings, such as its own pipes or a blocking database connection. To drive
@@ -114,9 +135,10 @@ that sends nothing.
   the look-alike that has its number now.
 - A copy of a heard timer, signalfd or file watch is reported as forgotten, though as uncertain.
 - Of devices, only pseudo-terminals and the usual serial lines count. A serial card or a network serial
-  port with another driver, a tunnel or an input device is never reported as forgotten.
+  port with another driver, a tunnel or an input device is never reported as forgotten, unless
+  it's named. An entry for EPOLLRDNORM alone is taken to hear it, though its driver may not signal that.
 - A Unix socket, a pipe or a terminal at descriptor 0, 1 or 2 is taken for a standard stream, and is
-  never called forgotten.
+  never called forgotten, unless it's named.
 - Only one process is read. A socket that another process listens to looks forgotten, and an entry
   that another process added to a shared list looks stale. A nested list that only another process
   still has open is noticed by its stale entry. If a look-alike has taken that entry's number, the
@@ -124,10 +146,10 @@ that sends nothing.
 
 ## What's proved, and what's tested
 ### Proved
-These hold for any samples, with or without `--loop`. They start from a sample as it was read, and
-stop at the list of findings and the exit code. An identity is a device and an inode. An entry is for
-input if it asks for EPOLLIN, or for EPOLLRDNORM on anything but a list, an eventfd, a timer or a
-signalfd.
+These hold for any samples, with or without `--loop` and `--connection`. They start from a sample as
+it was read, and stop at the list of findings and the exit code. An identity is a device and an inode.
+An entry is for input if it asks for EPOLLIN, or for EPOLLRDNORM on anything but a list, an eventfd, a
+timer or a signalfd.
 
 In one sample:
 - **Entries.** An entry is found disarmed exactly if it's one-time and has no events left. It's found
@@ -138,10 +160,14 @@ In one sample:
   entry that only matches a look-alike is among the uncertain matches.
 - **Lists.** The lists that count as heard are exactly the loops, and those that entries for input
   lead to from them, going by the entries' numbers, at any depth.
-- **Channels.** A channel is found forgotten exactly if it can be read, isn't taken for a standard
-  stream, and has neither an entry for input in a heard list nor a disarmed one. The entry may be
-  under any copy that /proc shows, or for a socket, a pipe or a serial line, under a number that it
-  has lost. Nothing that was sampled as an ordinary file is found forgotten.
+- **Channels.** A channel is found forgotten exactly if it can be read, is named or isn't taken for a
+  standard stream, and has neither an entry for input in a heard list nor a disarmed one. The entry
+  may be under any copy that /proc shows, or for a socket, a pipe, a serial line or a folder, under a
+  number that it has lost. Anything at a named number is a channel, but for a list, an ordinary file
+  or what refused stat, none of which is ever found forgotten.
+- **Names.** Naming more numbers loses nothing that was found, and changes no cause or doubt. All that
+  it adds is about descriptors that weren't connections before. A finding is only given another number
+  to be reported under if that's a named copy's.
 - **Doubt.** Only a serial line, or a socket or a pipe that's on no disk or mounted file system, can
   be certainly forgotten, and never while an entry with its identity asks for input in a list that
   could be heard, whatever the entries' numbers once meant. Nor is anything, while a list that could
@@ -155,9 +181,9 @@ Over several samples:
   samples, for the same entry or channel, and so with the same identity. Equal findings in one list
   are told apart only by their place among each other. A finding is certain exactly if it was certain
   in all of those samples.
-- The first report is given the findings of the round that completes `--samples`, for the process
-  and the loops that were named. Without `--watch`, the exit code is that of those findings that
-  aren't expected, or 2 if the inspection failed. Without `--expect`, none is expected.
+- The first report is given the findings of the round that completes `--samples`, for the process,
+  the loops and the connections that were named. Without `--watch`, the exit code is that of those
+  findings that aren't expected, or 2 if the inspection failed. Without `--expect`, none is expected.
 
 In joining a round's findings:
 - Findings in different lists are joined exactly if they agree in sort, number, identity, data and
@@ -181,17 +207,19 @@ In applying rules, where whether a rule fits an object's sort, kind and addresse
 - Reading /proc, telling an object's kind and identity and what's mounted, and noticing an exit. Of
   this, it's only proved that what stat calls an ordinary file has that kind, unless its fdinfo has a
   list's or a notifier's lines.
-- Reading the rule file's lines, and the errors for bad ones.
+- Reading an FD and the rule file's lines, and the errors for bad ones.
 - Which descriptors are standard streams, though it's proved that each looks just like 0, 1 or 2.
 - That a channel is reported once and under its lowest number, and the cause or doubt that's given.
+- That naming hides nothing over several samples and in joining. Random servers are inspected over one
+  to three samples with more and fewer numbers named, and the findings are compared.
 - That a list's equal entries get as many findings as there are of them.
 - The pause between samples, the watch and its exit code, and all that's printed, which includes that
   it's each round's findings that a watch joins and judges.
 - That the rules above match what the kernel does. Random servers in a model of the kernel are
   inspected over one to five samples, with and without `--loop`, and the findings are compared with
   what the model knows. test/kernel.py runs the built program on real epoll lists, and sends input
-  to see which entries wake a loop. Btrfs, overlayfs, FUSE and serial lines were only tried in the
-  model.
+  to see which entries wake a loop. Btrfs, overlayfs, FUSE, serial lines and tunnels were only
+  tried in the model.
 - That inspecting opens no named pipe, and leaves a server's input and pending events as they were.
 
 ### Checked by the build
