@@ -147,17 +147,21 @@ that sends nothing.
 ## What's proved, and what's tested
 ### Proved
 These hold for any samples, with or without `--loop` and `--connection`. They start from a sample as
-it was read, and stop at the list of findings and the exit code. An identity is a device and an inode.
-An entry is for input if it asks for EPOLLIN, or for EPOLLRDNORM on anything but a list, an eventfd, a
-timer or a signalfd.
+it was read, and stop at the list of findings and the exit code. They use these words:
+- An *identity* is a device and an inode.
+- A *look-alike* is an object that may share its identity with others. That's anything but a socket, a
+  pipe, a serial line, an ordinary file or a folder.
+- An entry is *for input* if it asks for EPOLLIN, or for EPOLLRDNORM on anything but a list, an eventfd,
+  a timer or a signalfd.
+- A *round* takes one sample, and works out which findings have lasted.
 
 In one sample:
 - **Entries.** An entry is found disarmed exactly if it's one-time and has no events left. It's found
-  stale exactly if its number is closed, has another identity or is its own list's, or if that list
-  has another entry with the same number and identity. The finding is uncertain exactly if there's
-  such a twin, the process has a list, a notifier, a pseudo-terminal or another look-alike with that
-  identity, or the object is on a disk or a mounted file system and isn't an open serial line. An
-  entry that only matches a look-alike is among the uncertain matches.
+  stale exactly if its number is closed, has another identity or is its own list's, or if it has a
+  twin: another entry in that list with the same number and identity. The finding is uncertain exactly
+  if there's a twin, the process has a look-alike with that identity, or the object is on a disk or a
+  mounted file system and isn't an open serial line. An entry that only matches a look-alike is among
+  the uncertain matches.
 - **Lists.** The lists that count as heard are exactly the loops, and those that entries for input
   lead to from them, going by the entries' numbers, at any depth.
 - **Channels.** A channel is found forgotten exactly if it can be read, is named or isn't taken for a
@@ -166,21 +170,27 @@ In one sample:
   number that it has lost. Anything at a named number is a channel, but for a list, an ordinary file
   or what refused stat, none of which is ever found forgotten.
 - **Names.** Naming more numbers loses nothing that was found, and changes no cause or doubt. All that
-  it adds is about descriptors that weren't connections before. A finding is only given another number
-  to be reported under if that's a named copy's.
+  it adds is about descriptors that weren't connections before. A finding's number is its own
+  descriptor's, or a named copy's.
 - **Doubt.** Only a serial line, or a socket or a pipe that's on no disk or mounted file system, can
-  be certainly forgotten, and never while an entry with its identity asks for input in a list that
-  could be heard, whatever the entries' numbers once meant. Nor is anything, while a list that could
-  be heard has a live, stale entry that may be for a list, or if there's no entry at all and no loop
-  was named. Otherwise such a finding is certain, unless an entry with its identity seems to be for
-  something else, such as a pipe's writing end.
+  be certainly forgotten. Even that is uncertain if:
+  - a list that could be heard has an entry for input with its identity, under any number;
+  - such a list has a stale entry for input that may be for another list; or
+  - there's no entry at all, and no loop was named.
+
+  Otherwise it's certain, unless an entry with its identity seems to be for something else, such as a
+  pipe's writing end.
 
 Over several samples:
 - Each round takes one new sample, and refuses it only if it has no list or a named loop isn't one.
-  It returns exactly those of that sample's problems that were found in each of the required last
-  samples, for the same entry or channel, and so with the same identity. Equal findings in one list
-  are told apart only by their place among each other. A finding is certain exactly if it was certain
-  in all of those samples.
+- A round returns exactly those of its sample's findings that were also in each of the required last
+  samples. A finding is certain exactly if it was certain in all of them.
+- Findings count as the same only if they have one sort and one identity. An entry must also keep its
+  list, its number, its data and its place among that list's equal findings. A forgotten look-alike or
+  folder must be found under the same number.
+- **It isn't proved that a channel that stays unheard is reported.** One is missed if it's forgotten in
+  some samples and disarmed in others, if its disarmed entry's data keeps changing, or if it's an
+  eventfd or a pseudo-terminal with a lower copy that comes and goes. See REVIEWS.md.
 - The first report is given the findings of the round that completes `--samples`, for the process,
   the loops and the connections that were named. Without `--watch`, the exit code is that of those
   findings that aren't expected, or 2 if the inspection failed. Without `--expect`, none is expected.
@@ -196,11 +206,13 @@ In applying rules, where whether a rule fits an object's sort, kind and addresse
   certainty.
 - A finding belongs to the first rule that fits its object, and is never judged by an object with
   another identity.
-- No rule hides a finding whose input isn't being read, or more findings than its COUNT. Any other
+- No rule hides more findings than its COUNT, or one whose input counts as not being read. Any other
   that belongs to a rule is expected, unless that rule has too many. Then its note is given that rule's
   line, its COUNT and the number found.
-- A socket's input counts as not being read exactly if some waited in each of the required last
-  samples, and it never fell. Working out each sample's amount, without a peer's close, is only tested.
+- Input counts as not being read exactly if each of the required last samples saw some waiting on that
+  TCP or UDP socket, and it never fell. Finding the socket and its amount, without a peer's close, is
+  only tested. **A sample can miss a socket while others open and close, and a rule can then hide its
+  unread input.** See REVIEWS.md.
 - The file is read at most once, and if it's refused, no sample is taken.
 
 ### Only tested
