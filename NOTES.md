@@ -1,10 +1,7 @@
 # Notes
 
 ## Open questions
-- Should `--connection` report an ordinary file? Its ticket says that whatever is open for reading at a
-  named number counts, but SPEC.md and rule 4 say that an ordinary file is never forgotten. Rule 4 is
-  kept, so a named ordinary file adds no finding. Nor does a named object that refuses stat, as a file
-  on FUSE or a stale NFS mount can, since it may be an ordinary file.
+None.
 
 ## Rules that must always hold
 1. Nothing is reported unless it was wrong in each of the required number of samples in a row, for
@@ -33,6 +30,8 @@
   pseudo-terminal, or a notifier (eventfd, timerfd, signalfd, inotify or fanotify). A serial line is a
   device with major 4, 166, 188 or 204. So is anything else that's open for reading at a named number,
   but for a list or an ordinary file.
+- A named ordinary file adds no finding and is no error. Nor does a named object that refuses stat, as
+  a file on FUSE or a stale NFS mount can, since it may be an ordinary file.
 - A connection that's registered only for output is forgotten, even if the server is just holding
   back its peer for longer than the samples last.
 - A one-time entry that has fired at every sample is as certain as any other finding, even if it was
@@ -50,7 +49,8 @@
   as all in a file system is. Any other object that counts only by being named, such as a pidfd, is
   judged as those devices are.
 - A sample in which a standard stream was forgotten at a named number counts toward its finding, even
-  if the socket, pipe or serial line then moves to a number that isn't named.
+  if the socket, pipe or serial line then moves to a number that isn't named. That isn't bringing a
+  finding early.
 - Each named number of a folder, or of a pseudo-terminal that's a standard stream, has its own count
   of samples. The object is reported once any of them has lasted.
 - The FD of `--connection` is decimal digits alone. It may be of any size, and have leading zeros.
