@@ -1383,3 +1383,42 @@ test "a named folder neither hides a named pipe with its inode, nor brings it ea
     "2 findings, 2 uncertain.",
   ]
 }
+
+const once: u32 = disarmed  // EPOLLONESHOT, which is all that's left of an entry that has fired
+const crane_socket = "{to_database}, 14 bytes unread"
+const muted_crane = "forgotten: descriptor 7: it's registered, but not for input ({crane_socket})"
+
+fn with_crane_entry(events: u32, token: u64 = 7) -> Server {
+  var server = healthy()
+  server.connect(7, Row { waiting: 14 })
+  server.register(3, 7, events, token)
+  server
+}
+
+test "a one-time entry for output doesn't hide a connection by firing" {
+  (armed, fired) = (with_crane_entry(output | once), with_crane_entry(disarmed))
+  moments: List<Server> = each([armed, fired], [fired, armed])
+  expect run("42 -n 2", moments).answer() == one_certain(muted_crane)
+  expect run("42 -n 3", [armed, with_crane_entry(input | once), fired]).ending() == no_findings
+  expect run("42 -n 2", [fired, with_crane_entry(disarmed, 8)]).ending() == no_findings
+}
+
+test "a watch calls it disarmed once it has been so in all the required samples" {
+  (armed, fired) = (with_crane_entry(output | once), with_crane_entry(disarmed))
+  line =
+    "disarmed: entry 7 in list 3 (data 0x7): it fired once and hasn't been rearmed ({crane_socket})"
+  steps: List<(Server, List<Text>)> = [
+    (fired, []),
+    (fired, ["cleared {muted_crane}", line]),
+    (with_crane_entry(input | once), ["cleared {line}"]),
+  ]
+
+  var moments: List<Server> = [armed, armed], printed = List<Text>()
+  for (server, lines) in steps {
+    moments.push(server)
+    printed.extend(lines)
+    outcome = run("42 -n 2 --watch", moments)
+    expect outcome.lines[2] == muted_crane
+    expect events(outcome) == printed + ["the process has exited"]
+  }
+}
