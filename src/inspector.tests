@@ -258,12 +258,13 @@ fn check_channels(window: [Server], is_named: Bool, round: Round) {
     }
 
     if now.files[file].sort is not :socket { continue }
-    seems_forgotten = window.all(server => {
-      server.is_open(file)
-        and not server.seems_to_hear(file, is_named)
-        and not server.entries().any(((_, item)) => item.target == file and item.events == disarmed)
+    seems_unheard =
+      window.all(server => server.is_open(file) and not server.seems_to_hear(file, is_named))
+    is_always_disarmed = window.all(server => {
+      server.entries().any(((_, item)) => item.target == file and item.events == disarmed)
     })
 
+    seems_forgotten = seems_unheard and not is_always_disarmed
     expect forgotten.size == Int(seems_forgotten)
     if seems_forgotten and window.all(server => server.has_plainly_forgotten(file, is_named)) {
       expect is_certain

@@ -1,4 +1,5 @@
 // These tests run the real main against a model of a server.
+import arrays
 import system { FakeDisk, FakeEnv, FakeLog, FakeStdout, Stdout }
 import ./fake_kernel { FakeProc, Row, Server, Sort, disarmed, healthy, input, normal_input, output }
 import ./procfs { Proc }
@@ -1021,11 +1022,22 @@ fn with_links(links: [Link; 3]) -> Server {
 
 type Due = nothing | expected | reported(note: Text)
 
+// A connection that was forgotten in any of the required samples is reported as that, with the
+// input that it has now.
+fn telling_link(window: [[Link; 3]], at: Int) -> Link {
+  latest = window[window.size - 1][at]
+  if window.all(links => links[at].sort != "forgotten") { return latest }
+  match latest {
+    :fired => :idle
+    :stuck => :swamped
+    else => latest
+  }
+}
+
 // Follows the ticket's words, given the connections in each of the required samples.
 fn due_under(wishes: [Wish], window: [[Link; 3]]) -> List<Due> {
-  sorts = window[0].map(link => link.sort)
-  lasted =
-    [0, 1, 2].filter(at => sorts[at] != "" and window.all(links => links[at].sort == sorts[at]))
+  sorts = [0, 1, 2].map(at => telling_link(window, at).sort)
+  lasted = [0, 1, 2].filter(at => window.all(links => links[at] is not :heard))
   firsts = [0, 1, 2].map(
     at => wishes.find_where(wish => wish.sort() == sorts[at] and (wish.port else at) == at)
   )
@@ -1066,8 +1078,9 @@ test "whatever the rules and the history, a watch prints just what's due" (
 
   var opening = List<Text>(), later = List<Text>(), standing = Map<Int, Text>(), code: u8 = 0
   for step in 0..=changes.size {
-    due = due_under(wishes, samples[step..step + required])
-    latest = samples[step + required - 1]
+    window = samples[step..step + required]
+    due = due_under(wishes, window)
+    latest = arrays.map([0, 1, 2], at => telling_link(window, at))
     var cleared = List<Text>(), excused = List<Text>(), begun = List<Text>()
     standing.retain((at, line) => {
       has_ended = due[at] is :nothing or not line.starts_with(latest[at].sort)
@@ -1420,5 +1433,69 @@ test "a watch calls it disarmed once it has been so in all the required samples"
     outcome = run("42 -n 2 --watch", moments)
     expect outcome.lines[2] == muted_crane
     expect events(outcome) == printed + ["the process has exited"]
+  }
+}
+
+// What a sample shows of a pipe at 7. The list at 5 is one that the loop doesn't hear, and with a
+// `fired_twin` an earlier opening of the pipe has left an entry under the same number.
+table Plight    | cause: Str                           | is_certain: Bool {
+  heard         | ""                                   | true
+  unlisted      | "no list has it"                     | true
+  muted         | "it's registered, but not for input" | true
+  cut_off       | "it's only in a list that the loop doesn't hear" | false
+  fired         | ""                                   | true
+  fired_anew    | ""                                   | true
+  fired_twin    | ""                                   | false
+  fired_cut_off | ""                                   | false
+}
+
+fn with_plight(plight: Plight) -> Server {
+  var server = healthy()
+  server.open(5, :list)
+  server.open(6, :eventfd)
+  server.register(3, 6)
+  server.open(7, :pipe_reader)
+  if plight is :cut_off | :fired_cut_off { server.register(5, 7) }
+  match plight {
+    :unlisted | :cut_off => {}
+    :heard => server.register(3, 7)
+    :muted => server.register(3, 7, output | once)
+    :fired | :fired_twin | :fired_cut_off => server.register(3, 7, disarmed)
+    :fired_anew => server.register(3, 7, disarmed, token: 1)
+  }
+
+  if plight is :fired_twin {
+    server.open(7, :pipe_reader)
+    server.files[5].inode = server.files[4].inode
+    server.register(3, 7, output)
+  }
+
+  server
+}
+
+test "a connection that stays unheard is reported, however its entries change" (
+  first: Plight,
+  later: List<Plight>,
+  required: Few,
+) {
+  plights = List.filled(required, first) + later
+  with Proc = FakeProc(plights.map(plight => with_plight(plight))) {
+    var inspector = Inspector(42, [3], Set(), required)
+    for _ in 1..required { _ = inspector.next() }
+    for at in 0..=later.size {
+      window = plights[at..at + required]
+      findings = inspector.next().findings
+      forgotten = findings.filter_map(finding => {
+        :forgotten(_, cause) = finding.problem else return none
+        (copy cause.reason, finding.doubt is none)
+      })
+
+      if not window.has(:heard) and window.last_where(plight => plight.cause != "") is some(last) {
+        expect forgotten == [(copy last.cause, window.all(plight => plight.is_certain))]
+        expect not findings.any(finding => finding.problem is :disarmed(_))
+      } else {
+        expect forgotten.is_empty()
+      }
+    }
   }
 }
