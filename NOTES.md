@@ -54,7 +54,10 @@ None.
 - Each named number of a folder, or of a pseudo-terminal that's a standard stream, has its own count
   of samples. The object is reported once any of them has lasted.
 - The FD of `--connection` is decimal digits alone. It may be of any size, and have leading zeros.
-- A channel whose entry is disarmed is reported as that, and not also as forgotten.
+- A channel whose entry is disarmed in all the required samples is reported as that, and not also as
+  forgotten. If it's forgotten in at least one and disarmed in the rest, it's one `forgotten` finding,
+  with the latest cause that it had. A disarmed sample is then certain only if the entry's finding
+  is, and no other entry could be hearing the channel.
 - A disarmed or stale entry whose data has changed was registered anew, so its count starts again.
 - A stale entry keeps its count while its number is closed and reused. A forgotten socket, pipe or
   serial line keeps its count if it moves to another number.

@@ -16,11 +16,9 @@ fn channel_of(descriptor: Descriptor) -> Channel {
 }
 
 // What an entry does for its object, from the least to the most.
-type Hearing = muted | cut_off | disarmed | heard
+type Hearing = muted | cut_off | heard
 
 fn hearing_of(sample: Sample, entry: Entry, reach: Reach) -> Hearing {
-  if entry.is_disarmed() { return :disarmed }
-
   // An entry that has lost its number doesn't show its kind, but it never hears a notifier.
   kind = registrations.owner(sample, entry.registration)?.kind else :other
   if not entry.wants_input(kind) { return :muted }
@@ -36,8 +34,12 @@ fn channel_heard_by(sample: Sample, entry: Entry) -> Channel? {
 }
 
 // `unclear` has the identities with an entry that we've taken to be for something else, such as a
-// pipe's writing end.
-data Listeners { best: Map<Channel, Hearing> = Map(), unclear: Set<Identity> = Set() }
+// pipe's writing end, or with a disarmed one that's uncertain.
+data Listeners {
+  best: Map<Channel, Hearing> = Map(),
+  disarmed: Set<Channel> = Set(),
+  unclear: Set<Identity>,
+}
 
 fn listeners_in(sample: Sample, reach: Reach) -> Listeners {
   claim every entry in sample.entries {
@@ -52,20 +54,28 @@ fn listeners_in(sample: Sample, reach: Reach) -> Listeners {
     }
   }
 
-  claim every identity: Identity {
-    result.unclear.has(identity) == any entry in sample.entries {
-      entry.registration.identity == identity
-        and channel_heard_by(sample, entry) != :distinct(identity)
+  claim every channel: Channel {
+    result.disarmed.has(channel) == any entry in sample.entries {
+      channel_heard_by(sample, entry) == channel and entry.is_disarmed()
     }
   }
 
-  var listeners = Listeners {}
+  claim every identity: Identity {
+    result.unclear.has(identity) == any entry in sample.entries {
+      entry.registration.identity == identity
+        and (channel_heard_by(sample, entry) != :distinct(identity)
+          or registrations.is_unclearly_disarmed(sample, entry))
+    }
+  }
+
+  var listeners = Listeners { unclear: registrations.unclearly_disarmed(sample) }
   for entry in sample.entries {
     hearing = hearing_of(sample, entry, reach)
     identity = entry.registration.identity
     heard = channel_heard_by(sample, entry)
     if heard != :distinct(identity) { listeners.unclear.add(identity) }
     channel = heard else continue
+    if entry.is_disarmed() { listeners.disarmed.add(channel) }
     edit best = listeners.best.get_or_insert(channel, hearing)
     if Int(hearing) > Int(best) { best = hearing }
   }
@@ -101,18 +111,18 @@ fn counts_by_name(named: Set<Int>, descriptor: Descriptor) -> Bool {
   named.has(descriptor.number) and descriptor.kind is not :list | :file | :unknown
 }
 
-// Returns none if the channel is heard, or if its entry is reported as disarmed.
-table cause_of(best: Hearing?) -> Cause? {
-  none                            => :unregistered
-  some(:muted)                    => :muted
-  some(:cut_off)                  => :cut_off
-  some(:disarmed) or some(:heard) => none
+// Returns none if the channel is heard.
+table cause_of(best: Hearing?, is_disarmed: Bool) -> Cause? {
+  some(:heard)   | _     => none
+  _              | true  => :disarmed
+  none           | false => :unregistered
+  some(:muted)   | false => :muted
+  some(:cut_off) | false => :cut_off
 }
 
 fn doubt_about(
   sample: Sample,
   descriptor: Descriptor,
-  cause: Cause,
   reach: Reach,
   listeners: Listeners,
 ) -> Doubt? {
@@ -128,7 +138,7 @@ fn doubt_about(
 
   if reach.may_miss_a_list { return :hidden_list }
   if reach.is_guessed and sample.entries.is_empty() { return :no_entries }
-  if cause is not :cut_off { return none }
+  if listeners.best.get(channel_of(descriptor)) != :cut_off { return none }
   if reach.is_guessed { return :unknown_loop }
   if reach.may_hear_others { :moved_list } else { none }
 }
@@ -145,8 +155,9 @@ fn check(
     return none
   }
 
-  cause = try cause_of(listeners.best.get(channel_of(descriptor)))
-  doubt = doubt_about(sample, descriptor, cause, reach, listeners)
+  channel = channel_of(descriptor)
+  cause = try cause_of(listeners.best.get(channel), listeners.disarmed.has(channel))
+  doubt = doubt_about(sample, descriptor, reach, listeners)
   Finding { problem: :forgotten(descriptor, cause), doubt }
 }
 
@@ -178,20 +189,17 @@ pub spec fn is_connection(sample: Sample, named: Set<Int>, descriptor: Descripto
       and not is_standard_stream(sample, descriptor))
 }
 
-// Whether it's a connection that no loop hears. One with a disarmed entry is reported as that.
-pub spec fn is_forgotten(
-  sample: Sample,
-  loops: [Int],
-  named: Set<Int>,
-  channel: Descriptor,
-) -> Bool {
+// Whether it's a connection that no loop hears.
+pub spec fn is_unheard(sample: Sample, loops: [Int], named: Set<Int>, channel: Descriptor) -> Bool {
   is_connection(sample, named, channel) and every entry in sample.entries {
-    if is_for(sample, entry, channel) {
-      not entry.is_disarmed()
-        and not (entry.wants_input(channel.kind)
-          and is_heard(sample, loops, entry.registration.list))
-    }
+    not (is_for(sample, entry, channel)
+      and entry.wants_input(channel.kind)
+      and is_heard(sample, loops, entry.registration.list))
   }
+}
+
+pub spec fn is_disarmed(sample: Sample, channel: Descriptor) -> Bool {
+  any entry in sample.entries { is_for(sample, entry, channel) and entry.is_disarmed() }
 }
 
 // Whether anything could be hearing the channel, whatever the entries' numbers once meant.
@@ -252,10 +260,10 @@ fn check_all(sample: Sample, named: Set<Int>, reach: Reach, listeners: Listeners
   }
 
   claim every finding in result {
-    finding.problem is :forgotten(own, cause)
+    finding.problem is :forgotten(own, _)
       and check(sample, named, reach, listeners, own) is some(due)
       and says_the_same(finding, due)
-      and finding.doubt == doubt_about(sample, own, cause, reach, listeners)
+      and finding.doubt == doubt_about(sample, own, reach, listeners)
   }
 
   claim every descriptor in all {
@@ -366,15 +374,16 @@ pub fn suspects(sample: Sample, loops: [Int], named: Set<Int>) -> List<Finding> 
     }
   }
 
-  // Just the forgotten channels are reported.
+  // Just the unheard channels are found, and those with a disarmed entry are marked.
   claim every finding in result {
-    finding.problem is :forgotten(channel, _)
+    finding.problem is :forgotten(channel, cause)
       and sample.descriptors.values().has(channel)
-      and is_forgotten(sample, loops, named, channel)
+      and is_unheard(sample, loops, named, channel)
+      and (cause is :disarmed) == is_disarmed(sample, channel)
   }
 
   claim every _, channel in sample.descriptors {
-    if is_forgotten(sample, loops, named, channel) {
+    if is_unheard(sample, loops, named, channel) {
       any finding in result {
         finding.problem is :forgotten(found, _) and is_same_channel(found, channel)
       }
@@ -402,14 +411,16 @@ pub fn suspects(sample: Sample, loops: [Int], named: Set<Int>) -> List<Finding> 
     surely_uses_epoll(sample, loops) or finding.doubt is not none
   }
 
-  // Any other is certain, if it can't be mistaken and all its entries are for it.
+  // Any other is certain, if it can't be mistaken and all its entries are plainly for it.
   claim every finding in result {
     if finding.problem is :forgotten(channel, _) and finding.doubt is not none {
       may_be_listened_to(sample, loops, channel)
         or not surely_uses_epoll(sample, loops)
         or not is_unmistakable(sample, channel)
         or any entry in sample.entries {
-          entry.registration.identity == channel.identity and not is_for(sample, entry, channel)
+          entry.registration.identity == channel.identity
+            and (not is_for(sample, entry, channel)
+              or registrations.is_unclearly_disarmed(sample, entry))
         }
     }
   }

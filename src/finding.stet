@@ -5,11 +5,13 @@ import ./sample { Descriptor, Identity, Registration }
 // number and identity: those are for different open files, and the number can mean only one.
 pub type Fate = closed | reused(Descriptor) | shared
 
-// Why a channel isn't heard.
+// Why a channel isn't heard. `disarmed` is only ever a suspect's cause. It keeps the channel's
+// count going, and what's reported is its entry, or else the cause that it had in another sample.
 pub table Cause | reason: Str {
   unregistered  | "no list has it"
   muted         | "it's registered, but not for input"
   cut_off       | "it's only in a list that the loop doesn't hear"
+  disarmed      | "its entry fired once and hasn't been rearmed"
 }
 
 pub type Problem = forgotten(Descriptor, Cause) | disarmed(Registration) | stale(Registration, Fate)
@@ -52,6 +54,11 @@ pub fn Finding.subject(self) -> Subject {
     :disarmed(registration) => :disarmed(registration, @rank)
     :stale(registration, _) => :stale(registration, @rank)
   }
+}
+
+// Returns none unless it's about a channel that's forgotten, and not just disarmed.
+pub fn Finding.cause(self) -> Cause? {
+  if @problem is :forgotten(_, cause) and cause is not :disarmed { cause } else { none }
 }
 
 pub spec fn Finding.identity(self) -> Identity {

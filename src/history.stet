@@ -1,4 +1,5 @@
 // Turns each sample's suspects into the findings that have lasted long enough to report.
+import ./causes { Causes, latest_cause }
 import ./finding { Finding, Subject }
 import ./streaks { Required, Streaks, is_in_last }
 
@@ -6,9 +7,11 @@ import ./streaks { Required, Streaks, is_in_last }
 pub type History {
   pub readonly seen: Streaks,
   pub readonly certain: Streaks,
+  causes: Causes,
   pub readonly found: ProofOnly<List<List<Finding>>> = proof_only([]),
 }
   claim @certain.required == @seen.required
+  claim @causes.required == @seen.required and @causes.samples == @found
   claim @seen.samples.size == @found.size and @certain.samples.size == @found.size
   claim every at, suspects in @found {
     every subject: Subject {
@@ -38,7 +41,8 @@ pub spec fn History.has_been_certain(self, subject: Subject) -> Bool {
 }
 
 // Whether the findings are just those of the last sample's suspects that have lasted, each with the
-// doubt that it has now, or else with one if it had any earlier.
+// doubt that it has now, or else with one if it had any earlier. A channel that's disarmed now has
+// the latest cause that it had in those samples, and without one is left to its entry's finding.
 pub spec fn History.confirms(self, findings: [Finding]) -> Bool {
   suspects = @found.last() else return false
   findings == suspects.filter_map(suspect => @as_confirmed(suspect))
@@ -47,7 +51,10 @@ pub spec fn History.confirms(self, findings: [Finding]) -> Bool {
 spec fn History.as_confirmed(self, suspect: Finding) -> Finding? {
   if not @has_lasted(suspect.subject()) { return none }
   had_doubt = suspect.doubt is none and not @has_been_certain(suspect.subject())
-  if had_doubt { Finding { ..suspect, doubt: :earlier } } else { suspect }
+  finding = if had_doubt { Finding { ..suspect, doubt: :earlier } } else { suspect }
+  :forgotten(channel, :disarmed) = suspect.problem else return finding
+  cause = try latest_cause(@found, @seen.required, suspect.subject())
+  Finding { ..finding, problem: :forgotten(channel, cause) }
 }
 
 pub fn History.new(required: Required) -> History {
@@ -55,16 +62,22 @@ pub fn History.new(required: Required) -> History {
   claim result.certain.required == required and result.certain.samples.is_empty()
   claim result.found.is_empty()
 
-  History { seen: Streaks(required), certain: Streaks(required) }
+  History { seen: Streaks(required), certain: Streaks(required), causes: Causes(required) }
 }
 
 // A finding is only certain if it was certain in every sample that it rests on.
 fn History.confirm(self, suspect: Finding) -> Finding? {
   claim result == @as_confirmed(suspect)
 
-  if not @seen.has_lasted(suspect.subject()) { return none }
-  if suspect.doubt is not none or @certain.has_lasted(suspect.subject()) { return suspect }
-  Finding { ..suspect, doubt: :earlier }
+  subject = suspect.subject()
+  if not @seen.has_lasted(subject) { return none }
+  var finding = suspect
+  if suspect.problem is :forgotten(channel, :disarmed) {
+    finding.problem = :forgotten(channel, try @causes.latest(subject))
+  }
+
+  if suspect.doubt is none and not @certain.has_lasted(subject) { finding.doubt = :earlier }
+  finding
 }
 
 // Adds a sample's suspects, and returns those that are confirmed.
@@ -91,21 +104,45 @@ pub fn History.add(edit self, suspects: [Finding]) -> List<Finding> {
   // No problem is made up, and no doubt is dropped.
   claim every finding in result {
     any suspect in suspects {
-      finding.problem == suspect.problem
+      (finding.problem == suspect.problem
+          or (suspect.problem is :forgotten(channel, :disarmed)
+            and finding.problem is :forgotten(same, _)
+            and same == channel))
         and (suspect.doubt is none or finding.doubt == suspect.doubt)
     }
   }
 
-  // All that has lasted is reported.
+  // A channel is only reported for a cause that one of the required samples showed.
+  claim every finding in result {
+    if finding.problem is :forgotten(_, cause) {
+      any at in @found.size - @seen.required..@found.size {
+        any suspect in @found[at] {
+          suspect.subject() == finding.subject() and suspect.cause() == cause
+        }
+      }
+    }
+  }
+
+  // All that has lasted is reported, but for a channel that was disarmed throughout.
   claim every suspect in suspects {
     if is_in_last(@seen.samples, @seen.required, suspect.subject()) {
-      any finding in result { finding.problem == suspect.problem }
+      suspect.problem is :forgotten(_, :disarmed)
+        or any finding in result { finding.problem == suspect.problem }
+    }
+  }
+
+  claim every at in max(@found.size - @seen.required, 0)..@found.size {
+    every suspect in @found[at] {
+      if suspect.cause() is not none and @has_lasted(suspect.subject()) {
+        any finding in result { finding.subject() == suspect.subject() }
+      }
     }
   }
 
   @seen.observe(suspects.map(suspect => suspect.subject()))
   certain = suspects.filter(suspect => suspect.doubt is none)
   @certain.observe(certain.map(suspect => suspect.subject()))
+  @causes.observe(suspects)
   @found = proof_only(@found + [suspects])
   suspects.filter_map(suspect => @confirm(suspect))
 }

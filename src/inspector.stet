@@ -34,9 +34,10 @@ pub type Inspector {
 
 // Whether the sample shows the problem, and leaves no room for doubt if the finding has none.
 pub spec fn is_true_of(sample: Sample, loops: [Int], named: Set<Int>, finding: Finding) -> Bool {
-  if finding.problem is :forgotten(channel, _) {
+  if finding.problem is :forgotten(channel, cause) {
     sample.descriptors.values().has(channel)
-      and channels.is_forgotten(sample, loops, named, channel)
+      and channels.is_unheard(sample, loops, named, channel)
+      and (cause is :disarmed) == channels.is_disarmed(sample, channel)
       and (finding.doubt is not none
         or (nesting.surely_uses_epoll(sample, loops)
           and channels.is_unmistakable(sample, channel)

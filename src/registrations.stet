@@ -118,6 +118,33 @@ pub fn stale_entries(sample: Sample) -> List<Entry> {
   })
 }
 
+// Whether the entry is disarmed, and /proc can't tell it from another or its object from another.
+pub spec fn is_unclearly_disarmed(sample: Sample, entry: Entry) -> Bool {
+  entry.is_disarmed()
+    and (is_twin(sample, entry.registration) or has_look_alike(sample, entry.registration.identity))
+}
+
+// Returns the identities that have such an entry.
+pub fn unclearly_disarmed(sample: Sample) -> Set<Identity> {
+  claim every identity: Identity {
+    result.has(identity) == any entry in sample.entries {
+      entry.registration.identity == identity and is_unclearly_disarmed(sample, entry)
+    }
+  }
+
+  unclear = look_alikes(sample)
+  twins = twin_slots(sample)
+  var identities = Set<Identity>()
+  for entry in sample.entries {
+    identity = entry.registration.identity
+    if entry.is_disarmed() and (twins.has(slot_of(entry.registration)) or unclear.has(identity)) {
+      identities.add(identity)
+    }
+  }
+
+  identities
+}
+
 spec fn has_fate(sample: Sample, registration: Registration, fate: Fate) -> Bool {
   holder = sample.descriptors.get(registration.number)
   match fate {
