@@ -179,43 +179,73 @@ fn Server.fdinfo(self, number: Int) -> Text? {
   text
 }
 
-// Shows process 42. Each listing of its descriptors moves on to the next of `moments`, and after
-// the last of them the process has exited.
-pub shared type FakeProc {
-  moments: List<Server>,
-  listings: Size = 0,
-  pub refuses_stat: Bool = false,
+pub fn failure(reason: system.FsError) -> io.Error { io.Error { path: "/proc/42", reason } }
+
+fn Server.listing(self, folder: Folder) -> List<Text> {
+  if folder is :threads { ["42"] } else { @numbers.map((number, _) => "{number}") }
 }
+
+fn Server.answer(self, file: File) -> Proc.read {
+  text: Text? = match file {
+    :status => "42 (dispatch) S 1 42 42 0 -1 4194304 0 0 0 0 3 2 3 0 20 0 1 0 22837 0\n"
+    :mounts => "32 2 0:32 / / rw - btrfs /dev/vda rw\n9 32 0:9 / /dev rw - devtmpfs dev rw\n"
+    :sockets(source) => @socket_table(source)
+    :descriptor(number) => @fdinfo(number)
+  }
+
+  :ok(text else return :failed(failure(:missing)))
+}
+
+fn Server.stat(self, number: Int) -> Stat? {
+  file = @files[try @numbers.get(number)]
+  if file.sort is :fuse_file { fail failure(:denied) }
+  file.stat()
+}
+
+// Shows process 42. A sample begins by reading the mounts, which moves on to the next of `moments`.
+// After the last of them the process has exited.
+pub shared type FakeProc { moments: List<Server>, begun: Size = 0, pub refuses_stat: Bool = false }
 
 pub fn FakeProc.new(take moments: List<Server>) -> FakeProc { FakeProc { moments } }
 
-fn FakeProc.server(self) -> Server { @moments.get(@listings - 1) else Server {} }
-
-pub fn failure(reason: system.FsError) -> io.Error { io.Error { path: "/proc/42", reason } }
+fn FakeProc.server(self) -> Server { @moments.get(@begun - 1) else Server {} }
 
 pub FakeProc is Proc {
-  fn list(edit self, _pid: Pid, folder: Folder) -> Proc.list {
-    if folder is :threads { return :ok(["42"]) }
-    @listings += 1
-    :ok(@server().numbers.map((number, _) => "{number}"))
-  }
+  fn list(self, _pid: Pid, folder: Folder) -> Proc.list { :ok(@server().listing(folder)) }
 
-  fn read(self, pid: Pid, file: File) -> Proc.read {
-    if pid != 42 or @listings > @moments.size { return :failed(failure(:missing)) }
-    match file {
-      :status => :ok("42 (dispatch) S 1 42 42 0 -1 4194304 0 0 0 0 3 2 3 0 20 0 1 0 22837 0\n")
-      :mounts => :ok("32 2 0:32 / / rw - btrfs /dev/vda rw\n9 32 0:9 / /dev rw - devtmpfs dev rw\n")
-      :sockets(source) =>
-        :ok(@moments.get(@listings)?.socket_table(source) else return :failed(failure(:missing)))
-      :descriptor(number) => :ok(@server().fdinfo(number) else return :failed(failure(:missing)))
-    }
+  fn read(edit self, pid: Pid, file: File) -> Proc.read {
+    if file is :mounts { @begun += 1 }
+    if pid != 42 or @begun > @moments.size { return :failed(failure(:missing)) }
+    @server().answer(file)
   }
 
   fn stat(self, _pid: Pid, number: Int) -> Stat? {
     if @refuses_stat { fail failure(:denied) }
-    server = @server()
-    file = server.files[try server.numbers.get(number)]
-    if file.sort is :fuse_file { fail failure(:denied) }
-    file.stat()
+    @server().stat(number)
   }
+}
+
+// The server stays as it is for so many calls to /proc.
+pub data Spell { server: Server, calls: Int }
+
+// Shows a server that changes while it's read. It goes through `spells`, and stays in the last.
+pub shared type BusyProc { spells: List<Spell>, calls: Int = 0 }
+
+pub fn BusyProc.new(take spells: List<Spell>) -> BusyProc { BusyProc { spells } }
+
+fn BusyProc.next(edit self) -> Server {
+  @calls += 1
+  var elapsed = 0
+  for spell in @spells {
+    elapsed += spell.calls
+    if @calls <= elapsed { return spell.server }
+  }
+
+  @spells[@spells.size - 1].server
+}
+
+pub BusyProc is Proc {
+  fn list(edit self, _pid: Pid, folder: Folder) -> Proc.list { :ok(@next().listing(folder)) }
+  fn read(edit self, _pid: Pid, file: File) -> Proc.read { @next().answer(file) }
+  fn stat(edit self, _pid: Pid, number: Int) -> Stat? fails io.Error { @next().stat(number) }
 }
