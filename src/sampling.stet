@@ -1,0 +1,1 @@
+// Takes one sample of a server that may be changing.

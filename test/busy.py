@@ -1,0 +1,108 @@
+#!/usr/bin/env python3
+"""Runs the built program, $PROGRAM, on real servers that change while they're inspected.
+
+With FULL=1, as in slow/busy.sh, each is run as often and as slowly as its ticket says."""
+import os
+import socket
+import subprocess
+import sys
+import unittest
+
+IS_FULL = os.environ.get("FULL") == "1"
+
+# The list at 3 hears a socket at 4. A script calls `running` for as long as it should keep busy.
+PRELUDE = """
+import ctypes, os, random, resource, select, socket, sys, time
+limit = resource.getrlimit(resource.RLIMIT_NOFILE)[1]
+resource.setrlimit(resource.RLIMIT_NOFILE, (min(limit, 20_000), limit))
+deadline = None
+
+def running():
+    global deadline
+    if deadline is None:
+        deadline = time.monotonic() + 300
+        print(flush=True)
+    return time.monotonic() < deadline
+
+def udp(*loops):
+    end = socket.socket(type=socket.SOCK_DGRAM)
+    end.bind(("127.0.0.1", 0))
+    for each in loops:
+        each.register(end, select.EPOLLIN)
+    return end.detach()
+
+def crane():
+    return socket.create_connection(("127.0.0.1", int(sys.argv[1]))).detach()
+
+loop = select.epoll()
+udp(loop)
+"""
+
+CRANE = r"forgotten: descriptor \d+: no list has it \(TCP \S+ with \S+, 14 bytes unread\)"
+
+
+class Case(unittest.TestCase):
+    def start(self, script):
+        """Starts a server, and returns it once it's running and any crane has sent its input."""
+        with socket.create_server(("127.0.0.1", 0)) as listener:
+            command = [sys.executable, "-c", PRELUDE + script, str(listener.getsockname()[1])]
+            server = subprocess.Popen(command, stdin=subprocess.DEVNULL, stdout=subprocess.PIPE)
+            self.addCleanup(server.communicate)
+            self.addCleanup(server.kill)
+            self.assertEqual(server.stdout.readline(), b"\n")
+            if "crane()" in script:
+                peer = listener.accept()[0]
+                self.addCleanup(peer.close)
+                peer.sendall(b"lifted box 17\n")
+        return server
+
+    def expect(self, server, options, runs, code, *lines):
+        """Expects each run to give the code, and just these lines for its findings and total."""
+        command = [os.environ["PROGRAM"], str(server.pid), *options.split()]
+        if not IS_FULL:
+            command, runs = [*command, "-i", "1ms"], runs // 5
+        for _ in range(runs):
+            result = subprocess.run(command, capture_output=True, text=True, timeout=60)
+            shown = result.stdout.splitlines()[2:]
+            shown = [line for line in shown if not line.startswith("Uncertain matches")]
+            self.assertRegex("\n".join(shown), "^" + "\n".join(lines) + "$", result.stderr)
+            self.assertEqual(result.returncode, code)
+
+    def with_a_passing_timer(self, script=""):
+        return self.start(f"""
+crane()
+sockets = [udp(loop) for _ in range(2000)]
+{script}
+while running():
+    timer = ctypes.CDLL(None).timerfd_create(time.CLOCK_MONOTONIC, 0)
+    loop.register(timer, select.EPOLLIN)
+    time.sleep(0.01)
+    loop.unregister(timer)
+    os.close(timer)
+    time.sleep(0.01)
+""")
+
+    def test_a_passing_timer_casts_no_doubt(self):
+        self.expect(self.with_a_passing_timer(), "-i 200ms", 20, 1, CRANE, "1 finding, 0 uncertain.")
+
+    def test_a_passing_timer_hides_no_stale_entry(self):
+        server = self.with_a_passing_timer("os.dup(sockets[-1]); os.close(sockets[-1])")
+        stale = r"stale: entry 2005 in list 3 [^[\n]*"
+        self.expect(server, "-i 200ms", 20, 1, CRANE, stale, "2 findings, 0 uncertain.")
+
+    def test_passing_copies_are_not_stale(self):
+        server = self.start("""
+sockets = [udp(loop) for _ in range(2000)]
+while running():
+    copies = [os.dup(number) for number in sockets[:random.randint(1, 200)]]
+    for number in copies:
+        loop.register(number, select.EPOLLIN)
+    time.sleep(0.01)
+    for number in copies:
+        loop.unregister(number)
+        os.close(number)
+""")
+        self.expect(server, "-n 3 -i 50ms", 90, 0, "No findings.")
+
+
+unittest.main()
