@@ -42,3 +42,63 @@ test "a timer that comes or goes isn't stale, and casts no doubt" {
   (before, after) = each((timed, without), (without, timed))
   expect inspect(changing(before, after)).summary() == ["unregistered 7"]
 }
+
+// What a careful server does. It deletes each entry before it closes that descriptor.
+type Passing = timer | socket | copy_of_heard | list
+type Chore = add(Spare, Passing) | remove(Spare)
+
+table Spare | number: Int {
+  low       | 2
+  leaked    | 6
+  high      | 8
+}
+
+fn Server.remove(edit self, number: Int) {
+  if @numbers.has(number) { @unregister(3, number) }
+  @close(number)
+}
+
+fn Server.apply(edit self, chore: Chore) {
+  match chore {
+    :remove(spare) => @remove(spare.number)
+    :add(spare, passing) => {
+      @remove(spare.number)
+      match passing {
+        :timer => @open(spare.number, :timerfd)
+        :socket => @open(spare.number, :tcp_socket)
+        :copy_of_heard => @duplicate(4, spare.number)
+        :list => @open(spare.number, :list)
+      }
+
+      @register(3, spare.number)
+    }
+  }
+}
+
+// A sample looks again up to ten times, so one of those looks sees none of nine changes.
+type Gap = Int where 0 <= it <= 20
+type Bursts = List<(Gap, List<Chore>)> where it.size <= 9
+
+test "whatever comes and goes during a sample, just what's really stale is found" (
+  start: List<Chore>,
+  bursts: Bursts,
+  has_leak: Bool,
+) {
+  var server = with_a_lost_crane(), spells = List<Spell>()
+  if has_leak {
+    server.open(6, :socket)
+    server.register(3, 6)
+    server.close(6)
+  }
+
+  for chore in start { server.apply(chore) }
+  for (calls, chores) in bursts {
+    spells.push(Spell { server, calls })
+    for chore in chores { server.apply(chore) }
+  }
+
+  spells.push(Spell { server, calls: 0 })
+  found = inspect(spells, each([], [3])).summary()
+  expect found.has("unregistered 7")
+  expect found.filter(line => line.starts_with("stale")) == if has_leak { ["stale 6"] } else { [] }
+}
