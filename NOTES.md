@@ -24,6 +24,8 @@ None.
     bring one early or change how certain it is.
 12. Naming a descriptor with `--connection` never hides a finding, or brings one early.
 13. A named descriptor that the loop hears is never certainly forgotten.
+14. An entry that's deleted before its descriptor is closed isn't stale, and casts no doubt as a stale
+    one would, within the limit under "On a busy server" in README.md.
 
 ## Other rules
 - A connection is anything that input arrives on: a socket, a pipe's reading end, a serial line, a

@@ -2,6 +2,7 @@
 import io
 import ./fdinfo
 import ./procfs { Pid, Proc, Stat, Unexpected }
+import ./registrations
 import ./sample { Descriptor, Device, Entry, Identity, Kind, Sample }
 import ./socket_tables
 
@@ -108,8 +109,18 @@ fn read_info(pid: Pid, number: Int) -> fdinfo.Info? {
   fdinfo.parse(number, try procfs.read(pid, file)) else fail Unexpected { pid, file }
 }
 
-// The server keeps running meanwhile, so a sample can show a mismatch that never existed at any one
-// moment. Such a mismatch isn't there in the next sample.
+// Puts what the number means now into the sample, with its entries if it's a list.
+fn read_into(edit sample: Sample, pid: Pid, number: Int) {
+  (descriptor, entries) = read_one(pid, number, sample.mounts) else {
+    _ = sample.descriptors.swap_remove(number)
+    return
+  }
+
+  sample.descriptors[number] = descriptor
+  sample.entries.append(entries)
+}
+
+// The server keeps running meanwhile, so this is only a first look.
 pub fn read(pid: Pid) -> Sample {
   mounts = read_mounts(pid)
   var sample = Sample {
@@ -117,13 +128,47 @@ pub fn read(pid: Pid) -> Sample {
     entries: [],
     sockets: socket_tables.read(pid),
     mounted: Set.of(mounts.values()),
+    mounts,
   }
 
-  for number in procfs.list(pid, :descriptors) {
-    (descriptor, entries) = read_one(pid, number, mounts) else continue
-    sample.descriptors[number] = descriptor
-    sample.entries.append(entries)
-  }
-
+  for number in procfs.list(pid, :descriptors) { read_into(edit sample, pid, number) }
   sample
+}
+
+// A stat takes a third as long as reading the descriptor again.
+fn has_kept_identity(pid: Pid, sample: Sample, number: Int) -> Bool {
+  known = sample.descriptors.get(number) else return false
+  stat = Proc.stat(pid, number) catch _ { return false }
+  stat?.identity == known.identity
+}
+
+// Reads the lists again, and then each number that doesn't match its entry. The other descriptors
+// are taken to be as they were.
+pub fn look_again(pid: Pid, sample: Sample) -> Sample {
+  var look = Sample {
+    descriptors: sample.descriptors,
+    entries: [],
+    sockets: Map(),
+    mounted: sample.mounted,
+    mounts: sample.mounts,
+  }
+
+  for number in sample.lists() { read_into(edit look, pid, number) }
+  var unread = Set.of(procfs.list(pid, :descriptors))
+  for number in sample.lists() { _ = unread.swap_remove(number) }
+
+  // One of those numbers may be a new list, which brings more entries.
+  var at = 0
+  while at < look.entries.size {
+    registration = look.entries[at].registration
+    number = registration.number
+    at += 1
+    if registrations.owner(look, registration) is none
+        and unread.swap_remove(number)
+        and not has_kept_identity(pid, look, number) {
+      read_into(edit look, pid, number)
+    }
+  }
+
+  look
 }

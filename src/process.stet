@@ -1,8 +1,8 @@
 // Follows one process from sample to sample, and notices when it's gone.
 import io
-import ./descriptors
 import ./procfs { Pid, Unexpected }
 import ./sample { Sample }
+import ./sampling
 
 // `started` tells it from a later process that's given the same id.
 pub type Process { pub readonly pid: Pid, pub readonly name: Text, started: u64 }
@@ -57,7 +57,7 @@ fn Process.running_thread(self) -> Pid? {
 pub fn Process.take_sample(self) -> Sample? {
   loop {
     thread = try @running_thread()
-    sample = descriptors.read(thread) catch e {
+    sample = sampling.read(thread) catch e {
       if @is_running(thread) { fail e }
       continue
     }

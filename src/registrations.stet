@@ -22,7 +22,8 @@ pub spec fn is_twin(sample: Sample, registration: Registration) -> Bool {
 }
 
 pub spec fn is_stale(sample: Sample, registration: Registration) -> Bool {
-  has_lost_number(sample, registration) or is_twin(sample, registration)
+  is_twin(sample, registration)
+    or (has_lost_number(sample, registration) and not sample.passing.has(registration))
 }
 
 pub spec fn has_look_alike(sample: Sample, identity: Identity) -> Bool {
@@ -78,8 +79,10 @@ fn slot_of(registration: Registration) -> Slot {
   Slot { list: registration.list, number: registration.number, identity: registration.identity }
 }
 
-// Returns none if the registration's number still means its object.
+// Returns none unless the registration is stale. Twins show in one reading of one list, which the
+// server can't change meanwhile, so they're never just passing.
 fn fate_of(sample: Sample, registration: Registration, has_twin: Bool) -> Fate? {
+  if not has_twin and sample.passing.has(registration) { return none }
   holder = sample.descriptors.get(registration.number) else return :closed
   if owner(sample, registration) is none { return :reused(holder) }
   if has_twin { :shared } else { none }
@@ -161,7 +164,9 @@ pub spec fn is_true_of(sample: Sample, entry: Entry, finding: Finding) -> Bool {
     or may_have_changed_hands(sample, registration.identity)
   (finding.doubt is not none) == is_unclear and match finding.problem {
     :disarmed(found) => found == registration and entry.is_disarmed()
-    :stale(found, fate) => found == registration and has_fate(sample, registration, fate)
+    :stale(found, fate) => found == registration
+      and is_stale(sample, registration)
+      and has_fate(sample, registration, fate)
     :forgotten(_, _) => false
   }
 }
@@ -204,9 +209,10 @@ fn ranked(findings: [Finding]) -> List<Finding> {
 pub fn suspects(sample: Sample) -> List<Finding> {
   claim every finding in result { finding.problem is not :forgotten(_, _) }
 
-  // An entry is stale if its number is closed, or has another identity.
+  // An entry is stale if its number is closed, or has another identity, and it isn't just passing.
   claim every entry in sample.entries {
-    if sample.descriptors.get(entry.registration.number)?.identity != entry.registration.identity {
+    if sample.descriptors.get(entry.registration.number)?.identity != entry.registration.identity
+        and not sample.passing.has(entry.registration) {
       any finding in result {
         finding.problem is :stale(found, _) and found == entry.registration
       }

@@ -102,12 +102,16 @@ pub fn InternetSocket.input(self) -> Int {
 
 pub type Socket = internet(InternetSocket) | unix(name: Text)
 
-// `mounted` has the file systems that the process can name files on.
+// - `mounted`: the file systems that the process can name files on. `mounts` has them by mount id.
+// - `passing`: the entries that only seem to have lost their numbers, since the server changed them
+//   while it was being read.
 pub data Sample {
   descriptors: Map<Int, Descriptor>,
   entries: List<Entry>,
   sockets: Map<u64, Socket>,
   mounted: Set<Device>,
+  mounts: Map<Int, Device> = Map(),
+  passing: Set<Registration> = Set(),
 }
 
 // Whether the next object may be given this identity once its own has gone, as a named pipe's or a
