@@ -102,3 +102,18 @@ test "whatever comes and goes during a sample, just what's really stale is found
   expect found.has("unregistered 7")
   expect found.filter(line => line.starts_with("stale")) == if has_leak { ["stale 6"] } else { [] }
 }
+
+// The socket at 6 is in one of the loops at 3 and 5.
+fn with_two_loops(holder: Int) -> Server {
+  var server = healthy()
+  server.open(5, :list)
+  server.connect(6)
+  server.register(holder, 6)
+  server
+}
+
+test "a connection that's handed from one loop to another isn't forgotten" {
+  (from, to) = each((3, 5), (5, 3))
+  spells = changing(with_two_loops(from), with_two_loops(to))
+  expect inspect(spells, each([], [3, 5])).summary().is_empty()
+}

@@ -104,5 +104,28 @@ while running():
 """)
         self.expect(server, "-n 3 -i 50ms", 90, 0, "No findings.")
 
+    def with_handovers(self, script=""):
+        return self.start(f"""
+sockets = [udp(loop) for _ in range(5000)]
+loops, places = [loop, select.epoll()], dict.fromkeys(sockets, 0)
+{script}
+while running():
+    for number in random.sample(sockets[:1000], 100):
+        loops[1 - places[number]].register(number, select.EPOLLIN)
+        loops[places[number]].unregister(number)
+        places[number] ^= 1
+    time.sleep(0.002)
+""")
+
+    def test_a_socket_that_is_handed_between_loops_is_not_forgotten(self):
+        server = self.with_handovers()
+        for options in "", "--loop 3 --loop 5005", "-n 2":
+            self.expect(server, options, 20, 0, "No findings.")
+
+    def test_handovers_hide_no_lost_crane(self):
+        server = self.with_handovers("crane()")
+        for options in "", "--loop 3 --loop 5005":
+            self.expect(server, options, 20, 1, CRANE, "1 finding, 0 uncertain.")
+
 
 unittest.main()
