@@ -1,5 +1,5 @@
 // Servers that change while a sample is being taken.
-import ./fake_kernel { BusyProc, Server, Spell, healthy }
+import ./fake_kernel { BusyProc, Server, Spell, disarmed, healthy, output }
 import ./inspector { Inspector, Round }
 import ./procfs { Proc }
 
@@ -116,4 +116,61 @@ test "a connection that's handed from one loop to another isn't forgotten" {
   (from, to) = each((3, 5), (5, 3))
   spells = changing(with_two_loops(from), with_two_loops(to))
   expect inspect(spells, each([], [3, 5])).summary().is_empty()
+}
+
+// Where a server may keep the entry for its connection at 6. The list at 5 is a second loop.
+type Home =
+  | first_loop
+  | second_loop
+  | copy_in(Loop)
+  | nested_in(Loop)
+  | new_list_in(Loop, Number)
+  | rearmed_in(Loop)
+
+type Number = Int where 10 <= it <= 11
+
+table Loop | number: Int {
+  first    | 3
+  second   | 5
+}
+
+// The crane at 7 is lost, and the list at 9 is inside one of the loops.
+fn with_one_heard(home: Home) -> Server {
+  var server = with_a_lost_crane()
+  for list in [5, 9] { server.open(list, :list) }
+  server.connect(6)
+  server.register(if home is :nested_in(outer) { outer.number } else { 3 }, 9)
+  match home {
+    :first_loop => server.register(3, 6)
+    :second_loop => server.register(5, 6)
+    :copy_in(list) => {
+      server.duplicate(6, 8)
+      server.register(list.number, 8)
+    }
+    :nested_in(_) => server.register(9, 6)
+    :new_list_in(outer, number) => {
+      server.open(number, :list)
+      server.register(number, 6)
+      server.register(outer.number, number)
+    }
+    :rearmed_in(list) => {
+      server.register(3, 6, output)
+      server.register(5, 6, disarmed)
+      server.register(list.number, 6)
+    }
+  }
+
+  server
+}
+
+type Moves = List<(Gap, Home)> where it.size <= 9
+
+test "however it moves during a sample, a heard connection isn't forgotten, and a lost one is" (
+  moves: Moves,
+  last: Home,
+) {
+  spells =
+    (moves + [(0, last)]).map(((calls, home)) => Spell { server: with_one_heard(home), calls })
+  found = inspect(spells, each([], [3, 5])).summary()
+  expect found.filter(line => not line.starts_with("disarmed")) == ["unregistered 7"]
 }
