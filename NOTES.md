@@ -5,13 +5,14 @@ None.
 
 ## Rules that must always hold
 1. Nothing is reported unless it was wrong in each of the required number of samples in a row, for
-   the same underlying object. What stays wrong that long is reported.
+   the same underlying object. What stays wrong that long is reported, however busy the server is.
 2. A registration isn't taken for a descriptor's just because their numbers agree. If its number is
    closed, or now means another object, it's reported.
 3. A finding about an object that can't be told from others, or from one that had its inode before
    it, is marked uncertain.
 4. An ordinary file is never reported as a forgotten connection.
-5. A connection that the loop hears, directly or through nested lists, is never certainly forgotten.
+5. A connection that the loop hears at every moment, directly or through nested lists, is never
+   certainly forgotten.
 6. Inspecting a server never changes it or takes its input.
 7. An entry that can't wake the loop for input never hides a forgotten connection. The exceptions are
    a stale entry for a pipe's writing end, below, and those under "What /proc can't show" in README.md.
@@ -25,7 +26,10 @@ None.
 12. Naming a descriptor with `--connection` never hides a finding, or brings one early.
 13. A named descriptor that the loop hears is never certainly forgotten.
 14. An entry that's deleted before its descriptor is closed isn't stale, and casts no doubt as a stale
-    one would, within the limit under "On a busy server" in README.md.
+    one would.
+
+Where things change too fast for /proc to show, rules 1, 5, 10, 13 and 14 have the limits under "On a
+busy server" in README.md.
 
 ## Other rules
 - A connection is anything that input arrives on: a socket, a pipe's reading end, a serial line, a
@@ -60,6 +64,9 @@ None.
   forgotten. If it's forgotten in at least one and disarmed in the rest, it's one `forgotten` finding,
   with the latest cause that it had. A disarmed sample is then certain only if the entry's finding
   is, and no other entry could be hearing the channel.
+- A one-time entry that a further look finds rearmed for input isn't disarmed in that sample. An entry
+  that's only found by a further look counts in `Lists:`, so a connection that was being handed over
+  may count in both lists.
 - A disarmed or stale entry whose data has changed was registered anew, so its count starts again.
 - A stale entry keeps its count while its number is closed and reused. A forgotten socket, pipe or
   serial line keeps its count if it moves to another number.

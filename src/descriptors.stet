@@ -142,8 +142,8 @@ fn has_kept_identity(pid: Pid, sample: Sample, number: Int) -> Bool {
   stat?.identity == known.identity
 }
 
-// Reads the lists again, and then each number that doesn't match its entry. The other descriptors
-// are taken to be as they were.
+// Reads the lists again, then any new descriptor, and then each that doesn't match its entry. The
+// others are taken to be as they were.
 pub fn look_again(pid: Pid, sample: Sample) -> Sample {
   var look = Sample {
     descriptors: sample.descriptors,
@@ -154,8 +154,14 @@ pub fn look_again(pid: Pid, sample: Sample) -> Sample {
   }
 
   for number in sample.lists() { read_into(edit look, pid, number) }
-  var unread = Set.of(procfs.list(pid, :descriptors))
-  for number in sample.lists() { _ = unread.swap_remove(number) }
+  var unread = Set<Int>()
+  for number in procfs.list(pid, :descriptors) {
+    match sample.descriptors.get(number)?.kind {
+      none => read_into(edit look, pid, number)
+      some(:list) => {}
+      else => unread.add(number)
+    }
+  }
 
   // One of those numbers may be a new list, which brings more entries.
   var at = 0

@@ -61,7 +61,7 @@ pub fn Finding.cause(self) -> Cause? {
   if @problem is :forgotten(_, cause) and cause is not :disarmed { cause } else { none }
 }
 
-pub spec fn Finding.identity(self) -> Identity {
+pub fn Finding.identity(self) -> Identity {
   match @problem {
     :forgotten(descriptor, _) => descriptor.identity
     :disarmed(registration) | :stale(registration, _) => registration.identity

@@ -132,7 +132,7 @@ pub fn Inspector.next(edit self) -> Round {
     }
   }
 
-  sample = @server.take_sample() else fail Refusal.exited
+  sample = @server.take_sample(@loops, @named) else fail Refusal.exited
 
   // Without its loop's list, every connection would look forgotten.
   lists = sample.lists()

@@ -54,10 +54,10 @@ fn Process.running_thread(self) -> Pid? {
 
 // Returns none once the process has exited. A sample counts only if its thread outlasted it, since
 // one that's exiting seems to have closed everything.
-pub fn Process.take_sample(self) -> Sample? {
+pub fn Process.take_sample(self, loops: [Int], named: Set<Int>) -> Sample? {
   loop {
     thread = try @running_thread()
-    sample = sampling.read(thread) catch e {
+    sample = sampling.read(thread, loops, named) catch e {
       if @is_running(thread) { fail e }
       continue
     }

@@ -14,17 +14,17 @@ test "a name can hold parentheses, spaces and line breaks" {
 
 test "a process that exits during a sample gives none" with Proc = FakeProc([healthy()]) {
   process = server()
-  expect process.take_sample()?.descriptors.size == 2
-  expect process.take_sample() is none
+  expect process.take_sample([], Set())?.descriptors.size == 2
+  expect process.take_sample([], Set()) is none
   expect find(42) is none
 }
 
 test "a later process with the same id isn't sampled" with Proc = FakeProc([healthy()]) {
   Proc.read.answer_next(:ok(status_line("earlier", 0, 5)))
-  expect server().take_sample() is none
+  expect server().take_sample([], Set()) is none
 }
 
 test "a running process that can't be read is a failure" with Proc = FakeProc([healthy()]) {
   Proc.list.answer_next(:failed(failure(:denied)))
-  expect server().take_sample() fails io.Error { reason: :denied, .. }
+  expect server().take_sample([], Set()) fails io.Error { reason: :denied, .. }
 }

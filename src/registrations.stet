@@ -70,9 +70,10 @@ fn serial_lines(sample: Sample) -> Set<Identity> {
   identities
 }
 
-data Slot { list: Int, number: Int, identity: Identity }
+// A list has one entry for each of these, unless it has twins.
+pub data Slot { list: Int, number: Int, identity: Identity }
 
-fn slot_of(registration: Registration) -> Slot {
+pub fn slot_of(registration: Registration) -> Slot {
   claim result.list == registration.list and result.number == registration.number
   claim result.identity == registration.identity
 

@@ -1,43 +1,96 @@
 // Takes one sample of a server that may be changing. /proc shows one list or descriptor at a time,
 // so a first reading can show a fault that never existed at any one moment. A real one is still
 // there at each further look.
+import ./channels
 import ./descriptors
 import ./procfs { Pid }
-import ./registrations { is_stale, is_twin }
-import ./sample { Sample }
+import ./registrations { is_stale, is_twin, owner, slot_of }
+import ./sample { Entry, Identity, Registration, Sample }
 
-const most_looks = 10
+// Returns how many further looks a sample may take, if it has this many descriptors or entries.
+// Each is slow on a large server. It goes by size and not by time, so that a loaded host gets as
+// many.
+fn most_looks(size: Int) -> Int { (50_000 / max(size, 1)).clamp(2, 10) }
 
-// A look at a large server is slow. After `fewest_looks`, none begins once they've taken this long.
-const patience = 200ms
-const fewest_looks = 2
+expect [0, 5_000, 10_000, 19_000, 1_000_000].map(size => most_looks(size)) == [10, 10, 5, 2, 2]
 
-// Marks the stale entries that a further look doesn't bear out.
-fn settle(edit sample: Sample, look: Sample) {
-  claim identical(sample, Sample { ..old sample, passing: sample.passing })
-  claim every entry in sample.entries {
-    registration = entry.registration
-    is_stale(sample, registration)
-      == (is_twin(sample, registration)
-        or (is_stale(old sample, registration)
-          and is_stale(look, registration)
-          and any again in look.entries { again.registration == registration }))
+fn is_for_input(sample: Sample, entry: Entry) -> Bool {
+  entry.wants_input(owner(sample, entry.registration)?.kind else :other)
+}
+
+// Whether the entry could lead a loop to one of the `unheard` channels.
+fn may_hear(look: Sample, unheard: Set<Identity>, entry: Entry) -> Bool {
+  is_for_input(look, entry)
+    and (unheard.has(entry.registration.identity) or owner(look, entry.registration)?.kind == :list)
+}
+
+// Adds the lists that a further look has found, and the entries that may hear those channels. Each
+// takes the place of any with its list, number and identity, or the two would pass for twins.
+fn add_listeners(edit sample: Sample, look: Sample, unheard: Set<Identity>) {
+  var listening = Set<registrations.Slot>(), found = Set<registrations.Slot>()
+  for entry in sample.entries {
+    if may_hear(sample, unheard, entry) { listening.add(slot_of(entry.registration)) }
   }
 
-  lasting = Set.of(registrations.stale_entries(look).map(entry => entry.registration))
-  for entry in registrations.stale_entries(sample) {
-    if not lasting.has(entry.registration) { sample.passing.add(entry.registration) }
+  for entry in look.entries {
+    slot = slot_of(entry.registration)
+    is_new_list = sample.descriptors.get(slot.list)?.kind != :list
+    if is_new_list or (may_hear(look, unheard, entry) and not listening.has(slot)) {
+      found.add(slot)
+    }
+  }
+
+  sample.entries.retain(entry => not found.has(slot_of(entry.registration)))
+  sample.entries.append(look.entries.filter(entry => found.has(slot_of(entry.registration))))
+  for number in look.lists() { sample.descriptors[number] = look.descriptors[number] }
+}
+
+spec fn shows_stale(sample: Sample, registration: Registration) -> Bool {
+  is_stale(sample, registration)
+    and any entry in sample.entries { entry.registration == registration }
+}
+
+fn stale_registrations(sample: Sample) -> Set<Registration> {
+  claim every registration: Registration {
+    result.has(registration) == shows_stale(sample, registration)
+  }
+
+  Set.of(registrations.stale_entries(sample).map(entry => entry.registration))
+}
+
+// Corrects the sample by a further look.
+fn settle(edit sample: Sample, look: Sample, unheard: Set<Identity>) {
+  // Twins apart, nothing stays stale that the look doesn't bear out, and nothing new becomes so.
+  claim every entry in sample.entries {
+    registration = entry.registration
+    if is_stale(sample, registration) and not is_twin(sample, registration) {
+      shows_stale(old sample, registration) and shows_stale(look, registration)
+    }
+  }
+
+  // What it does bear out isn't taken to be passing.
+  claim every registration: Registration {
+    if sample.passing.has(registration) and not (old sample).passing.has(registration) {
+      not (shows_stale(old sample, registration) and shows_stale(look, registration))
+    }
+  }
+
+  (before, again) = (stale_registrations(sample), stale_registrations(look))
+  add_listeners(edit sample, look, unheard)
+  for registration in stale_registrations(sample) {
+    if not (before.has(registration) and again.has(registration)) {
+      sample.passing.add(registration)
+    }
   }
 }
 
-pub fn read(pid: Pid) -> Sample {
+pub fn read(pid: Pid, loops: [Int], named: Set<Int>) -> Sample {
   var sample = descriptors.read(pid)
-  deadline = Clock.monotonic() + patience
-  for looks in 0..most_looks {
-    if looks >= fewest_looks and Clock.monotonic() >= deadline { break }
-    if registrations.stale_entries(sample).is_empty() { break }
+  for _ in 0..most_looks(max(sample.descriptors.size, sample.entries.size)) {
+    unheard = Set.of(channels.suspects(sample, loops, named).map(suspect => suspect.identity()))
+    if unheard.is_empty() and stale_registrations(sample).is_empty() { break }
     look = descriptors.look_again(pid, sample)
-    settle(edit sample, look)
+    settle(edit sample, look, unheard)
   }
 
   sample
