@@ -1,5 +1,5 @@
 // Servers that change while a sample is being taken.
-import ./fake_kernel { BusyProc, Server, Spell, disarmed, healthy, output }
+import ./fake_kernel { BusyProc, Row, Server, Spell, disarmed, healthy, output }
 import ./inspector { Inspector, Round }
 import ./procfs { Proc }
 
@@ -173,4 +173,26 @@ test "however it moves during a sample, a heard connection isn't forgotten, and 
     (moves + [(0, last)]).map(((calls, home)) => Spell { server: with_one_heard(home), calls })
   found = inspect(spells, each([], [3, 5])).summary()
   expect found.filter(line => not line.starts_with("disarmed")) == ["unregistered 7"]
+}
+
+const unread_datagram = Row { source: :udp, state: :closed, waiting: 768 }
+
+// The kernel lists sockets a page at a time, and finds its place again by counting. So it skips a
+// row if another socket closes meanwhile.
+test "a socket that a table skips is still found" {
+  var server = healthy()
+  server.connect(5, unread_datagram)
+  var skipping = copy server
+  skipping.rows.clear()
+  skipping.show(4, Row { source: :udp })
+  round = inspect([Spell { server: skipping, calls: 8 }, Spell { server, calls: 0 }])
+  expect round.summary() == ["unregistered 5"] and round.unread.has(102)
+}
+
+test "another socket's name can't make a network socket pass for a Unix one" {
+  var server = healthy()
+  server.open(5, :tcp_socket)
+  server.rows[900] = (:unix, "0: 3 0 0 0001 03 900 @x\na b c d e f 102 /run/log")
+  sample = inspect([Spell { server, calls: 0 }]).sample
+  expect sample.socket_of(sample.descriptors[5]) is none
 }

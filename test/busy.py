@@ -127,5 +127,39 @@ while running():
         for options in "", "--loop 3 --loop 5005":
             self.expect(server, options, 20, 1, CRANE, "1 finding, 0 uncertain.")
 
+    def start_other_sockets(self, pause):
+        self.start(f"""
+newest = []
+while running():
+    newest.append(udp())
+    if len(newest) > 200:
+        os.close(newest.pop(0))
+    {pause}
+""")
+        with open("rules", "w") as rules:
+            rules.write("any forgotten udp")
+
+    def test_other_sockets_hide_no_unread_input(self):
+        server = self.start("""
+unread = socket.socket(fileno=udp())
+unread.sendto(b"lift", unread.getsockname())
+sockets = [udp(loop) for _ in range(200)]
+while running():
+    time.sleep(1)
+""")
+        self.start_other_sockets("")
+        line = r"forgotten: descriptor 5: .* \[not expected: its input isn't being read\]"
+        total = "1 finding, 0 uncertain. 0 expected."
+        self.expect(server, "-i 1ms --expect rules", 300, 1, line, total)
+
+    def test_other_sockets_rename_none(self):
+        server = self.start("""
+sockets = [udp() for _ in range(200)]
+while running():
+    time.sleep(1)
+""")
+        self.start_other_sockets("time.sleep(0.001)")
+        self.expect(server, "-i 10ms --expect rules", 100, 0, "No findings. 200 expected.")
+
 
 unittest.main()
