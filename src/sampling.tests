@@ -1,7 +1,7 @@
 // Servers that change while a sample is being taken.
-import ./fake_kernel { BusyProc, Row, Server, Spell, disarmed, healthy, output }
+import ./fake_kernel { BusyProc, FakeProc, Row, Server, Spell, disarmed, healthy, output }
 import ./inspector { Inspector, Round }
-import ./procfs { Proc }
+import ./procfs { File, Pid, Proc }
 
 // With one required sample, nothing that a sample gets wrong is made up for by the next.
 fn inspect(spells: List<Spell>, loops: List<Int> = []) -> Round {
@@ -195,4 +195,80 @@ test "another socket's name can't make a network socket pass for a Unix one" {
   server.rows[900] = (:unix, "0: 3 0 0 0001 03 900 @x\na b c d e f 102 /run/log")
   sample = inspect([Spell { server, calls: 0 }]).sample
   expect sample.socket_of(sample.descriptors[5]) is none
+}
+
+// Between two pages of a table, another process may open a socket or close one, at this place.
+type Place = Int where 0 <= it <= 5
+type Churn = nothing | open(Place) | close(Place)
+
+// Gives /proc/net/udp as the kernel does, though with two rows to a page, and passes all else on.
+// `rows` has each socket's inode, and the other process's are from 1,000.
+type Crowded { server: Server, rows: List<u64>, churn: List<Churn>, opened: u64 = 0 }
+
+fn Crowded.turn_page(edit self) {
+  match @churn.pop() else :nothing {
+    :nothing => {}
+    :open(place) => {
+      @opened += 1
+      @rows.insert(min(place, @rows.size), 2_000 + @opened)
+    }
+    :close(place) => if (@rows.get(place) else 0) >= 1_000 { _ = @rows.remove(place) }
+  }
+}
+
+Crowded is Proc {
+  forward list, stat
+
+  fn read(edit self, pid: Pid, file: File) -> Proc.read {
+    if file != :sockets(:udp) { return Proc.read(pid, file) }
+    var lines = List<Text>()
+    while lines.size < @rows.size {
+      for inode in copy @rows[lines.size..].first_items(2) {
+        lines.push(
+          @server.rows.get(inode)?.1 else "0: 0100007F:1 0100007F:2 07 0:0 0 0 0 0 {inode}"
+        )
+      }
+
+      @turn_page()
+    }
+
+    :ok(lines.join("\n"))
+  }
+}
+
+type Neglect = unlisted | fired | closed | displacing
+type Churning = List<Churn> where it.size <= 10
+
+test "whatever other sockets do, one that a finding describes keeps its name and its input" (
+  place: Place,
+  churn: Churning,
+  neglect: Neglect,
+) {
+  var server = healthy()
+  server.connect(5, unread_datagram)
+  match neglect {
+    :unlisted => {}
+    :fired => server.register(3, 5, disarmed)
+    :closed => {
+      server.duplicate(5, 6)
+      server.register(3, 6)
+      server.close(6)
+    }
+    :displacing => {
+      server.duplicate(4, 6)
+      server.register(3, 6)
+      server.duplicate(5, 6)
+      server.register(3, 5)
+    }
+  }
+
+  var rows = List.filled_by(5, at => u64(1_000 + at))
+  rows.insert(place, 102)
+  round = with Proc = FakeProc([server]), Proc = (Crowded { server, rows, churn }) {
+    var inspector = Inspector(42, [], Set(), 1)
+    inspector.next()
+  }
+
+  expect round.findings.size == 1 and round.unread.has(102)
+  expect round.sample.socket_of(round.sample.descriptors[5]) is some(:internet(_))
 }
