@@ -27,9 +27,11 @@ None.
 13. A named descriptor that the loop hears is never certainly forgotten.
 14. An entry that's deleted before its descriptor is closed isn't stale, and casts no doubt as a stale
     one would.
+15. Other sockets coming and going don't change what a socket is called, or whether its input counts
+    as unread.
 
-Where things change too fast for /proc to show, rules 1, 5, 10, 13 and 14 have the limits under "On a
-busy server" in README.md.
+Where things change too fast for /proc to show, rules 1, 5, 10 and 13 to 15 have the limits under "On
+a busy server" in README.md.
 
 ## Other rules
 - A connection is anything that input arrives on: a socket, a pipe's reading end, a serial line, a

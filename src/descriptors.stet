@@ -3,8 +3,7 @@ import io
 import ./fdinfo
 import ./procfs { Pid, Proc, Stat, Unexpected }
 import ./registrations
-import ./sample { Descriptor, Device, Entry, Identity, Kind, Sample }
-import ./socket_tables
+import ./sample { Descriptor, Device, Entry, Identity, Kind, Sample, Socket }
 
 // Reads a line of mountinfo, such as `32 2 254:0 / / rw - ext4 /dev/vda rw`.
 fn parse_mount(line: Str) -> (Int, Device)? {
@@ -16,7 +15,10 @@ fn parse_mount(line: Str) -> (Int, Device)? {
   )
 }
 
-fn read_mounts(pid: Pid) -> Map<Int, Device> {
+// Each mount's device, by its id.
+pub type Mounts = Map<Int, Device>
+
+pub fn read_mounts(pid: Pid) -> Mounts {
   text = procfs.read(pid, :mounts) else fail Unexpected { pid, file: :mounts }
   var mounts = Map<Int, Device>()
   for line in text.lines() {
@@ -64,7 +66,7 @@ fn is_network(stat: Stat, info: fdinfo.Info) -> Bool {
 
 // A list names an object by its file system's own numbers, as fdinfo and mountinfo do. Stat gives
 // other ones on Btrfs and overlayfs, so it only fills in what those two lack.
-fn identity_of(stat: Stat?, info: fdinfo.Info, mounts: Map<Int, Device>) -> Identity? {
+fn identity_of(stat: Stat?, info: fdinfo.Info, mounts: Mounts) -> Identity? {
   Identity {
     device: try (mounts.get(info.mount) else stat?.identity.device),
     inode: try (info.inode else stat?.identity.inode),
@@ -72,7 +74,7 @@ fn identity_of(stat: Stat?, info: fdinfo.Info, mounts: Map<Int, Device>) -> Iden
 }
 
 // Returns none if the descriptor was closed, or replaced, while we were reading it.
-fn read_one(pid: Pid, number: Int, mounts: Map<Int, Device>) -> (Descriptor, List<Entry>)? {
+fn read_one(pid: Pid, number: Int, mounts: Mounts) -> (Descriptor, List<Entry>)? {
   stat = Proc.stat(pid, number) catch refusal { return read_refused(pid, number, mounts, refusal) }
   first = try stat
   info = try read_info(pid, number)
@@ -96,7 +98,7 @@ fn read_one(pid: Pid, number: Int, mounts: Map<Int, Device>) -> (Descriptor, Lis
 fn read_refused(
   pid: Pid,
   number: Int,
-  mounts: Map<Int, Device>,
+  mounts: Mounts,
   take refusal: io.Error,
 ) -> (Descriptor, List<Entry>)? {
   info = try read_info(pid, number)
@@ -110,8 +112,8 @@ fn read_info(pid: Pid, number: Int) -> fdinfo.Info? {
 }
 
 // Puts what the number means now into the sample, with its entries if it's a list.
-fn read_into(edit sample: Sample, pid: Pid, number: Int) {
-  (descriptor, entries) = read_one(pid, number, sample.mounts) else {
+fn read_into(edit sample: Sample, pid: Pid, number: Int, mounts: Mounts) {
+  (descriptor, entries) = read_one(pid, number, mounts) else {
     _ = sample.descriptors.swap_remove(number)
     return
   }
@@ -121,17 +123,10 @@ fn read_into(edit sample: Sample, pid: Pid, number: Int) {
 }
 
 // The server keeps running meanwhile, so this is only a first look.
-pub fn read(pid: Pid) -> Sample {
-  mounts = read_mounts(pid)
-  var sample = Sample {
-    descriptors: Map(),
-    entries: [],
-    sockets: socket_tables.read(pid),
-    mounted: Set.of(mounts.values()),
-    mounts,
-  }
+pub fn read(pid: Pid, mounts: Mounts, take sockets: Map<u64, Socket>) -> Sample {
+  var sample = Sample { descriptors: Map(), entries: [], sockets, mounted: Set.of(mounts.values()) }
 
-  for number in procfs.list(pid, :descriptors) { read_into(edit sample, pid, number) }
+  for number in procfs.list(pid, :descriptors) { read_into(edit sample, pid, number, mounts) }
   sample
 }
 
@@ -144,20 +139,19 @@ fn has_kept_identity(pid: Pid, sample: Sample, number: Int) -> Bool {
 
 // Reads the lists again, then any new descriptor, and then each that doesn't match its entry. The
 // others are taken to be as they were.
-pub fn look_again(pid: Pid, sample: Sample) -> Sample {
+pub fn look_again(pid: Pid, mounts: Mounts, sample: Sample) -> Sample {
   var look = Sample {
     descriptors: sample.descriptors,
     entries: [],
     sockets: Map(),
     mounted: sample.mounted,
-    mounts: sample.mounts,
   }
 
-  for number in sample.lists() { read_into(edit look, pid, number) }
+  for number in sample.lists() { read_into(edit look, pid, number, mounts) }
   var unread = Set<Int>()
   for number in procfs.list(pid, :descriptors) {
     match sample.descriptors.get(number)?.kind {
-      none => read_into(edit look, pid, number)
+      none => read_into(edit look, pid, number, mounts)
       some(:list) => {}
       else => unread.add(number)
     }
@@ -172,7 +166,7 @@ pub fn look_again(pid: Pid, sample: Sample) -> Sample {
     if registrations.owner(look, registration) is none
         and unread.swap_remove(number)
         and not has_kept_identity(pid, look, number) {
-      read_into(edit look, pid, number)
+      read_into(edit look, pid, number, mounts)
     }
   }
 

@@ -1,6 +1,8 @@
 import system { FileKind }
 import ./fake_kernel { FakeProc, Server, Sort, failure, healthy }
 
+fn first_look() -> Sample { read(42, read_mounts(42), Map()) }
+
 fn with_one(sort: Sort) -> List<Server> {
   var server = healthy()
   server.open(5, sort)
@@ -12,7 +14,7 @@ fn identity(minor: Int, inode: u64) -> Identity {
 }
 
 test "a sample has each descriptor and each entry" with Proc = FakeProc([healthy()]) {
-  sample = read(42)
+  sample = first_look()
   expect sample.descriptors.values() == [
     Descriptor { number: 3, identity: identity(19, 57), kind: :list },
     Descriptor { number: 4, identity: identity(12, 101), kind: :socket },
@@ -21,7 +23,7 @@ test "a sample has each descriptor and each entry" with Proc = FakeProc([healthy
 }
 
 test "inodes may be reused on a mounted file system, or on any disk" with Proc = with_a_file() {
-  sample = read(42)
+  sample = first_look()
   expect sample.may_reuse(identity(32, 100)) and not sample.may_reuse(identity(12, 100))
   expect sample.may_reuse(Identity { device: Device { major: 254, minor: 0 }, inode: 100 })
 }
@@ -37,7 +39,7 @@ test "each sort of object gets its kind" {
     (:device(136), :pseudo_terminal),
   ]
   for (sort, kind) in cases {
-    with Proc = FakeProc(with_one(sort)) { expect read(42).descriptors[5].kind == kind }
+    with Proc = FakeProc(with_one(sort)) { expect first_look().descriptors[5].kind == kind }
   }
 }
 
@@ -78,33 +80,33 @@ test "the mount's numbers are used where stat gives others" with Proc = with_a_f
     Proc.stat.answer_next(Stat { kind: :file, identity: identity(77, 9) })
   }
 
-  expect read(42).descriptors[5].identity == identity(32, 100)
+  expect first_look().descriptors[5].identity == identity(32, 100)
 }
 
 test "a descriptor that's replaced as it's read is left out" with Proc = with_a_file() {
   Proc.stat.answer_next(Stat { kind: :socket, identity: identity(12, 9) })
-  expect read(42).descriptors.is_empty()
+  expect first_look().descriptors.is_empty()
 }
 
 test "so is a socket that gives way to a file with its inode number" with Proc = with_a_file() {
   Proc.stat.answer_next(Stat { kind: :socket, identity: identity(12, 100) })
-  expect read(42).descriptors.is_empty()
+  expect first_look().descriptors.is_empty()
 }
 
 test "a descriptor that's closed after the listing is left out" with Proc = with_a_file() {
   Proc.stat.answer_next(none)
-  expect read(42).descriptors.is_empty()
+  expect first_look().descriptors.is_empty()
 }
 
 test "a file that refuses stat keeps its identity" with Proc = with_a_file() {
   Proc.refuses_stat = true
-  expect read(42).descriptors[5]
+  expect first_look().descriptors[5]
     == Descriptor { number: 5, identity: identity(32, 100), kind: :unknown }
 }
 
 test "a refused read is a failure, and not an empty sample" with Proc = with_a_file() {
   Proc.list.answer_next(:failed(failure(:denied)))
-  expect read(42) fails io.Error { reason: :denied, .. }
+  expect first_look() fails io.Error { reason: :denied, .. }
 }
 
 // Gives one answer for one file, and passes all else on.
@@ -121,7 +123,7 @@ Faulty is Proc {
 
 fn read_with(file: procfs.File, answer: Text?) -> Sample {
   with Proc = FakeProc([healthy()]) {
-    with Proc = (Faulty { file, answer }) { read(42) }
+    with Proc = (Faulty { file, answer }) { first_look() }
   }
 }
 
@@ -134,5 +136,5 @@ test "a file that's refused or makes no sense fails the whole sample" {
 
 test "so does a list that refuses stat" with Proc = FakeProc([healthy()]) {
   Proc.refuses_stat = true
-  expect read(42) fails io.Error { reason: :denied, .. }
+  expect first_look() fails io.Error { reason: :denied, .. }
 }

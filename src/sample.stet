@@ -102,7 +102,7 @@ pub fn InternetSocket.input(self) -> Int {
 
 pub type Socket = internet(InternetSocket) | unix(name: Text)
 
-// - `mounted`: the file systems that the process can name files on. `mounts` has them by mount id.
+// - `mounted`: the file systems that the process can name files on.
 // - `passing`: the entries that only seem to have lost their numbers, since the server changed them
 //   while it was being read.
 pub data Sample {
@@ -110,7 +110,6 @@ pub data Sample {
   entries: List<Entry>,
   sockets: Map<u64, Socket>,
   mounted: Set<Device>,
-  mounts: Map<Int, Device> = Map(),
   passing: Set<Registration> = Set(),
 }
 
@@ -124,7 +123,11 @@ pub fn Sample.may_reuse(self, identity: Identity) -> Bool {
 
 // Returns none for a socket that's in no table, such as one that has been reset.
 pub fn Sample.socket_of(self, descriptor: Descriptor) -> read Socket? {
-  if descriptor.kind is :socket { @sockets.get(descriptor.identity.inode) } else { none }
+  if descriptor.kind is not :socket { return none }
+  socket = try @sockets.get(descriptor.identity.inode)
+
+  // Any process can forge a row in the Unix table, by putting a line break in a socket's name.
+  if descriptor.is_network and socket is :unix(_) { none } else { socket }
 }
 
 // Returns the numbers of the descriptors that are epoll lists.

@@ -6,6 +6,7 @@ import ./descriptors
 import ./procfs { Pid }
 import ./registrations { is_stale, is_twin, owner, slot_of }
 import ./sample { Entry, Identity, Registration, Sample }
+import ./socket_tables
 
 // Returns how many further looks a sample may take, if it has this many descriptors or entries.
 // Each is slow on a large server. It goes by size and not by time, so that a loaded host gets as
@@ -84,14 +85,36 @@ fn settle(edit sample: Sample, look: Sample, unheard: Set<Identity>) {
   }
 }
 
+// Returns the inodes of the sockets that no table showed, if it matters what they are: a finding
+// may describe them, or they may be taken for standard streams.
+fn sockets_to_find(sample: Sample, loops: [Int], named: Set<Int>) -> List<u64> {
+  missing = sample.descriptors.values().filter(descriptor => {
+    descriptor.kind is :socket and sample.socket_of(descriptor) is none
+  })
+
+  if missing.is_empty() { return [] }
+  var described = Set<Identity>()
+  for suspect in channels.suspects(sample, loops, named) + registrations.suspects(sample) {
+    described.add(suspect.identity())
+    if suspect.problem is :stale(_, :reused(holder)) { described.add(holder.identity) }
+  }
+
+  wanted = missing.filter(socket => socket.number <= 2 or described.has(socket.identity))
+  wanted.map(socket => socket.identity.inode)
+}
+
 pub fn read(pid: Pid, loops: [Int], named: Set<Int>) -> Sample {
-  var sample = descriptors.read(pid)
+  mounts = descriptors.read_mounts(pid)
+  var tables = socket_tables.read(pid)
+  var sample = descriptors.read(pid, mounts, tables.sockets)
   for _ in 0..most_looks(max(sample.descriptors.size, sample.entries.size)) {
     unheard = Set.of(channels.suspects(sample, loops, named).map(suspect => suspect.identity()))
     if unheard.is_empty() and stale_registrations(sample).is_empty() { break }
-    look = descriptors.look_again(pid, sample)
+    look = descriptors.look_again(pid, mounts, sample)
     settle(edit sample, look, unheard)
   }
 
+  tables.look_for(pid, sockets_to_find(sample, loops, named))
+  sample.sockets = tables.sockets
   sample
 }

@@ -53,18 +53,55 @@ fn parse_row(source: SocketTable, line: Str) -> (u64, Socket)? {
   }
 }
 
-// Returns the sockets in the process's network namespace, by inode. A table is missing if the
-// kernel lacks its protocol. Lines that aren't rows are the heading, or the rest of a Unix socket's
-// name that has a line break in it.
-pub fn read(pid: Pid) -> Map<u64, Socket> {
-  var sockets = Map<u64, Socket>()
-  for source in SocketTable.all {
-    text = procfs.read(pid, :sockets(source)) else continue
-    for line in text.lines() {
-      (inode, socket) = parse_row(source, line) else continue
-      if not sockets.has(inode) { sockets[inode] = socket }
-    }
+// The kernel gives a table a page at a time, and finds its place again by counting rows. So it
+// skips some if an earlier socket has closed meanwhile, and repeats some if one has opened.
+// - `sockets`: those in the process's network namespace, by inode, from any reading.
+// - `unsure`: the inodes that each table last listed, while it may have skipped some.
+pub type Tables {
+  pub readonly sockets: Map<u64, Socket> = Map(),
+  unsure: Map<SocketTable, List<u64>> = Map(),
+}
+
+// Adds the table's sockets, and returns their inodes. A table is missing if the kernel lacks its
+// protocol. Lines that aren't rows are the heading, or the rest of a Unix socket's name that has a
+// line break in it. A row with the inode 0 is for a connection that no process has.
+fn Tables.add(edit self, pid: Pid, source: SocketTable) -> List<u64> {
+  var inodes = List<u64>()
+  text = procfs.read(pid, :sockets(source)) else return inodes
+  for line in text.lines() {
+    (inode, socket) = parse_row(source, line) else continue
+    if inode == 0 { continue }
+    inodes.push(inode)
+    if not @sockets.has(inode) { @sockets[inode] = socket }
   }
 
-  sockets
+  inodes
+}
+
+pub fn read(pid: Pid) -> Tables {
+  var tables = Tables {}
+  for source in SocketTable.all {
+    inodes = tables.add(pid, source)
+    tables.unsure[source] = inodes
+  }
+
+  tables
+}
+
+const most_readings = 10
+
+// Reads the tables again until they've shown each wanted socket. Some sockets are in none, so it
+// leaves off a table that has held still: two readings agree, and repeat no row.
+pub fn Tables.look_for(edit self, pid: Pid, wanted: [u64]) {
+  for _ in 0..most_readings {
+    for source in @unsure.keys() {
+      if wanted.all(inode => @sockets.has(inode)) { return }
+      inodes = @add(pid, source)
+      if inodes == @unsure[source] and Set.of(inodes).size == inodes.size {
+        @unsure.retain((other, _) => other != source)
+      } else {
+        @unsure[source] = inodes
+      }
+    }
+  }
 }
