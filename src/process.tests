@@ -1,8 +1,8 @@
-import ./fake_kernel { FakeProc, failure, healthy }
-import ./procfs { Proc }
+import ./fake_kernel { FakeProc, Row, Server, failure, healthy }
+import ./procfs { File, Folder, Proc, Stat }
 
-fn status_line(name: Str, flags: Int, started: Int) -> Text {
-  "42 ({name}) S 1 42 42 0 -1 {flags} 0 0 0 0 3 2 3 0 20 0 1 0 {started} 0\n"
+fn status_line(name: Str, flags: Int, started: Int, threads: Int = 1) -> Text {
+  "42 ({name}) S 1 42 42 0 -1 {flags} 0 0 0 0 3 2 3 0 20 0 {threads} 0 {started} 0\n"
 }
 
 fn server() -> Process { find(42) else panic("the fake has process 42") }
@@ -27,4 +27,77 @@ test "a later process with the same id isn't sampled" with Proc = FakeProc([heal
 test "a running process that can't be read is a failure" with Proc = FakeProc([healthy()]) {
   Proc.list.answer_next(:failed(failure(:denied)))
   expect server().take_sample([], Set()) fails io.Error { reason: :denied, .. }
+}
+
+// A thread is `exiting` from when it's told to, and `spent` once it has let go of its descriptors.
+type Thread = running | exiting | spent | gone
+
+// The threads 42, 43 and 44 are like this for so many calls to /proc.
+data Stage { threads: [Thread; 3], calls: Int = 0 }
+
+// Shows the server through its threads, which go through `stages` and stay in the last.
+type Threaded { stages: List<Stage> }
+
+fn Threaded.next(edit self) -> [Thread; 3] {
+  while @stages.size > 1 and @stages[0].calls == 0 { _ = @stages.remove(0) }
+  @stages[0].calls -= 1
+  @stages[0].threads
+}
+
+Threaded is Proc {
+  fn list(edit self, pid: Pid, folder: Folder) -> Proc.list {
+    threads = @next()
+    if threads[pid - 42] is :gone { return :failed(failure(:missing)) }
+    if folder is :threads {
+      return :ok([0, 1, 2].filter(at => threads[at] is not :gone).map(at => "{42 + at}"))
+    }
+
+    if threads[pid - 42] is :spent { :ok([]) } else { Proc.list(42, folder) }
+  }
+
+  fn read(edit self, pid: Pid, file: File) -> Proc.read {
+    threads = @next()
+    thread = threads[pid - 42]
+    if file is :status and thread is not :gone {
+      flags = if thread is :running { 0 } else { exiting_flag }
+      return :ok(status_line("dispatch", flags, 5, threads.count(other => other is not :gone)))
+    }
+
+    if thread is :spent | :gone { :failed(failure(:missing)) } else { Proc.read(42, file) }
+  }
+
+  fn stat(edit self, pid: Pid, number: Int) -> Stat? {
+    match @next()[pid - 42] {
+      :spent => none
+      :gone => fail failure(:denied)
+      else => Proc.stat(42, number)
+    }
+  }
+}
+
+// It has a lost crane and a stale entry, so that a sample takes further looks.
+fn faulty() -> Server {
+  var server = healthy()
+  server.connect(5, Row { waiting: 14 })
+  server.close(4)
+  server
+}
+
+fn sample_during(stages: List<Stage>) -> Sample? {
+  with Proc = FakeProc(List.filled(9, faulty())), Proc = (Threaded { stages }) {
+    (try find(42)).take_sample([], Set())
+  }
+}
+
+fn steady_sample() -> Sample {
+  sample_during([Stage { threads: [:running; 3] }]) else panic("the server is running")
+}
+
+test "an exec by another thread is no exit, and loses no descriptor" {
+  stages: List<Stage> = [
+    Stage { threads: [:running, :gone, :running], calls: each(1..20) },
+    Stage { threads: [:spent, :gone, :running], calls: each(1..4) },
+    Stage { threads: [:running, :gone, :gone] },
+  ]
+  expect sample_during(stages) == steady_sample()
 }

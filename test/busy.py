@@ -161,5 +161,45 @@ while running():
         self.start_other_sockets("time.sleep(0.001)")
         self.expect(server, "-i 10ms --expect rules", 100, 0, "No findings. 200 expected.")
 
+    def with_execs(self, *extra):
+        """Starts a server that execs itself from a thread, and keeps these descriptors open too."""
+        with open("again.py", "w") as again:
+            again.write("""
+import os, sys, threading, time
+def restart():
+    time.sleep(0.02)
+    if time.monotonic() > float(sys.argv[1]):
+        os._exit(0)
+    os.execv(sys.executable, [sys.executable, "-S", *sys.argv])
+for _ in range(8):
+    threading.Thread(target=time.sleep, args=[60]).start()
+threading.Thread(target=restart).start()
+time.sleep(60)
+""")
+        return self.start(f"""
+for number in 3, 4, {", ".join(extra)}:
+    os.set_inheritable(number, True)
+running()
+os.execv(sys.executable, [sys.executable, "again.py", str(deadline)])
+""")
+
+    def test_an_exec_ends_no_run(self):
+        self.expect(self.with_execs(), "-n 50 -i 0s", 200, 0, "No findings.")
+
+    def test_an_exec_hides_no_lost_crane(self):
+        self.expect(self.with_execs("crane()"), "-n 50 -i 0s", 50, 1, CRANE, "1 finding, 0 uncertain.")
+
+    def test_a_watch_outlasts_execs_and_ends_with_the_server(self):
+        server = self.with_execs()
+        command = [os.environ["PROGRAM"], str(server.pid), "--watch", "-n", "2", "-i", "1ms"]
+        with subprocess.Popen(command, stdout=subprocess.PIPE, text=True) as watch:
+            try:
+                self.assertRaises(subprocess.TimeoutExpired, watch.wait, 5)
+            finally:
+                server.kill()
+            output = watch.communicate(timeout=60)[0]
+        self.assertRegex(output, r"\nNo findings.\n\S+ the process has exited\n$")
+        self.assertEqual(watch.returncode, 0)
+
 
 unittest.main()
