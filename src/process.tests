@@ -101,3 +101,42 @@ test "an exec by another thread is no exit, and loses no descriptor" {
   ]
   expect sample_during(stages) == steady_sample()
 }
+
+type Calls = Int where 0 <= it <= 12
+type Start = Int where 0 <= it <= 80
+
+fn stages_of(steps: [[Thread; 3]], start: Start, lengths: [Calls; 6]) -> List<Stage> {
+  later = List.filled_by(steps.size, at => Stage { threads: steps[at], calls: lengths[at] })
+  [Stage { threads: [:running; 3], calls: start }] + later
+}
+
+test "whenever its threads end or exec, a process that runs on gives the same sample" (
+  start: Start,
+  lengths: [Calls; 6],
+) {
+  // 44 calls exec. It waits for the others to end, and then swaps ids with the main thread.
+  with_exec: List<[Thread; 3]> = [
+    [:exiting, :running, :running],
+    [:spent, :running, :running],
+    [:spent, :spent, :running],
+    [:spent, :gone, :running],
+    [:running, :gone, :spent],
+    [:running, :gone, :gone],
+  ]
+  expect sample_during(stages_of(with_exec[..each(1..=6)], start, lengths)) == steady_sample()
+}
+
+test "a process that exits gives a whole sample or none" (start: Start, lengths: [Calls; 6]) {
+  ending: List<[Thread; 3]> = [
+    [:spent, :running, :running],
+    [:spent, :exiting, :running],
+    [:spent, :gone, :exiting],
+    [:spent, :gone, :spent],
+    [:spent, :gone, :gone],
+    [:gone, :gone, :gone],
+  ]
+  steps = ending[..each(3..=6)]
+  sample = sample_during(stages_of(steps, start, lengths))
+  expect sample is none or sample == steady_sample()
+  expect sample_during([Stage { threads: steps[steps.size - 1] }]) is none
+}
