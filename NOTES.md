@@ -97,6 +97,7 @@ a busy server" in README.md.
   unless `--loop` is given. That doubt is only given if the sample shows no other.
 - A process with nothing that looks like a list is refused. If it exits, or closes its loop, before
   the first report, that's an error. After it, a watch just ends.
+- An exec, from any thread, is no exit. The counts go on for whatever stays open.
 - A later process with the same id is never taken for the server.
 - A rule goes by the object that the finding's line describes as its own. So none matches a stale
   entry whose line gives only an inode, or says that another entry has its number too.

@@ -1,7 +1,8 @@
 // Reads a process's descriptors and the entries in its lists.
 import io
 import ./fdinfo
-import ./procfs { Pid, Proc, Stat, Unexpected }
+import ./process { Reader }
+import ./procfs { Stat, Unexpected }
 import ./registrations
 import ./sample { Descriptor, Device, Entry, Identity, Kind, Sample, Socket }
 
@@ -18,11 +19,11 @@ fn parse_mount(line: Str) -> (Int, Device)? {
 // Each mount's device, by its id.
 pub type Mounts = Map<Int, Device>
 
-pub fn read_mounts(pid: Pid) -> Mounts {
-  text = procfs.read(pid, :mounts) else fail Unexpected { pid, file: :mounts }
+pub fn read_mounts(reader: Reader) -> Mounts {
+  text = reader.read(:mounts) else fail Unexpected { pid: reader.thread, file: :mounts }
   var mounts = Map<Int, Device>()
   for line in text.lines() {
-    (id, device) = parse_mount(line) else fail Unexpected { pid, file: :mounts }
+    (id, device) = parse_mount(line) else fail Unexpected { pid: reader.thread, file: :mounts }
     mounts[id] = device
   }
 
@@ -74,13 +75,16 @@ fn identity_of(stat: Stat?, info: fdinfo.Info, mounts: Mounts) -> Identity? {
 }
 
 // Returns none if the descriptor was closed, or replaced, while we were reading it.
-fn read_one(pid: Pid, number: Int, mounts: Mounts) -> (Descriptor, List<Entry>)? {
-  stat = Proc.stat(pid, number) catch refusal { return read_refused(pid, number, mounts, refusal) }
+fn read_one(reader: Reader, number: Int, mounts: Mounts) -> (Descriptor, List<Entry>)? {
+  stat = reader.stat(number) catch io.Error(refusal) {
+    return read_refused(reader, number, mounts, refusal)
+  }
+
   first = try stat
-  info = try read_info(pid, number)
+  info = try read_info(reader, number)
   identity = identity_of(first, info, mounts) else panic("stat gives both numbers")
   is_same = info.inode is not none and identity == first.identity
-  if not is_same and Proc.stat(pid, number) != first { return none }
+  if not is_same and reader.stat(number) != first { return none }
 
   descriptor = Descriptor {
     number,
@@ -96,24 +100,24 @@ fn read_one(pid: Pid, number: Int, mounts: Mounts) -> (Descriptor, List<Entry>)?
 
 // A file on FUSE or on a stale NFS mount can refuse stat, which shouldn't end the inspection.
 fn read_refused(
-  pid: Pid,
+  reader: Reader,
   number: Int,
   mounts: Mounts,
   take refusal: io.Error,
 ) -> (Descriptor, List<Entry>)? {
-  info = try read_info(pid, number)
+  info = try read_info(reader, number)
   identity = identity_of(none, info, mounts) else fail refusal
   (Descriptor { number, identity, kind: :unknown }, [])
 }
 
-fn read_info(pid: Pid, number: Int) -> fdinfo.Info? {
+fn read_info(reader: Reader, number: Int) -> fdinfo.Info? {
   file: procfs.File = :descriptor(number)
-  fdinfo.parse(number, try procfs.read(pid, file)) else fail Unexpected { pid, file }
+  fdinfo.parse(number, try reader.read(file)) else fail Unexpected { pid: reader.thread, file }
 }
 
 // Puts what the number means now into the sample, with its entries if it's a list.
-fn read_into(edit sample: Sample, pid: Pid, number: Int, mounts: Mounts) {
-  (descriptor, entries) = read_one(pid, number, mounts) else {
+fn read_into(edit sample: Sample, reader: Reader, number: Int, mounts: Mounts) {
+  (descriptor, entries) = read_one(reader, number, mounts) else {
     _ = sample.descriptors.swap_remove(number)
     return
   }
@@ -123,23 +127,23 @@ fn read_into(edit sample: Sample, pid: Pid, number: Int, mounts: Mounts) {
 }
 
 // The server keeps running meanwhile, so this is only a first look.
-pub fn read(pid: Pid, mounts: Mounts, take sockets: Map<u64, Socket>) -> Sample {
+pub fn read(reader: Reader, mounts: Mounts, take sockets: Map<u64, Socket>) -> Sample {
   var sample = Sample { descriptors: Map(), entries: [], sockets, mounted: Set.of(mounts.values()) }
 
-  for number in procfs.list(pid, :descriptors) { read_into(edit sample, pid, number, mounts) }
+  for number in reader.numbers() { read_into(edit sample, reader, number, mounts) }
   sample
 }
 
 // A stat takes a third as long as reading the descriptor again.
-fn has_kept_identity(pid: Pid, sample: Sample, number: Int) -> Bool {
+fn has_kept_identity(reader: Reader, sample: Sample, number: Int) -> Bool {
   known = sample.descriptors.get(number) else return false
-  stat = Proc.stat(pid, number) catch _ { return false }
+  stat = reader.stat(number) catch io.Error(_) { return false }
   stat?.identity == known.identity
 }
 
 // Reads the lists again, then any new descriptor, and then each that doesn't match its entry. The
 // others are taken to be as they were.
-pub fn look_again(pid: Pid, mounts: Mounts, sample: Sample) -> Sample {
+pub fn look_again(reader: Reader, mounts: Mounts, sample: Sample) -> Sample {
   var look = Sample {
     descriptors: sample.descriptors,
     entries: [],
@@ -147,11 +151,11 @@ pub fn look_again(pid: Pid, mounts: Mounts, sample: Sample) -> Sample {
     mounted: sample.mounted,
   }
 
-  for number in sample.lists() { read_into(edit look, pid, number, mounts) }
+  for number in sample.lists() { read_into(edit look, reader, number, mounts) }
   var unread = Set<Int>()
-  for number in procfs.list(pid, :descriptors) {
+  for number in reader.numbers() {
     match sample.descriptors.get(number)?.kind {
-      none => read_into(edit look, pid, number, mounts)
+      none => read_into(edit look, reader, number, mounts)
       some(:list) => {}
       else => unread.add(number)
     }
@@ -165,8 +169,8 @@ pub fn look_again(pid: Pid, mounts: Mounts, sample: Sample) -> Sample {
     at += 1
     if registrations.owner(look, registration) is none
         and unread.swap_remove(number)
-        and not has_kept_identity(pid, look, number) {
-      read_into(edit look, pid, number, mounts)
+        and not has_kept_identity(reader, look, number) {
+      read_into(edit look, reader, number, mounts)
     }
   }
 

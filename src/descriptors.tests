@@ -1,7 +1,12 @@
 import system { FileKind }
 import ./fake_kernel { FakeProc, Server, Sort, failure, healthy }
+import ./procfs { Pid, Proc }
 
-fn first_look() -> Sample { read(42, read_mounts(42), Map()) }
+fn first_look() -> Sample {
+  server = process.find(42) else panic("the fake has process 42")
+  reader = server.reader()
+  read(reader, read_mounts(reader), Map())
+}
 
 fn with_one(sort: Sort) -> List<Server> {
   var server = healthy()
@@ -94,7 +99,7 @@ test "so is a socket that gives way to a file with its inode number" with Proc =
 }
 
 test "a descriptor that's closed after the listing is left out" with Proc = with_a_file() {
-  Proc.stat.answer_next(none)
+  for _ in 0..2 { Proc.stat.answer_next(none) }
   expect first_look().descriptors.is_empty()
 }
 
@@ -105,7 +110,7 @@ test "a file that refuses stat keeps its identity" with Proc = with_a_file() {
 }
 
 test "a refused read is a failure, and not an empty sample" with Proc = with_a_file() {
-  Proc.list.answer_next(:failed(failure(:denied)))
+  for _ in 0..3 { Proc.list.answer_next(:failed(failure(:denied))) }
   expect first_look() fails io.Error { reason: :denied, .. }
 }
 

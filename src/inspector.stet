@@ -8,6 +8,7 @@ import ./process { Process }
 import ./procfs { Pid }
 import ./registrations
 import ./sample { Sample }
+import ./sampling { take_sample }
 import ./streaks { Required }
 
 pub table Refusal | message: Str {
@@ -91,7 +92,7 @@ pub fn Inspector.next(edit self) -> Round {
   claim if fails { identical(self, old self) }
 
   // A sample counts exactly if it has a list, and each named loop is one.
-  claim every Process.take_sample returned answer {
+  claim every take_sample returned answer {
     if answer is some(taken) {
       succeeds
         == (not taken.lists().is_empty()
@@ -100,9 +101,9 @@ pub fn Inspector.next(edit self) -> Round {
   }
 
   // It takes one new sample, and returns what the history confirms of that sample's suspects.
-  claim Process.take_sample.calls.size == 1
+  claim take_sample.calls.size == 1
   claim if succeeds {
-    last Process.take_sample returned some(taken) and identical(taken, result.sample)
+    last take_sample returned some(taken) and identical(taken, result.sample)
   }
 
   claim if succeeds {
@@ -132,7 +133,7 @@ pub fn Inspector.next(edit self) -> Round {
     }
   }
 
-  sample = @server.take_sample(@loops, @named) else fail Refusal.exited
+  sample = take_sample(@server, @loops, @named) else fail Refusal.exited
 
   // Without its loop's list, every connection would look forgotten.
   lists = sample.lists()

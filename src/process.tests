@@ -1,5 +1,7 @@
 import ./fake_kernel { FakeProc, Row, Server, failure, healthy }
 import ./procfs { File, Folder, Proc, Stat }
+import ./sample { Sample }
+import ./sampling { take_sample }
 
 fn status_line(name: Str, flags: Int, started: Int, threads: Int = 1) -> Text {
   "42 ({name}) S 1 42 42 0 -1 {flags} 0 0 0 0 3 2 3 0 20 0 {threads} 0 {started} 0\n"
@@ -9,24 +11,24 @@ fn server() -> Process { find(42) else panic("the fake has process 42") }
 
 test "a name can hold parentheses, spaces and line breaks" {
   expect parse_status(status_line("a) Z\n(b", 4, 77))
-    == Status { name: "a) Z\n(b", started: 77, is_exiting: true }
+    == Status { name: "a) Z\n(b", started: 77, is_exiting: true, threads: 1 }
 }
 
 test "a process that exits during a sample gives none" with Proc = FakeProc([healthy()]) {
   process = server()
-  expect process.take_sample([], Set())?.descriptors.size == 2
-  expect process.take_sample([], Set()) is none
+  expect take_sample(process, [], Set())?.descriptors.size == 2
+  expect take_sample(process, [], Set()) is none
   expect find(42) is none
 }
 
 test "a later process with the same id isn't sampled" with Proc = FakeProc([healthy()]) {
   Proc.read.answer_next(:ok(status_line("earlier", 0, 5)))
-  expect server().take_sample([], Set()) is none
+  expect take_sample(server(), [], Set()) is none
 }
 
 test "a running process that can't be read is a failure" with Proc = FakeProc([healthy()]) {
-  Proc.list.answer_next(:failed(failure(:denied)))
-  expect server().take_sample([], Set()) fails io.Error { reason: :denied, .. }
+  for _ in 0..3 { Proc.list.answer_next(:failed(failure(:denied))) }
+  expect take_sample(server(), [], Set()) fails io.Error { reason: :denied, .. }
 }
 
 // A thread is `exiting` from when it's told to, and `spent` once it has let go of its descriptors.
@@ -85,7 +87,7 @@ fn faulty() -> Server {
 
 fn sample_during(stages: List<Stage>) -> Sample? {
   with Proc = FakeProc(List.filled(9, faulty())), Proc = (Threaded { stages }) {
-    (try find(42)).take_sample([], Set())
+    take_sample(try find(42), [], Set())
   }
 }
 

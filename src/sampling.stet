@@ -3,7 +3,7 @@
 // there at each further look.
 import ./channels
 import ./descriptors
-import ./procfs { Pid }
+import ./process { Exited, Process, Reader }
 import ./registrations { is_stale, is_twin, owner, slot_of }
 import ./sample { Entry, Identity, Registration, Sample }
 import ./socket_tables
@@ -103,18 +103,29 @@ fn sockets_to_find(sample: Sample, loops: [Int], named: Set<Int>) -> List<u64> {
   wanted.map(socket => socket.identity.inode)
 }
 
-pub fn read(pid: Pid, loops: [Int], named: Set<Int>) -> Sample {
-  mounts = descriptors.read_mounts(pid)
-  var tables = socket_tables.read(pid)
-  var sample = descriptors.read(pid, mounts, tables.sockets)
+fn read(reader: Reader, loops: [Int], named: Set<Int>) -> Sample {
+  mounts = descriptors.read_mounts(reader)
+  var tables = socket_tables.read(reader)
+  var sample = descriptors.read(reader, mounts, tables.sockets)
   for _ in 0..most_looks(max(sample.descriptors.size, sample.entries.size)) {
     unheard = Set.of(channels.suspects(sample, loops, named).map(suspect => suspect.identity()))
     if unheard.is_empty() and stale_registrations(sample).is_empty() { break }
-    look = descriptors.look_again(pid, mounts, sample)
+    look = descriptors.look_again(reader, mounts, sample)
     settle(edit sample, look, unheard)
   }
 
-  tables.look_for(pid, sockets_to_find(sample, loops, named))
+  tables.look_for(reader, sockets_to_find(sample, loops, named))
   sample.sockets = tables.sockets
   sample
+}
+
+// Returns none once the process has exited.
+pub fn take_sample(server: Process, loops: [Int], named: Set<Int>) -> Sample? {
+  {
+    sample = read(server.reader(), loops, named)
+    _ = server.reader()  // A later process may have taken its id meanwhile.
+    sample
+  } catch Exited(_) {
+    none
+  }
 }

@@ -1,6 +1,7 @@
 // Reads the tables in /proc/PID/net, which say who is at the other end of each socket.
 import addr { Endpoint }
-import ./procfs { Pid, SocketTable }
+import ./process { Reader }
+import ./procfs { SocketTable }
 import ./sample { InternetSocket, Protocol, Socket, SocketState }
 
 // Reads an address such as `0100007F:1B58`. Each group of eight digits is a word in the machine's
@@ -65,9 +66,9 @@ pub type Tables {
 // Adds the table's sockets, and returns their inodes. A table is missing if the kernel lacks its
 // protocol. Lines that aren't rows are the heading, or the rest of a Unix socket's name that has a
 // line break in it. A row with the inode 0 is for a connection that no process has.
-fn Tables.add(edit self, pid: Pid, source: SocketTable) -> List<u64> {
+fn Tables.add(edit self, reader: Reader, source: SocketTable) -> List<u64> {
   var inodes = List<u64>()
-  text = procfs.read(pid, :sockets(source)) else return inodes
+  text = reader.read(:sockets(source)) else return inodes
   for line in text.lines() {
     (inode, socket) = parse_row(source, line) else continue
     if inode == 0 { continue }
@@ -78,10 +79,10 @@ fn Tables.add(edit self, pid: Pid, source: SocketTable) -> List<u64> {
   inodes
 }
 
-pub fn read(pid: Pid) -> Tables {
+pub fn read(reader: Reader) -> Tables {
   var tables = Tables {}
   for source in SocketTable.all {
-    inodes = tables.add(pid, source)
+    inodes = tables.add(reader, source)
     tables.unsure[source] = inodes
   }
 
@@ -92,11 +93,11 @@ const most_readings = 10
 
 // Reads the tables again until they've shown each wanted socket. Some sockets are in none, so it
 // leaves off a table that has held still: two readings agree, and repeat no row.
-pub fn Tables.look_for(edit self, pid: Pid, wanted: [u64]) {
+pub fn Tables.look_for(edit self, reader: Reader, wanted: [u64]) {
   for _ in 0..most_readings {
     for source in @unsure.keys() {
       if wanted.all(inode => @sockets.has(inode)) { return }
-      inodes = @add(pid, source)
+      inodes = @add(reader, source)
       if inodes == @unsure[source] and Set.of(inodes).size == inodes.size {
         @unsure.retain((other, _) => other != source)
       } else {
