@@ -1499,3 +1499,15 @@ test "a connection that stays unheard is reported, however its entries change" (
     }
   }
 }
+
+test "each number in the total has commas" {
+  var server = healthy()
+  for at in 0..1_200 {
+    server.connect(5 + at, Row { source: :udp, state: :closed })
+    server.open(2_000 + at, :eventfd)
+  }
+
+  outcome = run("42 -n 1 --expect rules.txt", [server], "any forgotten udp")
+  expect outcome.lines.last() == "1,200 findings, 1,200 uncertain. 1,200 expected."
+  expect outcome.code == 3
+}
