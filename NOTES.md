@@ -109,7 +109,7 @@ a busy server" in README.md.
 - A socket's waiting input is followed from the first sample, whether or not it's a finding yet. With
   `-n 1`, any input that's waiting isn't being read.
 - The number after `found` leaves out the rule's findings whose input isn't being read.
-- The number expected has no commas, like the number uncertain.
+- All three numbers in the total have commas. Those in a rule's note have none.
 - If `--expect` is given twice, only the last file is read.
 - For one sample, a watch prints its `cleared` lines, then its `expected` lines, and then what's new.
   The first two repeat the note that was last printed, even if it has changed since.

@@ -141,8 +141,9 @@ pub fn total(findings: [Judged], counts_expected: Bool) -> Text {
   words: Text = if reported.is_empty() {
     "No findings."
   } else {
-    "{reported.size.with_noun("finding", "findings")}, {uncertain} uncertain."
+    "{reported.size.with_noun("finding", "findings")}, {uncertain.with_commas()} uncertain."
   }
 
-  if counts_expected { "{words} {findings.size - reported.size} expected." } else { words }
+  expected = findings.size - reported.size
+  if counts_expected { "{words} {expected.with_commas()} expected." } else { words }
 }
