@@ -2,7 +2,7 @@
 import io
 import ./fdinfo
 import ./process { Reader }
-import ./procfs { Stat, Unexpected }
+import ./procfs { Proc, Stat, Unexpected }
 import ./registrations
 import ./sample { Descriptor, Device, Entry, Identity, Kind, Sample, Socket }
 
@@ -134,16 +134,23 @@ pub fn read(reader: Reader, mounts: Mounts, take sockets: Map<u64, Socket>) -> S
   sample
 }
 
-// A stat takes a third as long as reading the descriptor again.
-fn has_kept_identity(reader: Reader, sample: Sample, number: Int) -> Bool {
-  known = sample.descriptors.get(number) else return false
-  stat = reader.stat(number) catch io.Error(_) { return false }
-  stat?.identity == known.identity
+// Reads the descriptor if a stat, which is much quicker, shows something new at its number. A list
+// is left alone, or it would have each entry twice.
+fn refresh(edit look: Sample, reader: Reader, number: Int, mounts: Mounts) {
+  known = look.descriptors.get(number)
+  if known?.kind == :list { return }
+  is_new = (Proc.stat(reader.thread, number) is some(stat)
+      and stat.identity != known?.identity) catch _ {
+    true
+  }
+
+  if is_new { read_into(edit look, reader, number, mounts) }
 }
 
-// Reads the lists again, then any new descriptor, and then each that doesn't match its entry. The
-// others are taken to be as they were.
-pub fn look_again(reader: Reader, mounts: Mounts, sample: Sample) -> Sample {
+// Reads any new descriptors, and then the sample's lists in the order of `lists`. A number that
+// doesn't match its entry is tried just before those and just after, so that only a very brief
+// entry can be seen without its descriptor. The other descriptors are taken to be as they were.
+pub fn look_again(reader: Reader, mounts: Mounts, sample: Sample, lists: [Int]) -> Sample {
   var look = Sample {
     descriptors: sample.descriptors,
     entries: [],
@@ -151,27 +158,26 @@ pub fn look_again(reader: Reader, mounts: Mounts, sample: Sample) -> Sample {
     mounted: sample.mounted,
   }
 
-  for number in sample.lists() { read_into(edit look, reader, number, mounts) }
-  var unread = Set<Int>()
+  stale = registrations.stale_entries(sample)
   for number in reader.numbers() {
-    match sample.descriptors.get(number)?.kind {
-      none => read_into(edit look, reader, number, mounts)
-      some(:list) => {}
-      else => unread.add(number)
-    }
+    if not sample.descriptors.has(number) { read_into(edit look, reader, number, mounts) }
   }
 
-  // One of those numbers may be a new list, which brings more entries.
+  for entry in stale {
+    refresh(edit look, reader, entry.registration.number, mounts)
+  }
+
+  for number in lists { read_into(edit look, reader, number, mounts) }
+
+  // One of these numbers may be a new list, which brings more entries.
   var at = 0
   while at < look.entries.size {
     registration = look.entries[at].registration
-    number = registration.number
-    at += 1
-    if registrations.owner(look, registration) is none
-        and unread.swap_remove(number)
-        and not has_kept_identity(reader, look, number) {
-      read_into(edit look, reader, number, mounts)
+    if registrations.owner(look, registration) is none {
+      refresh(edit look, reader, registration.number, mounts)
     }
+
+    at += 1
   }
 
   look

@@ -1,6 +1,6 @@
 import system { FileKind }
 import ./fake_kernel { FakeProc, Server, Sort, failure, healthy }
-import ./procfs { Pid, Proc }
+import ./procfs { Pid }
 
 fn first_look() -> Sample {
   server = process.find(42) else panic("the fake has process 42")

@@ -107,10 +107,13 @@ fn read(reader: Reader, loops: [Int], named: Set<Int>) -> Sample {
   mounts = descriptors.read_mounts(reader)
   var tables = socket_tables.read(reader)
   var sample = descriptors.read(reader, mounts, tables.sockets)
-  for _ in 0..most_looks(max(sample.descriptors.size, sample.entries.size)) {
+  for turn in 0..most_looks(max(sample.descriptors.size, sample.entries.size)) {
     unheard = Set.of(channels.suspects(sample, loops, named).map(suspect => suspect.identity()))
     if unheard.is_empty() and stale_registrations(sample).is_empty() { break }
-    look = descriptors.look_again(reader, mounts, sample)
+
+    // A server that hands a connection to and fro could keep in step with any one order.
+    lists = if turn % 2 == 0 { sample.lists().reversed() } else { sample.lists() }
+    look = descriptors.look_again(reader, mounts, sample, lists)
     settle(edit sample, look, unheard)
   }
 

@@ -3,9 +3,11 @@
 
 With FULL=1, as in slow/busy.sh, each is run as often and as slowly as its ticket says."""
 import os
+import resource
 import socket
 import subprocess
 import sys
+import time
 import unittest
 
 IS_FULL = os.environ.get("FULL") == "1"
@@ -200,6 +202,41 @@ os.execv(sys.executable, [sys.executable, "again.py", str(deadline)])
             output = watch.communicate(timeout=60)[0]
         self.assertRegex(output, r"\nNo findings.\n\S+ the process has exited\n$")
         self.assertEqual(watch.returncode, 0)
+
+    def test_lists_that_replace_each_other_keep_a_connection_heard(self):
+        server = self.start("""
+heard, inner = udp(), select.epoll()
+sockets = [udp(loop) for _ in range(2000)]
+crane()
+inner.register(heard, select.EPOLLIN)
+loop.register(inner, select.EPOLLIN)
+while running():
+    old, inner = inner, select.epoll()
+    inner.register(heard, select.EPOLLIN)
+    loop.register(inner, select.EPOLLIN)
+    loop.unregister(old)
+    old.close()
+    time.sleep(0.005)
+""")
+        for options in "-n 2 -i 50ms", "-n 2 -i 50ms --loop 3":
+            self.expect(server, options, 20, 1, CRANE, "1 finding, 0 uncertain.")
+
+    @unittest.skipIf(resource.getrlimit(resource.RLIMIT_NOFILE)[1] < 20_000, "too few descriptors")
+    def test_further_looks_at_thousands_of_findings_are_quick(self):
+        copies = "numbers = [os.dup(4) for _ in range(19_000)]\n"
+        copies += "for number in numbers: loop.register(number, select.EPOLLIN)\n"
+        for script in (
+            "for _ in range(19_000): socket.socket(type=socket.SOCK_DGRAM).detach()",
+            copies + "for number in numbers: os.close(number)",
+            copies + "for number in numbers: os.dup2(0, number)",
+        ):
+            server = self.start(script + "\nwhile running(): time.sleep(1)")
+            command = [os.environ["PROGRAM"], str(server.pid), "-n", "2", "-i", "0s"]
+            start = time.monotonic()
+            result = subprocess.run(command, capture_output=True, text=True, timeout=60)
+            self.assertEqual(result.stdout.splitlines()[-1], "19,000 findings, 0 uncertain.")
+            if IS_FULL:  # The gate shares its machine with other scripts.
+                self.assertLess(time.monotonic() - start, 2)
 
 
 unittest.main()
