@@ -57,6 +57,17 @@ pub fn Causes.observe(edit self, suspects: [Finding]) {
 
   var lapses = Map<Subject, Lapse>()
   for subject, lapse in @lapses {
+    invariant every other: Subject {
+      lapses.get(other)
+        == if @lapses.get(other) is some(last)
+            and not _rest.has(other)
+            and last.age < @required - 1 {
+              Lapse { ..last, age: last.age + 1 }
+            } else {
+              none
+            }
+    }
+
     if lapse.age < @required - 1 { lapses[subject] = Lapse { ..lapse, age: lapse.age + 1 } }
   }
 
@@ -70,6 +81,13 @@ pub fn Causes.observe(edit self, suspects: [Finding]) {
     }
 
     if suspect.cause() is some(cause) { lapses[suspect.subject()] = Lapse { cause, age: 0 } }
+  }
+
+  spec samples = @samples + [suspects]
+  prove samples[..samples.size - 1] == @samples
+  prove every subject: Subject {
+    samples_since(samples, subject)
+      == if cause_in(suspects, subject) is none { samples_since(@samples, subject) + 1 } else { 0 }
   }
 
   @lapses = lapses

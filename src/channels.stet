@@ -34,11 +34,12 @@ fn channel_heard_by(sample: Sample, entry: Entry) -> Channel? {
 }
 
 // `unclear` has the identities with an entry that we've taken to be for something else, such as a
-// pipe's writing end, or with a disarmed one that's uncertain.
+// pipe's writing end. `unclearly_disarmed` has those with a disarmed entry that's uncertain.
 data Listeners {
   best: Map<Channel, Hearing> = Map(),
   disarmed: Set<Channel> = Set(),
-  unclear: Set<Identity>,
+  unclear: Set<Identity> = Set(),
+  unclearly_disarmed: Set<Identity>,
 }
 
 fn listeners_in(sample: Sample, reach: Reach) -> Listeners {
@@ -63,12 +64,17 @@ fn listeners_in(sample: Sample, reach: Reach) -> Listeners {
   claim every identity: Identity {
     result.unclear.has(identity) == any entry in sample.entries {
       entry.registration.identity == identity
-        and (channel_heard_by(sample, entry) != :distinct(identity)
-          or registrations.is_unclearly_disarmed(sample, entry))
+        and channel_heard_by(sample, entry) != :distinct(identity)
     }
   }
 
-  var listeners = Listeners { unclear: registrations.unclearly_disarmed(sample) }
+  claim every identity: Identity {
+    result.unclearly_disarmed.has(identity) == any entry in sample.entries {
+      entry.registration.identity == identity and registrations.is_unclearly_disarmed(sample, entry)
+    }
+  }
+
+  var listeners = Listeners { unclearly_disarmed: registrations.unclearly_disarmed(sample) }
   for entry in sample.entries {
     hearing = hearing_of(sample, entry, reach)
     identity = entry.registration.identity
@@ -129,6 +135,8 @@ fn doubt_about(
   if not descriptor.kind.is_distinct or listeners.unclear.has(descriptor.identity) {
     return :look_alike
   }
+
+  if listeners.unclearly_disarmed.has(descriptor.identity) { return :look_alike }
 
   // A folder is in a file system, even if that's no longer mounted.
   if descriptor.kind is :folder { return :reused_inode }
@@ -426,7 +434,55 @@ pub fn suspects(sample: Sample, loops: [Int], named: Set<Int>) -> List<Finding> 
   }
 
   reach = nesting.reach(sample, loops)
-  check_all(sample, named, reach, listeners_in(sample, reach))
+  listeners = listeners_in(sample, reach)
+  prove every entry in sample.entries {
+    every channel: Descriptor {
+      (channel_heard_by(sample, entry) == channel_of(channel)) == is_for(sample, entry, channel)
+    }
+  }
+
+  prove every channel: Descriptor {
+    listeners.disarmed.has(channel_of(channel)) == is_disarmed(sample, channel)
+  }
+
+  prove every channel: Descriptor {
+    (check(sample, named, reach, listeners, channel) is not none)
+      == is_unheard(sample, loops, named, channel)
+  }
+
+  prove every channel: Descriptor {
+    if check(sample, named, reach, listeners, channel) is some(due)
+        and may_be_listened_to(sample, loops, channel) {
+      due.doubt is not none
+    }
+  }
+
+  prove every channel: Descriptor {
+    if check(sample, named, reach, listeners, channel) is some(due) and due.doubt is not none {
+      may_be_listened_to(sample, loops, channel)
+        or not surely_uses_epoll(sample, loops)
+        or not is_unmistakable(sample, channel)
+        or listeners.unclear.has(channel.identity)
+        or listeners.unclearly_disarmed.has(channel.identity)
+    }
+  }
+
+  prove every device: Descriptor {
+    if device.kind is :device
+        and device.serial is none
+        and device.can_read
+        and named.has(device.number)
+        and every entry in sample.entries {
+          sample.descriptors.get(entry.registration.number) != device
+        } {
+      listeners.best.get(channel_of(device)) is none
+        and not is_disarmed(sample, device)
+        and check(sample, named, reach, listeners, device)?.problem
+          == :forgotten(device, :unregistered)
+    }
+  }
+
+  check_all(sample, named, reach, listeners)
 }
 
 // Naming more numbers loses no suspect, and changes no cause or doubt.

@@ -59,30 +59,31 @@ fn stale_registrations(sample: Sample) -> Set<Registration> {
   Set.of(registrations.stale_entries(sample).map(entry => entry.registration))
 }
 
+// Takes each stale entry to be passing, unless it was stale `before` and is so `again`.
+fn mark_passing(edit sample: Sample, before: Set<Registration>, again: Set<Registration>) {
+  claim identical(sample, Sample { ..old sample, passing: sample.passing })
+  claim every registration: Registration {
+    shows_stale(sample, registration)
+      == (shows_stale(old sample, registration)
+        and (is_twin(sample, registration)
+          or (before.has(registration) and again.has(registration))))
+  }
+
+  sample.passing.add_all(stale_registrations(sample).difference(before.intersection(again)))
+}
+
 // Corrects the sample by a further look.
 fn settle(edit sample: Sample, look: Sample, unheard: Set<Identity>) {
   // Twins apart, nothing stays stale that the look doesn't bear out, and nothing new becomes so.
-  claim every entry in sample.entries {
-    registration = entry.registration
-    if is_stale(sample, registration) and not is_twin(sample, registration) {
+  claim every registration: Registration {
+    if shows_stale(sample, registration) and not is_twin(sample, registration) {
       shows_stale(old sample, registration) and shows_stale(look, registration)
     }
   }
 
-  // What it does bear out isn't taken to be passing.
-  claim every registration: Registration {
-    if sample.passing.has(registration) and not (old sample).passing.has(registration) {
-      not (shows_stale(old sample, registration) and shows_stale(look, registration))
-    }
-  }
-
-  (before, again) = (stale_registrations(sample), stale_registrations(look))
+  before = stale_registrations(sample)
   add_listeners(edit sample, look, unheard)
-  for registration in stale_registrations(sample) {
-    if not (before.has(registration) and again.has(registration)) {
-      sample.passing.add(registration)
-    }
-  }
+  mark_passing(edit sample, before, stale_registrations(look))
 }
 
 // Returns the inodes of the sockets that no table showed, if it matters what they are: a finding
