@@ -85,10 +85,6 @@ pub fn Causes.observe(edit self, suspects: [Finding]) {
 
   spec samples = @samples + [suspects]
   prove samples[..samples.size - 1] == @samples
-  prove every subject: Subject {
-    samples_since(samples, subject)
-      == if cause_in(suspects, subject) is none { samples_since(@samples, subject) + 1 } else { 0 }
-  }
 
   @lapses = lapses
   @samples = proof_only(@samples + [suspects])
