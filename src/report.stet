@@ -24,7 +24,7 @@ pub fn lists(sample: Sample) -> Text {
   for entry in sample.entries { sizes.increment(entry.registration.list) }
   var outer_lists = Map<Int, List<Int>>()
   for link in nesting.links(sample) { outer_lists.get_or_insert(link.inner, []).push(link.outer) }
-  parts = sample.lists().map(list => {
+  parts = sample.lists().sorted().map(list => {
     place = if outer_lists.get(list) is some(outer) { " inside {in_order(outer)}" } else { "" }
     "{list}{place} with {(sizes.get(list) else 0).with_noun("entry", "entries")}"
   })

@@ -2,6 +2,7 @@
 import ./fake_kernel { BusyProc, FakeProc, Row, Server, Spell, disarmed, healthy, output }
 import ./inspector { Inspector, Round }
 import ./procfs { File, Pid, Proc }
+import ./report
 
 // With one required sample, nothing that a sample gets wrong is made up for by the next.
 fn inspect(spells: List<Spell>, loops: List<Int> = []) -> Round {
@@ -271,4 +272,13 @@ test "whatever other sockets do, one that a finding describes keeps its name and
 
   expect round.findings.size == 1 and round.unread.has(102)
   expect round.sample.socket_of(round.sample.descriptors[5]) is some(:internet(_))
+}
+
+test "a list that only a further look finds is shown in its place" {
+  var before = with_a_lost_crane()
+  before.open(9, :list)
+  var after = copy before
+  after.open(5, :list)
+  sample = inspect(changing(before, after)).sample
+  expect report.lists(sample) == "Lists: 3 with 1 entry; 5 with 0 entries; 9 with 0 entries"
 }
