@@ -4,7 +4,8 @@ through /proc, including lists inside others, and compares them with its open de
 several samples. It reports:
 
 - **forgotten:** a channel that's in no list, isn't registered for input, or is only in a list that
-  the loop doesn't hear.
+  the loop doesn't hear. One that's forgotten in some of the samples and disarmed in the rest counts
+  too, with the latest cause that it had.
 - **disarmed:** a one-time (EPOLLONESHOT) entry that fired and hasn't been rearmed.
 - **stale:** an entry whose descriptor number is closed, or now means something else.
 
@@ -34,7 +35,8 @@ It prints something like this:
 | `--expect FILE` | Leave out the findings that the file's rules expect, as below. |
 
 It exits with 0 for no findings, 1 if any was certain, 3 if all were uncertain, and 2 if it couldn't
-inspect the process or use the rule file. A sample of 20,000 descriptors takes about 0.3 s.
+inspect the process or use the rule file. A sample of 20,000 descriptors takes about 0.3 s, or up to
+0.9 s if something seems wrong in it.
 
 ## Naming a connection
 A tunnel, a serial card with its own driver or a Unix socket at descriptor 0 isn't taken for a
@@ -104,6 +106,30 @@ soon as it stops being expected. A printed one that becomes expected is repeated
 hides one however much it holds. And a wide rule, such as `any forgotten tcp`, hides a lost connection
 that sends nothing.
 
+## On a busy server
+loopcheck never stops the server, and /proc shows only one list, descriptor or page of a table at a
+time. So there's one rule: **what seems wrong or missing is read again, and counts only if it's so
+every time.**
+
+- If an entry seems stale or a channel unheard, the sample takes up to 10 further looks at the lists.
+  An entry is stale only if every look has it, with its number closed or meaning something else. A
+  channel is unheard only if all the looks together have no entry that hears it.
+- If a socket that a finding may describe is in no table, /proc/PID/net is read up to 10 more times,
+  or until it holds still.
+- A descriptor or a file that's missing is asked for again, so an exec from any thread is no exit.
+
+The limits are these:
+- **A server that changes at just the wrong moment in every look still fools that sample.** A false
+  finding needs that in all the required samples, but one is enough to make a finding uncertain.
+- Above 5,000 descriptors or entries there are fewer looks: 50,000 divided by that size, and at least 2.
+- A socket that all 11 readings skip is just a "socket" with no input in that sample, so a rule can
+  hide it. Those readings take time if a table is both long and changing. With 19,000 bound UDP sockets
+  as findings, and another process binding more as fast as it could, two samples took 3 to 7 s.
+- A further look notices a new list if it has a number that was free, or is nested under a number that
+  plainly meant something else. Otherwise the list is found by the next sample.
+- A forgotten connection that moves to another number while a sample is being read can be missed in it.
+  So can a stale entry for an eventfd, a timer or a list, if another of those has its number at any look.
+
 ## What /proc can't show
 - An entry names its object by device and inode. Lists, eventfds and timers all share one inode, and
   pseudo-terminals share or reuse theirs. Findings about these are marked `[uncertain: …]`. Their
@@ -112,7 +138,11 @@ that sends nothing.
   to hear is uncertain.
 - What happens between samples is unseen. A one-time entry that's being handled at every sample
   looks as if it was never rearmed. More samples make that less likely, and with `-n 1` even a
-  connection that has just been accepted can be reported.
+  connection that has just been accepted, or is about to be closed, can be reported.
+- **A connection that's disarmed in all the required samples isn't reported if its entry's data
+  changes,** since new data means that it was rearmed. That's so even if it's only ever rearmed for output.
+- The count for a forgotten eventfd or pseudo-terminal starts again if a copy at a lower number comes
+  or goes, so one can be missed.
 - A disk gives a deleted file's inode to the next one, so a run of short-lived named pipes looks like
   one that lasts. Findings about a named pipe, or anything else in a file system, are uncertain. A
   serial line that the server has open is the exception.
@@ -147,7 +177,7 @@ that sends nothing.
 ## What's proved, and what's tested
 ### Proved
 These hold for any samples, with or without `--loop` and `--connection`. They start from a sample as
-it was read, and stop at the list of findings and the exit code. They use these words:
+its looks left it, and stop at the list of findings and the exit code. They use these words:
 - An *identity* is a device and an inode.
 - A *look-alike* is an object that may share its identity with others. That's anything but a socket, a
   pipe, a serial line, an ordinary file or a folder.
@@ -157,18 +187,20 @@ it was read, and stop at the list of findings and the exit code. They use these 
 
 In one sample:
 - **Entries.** An entry is found disarmed exactly if it's one-time and has no events left. It's found
-  stale exactly if its number is closed, has another identity or is its own list's, or if it has a
-  twin: another entry in that list with the same number and identity. The finding is uncertain exactly
-  if there's a twin, the process has a look-alike with that identity, or the object is on a disk or a
-  mounted file system and isn't an open serial line. An entry that only matches a look-alike is among
-  the uncertain matches.
+  stale exactly if it has a twin, which is another entry in that list with the same number and
+  identity, or if its number is closed, has another identity or is its own list's and no look took it
+  to be passing. After a look, any that's still stale has a twin, or was stale both before and in that
+  look. The finding is uncertain exactly if there's a twin, the process has a look-alike with that
+  identity, or the object is on a disk or a mounted file system and isn't an open serial line. An entry
+  that only matches a look-alike is among the uncertain matches.
 - **Lists.** The lists that count as heard are exactly the loops, and those that entries for input
   lead to from them, going by the entries' numbers, at any depth.
-- **Channels.** A channel is found forgotten exactly if it can be read, is named or isn't taken for a
-  standard stream, and has neither an entry for input in a heard list nor a disarmed one. The entry
-  may be under any copy that /proc shows, or for a socket, a pipe, a serial line or a folder, under a
-  number that it has lost. Anything at a named number is a channel, but for a list, an ordinary file
-  or what refused stat, none of which is ever found forgotten.
+- **Channels.** A channel is found unheard exactly if it can be read, is named or isn't taken for a
+  standard stream, and has no entry for input in a heard list. It then counts as disarmed exactly if it
+  has a disarmed entry, and otherwise as forgotten. The entry may be under any copy that /proc shows,
+  or for a socket, a pipe, a serial line or a folder, under a number that it has lost. Anything at a
+  named number is a channel, but for a list, an ordinary file or what refused stat, none of which is
+  ever found forgotten.
 - **Names.** Naming more numbers loses nothing that was found, and changes no cause or doubt. All that
   it adds is about descriptors that weren't connections before. A finding's number is its own
   descriptor's, or a named copy's.
@@ -179,18 +211,19 @@ In one sample:
   - there's no entry at all, and no loop was named.
 
   Otherwise it's certain, unless an entry with its identity seems to be for something else, such as a
-  pipe's writing end.
+  pipe's writing end, or is disarmed and has a twin or a look-alike.
 
 Over several samples:
 - Each round takes one new sample, and refuses it only if it has no list or a named loop isn't one.
 - A round returns exactly those of its sample's findings that were also in each of the required last
   samples. A finding is certain exactly if it was certain in all of them.
+- An unheard channel's forgotten and disarmed samples add up. It's returned, with its latest cause,
+  exactly if it was forgotten in at least one. Otherwise only its entry can be.
 - Findings count as the same only if they have one sort and one identity. An entry must also keep its
   list, its number, its data and its place among that list's equal findings. A forgotten look-alike or
   folder must be found under the same number.
-- **It isn't proved that a channel that stays unheard is reported.** One is missed if it's forgotten in
-  some samples and disarmed in others, if its disarmed entry's data keeps changing, or if it's an
-  eventfd or a pseudo-terminal with a lower copy that comes and goes. See REVIEWS.md.
+- **It isn't proved that a channel that stays unheard is reported.** "On a busy server" and "What
+  /proc can't show" say when one is missed.
 - The first report is given the findings of the round that completes `--samples`, for the process,
   the loops and the connections that were named. Without `--watch`, the exit code is that of those
   findings that aren't expected, or 2 if the inspection failed. Without `--expect`, none is expected.
@@ -211,14 +244,17 @@ In applying rules, where whether a rule fits an object's sort, kind and addresse
   line, its COUNT and the number found.
 - Input counts as not being read exactly if each of the required last samples saw some waiting on that
   TCP or UDP socket, and it never fell. Finding the socket and its amount, without a peer's close, is
-  only tested. **A sample can miss a socket while others open and close, and a rule can then hide its
-  unread input.** See REVIEWS.md.
+  only tested.
 - The file is read at most once, and if it's refused, no sample is taken.
 
 ### Only tested
 - Reading /proc, telling an object's kind and identity and what's mounted, and noticing an exit. Of
   this, it's only proved that what stat calls an ordinary file has that kind, unless its fdinfo has a
   list's or a notifier's lines.
+- That a sample is true of a busy server. A model's server changes between any two reads of /proc, up
+  to nine times in a sample, while other sockets open and close or its threads end and exec.
+  test/busy.py runs the built program on real busy servers, and slow/busy.sh does so at length.
+- That a disarmed entry with a twin makes its forgotten connection uncertain.
 - Reading an FD and the rule file's lines, and the errors for bad ones.
 - Which descriptors are standard streams, though it's proved that each looks just like 0, 1 or 2.
 - That a channel is reported once and under its lowest number, and the cause or doubt that's given.

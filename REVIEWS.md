@@ -1,4 +1,6 @@
 # Reviews
+Of the bugs below, these are still open: the first review's 3 and 4, and the second's 5. The last
+case of the first review's 2, with new data at each rearming, is a limit that README.md gives.
 
 ## 2027-01-08, of 97cf052
 The built program was run on small Python servers, on a real kernel. In each, list 3 is the loop and

@@ -1,5 +1,5 @@
 #!/bin/sh
-# Runs test/busy.py in full, which takes about six minutes.
+# Runs test/busy.py in full, which takes about ten minutes.
 set -e
 project=$(cd "$(dirname "$0")/.." && pwd)
 work=$(mktemp -d)
