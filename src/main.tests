@@ -1,5 +1,4 @@
 // These tests run the real main against a model of a server.
-import arrays
 import system { FakeDisk, FakeEnv, FakeLog, FakeStdout, Stdout }
 import ./fake_kernel { FakeProc, Row, Server, Sort, disarmed, healthy, input, normal_input, output }
 import ./procfs { Proc }
@@ -1080,7 +1079,7 @@ test "whatever the rules and the history, a watch prints just what's due" (
   for step in 0..=changes.size {
     window = samples[step..step + required]
     due = due_under(wishes, window)
-    latest = arrays.map([0, 1, 2], at => telling_link(window, at))
+    latest = [telling_link(window, 0), telling_link(window, 1), telling_link(window, 2)]
     var cleared = List<Text>(), excused = List<Text>(), begun = List<Text>()
     standing.retain((at, line) => {
       has_ended = due[at] is :nothing or not line.starts_with(latest[at].sort)
