@@ -1,7 +1,9 @@
 # Notes
 
 ## Open questions
-None.
+- Which comes first when /proc/net/udp is both long and changing: two samples of 19,000 findings in two
+  seconds, or rules 10 and 15? One reading of 19,000 rows takes a quarter of a second, and then skips
+  about one in fifteen. The rules are kept, so those two samples take 3 to 7 s.
 
 ## Rules that must always hold
 1. Nothing is reported unless it was wrong in each of the required number of samples in a row, for
