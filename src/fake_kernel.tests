@@ -21,6 +21,7 @@ pub type Sort =
   | idle_watch
   | list
   | ruleset
+  | pidfd
   | file
   | fuse_file
   | folder
@@ -48,7 +49,7 @@ pub data Server {
 
 pub fn Server.open(edit self, number: Int, sort: Sort) {
   inode: u64 = match sort {
-    :eventfd | :timerfd | :signalfd | :file_watch | :idle_watch | :list | :ruleset => 57
+    :eventfd | :timerfd | :signalfd | :file_watch | :idle_watch | :list | :ruleset | :pidfd => 57
     :device(driver) => u64(driver)
     else => u64(100 + @files.size)
   }
@@ -134,7 +135,7 @@ fn OpenFile.stat(self) -> Stat {
   on = match @sort {
     :socket | :tcp_socket => 12
     :pipe_reader | :pipe_writer => 18
-    :eventfd | :timerfd | :signalfd | :file_watch | :idle_watch | :list | :ruleset => 19
+    :eventfd | :timerfd | :signalfd | :file_watch | :idle_watch | :list | :ruleset | :pidfd => 19
     :named_pipe | :file | :fuse_file | :folder => 32
     :device(_) | :device_writer => 9
   }
@@ -143,10 +144,8 @@ fn OpenFile.stat(self) -> Stat {
   match @sort {
     :socket | :tcp_socket => Stat { kind: :socket, identity }
     :pipe_reader | :pipe_writer | :named_pipe => Stat { kind: :pipe, identity }
-    :eventfd | :timerfd | :signalfd | :file_watch | :idle_watch | :list | :ruleset => Stat {
-      kind: :unknown,
-      identity,
-    }
+    :eventfd | :timerfd | :signalfd | :file_watch | :idle_watch | :list | :ruleset
+      | :pidfd => Stat { kind: :unknown, identity }
     :file | :fuse_file => Stat { kind: :file, identity }
     :folder => Stat { kind: :folder, identity }
     :device(driver) => Stat { kind: :char_device, identity, driver }
@@ -170,6 +169,7 @@ fn Server.fdinfo(self, number: Int) -> Text? {
   if file.sort is :timerfd { text.add("clockid: 1\nticks: 0\n") }
   if file.sort is :signalfd { text.add("sigmask:\t0000000000000200\n") }
   if file.sort is :file_watch { text.add("inotify wd:1 ino:2 sdev:3 mask:100\n") }
+  if file.sort is :pidfd { text.add("Pid:\t43\n") }
   for item in @items.filter(item => item.list == at) {
     target = @files[item.target].stat().identity
     text.add("tfd: {item.number} events: {item.events.hex(1)} data: {item.token.hex(1)}")

@@ -1510,3 +1510,81 @@ test "each number in the total has commas" {
   expect outcome.lines.last() == "1,200 findings, 1,200 uncertain. 1,200 expected."
   expect outcome.code == 3
 }
+
+// Opens an unbound Unix socket at 7.
+fn with_unix_socket() -> Server {
+  var server = healthy()
+  server.open(7, :socket)
+  server.rows[102] = (:unix, "0: 3 0 0 0001 03 102")
+  server
+}
+
+test "a channel that's forgotten and then disarmed keeps its count and its cause as it moves" {
+  unlisted_socket = with_unix_socket()
+  var fired = copy unlisted_socket
+  fired.register(3, 7, disarmed, token: 7)
+  var moved = copy fired
+  moved.duplicate(7, 8)
+  moved.close(7)
+  expect run("42 -n 3", [unlisted_socket, fired, moved]).ending()
+    == one_certain(in_no_list(8, "Unix socket, inode 102"))
+}
+
+test "a channel that's forgotten and then disarmed matches only a rule for what's forgotten" {
+  var before = healthy()
+  before.open(7, :eventfd)
+  var fired = copy before
+  fired.register(3, 7, disarmed, token: 7)
+  matches = "Uncertain matches, by number alone: 7"
+  line = "{in_no_list(7, "eventfd")} {look_alike}"
+  expect run("42 -n 2", [before, fired]).ending() == (3, [matches, line, "1 finding, 1 uncertain."])
+  expect run_expecting("1 forgotten eventfd", before, fired).ending()
+    == (0, [matches, "No findings. 1 expected."])
+  expect run_expecting("1 disarmed eventfd", before, fired).ending()
+    == (3, [matches, line, "1 finding, 1 uncertain. 0 expected."])
+}
+
+test "an entry that's both disarmed and stale is two findings, and a rule expects just its own" {
+  var server = with_unix_socket()
+  server.register(3, 7, disarmed, token: 7)
+  server.duplicate(7, 8)
+  server.close(7)
+  server.duplicate(3, 9)
+  (entry, object) = ("entry 7 in lists 3, 9 (data 0x7)", "(Unix socket, inode 102)")
+  fired = "disarmed: {entry}: it fired once and hasn't been rearmed {object}"
+  stale = "stale: {entry}: descriptor 7 is closed; its object is open as descriptor 8 {object}"
+  expect run_twice(server).ending() == (1, [fired, stale, "2 findings, 0 uncertain."])
+  expect run_expecting("1 disarmed unix", server).ending()
+    == (1, [stale, "1 finding, 0 uncertain. 1 expected."])
+}
+
+test "a named pidfd is forgotten, unless there's an entry under its number" {
+  var server = healthy()
+  server.open(5, :pidfd)
+  expect run_twice(server, "--connection 5").ending()
+    == one_uncertain(in_no_list(5, "other object"))
+  server.register(3, 5)
+  expect run_twice(server, "--connection 5").ending()
+    == (0, ["Uncertain matches, by number alone: 5", "No findings."])
+}
+
+test "a named folder has to last at one number, and is reported under its lowest" {
+  var at_6 = healthy(), at_5 = healthy()
+  at_6.open(6, :folder)
+  at_5.open(5, :folder)
+  arguments = "42 -n 2 {options_for([5, 6, 7])}"
+  expect run(arguments, [at_6, at_5]).ending() == no_findings
+  at_6.duplicate(6, 7)
+  at_5.duplicate(5, 7)
+  expect run(arguments, [at_6, at_5]).ending()
+    == one_uncertain(in_no_list(5, "folder, inode 102"), reused_inode)
+}
+
+test "a list is heard if any of the lists that it's inside has it for input" {
+  var server = nested()
+  server.register(3, 6, output)
+  outcome = run_twice(server, "--loop 3")
+  expect outcome.lines[1]
+    == "Lists: 3 with 3 entries; 5 inside 3 with 1 entry; 6 inside 3, 5 with 1 entry"
+  expect outcome.ending() == (0, ["Uncertain matches, by number alone: 5, 6", "No findings."])
+}
