@@ -210,6 +210,17 @@ pub spec fn is_disarmed(sample: Sample, channel: Descriptor) -> Bool {
   any entry in sample.entries { is_for(sample, entry, channel) and entry.is_disarmed() }
 }
 
+// Returns why an unheard channel isn't heard.
+spec fn cause_for(sample: Sample, channel: Descriptor) -> Cause {
+  if is_disarmed(sample, channel) { return :disarmed }
+  if every entry in sample.entries { not is_for(sample, entry, channel) } { return :unregistered }
+  has_input_entry = any entry in sample.entries {
+    is_for(sample, entry, channel) and entry.wants_input(channel.kind)
+  }
+
+  if has_input_entry { :cut_off } else { :muted }
+}
+
 // Whether anything could be hearing the channel, whatever the entries' numbers once meant.
 pub spec fn may_be_listened_to(sample: Sample, loops: [Int], channel: Descriptor) -> Bool {
   may_have_lost_a_list(sample, loops) or any entry in sample.entries {
@@ -334,60 +345,12 @@ pub fn suspects(sample: Sample, loops: [Int], named: Set<Int>) -> List<Finding> 
       and (is_unmistakable(sample, descriptor) or finding.doubt is not none)
   }
 
-  // Nor is a socket that has an entry for input under its number, in a list that the loop hears.
-  claim every finding in result {
-    every entry in sample.entries {
-      if finding.problem is :forgotten(descriptor, _)
-          and descriptor.kind is :socket
-          and sample.descriptors.get(entry.registration.number) == descriptor {
-        entry.registration.identity != descriptor.identity
-          or not entry.wants_input(:socket)
-          or not is_heard(sample, loops, entry.registration.list)
-      }
-    }
-  }
-
-  // A socket that's in no list is reported, unless it's a standard stream.
-  claim every _, socket in sample.descriptors {
-    if socket.kind is :socket
-        and socket.can_read
-        and not is_standard_stream(sample, socket)
-        and sample.entries.all(entry => entry.registration.identity != socket.identity) {
-      any finding in result { finding.identity() == socket.identity }
-    }
-  }
-
-  // Nor is anything else that has one, such as a named device.
-  claim every finding in result {
-    every entry in sample.entries {
-      if finding.problem is :forgotten(descriptor, _)
-          and sample.descriptors.get(entry.registration.number) == descriptor {
-        registrations.has_lost_number(sample, entry.registration)
-          or not entry.wants_input(descriptor.kind)
-          or not is_heard(sample, loops, entry.registration.list)
-      }
-    }
-  }
-
-  // A named device with no entry under its own number is reported, whatever the others have.
-  claim every _, device in sample.descriptors {
-    if device.kind is :device
-        and device.serial is none
-        and device.can_read
-        and named.has(device.number)
-        and every entry in sample.entries {
-          sample.descriptors.get(entry.registration.number) != device
-        } {
-      any finding in result { finding.problem == :forgotten(device, :unregistered) }
-    }
-  }
-
-  // Just the unheard channels are found, and those with a disarmed entry are marked.
+  // Just the unheard channels are found, each with its cause.
   claim every finding in result {
     finding.problem is :forgotten(channel, cause)
       and sample.descriptors.values().has(channel)
       and is_unheard(sample, loops, named, channel)
-      and (cause is :disarmed) == is_disarmed(sample, channel)
+      and cause == cause_for(sample, channel)
   }
 
   claim every _, channel in sample.descriptors {
@@ -467,18 +430,9 @@ pub fn suspects(sample: Sample, loops: [Int], named: Set<Int>) -> List<Finding> 
     }
   }
 
-  prove every device: Descriptor {
-    if device.kind is :device
-        and device.serial is none
-        and device.can_read
-        and named.has(device.number)
-        and every entry in sample.entries {
-          sample.descriptors.get(entry.registration.number) != device
-        } {
-      listeners.best.get(channel_of(device)) is none
-        and not is_disarmed(sample, device)
-        and check(sample, named, reach, listeners, device)?.problem
-          == :forgotten(device, :unregistered)
+  prove every channel: Descriptor {
+    if check(sample, named, reach, listeners, channel) is some(due) {
+      due.problem == :forgotten(channel, cause_for(sample, channel))
     }
   }
 

@@ -1,17 +1,18 @@
 // Turns each sample's suspects into the findings that have lasted long enough to report.
 import ./causes { Causes, latest_cause }
 import ./finding { Finding, Subject }
-import ./streaks { Required, Streaks, is_in_last }
+import ./streaks { Required, Streaks }
 
 // `found` has the suspects of each sample so far. It's only there for the claims.
 pub type History {
-  pub readonly seen: Streaks,
-  pub readonly certain: Streaks,
+  pub readonly required: Required,
+  seen: Streaks,
+  certain: Streaks,
   causes: Causes,
   pub readonly found: ProofOnly<List<List<Finding>>> = proof_only([]),
 }
-  claim @certain.required == @seen.required
-  claim @causes.required == @seen.required and @causes.samples == @found
+  claim @seen.required == @required and @certain.required == @required
+  claim @causes.required == @required and @causes.samples == @found
   claim @seen.samples.size == @found.size and @certain.samples.size == @found.size
   claim every at, suspects in @found {
     every subject: Subject {
@@ -30,12 +31,12 @@ pub spec fn has_certain_suspect(suspects: [Finding], subject: Subject) -> Bool {
 
 // Whether there have been the required samples, and the subject was a suspect in each of the last.
 pub spec fn History.has_lasted(self, subject: Subject) -> Bool {
-  @seen.required <= @found.size
-    and every at in @found.size - @seen.required..@found.size { has_suspect(@found[at], subject) }
+  @required <= @found.size
+    and every at in @found.size - @required..@found.size { has_suspect(@found[at], subject) }
 }
 
 pub spec fn History.has_been_certain(self, subject: Subject) -> Bool {
-  @seen.required <= @found.size and every at in @found.size - @seen.required..@found.size {
+  @required <= @found.size and every at in @found.size - @required..@found.size {
     has_certain_suspect(@found[at], subject)
   }
 }
@@ -53,16 +54,19 @@ spec fn History.as_confirmed(self, suspect: Finding) -> Finding? {
   had_doubt = suspect.doubt is none and not @has_been_certain(suspect.subject())
   finding = if had_doubt { Finding { ..suspect, doubt: :earlier } } else { suspect }
   :forgotten(channel, :disarmed) = suspect.problem else return finding
-  cause = try latest_cause(@found, @seen.required, suspect.subject())
+  cause = try latest_cause(@found, @required, suspect.subject())
   Finding { ..finding, problem: :forgotten(channel, cause) }
 }
 
 pub fn History.new(required: Required) -> History {
-  claim result.seen.required == required and result.seen.samples.is_empty()
-  claim result.certain.required == required and result.certain.samples.is_empty()
-  claim result.found.is_empty()
+  claim result.required == required and result.found.is_empty()
 
-  History { seen: Streaks(required), certain: Streaks(required), causes: Causes(required) }
+  History {
+    required,
+    seen: Streaks(required),
+    certain: Streaks(required),
+    causes: Causes(required),
+  }
 }
 
 // A finding is only certain if it was certain in every sample that it rests on.
@@ -82,23 +86,12 @@ fn History.confirm(self, suspect: Finding) -> Finding? {
 
 // Adds a sample's suspects, and returns those that are confirmed.
 pub fn History.add(edit self, suspects: [Finding]) -> List<Finding> {
-  claim @seen.required == old @seen.required and @certain.required == old @certain.required
-  claim @seen.samples == old @seen.samples + [suspects.map(suspect => suspect.subject())]
-  claim @certain.samples
-    == old @certain.samples
-      + [suspects.filter(suspect => suspect.doubt is none).map(suspect => suspect.subject())]
-
-  claim @found == old @found + [suspects] and @confirms(result)
-  claim every finding in result {
-    @has_lasted(finding.subject())
-      and (finding.doubt is not none or @has_been_certain(finding.subject()))
-  }
+  claim @required == old @required and @found == old @found + [suspects] and @confirms(result)
 
   // Only what has lasted is reported, and it's only certain if it was certain throughout.
   claim every finding in result {
-    is_in_last(@seen.samples, @seen.required, finding.subject())
-      and (finding.doubt is not none
-        or is_in_last(@certain.samples, @certain.required, finding.subject()))
+    @has_lasted(finding.subject())
+      and (finding.doubt is not none or @has_been_certain(finding.subject()))
   }
 
   // No problem is made up, and no doubt is dropped.
@@ -115,7 +108,7 @@ pub fn History.add(edit self, suspects: [Finding]) -> List<Finding> {
   // A channel is only reported for a cause that one of the required samples showed.
   claim every finding in result {
     if finding.problem is :forgotten(_, cause) {
-      any at in @found.size - @seen.required..@found.size {
+      any at in @found.size - @required..@found.size {
         any suspect in @found[at] {
           suspect.subject() == finding.subject() and suspect.cause() == cause
         }
@@ -125,13 +118,13 @@ pub fn History.add(edit self, suspects: [Finding]) -> List<Finding> {
 
   // All that has lasted is reported, but for a channel that was disarmed throughout.
   claim every suspect in suspects {
-    if is_in_last(@seen.samples, @seen.required, suspect.subject()) {
+    if @has_lasted(suspect.subject()) {
       suspect.problem is :forgotten(_, :disarmed)
         or any finding in result { finding.problem == suspect.problem }
     }
   }
 
-  claim every at in max(@found.size - @seen.required, 0)..@found.size {
+  claim every at in max(@found.size - @required, 0)..@found.size {
     every suspect in @found[at] {
       if suspect.cause() is not none and @has_lasted(suspect.subject()) {
         any finding in result { finding.subject() == suspect.subject() }

@@ -27,7 +27,7 @@ pub type Inspector {
   backlogs: Backlogs,
   pub readonly samples: ProofOnly<List<Sample>> = proof_only([]),
 }
-  claim identical(@backlogs.samples, @samples) and @backlogs.required == @history.seen.required
+  claim identical(@backlogs.samples, @samples) and @backlogs.required == @history.required
   claim @samples.size == @history.found.size
   claim every at, sample in @samples {
     every suspect in @history.found[at] { is_true_of(sample, @loops, @named, suspect) }
@@ -63,7 +63,7 @@ pub fn Inspector.new(
     result.server.pid == pid
       and result.loops == old loops
       and identical(result.named, old named)
-      and result.history.seen.required == required
+      and result.history.required == required
       and result.samples.is_empty()
   }
 
@@ -87,7 +87,7 @@ pub fn Inspector.next(edit self) -> Round {
     }
   }
 
-  claim @loops == old @loops and @history.seen.required == old @history.seen.required
+  claim @loops == old @loops and @history.required == old @history.required
   claim identical(@named, old @named)
   claim if fails { identical(self, old self) }
 
@@ -115,8 +115,8 @@ pub fn Inspector.next(edit self) -> Round {
   // Each finding was true of each of the required samples, and a certain one was beyond doubt.
   claim if succeeds {
     every finding in result.findings {
-      @history.seen.required <= @samples.size
-        and every at in @samples.size - @history.seen.required..@samples.size {
+      @history.required <= @samples.size
+        and every at in @samples.size - @history.required..@samples.size {
           any earlier in @history.found[at] {
             earlier.subject() == finding.subject()
               and (earlier.doubt is none or finding.doubt is not none)
@@ -129,7 +129,7 @@ pub fn Inspector.next(edit self) -> Round {
   // Whether input is being read is judged on those same samples.
   claim if succeeds {
     every inode: u64 {
-      result.unread.has(inode) == is_unread(@samples, @history.seen.required, inode)
+      result.unread.has(inode) == is_unread(@samples, @history.required, inode)
     }
   }
 

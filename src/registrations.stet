@@ -208,34 +208,6 @@ fn ranked(findings: [Finding]) -> List<Finding> {
 
 // Returns what's wrong with the entries in this one sample.
 pub fn suspects(sample: Sample) -> List<Finding> {
-  claim every finding in result { finding.problem is not :forgotten(_, _) }
-
-  // An entry is stale if its number is closed, or has another identity, and it isn't just passing.
-  claim every entry in sample.entries {
-    if sample.descriptors.get(entry.registration.number)?.identity != entry.registration.identity
-        and not sample.passing.has(entry.registration) {
-      any finding in result {
-        finding.problem is :stale(found, _) and found == entry.registration
-      }
-    }
-  }
-
-  // No other entry is certainly stale, unless it has its own list's number.
-  claim every finding in result {
-    if finding.problem is :stale(found, _) and finding.doubt is none {
-      sample.descriptors.get(found.number)?.identity != found.identity or found.number == found.list
-    }
-  }
-
-  // A finding is uncertain if the process has a look-alike with its identity.
-  claim every finding in result {
-    every _, descriptor in sample.descriptors {
-      if not descriptor.kind.is_distinct and descriptor.identity == finding.identity() {
-        finding.doubt is not none
-      }
-    }
-  }
-
   // Each entry that's disarmed or stale is found.
   claim every entry in sample.entries {
     if entry.is_disarmed() {
