@@ -1,6 +1,7 @@
 // Remembers why each channel was last forgotten, for as long as that's in the required samples.
-import ./finding { Cause, Finding, Subject }
+import ./finding { Cause }
 import ./streaks { Required }
+import ./suspect { Subject, Suspect }
 
 // The channel was forgotten for this cause, and `age` samples have been taken since.
 data Lapse { cause: Cause, age: Int }
@@ -8,7 +9,7 @@ data Lapse { cause: Cause, age: Int }
 // `samples` is all that has been observed. It's only there for the claims.
 pub type Causes {
   pub readonly required: Required,
-  pub readonly samples: ProofOnly<List<List<Finding>>> = proof_only([]),
+  pub readonly samples: ProofOnly<List<List<Suspect>>> = proof_only([]),
   lapses: Map<Subject, Lapse> = Map(),
 }
   claim every subject: Subject {
@@ -21,8 +22,8 @@ pub type Causes {
     }
   }
 
-// Returns none unless these suspects show the subject to be forgotten, and not just disarmed.
-pub spec fn cause_in(suspects: [Finding], subject: Subject) -> Cause? {
+// Returns none unless these suspects show the subject to be forgotten.
+pub spec fn cause_in(suspects: [Suspect], subject: Subject) -> Cause? {
   claim match result {
     some(cause) => any suspect in suspects {
       suspect.subject() == subject and suspect.cause() == cause
@@ -36,7 +37,7 @@ pub spec fn cause_in(suspects: [Finding], subject: Subject) -> Cause? {
 }
 
 // Counts the samples after the last in which the subject was forgotten.
-spec fn samples_since(samples: [List<Finding>], subject: Subject) -> Int {
+spec fn samples_since(samples: [List<Suspect>], subject: Subject) -> Int {
   claim 0 <= result <= samples.size
   claim every at in samples.size - result..samples.size { cause_in(samples[at], subject) is none }
   claim result == samples.size or cause_in(samples[samples.size - 1 - result], subject) is not none
@@ -52,7 +53,7 @@ pub fn Causes.new(required: Required) -> Causes {
   Causes { required }
 }
 
-pub fn Causes.observe(edit self, suspects: [Finding]) {
+pub fn Causes.observe(edit self, suspects: [Suspect]) {
   claim @samples == old @samples + [suspects] and @required == old @required
 
   var lapses = Map<Subject, Lapse>()
@@ -98,7 +99,7 @@ pub fn Causes.latest(self, subject: Subject) -> Cause? {
 }
 
 // Returns the cause in the latest of the last `count` samples that has one.
-pub spec fn latest_cause(samples: [List<Finding>], count: Int, subject: Subject) -> Cause? {
+pub spec fn latest_cause(samples: [List<Suspect>], count: Int, subject: Subject) -> Cause? {
   age = samples_since(samples, subject)
   if age < min(count, samples.size) {
     cause_in(samples[samples.size - 1 - age], subject)

@@ -1,11 +1,12 @@
 // Finds the channels that nobody listens to.
-import ./finding { Cause, Doubt, Finding }
+import ./finding { Cause, Doubt }
 import ./nesting { Reach, is_heard, may_be_heard, may_have_lost_a_list, surely_uses_epoll }
 import ./registrations
 import ./sample { Descriptor, Entry, Identity, Kind, Sample }
+import ./suspect { UnheardChannel }
 
 // A channel, as well as one sample can tell it from others. A serial shows which descriptors are
-// copies, but it's reused too soon to follow a channel to the next sample, as `finding.Object`
+// copies, but it's reused too soon to follow a channel to the next sample, as `suspect.Object`
 // does.
 type Channel = distinct(Identity) | numbered(Kind, Identity, serial: Int) | look_alike(Descriptor)
 
@@ -118,12 +119,11 @@ fn counts_by_name(named: Set<Int>, descriptor: Descriptor) -> Bool {
 }
 
 // Returns none if the channel is heard.
-table cause_of(best: Hearing?, is_disarmed: Bool) -> Cause? {
-  some(:heard)   | _     => none
-  _              | true  => :disarmed
-  none           | false => :unregistered
-  some(:muted)   | false => :muted
-  some(:cut_off) | false => :cut_off
+table cause_of(best: Hearing?) -> Cause? {
+  some(:heard)   => none
+  some(:cut_off) => :cut_off
+  some(:muted)   => :muted
+  none           => :unregistered
 }
 
 fn doubt_about(
@@ -157,16 +157,19 @@ fn check(
   reach: Reach,
   listeners: Listeners,
   descriptor: Descriptor,
-) -> Finding? {
+) -> UnheardChannel? {
   if not descriptor.can_read { return none }
   if not counts_unnamed(sample, descriptor) and not counts_by_name(named, descriptor) {
     return none
   }
 
   channel = channel_of(descriptor)
-  cause = try cause_of(listeners.best.get(channel), listeners.disarmed.has(channel))
-  doubt = doubt_about(sample, descriptor, reach, listeners)
-  Finding { problem: :forgotten(descriptor, cause), doubt }
+  cause = try cause_of(listeners.best.get(channel))
+  UnheardChannel {
+    descriptor,
+    cause: if listeners.disarmed.has(channel) { none } else { cause },
+    doubt: doubt_about(sample, descriptor, reach, listeners),
+  }
 }
 
 // Whether the sample shows that two descriptors are for one channel.
@@ -206,13 +209,13 @@ pub spec fn is_unheard(sample: Sample, loops: [Int], named: Set<Int>, channel: D
   }
 }
 
-pub spec fn is_disarmed(sample: Sample, channel: Descriptor) -> Bool {
+spec fn is_disarmed(sample: Sample, channel: Descriptor) -> Bool {
   any entry in sample.entries { is_for(sample, entry, channel) and entry.is_disarmed() }
 }
 
-// Returns why an unheard channel isn't heard.
-spec fn cause_for(sample: Sample, channel: Descriptor) -> Cause {
-  if is_disarmed(sample, channel) { return :disarmed }
+// Returns why an unheard channel is forgotten, or none if it's disarmed instead.
+spec fn cause_for(sample: Sample, channel: Descriptor) -> Cause? {
+  if is_disarmed(sample, channel) { return none }
   if every entry in sample.entries { not is_for(sample, entry, channel) } { return :unregistered }
   has_input_entry = any entry in sample.entries {
     is_for(sample, entry, channel) and entry.wants_input(channel.kind)
@@ -236,6 +239,35 @@ pub spec fn is_unmistakable(sample: Sample, channel: Descriptor) -> Bool {
     or (channel.kind is :socket | :pipe and not sample.may_reuse(channel.identity))
 }
 
+// Whether the sample allows the channel to be called certainly forgotten.
+spec fn may_be_certain(sample: Sample, loops: [Int], channel: Descriptor) -> Bool {
+  surely_uses_epoll(sample, loops)
+    and is_unmistakable(sample, channel)
+    and not may_be_listened_to(sample, loops, channel)
+}
+
+// Whether an entry has the channel's identity, but isn't plainly for it.
+spec fn has_unclear_entry(sample: Sample, channel: Descriptor) -> Bool {
+  any entry in sample.entries {
+    entry.registration.identity == channel.identity
+      and (not is_for(sample, entry, channel) or registrations.is_unclearly_disarmed(sample, entry))
+  }
+}
+
+// Whether the sample shows the channel unheard for that cause, and beyond doubt if it has none.
+pub spec fn is_true_of(
+  sample: Sample,
+  loops: [Int],
+  named: Set<Int>,
+  suspect: UnheardChannel,
+) -> Bool {
+  channel = suspect.descriptor
+  sample.descriptors.values().has(channel)
+    and is_unheard(sample, loops, named, channel)
+    and suspect.cause == cause_for(sample, channel)
+    and (suspect.doubt is not none or may_be_certain(sample, loops, channel))
+}
+
 // Whether a copy that comes before it would be reported in its place, with no name given.
 spec fn has_earlier_copy(sample: Sample, earlier: [Descriptor], descriptor: Descriptor) -> Bool {
   counts_unnamed(sample, descriptor) and any other in earlier {
@@ -254,56 +286,57 @@ spec fn has_channel_at(
   }
 }
 
-spec fn says_the_same(a: Finding, b: Finding) -> Bool {
-  a.problem == b.problem and a.doubt == b.doubt
+spec fn says_the_same(a: UnheardChannel, b: UnheardChannel) -> Bool {
+  a.descriptor == b.descriptor and a.cause == b.cause and a.doubt == b.doubt
 }
 
-// Returns each channel's finding under its first descriptor. One that counts only by name has a
-// finding for each of its named numbers, or else naming a copy that comes and goes could keep the
+// Returns each channel's suspect under its first descriptor. One that counts only by name has a
+// suspect for each of its named numbers, or else naming a copy that comes and goes could keep the
 // channel from lasting.
-fn check_all(sample: Sample, named: Set<Int>, reach: Reach, listeners: Listeners) -> List<Finding> {
+fn check_all(
+  sample: Sample,
+  named: Set<Int>,
+  reach: Reach,
+  listeners: Listeners,
+) -> List<UnheardChannel> {
   spec all = sample.descriptors.values()
   claim every at, descriptor in all {
     if check(sample, named, reach, listeners, descriptor) is some(due)
         and not has_earlier_copy(sample, all[..at], descriptor) {
-      any finding in result { says_the_same(finding, due) }
+      any suspect in result { says_the_same(suspect, due) }
     }
   }
 
-  claim every finding in result {
+  claim every suspect in result {
     any at, descriptor in all {
       check(sample, named, reach, listeners, descriptor) is some(due)
         and not has_earlier_copy(sample, all[..at], descriptor)
-        and says_the_same(finding, due)
+        and says_the_same(suspect, due)
     }
   }
 
-  claim every finding in result {
-    finding.problem is :forgotten(own, _)
-      and check(sample, named, reach, listeners, own) is some(due)
-      and says_the_same(finding, due)
-      and finding.doubt == doubt_about(sample, own, reach, listeners)
+  claim every suspect in result {
+    check(sample, named, reach, listeners, suspect.descriptor) is some(due)
+      and says_the_same(suspect, due)
   }
 
   claim every descriptor in all {
-    check(sample, named, reach, listeners, descriptor) is none or any finding in result {
-      finding.problem is :forgotten(first, _) and channel_of(first) == channel_of(descriptor)
-    }
+    check(sample, named, reach, listeners, descriptor) is none
+      or any suspect in result { channel_of(suspect.descriptor) == channel_of(descriptor) }
   }
 
-  claim every finding in result {
-    if finding.problem is :forgotten(own, _) and finding.copy_of is some(number) {
-      named.has(number) and has_channel_at(all, number, own.kind, channel_of(own))
+  claim every suspect in result {
+    if suspect.copy_of is some(number) {
+      named.has(number)
+        and has_channel_at(all, number, suspect.descriptor.kind, channel_of(suspect.descriptor))
     }
   }
 
   descriptors = sample.descriptors.values()
-  var found = List<Finding>(), done = Set<Channel>(), lowest = Map<(Kind, Channel), Int>()
+  var found = List<UnheardChannel>(), done = Set<Channel>(), lowest = Map<(Kind, Channel), Int>()
   for at, descriptor in descriptors {
     invariant every channel in done {
-      any finding in found {
-        finding.problem is :forgotten(first, _) and channel_of(first) == channel
-      }
+      any suspect in found { channel_of(suspect.descriptor) == channel }
     }
 
     invariant every channel in done {
@@ -322,13 +355,17 @@ fn check_all(sample: Sample, named: Set<Int>, reach: Reach, listeners: Listeners
       named.has(number) and has_channel_at(descriptors, number, key.0, key.1)
     }
 
-    finding = check(sample, named, reach, listeners, descriptor) else continue
+    suspect = check(sample, named, reach, listeners, descriptor) else continue
     if counts_unnamed(sample, descriptor) {
-      if done.add(channel_of(descriptor)) { found.push(finding) }
+      if done.add(channel_of(descriptor)) { found.push(suspect) }
     } else {
       first = lowest.get_or_insert((descriptor.kind, channel_of(descriptor)), descriptor.number)
       found.push(
-        if first == descriptor.number { finding } else { Finding { ..finding, copy_of: first } }
+        if first == descriptor.number {
+          suspect
+        } else {
+          UnheardChannel { ..suspect, copy_of: first }
+        }
       )
     }
   }
@@ -337,62 +374,33 @@ fn check_all(sample: Sample, named: Set<Int>, reach: Reach, listeners: Listeners
 }
 
 // Returns the channels that are unheard in this one sample.
-pub fn suspects(sample: Sample, loops: [Int], named: Set<Int>) -> List<Finding> {
-  // An ordinary file is never forgotten, and only what can't be mistaken certainly is.
-  claim every finding in result {
-    finding.problem is :forgotten(descriptor, _)
-      and descriptor.kind is not :file | :unknown
-      and (is_unmistakable(sample, descriptor) or finding.doubt is not none)
-  }
+pub fn suspects(sample: Sample, loops: [Int], named: Set<Int>) -> List<UnheardChannel> {
+  // An ordinary file is never forgotten.
+  claim every suspect in result { suspect.descriptor.kind is not :file | :unknown }
 
-  // Just the unheard channels are found, each with its cause.
-  claim every finding in result {
-    finding.problem is :forgotten(channel, cause)
-      and sample.descriptors.values().has(channel)
-      and is_unheard(sample, loops, named, channel)
-      and cause == cause_for(sample, channel)
-  }
-
+  // Just the unheard channels are found, and none that could be heard or mistaken is certain.
+  claim every suspect in result { is_true_of(sample, loops, named, suspect) }
   claim every _, channel in sample.descriptors {
     if is_unheard(sample, loops, named, channel) {
-      any finding in result {
-        finding.problem is :forgotten(found, _) and is_same_channel(found, channel)
-      }
+      any suspect in result { is_same_channel(suspect.descriptor, channel) }
+    }
+  }
+
+  // Any other is certain, if all its entries are plainly for it.
+  claim every suspect in result {
+    if may_be_certain(sample, loops, suspect.descriptor) {
+      suspect.doubt is none or has_unclear_entry(sample, suspect.descriptor)
     }
   }
 
   // One is only reported under another number if that's a named copy's.
-  claim every finding in result {
-    if finding.problem is :forgotten(channel, _) and finding.copy_of is some(number) {
+  claim every suspect in result {
+    if suspect.copy_of is some(number) {
       named.has(number) and any other in sample.descriptors.values() {
-        other.number == number and other.kind == channel.kind and is_same_channel(other, channel)
+        other.number == number
+          and other.kind == suspect.descriptor.kind
+          and is_same_channel(other, suspect.descriptor)
       }
-    }
-  }
-
-  // No channel that could be heard is certainly forgotten.
-  claim every finding in result {
-    if finding.problem is :forgotten(channel, _) and may_be_listened_to(sample, loops, channel) {
-      finding.doubt is not none
-    }
-  }
-
-  // Nor is any, in a process that may not use epoll.
-  claim every finding in result {
-    surely_uses_epoll(sample, loops) or finding.doubt is not none
-  }
-
-  // Any other is certain, if it can't be mistaken and all its entries are plainly for it.
-  claim every finding in result {
-    if finding.problem is :forgotten(channel, _) and finding.doubt is not none {
-      may_be_listened_to(sample, loops, channel)
-        or not surely_uses_epoll(sample, loops)
-        or not is_unmistakable(sample, channel)
-        or any entry in sample.entries {
-          entry.registration.identity == channel.identity
-            and (not is_for(sample, entry, channel)
-              or registrations.is_unclearly_disarmed(sample, entry))
-        }
     }
   }
 
@@ -432,7 +440,7 @@ pub fn suspects(sample: Sample, loops: [Int], named: Set<Int>) -> List<Finding> 
 
   prove every channel: Descriptor {
     if check(sample, named, reach, listeners, channel) is some(due) {
-      due.problem == :forgotten(channel, cause_for(sample, channel))
+      due.cause == cause_for(sample, channel)
     }
   }
 
@@ -444,8 +452,8 @@ pub proof fn naming_hides_nothing(sample: Sample, loops: [Int], fewer: Set<Int>,
   require every number in fewer { more.has(number) }
   claim if suspects(sample, loops, fewer) returns before
       and suspects(sample, loops, more) returns after {
-    every finding in before {
-      any kept in after { says_the_same(kept, finding) }
+    every suspect in before {
+      any kept in after { says_the_same(kept, suspect) }
     }
   }
 }
@@ -459,9 +467,9 @@ pub proof fn naming_changes_nothing_else(
 ) {
   claim if suspects(sample, loops, fewer) returns before
       and suspects(sample, loops, more) returns after {
-    every finding in after {
-      if finding.problem is :forgotten(own, _) and is_connection(sample, fewer, own) {
-        any earlier in before { says_the_same(earlier, finding) }
+    every suspect in after {
+      if is_connection(sample, fewer, suspect.descriptor) {
+        any earlier in before { says_the_same(earlier, suspect) }
       }
     }
   }

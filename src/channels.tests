@@ -1,6 +1,7 @@
 // Random servers are inspected with more and fewer numbers named, and the findings are compared
 // with each other and with what the model knows.
 import ./fake_kernel { FakeProc, Server, Sort, disarmed, input, output }
+import ./finding { Finding }
 import ./inspector { Inspector }
 import ./joining
 import ./procfs { Proc }

@@ -1,7 +1,8 @@
 // Turns each sample's suspects into the findings that have lasted long enough to report.
 import ./causes { Causes, latest_cause }
-import ./finding { Finding, Subject }
+import ./finding { Cause, Finding }
 import ./streaks { Required, Streaks }
+import ./suspect { Subject, Suspect }
 
 // `found` has the suspects of each sample so far. It's only there for the claims.
 pub type History {
@@ -9,7 +10,7 @@ pub type History {
   seen: Streaks,
   certain: Streaks,
   causes: Causes,
-  pub readonly found: ProofOnly<List<List<Finding>>> = proof_only([]),
+  pub readonly found: ProofOnly<List<List<Suspect>>> = proof_only([]),
 }
   claim @seen.required == @required and @certain.required == @required
   claim @causes.required == @required and @causes.samples == @found
@@ -21,12 +22,12 @@ pub type History {
     }
   }
 
-pub spec fn has_suspect(suspects: [Finding], subject: Subject) -> Bool {
+pub spec fn has_suspect(suspects: [Suspect], subject: Subject) -> Bool {
   any suspect in suspects { suspect.subject() == subject }
 }
 
-pub spec fn has_certain_suspect(suspects: [Finding], subject: Subject) -> Bool {
-  any suspect in suspects { suspect.subject() == subject and suspect.doubt is none }
+pub spec fn has_certain_suspect(suspects: [Suspect], subject: Subject) -> Bool {
+  any suspect in suspects { suspect.subject() == subject and suspect.doubt() is none }
 }
 
 // Whether there have been the required samples, and the subject was a suspect in each of the last.
@@ -41,21 +42,54 @@ pub spec fn History.has_been_certain(self, subject: Subject) -> Bool {
   }
 }
 
-// Whether the findings are just those of the last sample's suspects that have lasted, each with the
-// doubt that it has now, or else with one if it had any earlier. A channel that's disarmed now has
-// the latest cause that it had in those samples, and without one is left to its entry's finding.
+// Whether the subject was forgotten for this cause in one of the required last samples.
+spec fn History.has_shown(self, subject: Subject, cause: Cause) -> Bool {
+  any at in max(@found.size - @required, 0)..@found.size {
+    any suspect in @found[at] { suspect.subject() == subject and suspect.cause() == cause }
+  }
+}
+
+// Whether the findings are just those that are due for the last sample's suspects.
 pub spec fn History.confirms(self, findings: [Finding]) -> Bool {
   suspects = @found.last() else return false
   findings == suspects.filter_map(suspect => @as_confirmed(suspect))
 }
 
-spec fn History.as_confirmed(self, suspect: Finding) -> Finding? {
-  if not @has_lasted(suspect.subject()) { return none }
-  had_doubt = suspect.doubt is none and not @has_been_certain(suspect.subject())
-  finding = if had_doubt { Finding { ..suspect, doubt: :earlier } } else { suspect }
-  :forgotten(channel, :disarmed) = suspect.problem else return finding
-  cause = try latest_cause(@found, @required, suspect.subject())
-  Finding { ..finding, problem: :forgotten(channel, cause) }
+// A suspect that has lasted keeps the doubt that it has now, or else gets one if it had any
+// earlier. A channel needs a cause, which is the latest in the required samples.
+spec fn History.as_confirmed(self, suspect: Suspect) -> Finding? {
+  subject = suspect.subject()
+  if not @has_lasted(subject) { return none }
+  finding = match suspect {
+    :entry(entry) => entry.finding()
+    :channel(channel) => {
+      cause = try (channel.cause else latest_cause(@found, @required, subject))
+      Finding {
+        problem: :forgotten(channel.descriptor, cause),
+        doubt: channel.doubt,
+        copy_of: channel.copy_of,
+      }
+    }
+  }
+
+  had_doubt = finding.doubt is none and not @has_been_certain(subject)
+  if had_doubt { Finding { ..finding, doubt: :earlier } } else { finding }
+}
+
+// Whether the finding says all that the suspect does, and is about the same channel or entry.
+pub spec fn is_made_from(finding: Finding, suspect: Suspect) -> Bool {
+  (suspect.doubt() is none or finding.doubt == suspect.doubt())
+    and match (finding.problem, suspect) {
+      (:forgotten(descriptor, cause), :channel(channel)) =>
+        descriptor == channel.descriptor and (channel.cause is none or channel.cause == cause)
+      (:disarmed(registration), :entry(entry)) => registration == entry.registration
+        and finding.rank == entry.rank
+        and entry.fault is :disarmed
+      (:stale(registration, fate), :entry(entry)) => registration == entry.registration
+        and finding.rank == entry.rank
+        and entry.fault == :stale(fate)
+      else => false
+    }
 }
 
 pub fn History.new(required: Required) -> History {
@@ -70,70 +104,45 @@ pub fn History.new(required: Required) -> History {
 }
 
 // A finding is only certain if it was certain in every sample that it rests on.
-fn History.confirm(self, suspect: Finding) -> Finding? {
+fn History.confirm(self, suspect: Suspect) -> Finding? {
   claim result == @as_confirmed(suspect)
 
   subject = suspect.subject()
   if not @seen.has_lasted(subject) { return none }
-  var finding = suspect
-  if suspect.problem is :forgotten(channel, :disarmed) {
-    finding.problem = :forgotten(channel, try @causes.latest(subject))
+  var finding = match suspect {
+    :entry(entry) => entry.finding()
+    :channel(channel) => channel.finding(try (channel.cause else @causes.latest(subject)))
   }
 
-  if suspect.doubt is none and not @certain.has_lasted(subject) { finding.doubt = :earlier }
+  if finding.doubt is none and not @certain.has_lasted(subject) { finding.doubt = :earlier }
   finding
 }
 
 // Adds a sample's suspects, and returns those that are confirmed.
-pub fn History.add(edit self, suspects: [Finding]) -> List<Finding> {
+pub fn History.add(edit self, suspects: [Suspect]) -> List<Finding> {
   claim @required == old @required and @found == old @found + [suspects] and @confirms(result)
 
-  // Only what has lasted is reported, and it's only certain if it was certain throughout.
-  claim every finding in result {
-    @has_lasted(finding.subject())
-      and (finding.doubt is not none or @has_been_certain(finding.subject()))
-  }
-
-  // No problem is made up, and no doubt is dropped.
+  // Only what has lasted is reported, and it's only certain if it was certain throughout. A
+  // channel's cause is one that those samples showed.
   claim every finding in result {
     any suspect in suspects {
-      (finding.problem == suspect.problem
-          or (suspect.problem is :forgotten(channel, :disarmed)
-            and finding.problem is :forgotten(same, _)
-            and same == channel))
-        and (suspect.doubt is none or finding.doubt == suspect.doubt)
+      is_made_from(finding, suspect)
+        and @has_lasted(suspect.subject())
+        and (finding.doubt is not none or @has_been_certain(suspect.subject()))
+        and if finding.problem is :forgotten(_, cause) { @has_shown(suspect.subject(), cause) }
     }
   }
 
-  // A channel is only reported for a cause that one of the required samples showed.
-  claim every finding in result {
-    if finding.problem is :forgotten(_, cause) {
-      any at in @found.size - @required..@found.size {
-        any suspect in @found[at] {
-          suspect.subject() == finding.subject() and suspect.cause() == cause
-        }
-      }
-    }
-  }
-
-  // All that has lasted is reported, but for a channel that was disarmed throughout.
+  // Each entry that has lasted is reported, and so is each channel that has and was ever forgotten.
   claim every suspect in suspects {
-    if @has_lasted(suspect.subject()) {
-      suspect.problem is :forgotten(_, :disarmed)
-        or any finding in result { finding.problem == suspect.problem }
-    }
-  }
-
-  claim every at in max(@found.size - @required, 0)..@found.size {
-    every suspect in @found[at] {
-      if suspect.cause() is not none and @has_lasted(suspect.subject()) {
-        any finding in result { finding.subject() == suspect.subject() }
-      }
+    if @has_lasted(suspect.subject())
+        and (suspect is :entry(_) or any cause: Cause { @has_shown(suspect.subject(), cause) }) {
+      any finding in result { is_made_from(finding, suspect) }
     }
   }
 
   @seen.observe(suspects.map(suspect => suspect.subject()))
-  certain = suspects.filter(suspect => suspect.doubt is none)
+  certain = suspects.filter(suspect => suspect.doubt() is none)
   @certain.observe(certain.map(suspect => suspect.subject()))
   @causes.observe(suspects)
   @found = proof_only(@found + [suspects])

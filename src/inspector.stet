@@ -2,14 +2,14 @@
 import ./backlogs { Backlogs, is_unread }
 import ./channels
 import ./finding { Finding }
-import ./history { History }
-import ./nesting
+import ./history { History, is_made_from }
 import ./process { Process }
 import ./procfs { Pid }
 import ./registrations
 import ./sample { Sample }
 import ./sampling { take_sample }
 import ./streaks { Required }
+import ./suspect { Suspect }
 
 pub table Refusal | message: Str {
   no_process      | "there's no such process"
@@ -33,18 +33,13 @@ pub type Inspector {
     every suspect in @history.found[at] { is_true_of(sample, @loops, @named, suspect) }
   }
 
-// Whether the sample shows the problem, and leaves no room for doubt if the finding has none.
-pub spec fn is_true_of(sample: Sample, loops: [Int], named: Set<Int>, finding: Finding) -> Bool {
-  if finding.problem is :forgotten(channel, cause) {
-    sample.descriptors.values().has(channel)
-      and channels.is_unheard(sample, loops, named, channel)
-      and (cause is :disarmed) == channels.is_disarmed(sample, channel)
-      and (finding.doubt is not none
-        or (nesting.surely_uses_epoll(sample, loops)
-          and channels.is_unmistakable(sample, channel)
-          and not channels.may_be_listened_to(sample, loops, channel)))
-  } else {
-    any entry in sample.entries { registrations.is_true_of(sample, entry, finding) }
+// Whether the sample shows the problem, and leaves no room for doubt if the suspect has none.
+pub spec fn is_true_of(sample: Sample, loops: [Int], named: Set<Int>, suspect: Suspect) -> Bool {
+  match suspect {
+    :channel(unheard) => channels.is_true_of(sample, loops, named, unheard)
+    :entry(faulty) => any entry in sample.entries {
+      registrations.is_true_of(sample, entry, faulty)
+    }
   }
 }
 
@@ -72,12 +67,15 @@ pub fn Inspector.new(
 }
 
 // Returns what's wrong in one sample.
-pub fn suspects(sample: Sample, loops: [Int], named: Set<Int>) -> List<Finding> {
+pub fn suspects(sample: Sample, loops: [Int], named: Set<Int>) -> List<Suspect> {
   // Nothing that either check finds is left out.
-  claim result == channels.suspects(sample, loops, named) + registrations.suspects(sample)
-  claim every finding in result { is_true_of(sample, loops, named, finding) }
+  claim result
+    == channels.suspects(sample, loops, named).map(unheard => Suspect.channel(unheard))
+      + registrations.suspects(sample).map(faulty => Suspect.entry(faulty))
+  claim every suspect in result { is_true_of(sample, loops, named, suspect) }
 
-  channels.suspects(sample, loops, named) + registrations.suspects(sample)
+  channels.suspects(sample, loops, named).map(unheard => Suspect.channel(unheard))
+    + registrations.suspects(sample).map(faulty => Suspect.entry(faulty))
 }
 
 pub fn Inspector.next(edit self) -> Round {
@@ -115,14 +113,17 @@ pub fn Inspector.next(edit self) -> Round {
   // Each finding was true of each of the required samples, and a certain one was beyond doubt.
   claim if succeeds {
     every finding in result.findings {
-      @history.required <= @samples.size
-        and every at in @samples.size - @history.required..@samples.size {
-          any earlier in @history.found[at] {
-            earlier.subject() == finding.subject()
-              and (earlier.doubt is none or finding.doubt is not none)
-              and is_true_of(@samples[at], @loops, @named, earlier)
+      any latest in @history.found[@samples.size - 1] {
+        is_made_from(finding, latest)
+          and @history.required <= @samples.size
+          and every at in @samples.size - @history.required..@samples.size {
+            any earlier in @history.found[at] {
+              earlier.subject() == latest.subject()
+                and (earlier.doubt() is none or finding.doubt is not none)
+                and is_true_of(@samples[at], @loops, @named, earlier)
+            }
           }
-        }
+      }
     }
   }
 

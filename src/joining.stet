@@ -3,6 +3,7 @@
 // named copies of one channel.
 import ./finding { Finding, Object, object_of }
 import ./sample { Descriptor, Identity, Registration }
+import ./suspect { FaultyEntry }
 
 // An entry, whichever list it's in. The rank keeps apart the equal entries of one list.
 pub data Mark { number: Int, identity: Identity, token: u64, rank: Int }
@@ -45,12 +46,15 @@ pub proof fn only_like_entries_are_joined(a: Finding, b: Finding) {
         == (object_of(x) == object_of(Descriptor { ..y, number: x.number })
           and (object_of(x) is :distinct(_)
             or (a.copy_of else x.number) == (b.copy_of else y.number)))
-    else => (topic_of(a) == topic_of(b)) == (a.subject() == b.subject())
+    (:forgotten(x, _), :forgotten(y, _)) =>
+      (topic_of(a) == topic_of(b)) == (object_of(x) == object_of(y))
+    else => topic_of(a) != topic_of(b)
   }
+}
 
-  // One list's findings never swallow each other.
-  claim if list_of(a) is not none and list_of(a) == list_of(b) and a.subject() != b.subject() {
-    topic_of(a) != topic_of(b)
+pub proof fn entries_in_one_list_are_never_joined(a: FaultyEntry, b: FaultyEntry) {
+  claim if a.registration.list == b.registration.list and a.subject() != b.subject() {
+    topic_of(a.finding()) != topic_of(b.finding())
   }
 }
 

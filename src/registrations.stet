@@ -1,6 +1,7 @@
 // Matches the entries in a sample's lists with its descriptors.
-import ./finding { Doubt, Fate, Finding, Problem }
+import ./finding { Doubt, Fate }
 import ./sample { Descriptor, Entry, Identity, Registration, Sample }
+import ./suspect { Fault, FaultyEntry }
 
 // Returns the descriptor that a registration is for, as far as /proc shows. A list can't hold
 // itself, so an entry with the list's own number is for something that had that number earlier.
@@ -158,90 +159,100 @@ spec fn has_fate(sample: Sample, registration: Registration, fate: Fate) -> Bool
   }
 }
 
-pub spec fn is_true_of(sample: Sample, entry: Entry, finding: Finding) -> Bool {
+pub spec fn is_true_of(sample: Sample, entry: Entry, suspect: FaultyEntry) -> Bool {
   registration = entry.registration
   is_unclear = is_twin(sample, registration)
     or has_look_alike(sample, registration.identity)
     or may_have_changed_hands(sample, registration.identity)
-  (finding.doubt is not none) == is_unclear and match finding.problem {
-    :disarmed(found) => found == registration and entry.is_disarmed()
-    :stale(found, fate) => found == registration
-      and is_stale(sample, registration)
-      and has_fate(sample, registration, fate)
-    :forgotten(_, _) => false
-  }
+  suspect.registration == registration
+    and (suspect.doubt is not none) == is_unclear
+    and match suspect.fault {
+      :disarmed => entry.is_disarmed()
+      :stale(fate) => is_stale(sample, registration) and has_fate(sample, registration, fate)
+    }
 }
 
-// Gives each finding its rank, so that equal ones each have a streak of their own.
-fn ranked(findings: [Finding]) -> List<Finding> {
-  claim result.size == findings.size
-  claim every at, finding in findings {
-    result[at].problem == finding.problem
-      and result[at].doubt == finding.doubt
-      and result[at].rank == findings[..at].count(earlier => earlier.problem == finding.problem)
+// All that /proc shows of a faulty entry.
+data Appearance { registration: Registration, fault: Fault }
+
+fn appearance_of(suspect: FaultyEntry) -> Appearance {
+  Appearance { registration: suspect.registration, fault: suspect.fault }
+}
+
+// Gives each suspect its rank, so that equal ones each have a streak of their own.
+fn ranked(unranked: [FaultyEntry]) -> List<FaultyEntry> {
+  claim result.size == unranked.size
+  claim every at, suspect in unranked {
+    appearance_of(result[at]) == appearance_of(suspect)
+      and result[at].doubt == suspect.doubt
+      and result[at].rank
+        == unranked[..at].count(earlier => appearance_of(earlier) == appearance_of(suspect))
   }
 
-  claim every finding in findings {
-    any kept in result { kept.problem == finding.problem }
+  claim every suspect in unranked {
+    any kept in result { appearance_of(kept) == appearance_of(suspect) }
   }
 
-  claim every at, finding in result {
+  claim every at, suspect in result {
     every earlier in result[..at] {
-      earlier.problem != finding.problem or earlier.rank < finding.rank
+      appearance_of(earlier) != appearance_of(suspect) or earlier.rank < suspect.rank
     }
   }
 
-  var counts = Map<Problem, Int>(), found = List<Finding>()
-  for at, finding in findings {
-    invariant every problem: Problem {
-      (counts.get(problem) else 0) == findings[..at].count(earlier => earlier.problem == problem)
+  var counts = Map<Appearance, Int>(), found = List<FaultyEntry>()
+  for at, suspect in unranked {
+    invariant every appearance: Appearance {
+      (counts.get(appearance) else 0)
+        == unranked[..at].count(earlier => appearance_of(earlier) == appearance)
     }
 
-    invariant every earlier in found { earlier.rank < (counts.get(earlier.problem) else 0) }
+    invariant every earlier in found { earlier.rank < (counts.get(appearance_of(earlier)) else 0) }
 
-    found.push(Finding { ..finding, rank: counts.get(finding.problem) else 0 })
-    counts.increment(finding.problem)
+    found.push(FaultyEntry { ..suspect, rank: counts.get(appearance_of(suspect)) else 0 })
+    counts.increment(appearance_of(suspect))
   }
 
   found
 }
 
 // Returns what's wrong with the entries in this one sample.
-pub fn suspects(sample: Sample) -> List<Finding> {
+pub fn suspects(sample: Sample) -> List<FaultyEntry> {
   // Each entry that's disarmed or stale is found.
   claim every entry in sample.entries {
     if entry.is_disarmed() {
-      any finding in result { finding.problem == :disarmed(entry.registration) }
+      any suspect in result {
+        suspect.registration == entry.registration and suspect.fault is :disarmed
+      }
     }
   }
 
   claim every entry in sample.entries {
     if is_stale(sample, entry.registration) {
-      any finding in result {
-        finding.problem is :stale(found, _) and found == entry.registration
+      any suspect in result {
+        suspect.registration == entry.registration and suspect.fault is :stale(_)
       }
     }
   }
 
-  // No other is, and a finding is certain unless there's a twin, a look-alike or a reused inode.
-  claim every finding in result {
-    any entry in sample.entries { is_true_of(sample, entry, finding) }
+  // No other is, and a suspect is certain unless there's a twin, a look-alike or a reused inode.
+  claim every suspect in result {
+    any entry in sample.entries { is_true_of(sample, entry, suspect) }
   }
 
   // No two of them are ever taken for one.
-  claim every at, finding in result {
-    every earlier in result[..at] { earlier.subject() != finding.subject() }
+  claim every at, suspect in result {
+    every earlier in result[..at] { earlier.subject() != suspect.subject() }
   }
 
   unclear = look_alikes(sample)
   lines = serial_lines(sample)
   twins = twin_slots(sample)
-  var found = List<Finding>()
+  var found = List<FaultyEntry>()
   for at, entry in sample.entries {
     invariant every done in sample.entries[..at] {
       if is_stale(sample, done.registration) {
-        any finding in found {
-          finding.problem is :stale(stale, _) and stale == done.registration
+        any suspect in found {
+          suspect.registration == done.registration and suspect.fault is :stale(_)
         }
       }
     }
@@ -257,11 +268,11 @@ pub fn suspects(sample: Sample) -> List<Finding> {
     }
 
     if entry.is_disarmed() {
-      found.push(Finding { problem: :disarmed(registration), doubt })
+      found.push(FaultyEntry { registration, fault: :disarmed, doubt })
     }
 
     if fate_of(sample, registration, has_twin) is some(fate) {
-      found.push(Finding { problem: :stale(registration, fate), doubt })
+      found.push(FaultyEntry { registration, fault: :stale(fate), doubt })
     }
   }
 

@@ -86,6 +86,10 @@ fn settle(edit sample: Sample, look: Sample, unheard: Set<Identity>) {
   mark_passing(edit sample, before, stale_registrations(look))
 }
 
+fn unheard_identities(sample: Sample, loops: [Int], named: Set<Int>) -> Set<Identity> {
+  Set.of(channels.suspects(sample, loops, named).map(suspect => suspect.descriptor.identity))
+}
+
 // Returns the inodes of the sockets that no table showed, if it matters what they are: a finding
 // may describe them, or they may be taken for standard streams.
 fn sockets_to_find(sample: Sample, loops: [Int], named: Set<Int>) -> List<u64> {
@@ -94,10 +98,10 @@ fn sockets_to_find(sample: Sample, loops: [Int], named: Set<Int>) -> List<u64> {
   })
 
   if missing.is_empty() { return [] }
-  var described = Set<Identity>()
-  for suspect in channels.suspects(sample, loops, named) + registrations.suspects(sample) {
-    described.add(suspect.identity())
-    if suspect.problem is :stale(_, :reused(holder)) { described.add(holder.identity) }
+  var described = unheard_identities(sample, loops, named)
+  for suspect in registrations.suspects(sample) {
+    described.add(suspect.registration.identity)
+    if suspect.fault is :stale(:reused(holder)) { described.add(holder.identity) }
   }
 
   wanted = missing.filter(socket => socket.number <= 2 or described.has(socket.identity))
@@ -109,7 +113,7 @@ fn read(reader: Reader, loops: [Int], named: Set<Int>) -> Sample {
   var tables = socket_tables.read(reader)
   var sample = descriptors.read(reader, mounts, tables.sockets)
   for turn in 0..most_looks(max(sample.descriptors.size, sample.entries.size)) {
-    unheard = Set.of(channels.suspects(sample, loops, named).map(suspect => suspect.identity()))
+    unheard = unheard_identities(sample, loops, named)
     if unheard.is_empty() and stale_registrations(sample).is_empty() { break }
 
     // A server that hands a connection to and fro could keep in step with any one order.

@@ -1,5 +1,5 @@
 // Counts for how many samples in a row each subject has been seen.
-import ./finding { Subject }
+import ./suspect { Subject }
 
 pub type Required = Int where it >= 1
 
