@@ -2,19 +2,9 @@
 import ./finding { Cause, Doubt }
 import ./nesting { Reach, is_heard, may_be_heard, may_have_lost_a_list, surely_uses_epoll }
 import ./registrations
+import ./sameness { ChannelKey, key_in_sample }
 import ./sample { Descriptor, Entry, Identity, Kind, Sample }
 import ./suspect { UnheardChannel }
-
-// A channel, as well as one sample can tell it from others. A serial shows which descriptors are
-// copies, but it's reused too soon to follow a channel to the next sample, as `suspect.Object`
-// does.
-type Channel = distinct(Identity) | numbered(Kind, Identity, serial: Int) | look_alike(Descriptor)
-
-fn channel_of(descriptor: Descriptor) -> Channel {
-  if descriptor.kind.is_distinct { return :distinct(descriptor.identity) }
-  serial = descriptor.serial else return :look_alike(descriptor)
-  :numbered(descriptor.kind, descriptor.identity, serial)
-}
 
 // What an entry does for its object, from the least to the most.
 type Hearing = muted | cut_off | heard
@@ -28,17 +18,17 @@ fn hearing_of(sample: Sample, entry: Entry, reach: Reach) -> Hearing {
 
 // An entry hears its object through whichever descriptor has it now, even if the entry is stale.
 // Returns none for an entry on a pipe's writing end, which has the same identity as the other end.
-fn channel_heard_by(sample: Sample, entry: Entry) -> Channel? {
+fn channel_heard_by(sample: Sample, entry: Entry) -> ChannelKey? {
   owner = registrations.owner(sample, entry.registration)
-    else return :distinct(entry.registration.identity)
-  if owner.can_read { channel_of(owner) } else { none }
+    else return :identity(entry.registration.identity)
+  if owner.can_read { key_in_sample(owner) } else { none }
 }
 
 // `unclear` has the identities with an entry that we've taken to be for something else, such as a
 // pipe's writing end. `unclearly_disarmed` has those with a disarmed entry that's uncertain.
 data Listeners {
-  best: Map<Channel, Hearing> = Map(),
-  disarmed: Set<Channel> = Set(),
+  best: Map<ChannelKey, Hearing> = Map(),
+  disarmed: Set<ChannelKey> = Set(),
   unclear: Set<Identity> = Set(),
   unclearly_disarmed: Set<Identity>,
 }
@@ -56,7 +46,7 @@ fn listeners_in(sample: Sample, reach: Reach) -> Listeners {
     }
   }
 
-  claim every channel: Channel {
+  claim every channel: ChannelKey {
     result.disarmed.has(channel) == any entry in sample.entries {
       channel_heard_by(sample, entry) == channel and entry.is_disarmed()
     }
@@ -65,7 +55,7 @@ fn listeners_in(sample: Sample, reach: Reach) -> Listeners {
   claim every identity: Identity {
     result.unclear.has(identity) == any entry in sample.entries {
       entry.registration.identity == identity
-        and channel_heard_by(sample, entry) != :distinct(identity)
+        and channel_heard_by(sample, entry) != :identity(identity)
     }
   }
 
@@ -80,7 +70,7 @@ fn listeners_in(sample: Sample, reach: Reach) -> Listeners {
     hearing = hearing_of(sample, entry, reach)
     identity = entry.registration.identity
     heard = channel_heard_by(sample, entry)
-    if heard != :distinct(identity) { listeners.unclear.add(identity) }
+    if heard != :identity(identity) { listeners.unclear.add(identity) }
     channel = heard else continue
     if entry.is_disarmed() { listeners.disarmed.add(channel) }
     edit best = listeners.best.get_or_insert(channel, hearing)
@@ -146,7 +136,7 @@ fn doubt_about(
 
   if reach.may_miss_a_list { return :hidden_list }
   if reach.is_guessed and sample.entries.is_empty() { return :no_entries }
-  if listeners.best.get(channel_of(descriptor)) != :cut_off { return none }
+  if listeners.best.get(key_in_sample(descriptor)) != :cut_off { return none }
   if reach.is_guessed { return :unknown_loop }
   if reach.may_hear_others { :moved_list } else { none }
 }
@@ -163,7 +153,7 @@ fn check(
     return none
   }
 
-  channel = channel_of(descriptor)
+  channel = key_in_sample(descriptor)
   cause = try cause_of(listeners.best.get(channel))
   UnheardChannel {
     descriptor,
@@ -271,7 +261,9 @@ pub spec fn is_true_of(
 // Whether a copy that comes before it would be reported in its place, with no name given.
 spec fn has_earlier_copy(sample: Sample, earlier: [Descriptor], descriptor: Descriptor) -> Bool {
   counts_unnamed(sample, descriptor) and any other in earlier {
-    other.can_read and counts_unnamed(sample, other) and channel_of(other) == channel_of(descriptor)
+    other.can_read
+      and counts_unnamed(sample, other)
+      and key_in_sample(other) == key_in_sample(descriptor)
   }
 }
 
@@ -279,10 +271,10 @@ spec fn has_channel_at(
   descriptors: [Descriptor],
   number: Int,
   kind: Kind,
-  channel: Channel,
+  channel: ChannelKey,
 ) -> Bool {
   any other in descriptors {
-    other.number == number and other.kind == kind and channel_of(other) == channel
+    other.number == number and other.kind == kind and key_in_sample(other) == channel
   }
 }
 
@@ -321,34 +313,37 @@ fn check_all(
   }
 
   claim every descriptor in all {
-    check(sample, named, reach, listeners, descriptor) is none
-      or any suspect in result { channel_of(suspect.descriptor) == channel_of(descriptor) }
+    check(sample, named, reach, listeners, descriptor) is none or any suspect in result {
+      key_in_sample(suspect.descriptor) == key_in_sample(descriptor)
+    }
   }
 
   claim every suspect in result {
     if suspect.copy_of is some(number) {
       named.has(number)
-        and has_channel_at(all, number, suspect.descriptor.kind, channel_of(suspect.descriptor))
+        and has_channel_at(all, number, suspect.descriptor.kind, key_in_sample(suspect.descriptor))
     }
   }
 
   descriptors = sample.descriptors.values()
-  var found = List<UnheardChannel>(), done = Set<Channel>(), lowest = Map<(Kind, Channel), Int>()
+  var found = List<UnheardChannel>()
+  var done = Set<ChannelKey>()
+  var lowest = Map<(Kind, ChannelKey), Int>()
   for at, descriptor in descriptors {
     invariant every channel in done {
-      any suspect in found { channel_of(suspect.descriptor) == channel }
+      any suspect in found { key_in_sample(suspect.descriptor) == channel }
     }
 
     invariant every channel in done {
       any other in descriptors[..at] {
-        other.can_read and counts_unnamed(sample, other) and channel_of(other) == channel
+        other.can_read and counts_unnamed(sample, other) and key_in_sample(other) == channel
       }
     }
 
     invariant every other in descriptors[..at] {
       check(sample, named, reach, listeners, other) is none
         or not counts_unnamed(sample, other)
-        or done.has(channel_of(other))
+        or done.has(key_in_sample(other))
     }
 
     invariant every key, number in lowest {
@@ -357,9 +352,9 @@ fn check_all(
 
     suspect = check(sample, named, reach, listeners, descriptor) else continue
     if counts_unnamed(sample, descriptor) {
-      if done.add(channel_of(descriptor)) { found.push(suspect) }
+      if done.add(key_in_sample(descriptor)) { found.push(suspect) }
     } else {
-      first = lowest.get_or_insert((descriptor.kind, channel_of(descriptor)), descriptor.number)
+      first = lowest.get_or_insert((descriptor.kind, key_in_sample(descriptor)), descriptor.number)
       found.push(
         if first == descriptor.number {
           suspect
@@ -408,12 +403,12 @@ pub fn suspects(sample: Sample, loops: [Int], named: Set<Int>) -> List<UnheardCh
   listeners = listeners_in(sample, reach)
   prove every entry in sample.entries {
     every channel: Descriptor {
-      (channel_heard_by(sample, entry) == channel_of(channel)) == is_for(sample, entry, channel)
+      (channel_heard_by(sample, entry) == key_in_sample(channel)) == is_for(sample, entry, channel)
     }
   }
 
   prove every channel: Descriptor {
-    listeners.disarmed.has(channel_of(channel)) == is_disarmed(sample, channel)
+    listeners.disarmed.has(key_in_sample(channel)) == is_disarmed(sample, channel)
   }
 
   prove every channel: Descriptor {

@@ -29,16 +29,6 @@ pub table Doubt | reason: Str {
 // it's reported under.
 pub data Finding { problem: Problem, doubt: Doubt? = none, rank: Int = 0, copy_of: Int? = none }
 
-// A channel, as well as it can be told from others. One that has an identity of its own stays the
-// same if it moves to another number. For the rest, all that's known of the descriptor has to do.
-// That goes for a named folder too, or its samples could add up with those of a named pipe.
-pub type Object = distinct(Identity) | look_alike(Descriptor)
-
-pub fn object_of(descriptor: Descriptor) -> Object {
-  if descriptor.kind is :folder { return :look_alike(descriptor) }
-  if descriptor.kind.is_distinct { :distinct(descriptor.identity) } else { :look_alike(descriptor) }
-}
-
 pub fn Finding.identity(self) -> Identity {
   match @problem {
     :forgotten(descriptor, _) => descriptor.identity

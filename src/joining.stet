@@ -1,7 +1,8 @@
 // Makes one finding of what several lists show. /proc can't say whether two lists are one list with
 // two descriptors, so entries that are alike in all but their list are taken for one. So are the
 // named copies of one channel.
-import ./finding { Finding, Object, object_of }
+import ./finding { Finding }
+import ./sameness { ChannelKey, key_over_time }
 import ./sample { Descriptor, Identity, Registration }
 import ./suspect { FaultyEntry }
 
@@ -9,7 +10,7 @@ import ./suspect { FaultyEntry }
 pub data Mark { number: Int, identity: Identity, token: u64, rank: Int }
 
 // What a joined finding is about. It stays the same as lists come and go.
-pub type Topic = forgotten(Object) | disarmed(Mark) | stale(Mark)
+pub type Topic = forgotten(ChannelKey) | disarmed(Mark) | stale(Mark)
 
 // `finding` speaks for all of `lists`, which is empty if it's about a channel.
 pub data Joined { finding: Finding, lists: List<Int> = [] }
@@ -20,7 +21,7 @@ fn mark_of(entry: Registration, rank: Int) -> Mark {
 
 pub fn topic_of(finding: Finding) -> Topic {
   match finding.problem {
-    :forgotten(descriptor, _) => :forgotten(object_of(Descriptor {
+    :forgotten(descriptor, _) => :forgotten(key_over_time(Descriptor {
       ..descriptor,
       number: finding.copy_of else descriptor.number,
     }))
@@ -43,11 +44,11 @@ pub proof fn only_like_entries_are_joined(a: Finding, b: Finding) {
     // A named copy is joined just with what's like it, and is reported under the same number.
     (:forgotten(x, _), :forgotten(y, _)) if a.copy_of is not none or b.copy_of is not none =>
       (topic_of(a) == topic_of(b))
-        == (object_of(x) == object_of(Descriptor { ..y, number: x.number })
-          and (object_of(x) is :distinct(_)
+        == (key_over_time(x) == key_over_time(Descriptor { ..y, number: x.number })
+          and (key_over_time(x) is :identity(_)
             or (a.copy_of else x.number) == (b.copy_of else y.number)))
     (:forgotten(x, _), :forgotten(y, _)) =>
-      (topic_of(a) == topic_of(b)) == (object_of(x) == object_of(y))
+      (topic_of(a) == topic_of(b)) == (key_over_time(x) == key_over_time(y))
     else => topic_of(a) != topic_of(b)
   }
 }

@@ -10,27 +10,30 @@ pub data Identity { device: Device, inode: u64 }
 // - `is_channel`: input arrives on it, so somebody ought to listen.
 // - `is_distinct`: its identity is its own while it's open. All lists and notifiers share a single
 //   inode, and so do all that open one device, while a pseudo-terminal's goes straight to the next.
+// - `is_traceable`: it's followed by its identity from sample to sample. A folder isn't, or a named
+//   one's samples could add up with those of a named pipe that has its inode.
 // An `unknown` object refused stat, so it may be of any kind.
-pub table Kind    | label: Str        | is_channel: Bool | is_distinct: Bool {
-  socket          | "socket"          | true             | true
-  pipe            | "pipe"            | true             | true
-  serial_line     | "serial line"     | true             | true
-  pseudo_terminal | "pseudo-terminal" | true             | false
-  eventfd         | "eventfd"         | true             | false
-  timerfd         | "timerfd"         | true             | false
-  signalfd        | "signalfd"        | true             | false
-  file_watch      | "file watch"      | true             | false
-  list            | "epoll list"      | false            | false
-  file            | "ordinary file"   | false            | true
-  folder          | "folder"          | false            | true
-  device          | "device"          | false            | false
-  other           | "other object"    | false            | false
-  unknown         | "other object"    | false            | false
+pub table Kind    | label: Str        | is_channel: Bool | is_distinct: Bool | is_traceable: Bool {
+  socket          | "socket"          | true             | true              | true
+  pipe            | "pipe"            | true             | true              | true
+  serial_line     | "serial line"     | true             | true              | true
+  pseudo_terminal | "pseudo-terminal" | true             | false             | false
+  eventfd         | "eventfd"         | true             | false             | false
+  timerfd         | "timerfd"         | true             | false             | false
+  signalfd        | "signalfd"        | true             | false             | false
+  file_watch      | "file watch"      | true             | false             | false
+  list            | "epoll list"      | false            | false             | false
+  file            | "ordinary file"   | false            | true              | true
+  folder          | "folder"          | false            | true              | false
+  device          | "device"          | false            | false             | false
+  other           | "other object"    | false            | false             | false
+  unknown         | "other object"    | false            | false             | false
 }
 
-// Every claim about doubt rests on this column.
+// Every claim about doubt, or about what lasts, rests on these columns.
 claim every kind: Kind {
   kind.is_distinct == (kind is :socket | :pipe | :serial_line | :file | :folder)
+    and kind.is_traceable == (kind.is_distinct and kind is not :folder)
 }
 
 // `serial` is an eventfd's id or a pseudo-terminal's index. It tells apart such objects that are

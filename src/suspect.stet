@@ -1,5 +1,6 @@
 // What seems wrong in one sample. Only `history` makes a finding of it, once it has lasted.
-import ./finding { Cause, Doubt, Fate, Finding, Object, Problem, object_of }
+import ./finding { Cause, Doubt, Fate, Finding, Problem }
+import ./sameness { ChannelKey, key_over_time }
 import ./sample { Descriptor, Identity, Registration }
 
 // A channel that no loop hears. It has no `cause` while it has a disarmed entry, which is a suspect
@@ -22,7 +23,7 @@ pub type Suspect = channel(UnheardChannel) | entry(FaultyEntry)
 // What has to stay the same from sample to sample. It leaves out how the problem shows, since a
 // stale entry's number is closed and reused as other connections come and go.
 pub type Subject =
-  | unheard(Object)
+  | unheard(ChannelKey)
   | disarmed(Registration, rank: Int)
   | stale(Registration, rank: Int)
 
@@ -48,7 +49,7 @@ pub fn FaultyEntry.finding(self) -> Finding {
 
 pub fn Suspect.subject(self) -> Subject {
   match self {
-    :channel(channel) => :unheard(object_of(channel.descriptor))
+    :channel(channel) => :unheard(key_over_time(channel.descriptor))
     :entry(entry) => entry.subject()
   }
 }
@@ -84,8 +85,8 @@ pub proof fn one_object_has_one_subject(a: Suspect, b: Suspect) {
   claim (a.subject() == b.subject()) == match (a, b) {
     (:channel(x), :channel(y)) => x.descriptor == y.descriptor
       or (x.descriptor.identity == y.descriptor.identity
-        and x.descriptor.kind is :socket | :pipe | :serial_line | :file
-        and y.descriptor.kind is :socket | :pipe | :serial_line | :file)
+        and x.descriptor.kind.is_traceable
+        and y.descriptor.kind.is_traceable)
     (:entry(x), :entry(y)) => x.registration == y.registration
       and x.rank == y.rank
       and (x.fault is :disarmed) == (y.fault is :disarmed)
