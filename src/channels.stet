@@ -105,7 +105,7 @@ fn counts_unnamed(sample: Sample, descriptor: Descriptor) -> Bool {
 
 // No name makes a connection of a list, or of what may be an ordinary file.
 fn counts_by_name(named: Set<Int>, descriptor: Descriptor) -> Bool {
-  named.has(descriptor.number) and descriptor.kind is not :list | :file | :unknown
+  named.has(descriptor.number) and descriptor.kind is not :list | :file | :refused_stat
 }
 
 // Returns none if the channel is heard.
@@ -184,7 +184,7 @@ pub spec fn is_for(sample: Sample, entry: Entry, channel: Descriptor) -> Bool {
 }
 
 pub spec fn is_connection(sample: Sample, named: Set<Int>, descriptor: Descriptor) -> Bool {
-  if not descriptor.can_read or descriptor.kind is :list | :file | :unknown { return false }
+  if not descriptor.can_read or descriptor.kind is :list | :file | :refused_stat { return false }
   named.has(descriptor.number)
     or (descriptor.kind is not :folder | :device | :other
       and not is_standard_stream(sample, descriptor))
@@ -371,7 +371,7 @@ fn check_all(
 // Returns the channels that are unheard in this one sample.
 pub fn suspects(sample: Sample, loops: [Int], named: Set<Int>) -> List<UnheardChannel> {
   // An ordinary file is never forgotten.
-  claim every suspect in result { suspect.descriptor.kind is not :file | :unknown }
+  claim every suspect in result { suspect.descriptor.kind is not :file | :refused_stat }
 
   // Just the unheard channels are found, and none that could be heard or mistaken is certain.
   claim every suspect in result { is_true_of(sample, loops, named, suspect) }

@@ -50,7 +50,8 @@ fn kind_of(stat: Stat, info: fdinfo.Info) -> Kind {
     :char_device => device_kind(stat.driver)
     :block_device => :device
     :link => :other
-    // An empty list prints nothing of its own. Nor does an idle file watch, but that's read-only.
+    // It has no file type. An empty list prints nothing of its own in fdinfo. Nor does an idle file
+    // watch, but that's read-only.
     :unknown => if info.access is :read_write and not info.has_other_lines { :list } else { :other }
   }
 }
@@ -107,7 +108,7 @@ fn read_refused(
 ) -> (Descriptor, List<Entry>)? {
   info = try read_info(reader, number)
   identity = identity_of(none, info, mounts) else fail refusal
-  (Descriptor { number, identity, kind: :unknown }, [])
+  (Descriptor { number, identity, kind: :refused_stat }, [])
 }
 
 fn read_info(reader: Reader, number: Int) -> fdinfo.Info? {

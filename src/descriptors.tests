@@ -106,7 +106,7 @@ test "a descriptor that's closed after the listing is left out" with Proc = with
 test "a file that refuses stat keeps its identity" with Proc = with_a_file() {
   Proc.refuses_stat = true
   expect first_look().descriptors[5]
-    == Descriptor { number: 5, identity: identity(32, 100), kind: :unknown }
+    == Descriptor { number: 5, identity: identity(32, 100), kind: :refused_stat }
 }
 
 test "a refused read is a failure, and not an empty sample" with Proc = with_a_file() {

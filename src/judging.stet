@@ -1,8 +1,8 @@
 // Decides which of a round's findings are expected.
 import ./finding { Finding }
+import ./holders { Holders, own_object }
 import ./inspector { Round }
 import ./joining { Joined, topic_of }
-import ./objects { Objects, own_object }
 import ./rules { Count, Rule, traits_of }
 import ./sample { Sample }
 
@@ -35,8 +35,8 @@ spec fn is_hidden_by(rules: [Rule], at: Int, sample: Sample, judged: Judged) -> 
   not judged.is_reported() and rule_for(rules, sample, judged.joined.finding) == at
 }
 
-fn place_of(rules: [Rule], round: Round, objects: Objects, finding: Finding) -> Place {
-  proved require identical(objects.sample, round.sample)
+fn place_of(rules: [Rule], round: Round, holders: Holders, finding: Finding) -> Place {
+  proved require identical(holders.sample, round.sample)
   claim match rule_for(rules, round.sample, finding) {
     none => result is :unmatched
     some(at) => if goes_unread(round, finding) {
@@ -46,7 +46,7 @@ fn place_of(rules: [Rule], round: Round, objects: Objects, finding: Finding) -> 
     }
   }
 
-  own = objects.behind(finding) else return :unmatched
+  own = holders.behind(finding) else return :unmatched
   traits = traits_of(round.sample, finding.problem, own) else return :unmatched
   first = rules.find_where(rule => rule.matches(traits)) else return :unmatched
   is_unread = own.kind is :socket and round.unread.has(own.identity.inode)
@@ -110,8 +110,8 @@ pub fn judge(rules: [Rule], round: Round) -> List<Judged> {
   }
 
   findings = joining.join(round.findings).values()
-  objects = Objects(round.sample)
-  places = findings.map(joined => place_of(rules, round, objects, joined.finding))
+  holders = Holders(round.sample)
+  places = findings.map(joined => place_of(rules, round, holders, joined.finding))
   var counts = Map<Place, Int>()
   for at, place in places {
     invariant every other: Place {

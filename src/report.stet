@@ -1,10 +1,10 @@
 // Puts samples and findings into words.
 import printf
 import ./finding { Fate }
+import ./holders { Holders }
 import ./joining { Joined }
 import ./judging { Judged }
 import ./nesting
-import ./objects { Objects }
 import ./process { Process }
 import ./registrations
 import ./sample { Descriptor, InternetSocket, Registration, Sample }
@@ -39,9 +39,9 @@ pub fn uncertain_matches(sample: Sample) -> Text? {
 }
 
 // Describes findings by what their sample shows.
-pub type Narrator { sample: read Sample, objects: Objects }
+pub type Narrator { sample: read Sample, holders: Holders }
 
-pub fn Narrator.new(sample: Sample) -> Narrator { Narrator { sample, objects: Objects(sample) } }
+pub fn Narrator.new(sample: Sample) -> Narrator { Narrator { sample, holders: Holders(sample) } }
 
 fn addresses(socket: InternetSocket) -> Text {
   local = "{socket.protocol.name.upper_ascii()} {socket.local}"
@@ -110,7 +110,7 @@ fn Narrator.stale(self, registration: Registration, fate: Fate, own: Descriptor?
 
 fn Narrator.finding(self, joined: Joined) -> Text {
   finding = joined.finding
-  own = @objects.behind(finding)
+  own = @holders.behind(finding)
   words = match finding.problem {
     :forgotten(descriptor, cause) => {
       number = finding.copy_of else descriptor.number

@@ -53,7 +53,7 @@ table kind_of(kind: Kind) -> ObjectKind? {
   :timerfd         => :timerfd
   :signalfd        => :signalfd
   :file_watch      => :watch
-  :list or :file or :folder or :device or :other or :unknown => none
+  :list or :file or :folder or :device or :other or :refused_stat => none
 }
 
 // `own` is for the problem's own object. Returns none if no rule can name its kind.

@@ -12,7 +12,7 @@ pub data Identity { device: Device, inode: u64 }
 //   inode, and so do all that open one device, while a pseudo-terminal's goes straight to the next.
 // - `is_traceable`: it's followed by its identity from sample to sample. A folder isn't, or a named
 //   one's samples could add up with those of a named pipe that has its inode.
-// An `unknown` object refused stat, so it may be of any kind.
+// An object that `refused_stat` may really be of any kind.
 pub table Kind    | label: Str        | is_channel: Bool | is_distinct: Bool | is_traceable: Bool {
   socket          | "socket"          | true             | true              | true
   pipe            | "pipe"            | true             | true              | true
@@ -27,7 +27,7 @@ pub table Kind    | label: Str        | is_channel: Bool | is_distinct: Bool | i
   folder          | "folder"          | false            | true              | false
   device          | "device"          | false            | false             | false
   other           | "other object"    | false            | false             | false
-  unknown         | "other object"    | false            | false             | false
+  refused_stat    | "other object"    | false            | false             | false
 }
 
 // Every claim about doubt, or about what lasts, rests on these columns.

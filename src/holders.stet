@@ -1,12 +1,12 @@
-// Finds the descriptor that shows what a finding is about.
+// Finds the descriptor that holds a finding's object open, which shows what that object is.
 import ./finding { Finding }
 import ./registrations
 import ./sample { Descriptor, Identity, Sample }
 
-// `holders` has the lowest descriptor of each object that has an identity of its own.
-pub type Objects { pub readonly sample: read Sample, holders: Map<Identity, Descriptor> }
+// `lowest` has the lowest descriptor of each object that has an identity of its own.
+pub type Holders { pub readonly sample: read Sample, lowest: Map<Identity, Descriptor> }
   claim every identity: Identity {
-    @holders.get(identity) == holder_among(@sample.descriptors.values(), identity)
+    @lowest.get(identity) == holder_among(@sample.descriptors.values(), identity)
   }
 
 spec fn holder_among(descriptors: [Descriptor], identity: Identity) -> Descriptor? {
@@ -28,34 +28,34 @@ pub spec fn own_object(sample: Sample, finding: Finding) -> Descriptor? {
   }
 }
 
-pub fn Objects.new(sample: Sample) -> Objects {
+pub fn Holders.new(sample: Sample) -> Holders {
   claim identical(result.sample, sample)
 
   descriptors = sample.descriptors.values()
-  var holders = Map<Identity, Descriptor>()
+  var lowest = Map<Identity, Descriptor>()
   for at, descriptor in descriptors {
     invariant every identity: Identity {
-      holders.get(identity) == holder_among(descriptors[..at], identity)
+      lowest.get(identity) == holder_among(descriptors[..at], identity)
     }
 
-    if descriptor.kind.is_distinct and not holders.has(descriptor.identity) {
-      holders[descriptor.identity] = descriptor
+    if descriptor.kind.is_distinct and not lowest.has(descriptor.identity) {
+      lowest[descriptor.identity] = descriptor
     }
   }
 
-  Objects { sample, holders }
+  Holders { sample, lowest }
 }
 
 // Returns a descriptor for the finding's own object, and not for what has taken its entry's number.
 // Returns none if the sample doesn't show one.
-pub fn Objects.behind(self, finding: Finding) -> Descriptor? {
+pub fn Holders.behind(self, finding: Finding) -> Descriptor? {
   claim result == own_object(@sample, finding)
 
   match finding.problem {
     :forgotten(descriptor, _) => descriptor
     :disarmed(registration) =>
-      registrations.owner(@sample, registration) else @holders.get(registration.identity)
+      registrations.owner(@sample, registration) else @lowest.get(registration.identity)
     :stale(_, :shared) => none
-    :stale(registration, _) => @holders.get(registration.identity)
+    :stale(registration, _) => @lowest.get(registration.identity)
   }
 }
