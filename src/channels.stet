@@ -157,6 +157,7 @@ fn check(
   cause = try cause_of(listeners.best.get(channel))
   UnheardChannel {
     descriptor,
+    lowest_copy: descriptor,
     cause: if listeners.disarmed.has(channel) { none } else { cause },
     doubt: doubt_about(sample, descriptor, reach, listeners),
   }
@@ -258,33 +259,37 @@ pub spec fn is_true_of(
     and (suspect.doubt is not none or may_be_certain(sample, loops, channel))
 }
 
+// The descriptors that are reported as one. Those that count only by name are kept apart, so that
+// they never take another's place. They go by kind too, since a folder can have a pipe's identity.
+type Copies = unnamed(ChannelKey) | named(Kind, ChannelKey)
+
+fn copies_of(sample: Sample, descriptor: Descriptor) -> Copies {
+  key = key_in_sample(descriptor)
+  if counts_unnamed(sample, descriptor) { :unnamed(key) } else { :named(descriptor.kind, key) }
+}
+
 // Whether a copy that comes before it would be reported in its place, with no name given.
 spec fn has_earlier_copy(sample: Sample, earlier: [Descriptor], descriptor: Descriptor) -> Bool {
   counts_unnamed(sample, descriptor) and any other in earlier {
-    other.can_read
-      and counts_unnamed(sample, other)
-      and key_in_sample(other) == key_in_sample(descriptor)
+    other.can_read and copies_of(sample, other) == copies_of(sample, descriptor)
   }
 }
 
-spec fn has_channel_at(
-  descriptors: [Descriptor],
-  number: Int,
-  kind: Kind,
-  channel: ChannelKey,
-) -> Bool {
-  any other in descriptors {
-    other.number == number and other.kind == kind and key_in_sample(other) == channel
-  }
+// Whether it's reported under its own descriptor, or else under a named copy.
+spec fn has_true_copy(sample: Sample, named: Set<Int>, suspect: UnheardChannel) -> Bool {
+  (own, lowest) = (suspect.descriptor, suspect.lowest_copy)
+  lowest == own
+    or (sample.descriptors.values().has(lowest)
+      and named.has(lowest.number)
+      and lowest.kind == own.kind
+      and is_same_channel(lowest, own))
 }
 
 spec fn says_the_same(a: UnheardChannel, b: UnheardChannel) -> Bool {
   a.descriptor == b.descriptor and a.cause == b.cause and a.doubt == b.doubt
 }
 
-// Returns each channel's suspect under its first descriptor. One that counts only by name has a
-// suspect for each of its named numbers, or else naming a copy that comes and goes could keep the
-// channel from lasting.
+// Returns the suspects, each with its lowest copy.
 fn check_all(
   sample: Sample,
   named: Set<Int>,
@@ -318,50 +323,32 @@ fn check_all(
     }
   }
 
-  claim every suspect in result {
-    if suspect.copy_of is some(number) {
-      named.has(number)
-        and has_channel_at(all, number, suspect.descriptor.kind, key_in_sample(suspect.descriptor))
-    }
-  }
+  claim every suspect in result { has_true_copy(sample, named, suspect) }
 
   descriptors = sample.descriptors.values()
-  var found = List<UnheardChannel>()
-  var done = Set<ChannelKey>()
-  var lowest = Map<(Kind, ChannelKey), Int>()
+  var found = List<UnheardChannel>(), lowest = Map<Copies, Descriptor>()
   for at, descriptor in descriptors {
-    invariant every channel in done {
-      any suspect in found { key_in_sample(suspect.descriptor) == channel }
-    }
-
-    invariant every channel in done {
-      any other in descriptors[..at] {
-        other.can_read and counts_unnamed(sample, other) and key_in_sample(other) == channel
-      }
+    invariant every copies, first in lowest {
+      descriptors[..at].has(first)
+        and copies_of(sample, first) == copies
+        and check(sample, named, reach, listeners, first) is not none
+        and any suspect in found { suspect.descriptor == first }
     }
 
     invariant every other in descriptors[..at] {
-      check(sample, named, reach, listeners, other) is none
-        or not counts_unnamed(sample, other)
-        or done.has(key_in_sample(other))
-    }
-
-    invariant every key, number in lowest {
-      named.has(number) and has_channel_at(descriptors, number, key.0, key.1)
+      check(sample, named, reach, listeners, other) is none or lowest.has(copies_of(sample, other))
     }
 
     suspect = check(sample, named, reach, listeners, descriptor) else continue
-    if counts_unnamed(sample, descriptor) {
-      if done.add(key_in_sample(descriptor)) { found.push(suspect) }
-    } else {
-      first = lowest.get_or_insert((descriptor.kind, key_in_sample(descriptor)), descriptor.number)
-      found.push(
-        if first == descriptor.number {
-          suspect
-        } else {
-          UnheardChannel { ..suspect, copy_of: first }
-        }
-      )
+    copies = copies_of(sample, descriptor)
+
+    // Each named copy keeps a count of its own, or else naming one that comes and goes could keep
+    // the channel from lasting.
+    if copies is :named(_, _) or not lowest.has(copies) {
+      found.push(UnheardChannel {
+        ..suspect,
+        lowest_copy: lowest.get_or_insert(copies, descriptor),
+      })
     }
   }
 
@@ -371,7 +358,7 @@ fn check_all(
 // Returns the channels that are unheard in this one sample.
 pub fn suspects(sample: Sample, loops: [Int], named: Set<Int>) -> List<UnheardChannel> {
   // An ordinary file is never forgotten.
-  claim every suspect in result { suspect.descriptor.kind is not :file | :refused_stat }
+  claim every suspect in result { suspect.lowest_copy.kind is not :file | :refused_stat }
 
   // Just the unheard channels are found, and none that could be heard or mistaken is certain.
   claim every suspect in result { is_true_of(sample, loops, named, suspect) }
@@ -389,15 +376,7 @@ pub fn suspects(sample: Sample, loops: [Int], named: Set<Int>) -> List<UnheardCh
   }
 
   // One is only reported under another number if that's a named copy's.
-  claim every suspect in result {
-    if suspect.copy_of is some(number) {
-      named.has(number) and any other in sample.descriptors.values() {
-        other.number == number
-          and other.kind == suspect.descriptor.kind
-          and is_same_channel(other, suspect.descriptor)
-      }
-    }
-  }
+  claim every suspect in result { has_true_copy(sample, named, suspect) }
 
   reach = nesting.reach(sample, loops)
   listeners = listeners_in(sample, reach)

@@ -128,7 +128,20 @@ test "naming hides nothing, and adds just what has gone unheard" (
     :forgotten(channel, _) = finding.problem else continue
     object = server.object_at(channel.number) else panic("a finding is of an open descriptor")
     expect object.sort is not :file | :pipe_writer
-    expect moments.all(moment => moment.neglects(channel, object, named))
+    expect server.neglects(channel, object, named)
+
+    // A folder is reported under its lowest named number, though another may be the one that
+    // lasted.
+    numbers = if channel.kind is :folder {
+      named.map(slot => slot.number)
+    } else {
+      [channel.number]
+    }
+
+    expect numbers.any(number => {
+      moments.all(moment => moment.neglects(Descriptor { ..channel, number }, object, named))
+    })
+
     expect finding.doubt is not none or channel.kind is :socket | :pipe | :serial_line
     reported.push((channel.number, object))
   }

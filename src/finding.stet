@@ -25,9 +25,8 @@ pub table Doubt | reason: Str {
 }
 
 // It's certain if it has no doubt. `rank` tells apart the entries of one list that /proc shows as
-// the same. If it's about a named copy of a forgotten channel, `copy_of` is the lower number that
-// it's reported under.
-pub data Finding { problem: Problem, doubt: Doubt? = none, rank: Int = 0, copy_of: Int? = none }
+// the same.
+pub data Finding { problem: Problem, doubt: Doubt? = none, rank: Int = 0 }
 
 pub fn Finding.identity(self) -> Identity {
   match @problem {

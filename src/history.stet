@@ -64,11 +64,7 @@ spec fn History.as_confirmed(self, suspect: Suspect) -> Finding? {
     :entry(entry) => entry.finding()
     :channel(channel) => {
       cause = try (channel.cause else latest_cause(@found, @required, subject))
-      Finding {
-        problem: :forgotten(channel.descriptor, cause),
-        doubt: channel.doubt,
-        copy_of: channel.copy_of,
-      }
+      Finding { problem: :forgotten(channel.lowest_copy, cause), doubt: channel.doubt }
     }
   }
 
@@ -81,7 +77,7 @@ pub spec fn is_made_from(finding: Finding, suspect: Suspect) -> Bool {
   (suspect.doubt() is none or finding.doubt == suspect.doubt())
     and match (finding.problem, suspect) {
       (:forgotten(descriptor, cause), :channel(channel)) =>
-        descriptor == channel.descriptor and (channel.cause is none or channel.cause == cause)
+        descriptor == channel.lowest_copy and (channel.cause is none or channel.cause == cause)
       (:disarmed(registration), :entry(entry)) => registration == entry.registration
         and finding.rank == entry.rank
         and entry.fault is :disarmed

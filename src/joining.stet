@@ -3,7 +3,7 @@
 // named copies of one channel.
 import ./finding { Finding }
 import ./sameness { ChannelKey, key_over_time }
-import ./sample { Descriptor, Identity, Registration }
+import ./sample { Identity, Registration }
 import ./suspect { FaultyEntry }
 
 // An entry, whichever list it's in. The rank keeps apart the equal entries of one list.
@@ -21,10 +21,7 @@ fn mark_of(entry: Registration, rank: Int) -> Mark {
 
 pub fn topic_of(finding: Finding) -> Topic {
   match finding.problem {
-    :forgotten(descriptor, _) => :forgotten(key_over_time(Descriptor {
-      ..descriptor,
-      number: finding.copy_of else descriptor.number,
-    }))
+    :forgotten(descriptor, _) => :forgotten(key_over_time(descriptor))
     :disarmed(registration) => :disarmed(mark_of(registration, finding.rank))
     :stale(registration, _) => :stale(mark_of(registration, finding.rank))
   }
@@ -41,14 +38,8 @@ pub proof fn only_like_entries_are_joined(a: Finding, b: Finding) {
   claim match (a.problem, b.problem) {
     (:disarmed(x), :disarmed(y)) | (:stale(x, _), :stale(y, _)) =>
       (topic_of(a) == topic_of(b)) == (x == Registration { ..y, list: x.list } and a.rank == b.rank)
-    // A named copy is joined just with what's like it, and is reported under the same number.
-    (:forgotten(x, _), :forgotten(y, _)) if a.copy_of is not none or b.copy_of is not none =>
-      (topic_of(a) == topic_of(b))
-        == (key_over_time(x) == key_over_time(Descriptor { ..y, number: x.number })
-          and (key_over_time(x) is :identity(_)
-            or (a.copy_of else x.number) == (b.copy_of else y.number)))
-    (:forgotten(x, _), :forgotten(y, _)) =>
-      (topic_of(a) == topic_of(b)) == (key_over_time(x) == key_over_time(y))
+    (:forgotten(x, _), :forgotten(y, _)) => (topic_of(a) == topic_of(b))
+      == (x == y or (x.identity == y.identity and x.kind.is_traceable and y.kind.is_traceable))
     else => topic_of(a) != topic_of(b)
   }
 }

@@ -112,10 +112,8 @@ fn Narrator.finding(self, joined: Joined) -> Text {
   finding = joined.finding
   own = @holders.behind(finding)
   words = match finding.problem {
-    :forgotten(descriptor, cause) => {
-      number = finding.copy_of else descriptor.number
-      "forgotten: descriptor {number}: {cause.reason} ({@object(descriptor)})"
-    }
+    :forgotten(descriptor, cause) =>
+      "forgotten: descriptor {descriptor.number}: {cause.reason} ({@object(descriptor)})"
     :disarmed(registration) =>
       "disarmed: {entry_name(registration, joined.lists)}: {@disarmed(own)}"
     :stale(registration, fate) =>

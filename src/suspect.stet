@@ -4,12 +4,12 @@ import ./sameness { ChannelKey, key_over_time }
 import ./sample { Descriptor, Identity, Registration }
 
 // A channel that no loop hears. It has no `cause` while it has a disarmed entry, which is a suspect
-// of its own. If it's a named copy, `copy_of` is the lower number that it's reported under.
+// of its own. Its samples are counted for `descriptor`, and it's reported under `lowest_copy`.
 pub data UnheardChannel {
   descriptor: Descriptor,
+  lowest_copy: Descriptor,
   cause: Cause?,
   doubt: Doubt?,
-  copy_of: Int? = none,
 }
 
 pub type Fault = disarmed | stale(Fate)
@@ -28,7 +28,7 @@ pub type Subject =
   | stale(Registration, rank: Int)
 
 pub fn UnheardChannel.finding(self, cause: Cause) -> Finding {
-  Finding { problem: :forgotten(@descriptor, cause), doubt: @doubt, copy_of: @copy_of }
+  Finding { problem: :forgotten(@lowest_copy, cause), doubt: @doubt }
 }
 
 pub fn FaultyEntry.subject(self) -> Subject {
