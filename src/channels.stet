@@ -10,9 +10,7 @@ import ./suspect { UnheardChannel }
 type Hearing = muted | cut_off | heard
 
 fn hearing_of(sample: Sample, entry: Entry, reach: Reach) -> Hearing {
-  // An entry that has lost its number doesn't show its kind, but it never hears a notifier.
-  kind = registrations.owner(sample, entry.registration)?.kind else :other
-  if not entry.wants_input(kind) { return :muted }
+  if not registrations.is_for_input(sample, entry) { return :muted }
   if reach.lists.has(entry.registration.list) { :heard } else { :cut_off }
 }
 
@@ -25,12 +23,11 @@ fn channel_heard_by(sample: Sample, entry: Entry) -> ChannelKey? {
 }
 
 // `unclear` has the identities with an entry that we've taken to be for something else, such as a
-// pipe's writing end. `unclearly_disarmed` has those with a disarmed entry that's uncertain.
+// pipe's writing end, or with a disarmed one that /proc can't tell from others.
 data Listeners {
   best: Map<ChannelKey, Hearing> = Map(),
   disarmed: Set<ChannelKey> = Set(),
   unclear: Set<Identity> = Set(),
-  unclearly_disarmed: Set<Identity>,
 }
 
 fn listeners_in(sample: Sample, reach: Reach) -> Listeners {
@@ -55,22 +52,19 @@ fn listeners_in(sample: Sample, reach: Reach) -> Listeners {
   claim every identity: Identity {
     result.unclear.has(identity) == any entry in sample.entries {
       entry.registration.identity == identity
-        and channel_heard_by(sample, entry) != :identity(identity)
+        and (channel_heard_by(sample, entry) != :identity(identity)
+          or is_unclearly_disarmed(sample, entry))
     }
   }
 
-  claim every identity: Identity {
-    result.unclearly_disarmed.has(identity) == any entry in sample.entries {
-      entry.registration.identity == identity and registrations.is_unclearly_disarmed(sample, entry)
-    }
-  }
-
-  var listeners = Listeners { unclearly_disarmed: registrations.unclearly_disarmed(sample) }
+  doubts = registrations.Doubts(sample)
+  var listeners = Listeners {}
   for entry in sample.entries {
     hearing = hearing_of(sample, entry, reach)
     identity = entry.registration.identity
     heard = channel_heard_by(sample, entry)
-    if heard != :identity(identity) { listeners.unclear.add(identity) }
+    is_doubtful = entry.is_disarmed() and doubts.about(entry.registration) == :look_alike
+    if heard != :identity(identity) or is_doubtful { listeners.unclear.add(identity) }
     channel = heard else continue
     if entry.is_disarmed() { listeners.disarmed.add(channel) }
     edit best = listeners.best.get_or_insert(channel, hearing)
@@ -125,8 +119,6 @@ fn doubt_about(
   if not descriptor.kind.is_distinct or listeners.unclear.has(descriptor.identity) {
     return :look_alike
   }
-
-  if listeners.unclearly_disarmed.has(descriptor.identity) { return :look_alike }
 
   // A folder is in a file system, even if that's no longer mounted.
   if descriptor.kind is :folder { return :reused_inode }
@@ -237,11 +229,15 @@ spec fn may_be_certain(sample: Sample, loops: [Int], channel: Descriptor) -> Boo
     and not may_be_listened_to(sample, loops, channel)
 }
 
+spec fn is_unclearly_disarmed(sample: Sample, entry: Entry) -> Bool {
+  entry.is_disarmed() and registrations.is_unclear(sample, entry.registration)
+}
+
 // Whether an entry has the channel's identity, but isn't plainly for it.
 spec fn has_unclear_entry(sample: Sample, channel: Descriptor) -> Bool {
   any entry in sample.entries {
     entry.registration.identity == channel.identity
-      and (not is_for(sample, entry, channel) or registrations.is_unclearly_disarmed(sample, entry))
+      and (not is_for(sample, entry, channel) or is_unclearly_disarmed(sample, entry))
   }
 }
 
@@ -408,7 +404,6 @@ pub fn suspects(sample: Sample, loops: [Int], named: Set<Int>) -> List<UnheardCh
         or not surely_uses_epoll(sample, loops)
         or not is_unmistakable(sample, channel)
         or listeners.unclear.has(channel.identity)
-        or listeners.unclearly_disarmed.has(channel.identity)
     }
   }
 

@@ -54,6 +54,8 @@ fn place_of(rules: [Rule], round: Round, holders: Holders, finding: Finding) -> 
 }
 
 fn ruling_on(rules: [Rule], place: Place, found: Int) -> Ruling {
+  claim if result is :too_many(_, _, shown) { shown == found }
+
   match place {
     :unmatched => :unmatched
     :unread => :unread

@@ -11,6 +11,12 @@ pub fn owner(sample: Sample, registration: Registration) -> Descriptor? {
   if is_same { holder } else { none }
 }
 
+// Whether input on the entry's object wakes its list. One that has lost its number doesn't show
+// that object's kind.
+pub fn is_for_input(sample: Sample, entry: Entry) -> Bool {
+  entry.wants_input(owner(sample, entry.registration)?.kind)
+}
+
 // Whether the registration's number is closed, or is plainly another object's.
 pub spec fn has_lost_number(sample: Sample, registration: Registration) -> Bool {
   sample.descriptors.get(registration.number)?.identity != registration.identity
@@ -49,19 +55,20 @@ fn look_alikes(sample: Sample) -> Set<Identity> {
   identities
 }
 
-// Whether the identity may have been another object's a sample ago. A serial line is the same line
-// however often it's opened.
-pub spec fn may_have_changed_hands(sample: Sample, identity: Identity) -> Bool {
-  sample.may_reuse(identity) and not any _, descriptor in sample.descriptors {
+spec fn has_serial_line(sample: Sample, identity: Identity) -> Bool {
+  any _, descriptor in sample.descriptors {
     descriptor.kind is :serial_line and descriptor.identity == identity
   }
 }
 
+// Whether the identity may have been another object's a sample ago. A serial line is the same line
+// however often it's opened.
+pub spec fn may_have_changed_hands(sample: Sample, identity: Identity) -> Bool {
+  sample.may_reuse(identity) and not has_serial_line(sample, identity)
+}
+
 fn serial_lines(sample: Sample) -> Set<Identity> {
-  claim every identity: Identity {
-    may_have_changed_hands(sample, identity)
-      == (sample.may_reuse(identity) and not result.has(identity))
-  }
+  claim every identity: Identity { result.has(identity) == has_serial_line(sample, identity) }
 
   var identities = Set<Identity>()
   for _, descriptor in sample.descriptors {
@@ -123,31 +130,48 @@ pub fn stale_entries(sample: Sample) -> List<Entry> {
   })
 }
 
-// Whether the entry is disarmed, and /proc can't tell it from another or its object from another.
-pub spec fn is_unclearly_disarmed(sample: Sample, entry: Entry) -> Bool {
-  entry.is_disarmed()
-    and (is_twin(sample, entry.registration) or has_look_alike(sample, entry.registration.identity))
+// Whether /proc can't tell the entry from another, or its object from another.
+pub spec fn is_unclear(sample: Sample, registration: Registration) -> Bool {
+  is_twin(sample, registration) or has_look_alike(sample, registration.identity)
 }
 
-// Returns the identities that have such an entry.
-pub fn unclearly_disarmed(sample: Sample) -> Set<Identity> {
+// What casts doubt on a sample's entries.
+pub type Doubts {
+  pub readonly sample: read Sample,
+  twins: Set<Slot>,
+  look_alikes: Set<Identity>,
+  serial_lines: Set<Identity>,
+}
+  claim every registration: Registration {
+    @twins.has(slot_of(registration)) == is_twin(@sample, registration)
+  }
   claim every identity: Identity {
-    result.has(identity) == any entry in sample.entries {
-      entry.registration.identity == identity and is_unclearly_disarmed(sample, entry)
-    }
+    @look_alikes.has(identity) == has_look_alike(@sample, identity)
+  }
+  claim every identity: Identity {
+    @serial_lines.has(identity) == has_serial_line(@sample, identity)
   }
 
-  unclear = look_alikes(sample)
-  twins = twin_slots(sample)
-  var identities = Set<Identity>()
-  for entry in sample.entries {
-    identity = entry.registration.identity
-    if entry.is_disarmed() and (twins.has(slot_of(entry.registration)) or unclear.has(identity)) {
-      identities.add(identity)
-    }
-  }
+pub fn Doubts.new(sample: Sample) -> Doubts {
+  claim identical(result.sample, sample)
 
-  identities
+  Doubts {
+    sample,
+    twins: twin_slots(sample),
+    look_alikes: look_alikes(sample),
+    serial_lines: serial_lines(sample),
+  }
+}
+
+// Returns the doubt that a finding about the entry would have.
+pub fn Doubts.about(self, registration: Registration) -> Doubt? {
+  claim (result == :look_alike) == is_unclear(@sample, registration)
+  claim (result is not none)
+    == (is_unclear(@sample, registration) or may_have_changed_hands(@sample, registration.identity))
+
+  identity = registration.identity
+  if @twins.has(slot_of(registration)) or @look_alikes.has(identity) { return :look_alike }
+  if @sample.may_reuse(identity) and not @serial_lines.has(identity) { :reused_inode } else { none }
 }
 
 spec fn has_fate(sample: Sample, registration: Registration, fate: Fate) -> Bool {
@@ -161,11 +185,10 @@ spec fn has_fate(sample: Sample, registration: Registration, fate: Fate) -> Bool
 
 pub spec fn is_true_of(sample: Sample, entry: Entry, suspect: FaultyEntry) -> Bool {
   registration = entry.registration
-  is_unclear = is_twin(sample, registration)
-    or has_look_alike(sample, registration.identity)
-    or may_have_changed_hands(sample, registration.identity)
+  has_doubt =
+    is_unclear(sample, registration) or may_have_changed_hands(sample, registration.identity)
   suspect.registration == registration
-    and (suspect.doubt is not none) == is_unclear
+    and (suspect.doubt is not none) == has_doubt
     and match suspect.fault {
       :disarmed => entry.is_disarmed()
       :stale(fate) => is_stale(sample, registration) and has_fate(sample, registration, fate)
@@ -244,9 +267,7 @@ pub fn suspects(sample: Sample) -> List<FaultyEntry> {
     every earlier in result[..at] { earlier.subject() != suspect.subject() }
   }
 
-  unclear = look_alikes(sample)
-  lines = serial_lines(sample)
-  twins = twin_slots(sample)
+  doubts = Doubts(sample)
   var found = List<FaultyEntry>()
   for at, entry in sample.entries {
     invariant every done in sample.entries[..at] {
@@ -258,15 +279,8 @@ pub fn suspects(sample: Sample) -> List<FaultyEntry> {
     }
 
     registration = entry.registration
-    has_twin = twins.has(slot_of(registration))
-    doubt: Doubt? = if has_twin or unclear.has(registration.identity) {
-      :look_alike
-    } else if sample.may_reuse(registration.identity) and not lines.has(registration.identity) {
-      :reused_inode
-    } else {
-      none
-    }
-
+    has_twin = doubts.twins.has(slot_of(registration))
+    doubt = doubts.about(registration)
     if entry.is_disarmed() {
       found.push(FaultyEntry { registration, fault: :disarmed, doubt })
     }

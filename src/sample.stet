@@ -70,14 +70,15 @@ pub fn Entry.is_disarmed(self) -> Bool {
 }
 
 // Whether input wakes the entry's list, if the entry is for this kind of object. Most kinds
-// announce their input with both events, but four use EPOLLIN alone.
-pub fn Entry.wants_input(self, kind: Kind) -> Bool {
+// announce their input with both events, but four use EPOLLIN alone. If the kind isn't known,
+// either event counts.
+pub fn Entry.wants_input(self, kind: Kind?) -> Bool {
   claim result
     == (@events % 2 == 1
-      or (@events / 0x40 % 2 == 1 and kind is not :list | :eventfd | :timerfd | :signalfd))
+      or (@events / 0x40 % 2 == 1 and kind is not some(:list | :eventfd | :timerfd | :signalfd)))
 
   signaled = match kind {
-    :list | :eventfd | :timerfd | :signalfd => input_event
+    some(:list | :eventfd | :timerfd | :signalfd) => input_event
     else => input_event | normal_input_event
   }
 

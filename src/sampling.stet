@@ -4,7 +4,7 @@
 import ./channels
 import ./descriptors
 import ./process { Exited, Process, Reader }
-import ./registrations { is_stale, is_twin, owner, slot_of }
+import ./registrations { is_for_input, is_stale, is_twin, owner, slot_of }
 import ./sample { Entry, Identity, Registration, Sample }
 import ./socket_tables
 
@@ -14,10 +14,6 @@ import ./socket_tables
 fn most_looks(size: Int) -> Int { (50_000 / max(size, 1)).clamp(2, 10) }
 
 expect [0, 5_000, 10_000, 19_000, 1_000_000].map(size => most_looks(size)) == [10, 10, 5, 2, 2]
-
-fn is_for_input(sample: Sample, entry: Entry) -> Bool {
-  entry.wants_input(owner(sample, entry.registration)?.kind else :other)
-}
 
 // Whether the entry could lead a loop to one of the `unheard` channels.
 fn may_hear(look: Sample, unheard: Set<Identity>, entry: Entry) -> Bool {
