@@ -10,14 +10,14 @@ import ./suspect { UnheardChannel }
 type Hearing = muted | cut_off | heard
 
 fn hearing_of(sample: Sample, entry: Entry, reach: Reach) -> Hearing {
-  if not registrations.is_for_input(sample, entry) { return :muted }
+  if not registrations.is_for_input(sample.descriptors, entry) { return :muted }
   if reach.lists.has(entry.registration.list) { :heard } else { :cut_off }
 }
 
 // An entry hears its object through whichever descriptor has it now, even if the entry is stale.
 // Returns none for an entry on a pipe's writing end, which has the same identity as the other end.
 fn channel_heard_by(sample: Sample, entry: Entry) -> ChannelKey? {
-  owner = registrations.owner(sample, entry.registration)
+  owner = registrations.owner(sample.descriptors, entry.registration)
     else return :identity(entry.registration.identity)
   if owner.can_read { key_in_sample(owner) } else { none }
 }
@@ -167,7 +167,7 @@ pub spec fn is_same_channel(a: Descriptor, b: Descriptor) -> Bool {
 // Whether the entry is for the channel, under this descriptor, a copy, or a number that it once
 // had.
 pub spec fn is_for(sample: Sample, entry: Entry, channel: Descriptor) -> Bool {
-  if registrations.has_lost_number(sample, entry.registration) {
+  if registrations.has_lost_number(sample.descriptors, entry.registration) {
     return channel.kind.is_distinct and channel.identity == entry.registration.identity
   }
 
@@ -414,6 +414,10 @@ pub fn suspects(sample: Sample, loops: [Int], named: Set<Int>) -> List<UnheardCh
   }
 
   check_all(sample, named, reach, listeners)
+}
+
+pub fn unheard_identities(sample: Sample, loops: [Int], named: Set<Int>) -> Set<Identity> {
+  Set.of(suspects(sample, loops, named).map(suspect => suspect.descriptor.identity))
 }
 
 // Naming more numbers loses no suspect, and changes no cause or doubt.

@@ -2,9 +2,8 @@
 import io
 import ./fdinfo
 import ./process { Reader }
-import ./procfs { Proc, Stat, Unexpected }
-import ./registrations
-import ./sample { Descriptor, Device, Entry, Identity, Kind, Sample, Socket }
+import ./procfs { Stat, Unexpected }
+import ./sample { Descriptor, Device, Entry, Identity, Kind, Look }
 
 // Reads a line of mountinfo, such as `32 2 254:0 / / rw - ext4 /dev/vda rw`.
 fn parse_mount(line: Str) -> (Int, Device)? {
@@ -116,70 +115,19 @@ fn read_info(reader: Reader, number: Int) -> fdinfo.Info? {
   fdinfo.parse(number, try reader.read(file)) else fail Unexpected { pid: reader.thread, file }
 }
 
-// Puts what the number means now into the sample, with its entries if it's a list.
-fn read_into(edit sample: Sample, reader: Reader, number: Int, mounts: Mounts) {
+// Puts what the number means now into the look, with its entries if it's a list.
+pub fn read_into(edit look: Look, reader: Reader, number: Int, mounts: Mounts) {
   (descriptor, entries) = read_one(reader, number, mounts) else {
-    _ = sample.descriptors.swap_remove(number)
+    _ = look.descriptors.swap_remove(number)
     return
   }
 
-  sample.descriptors[number] = descriptor
-  sample.entries.append(entries)
+  look.descriptors[number] = descriptor
+  look.entries.append(entries)
 }
 
-// The server keeps running meanwhile, so this is only a first look.
-pub fn read(reader: Reader, mounts: Mounts, take sockets: Map<u64, Socket>) -> Sample {
-  var sample = Sample { descriptors: Map(), entries: [], sockets, mounted: Set.of(mounts.values()) }
-
-  for number in reader.numbers() { read_into(edit sample, reader, number, mounts) }
-  sample
-}
-
-// Reads the descriptor if a stat, which is much quicker, shows something new at its number. A list
-// is left alone, or it would have each entry twice.
-fn refresh(edit look: Sample, reader: Reader, number: Int, mounts: Mounts) {
-  known = look.descriptors.get(number)
-  if known?.kind == :list { return }
-  is_new = (Proc.stat(reader.thread, number) is some(stat)
-      and stat.identity != known?.identity) catch _ {
-    true
-  }
-
-  if is_new { read_into(edit look, reader, number, mounts) }
-}
-
-// Reads any new descriptors, and then the sample's lists in the order of `lists`. A number that
-// doesn't match its entry is tried just before those and just after, so that only a very brief
-// entry can be seen without its descriptor. The other descriptors are taken to be as they were.
-pub fn look_again(reader: Reader, mounts: Mounts, sample: Sample, lists: [Int]) -> Sample {
-  var look = Sample {
-    descriptors: sample.descriptors,
-    entries: [],
-    sockets: Map(),
-    mounted: sample.mounted,
-  }
-
-  stale = registrations.stale_entries(sample)
-  for number in reader.numbers() {
-    if not sample.descriptors.has(number) { read_into(edit look, reader, number, mounts) }
-  }
-
-  for entry in stale {
-    refresh(edit look, reader, entry.registration.number, mounts)
-  }
-
-  for number in lists { read_into(edit look, reader, number, mounts) }
-
-  // One of these numbers may be a new list, which brings more entries.
-  var at = 0
-  while at < look.entries.size {
-    registration = look.entries[at].registration
-    if registrations.owner(look, registration) is none {
-      refresh(edit look, reader, registration.number, mounts)
-    }
-
-    at += 1
-  }
-
+pub fn read_all(reader: Reader, mounts: Mounts) -> Look {
+  var look = Look {}
+  for number in reader.numbers() { read_into(edit look, reader, number, mounts) }
   look
 }

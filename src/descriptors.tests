@@ -1,11 +1,14 @@
 import system { FileKind }
 import ./fake_kernel { FakeProc, Server, Sort, failure, healthy }
-import ./procfs { Pid }
+import ./procfs { Pid, Proc }
+import ./sampling { take_sample }
 
-fn first_look() -> Sample {
-  server = process.find(42) else panic("the fake has process 42")
+fn fake_process() -> process.Process { process.find(42) else panic("the fake has process 42") }
+
+fn first_look() -> Look {
+  server = fake_process()
   reader = server.reader()
-  read(reader, read_mounts(reader), Map())
+  read_all(reader, read_mounts(reader))
 }
 
 fn with_one(sort: Sort) -> List<Server> {
@@ -18,17 +21,17 @@ fn identity(minor: Int, inode: u64) -> Identity {
   Identity { device: Device { major: 0, minor }, inode }
 }
 
-test "a sample has each descriptor and each entry" with Proc = FakeProc([healthy()]) {
-  sample = first_look()
-  expect sample.descriptors.values() == [
+test "a look has each descriptor and each entry" with Proc = FakeProc([healthy()]) {
+  look = first_look()
+  expect look.descriptors.values() == [
     Descriptor { number: 3, identity: identity(19, 57), kind: :list },
     Descriptor { number: 4, identity: identity(12, 101), kind: :socket },
   ]
-  expect sample.entries.map(entry => entry.registration.identity) == [identity(12, 101)]
+  expect look.entries.map(entry => entry.registration.identity) == [identity(12, 101)]
 }
 
 test "inodes may be reused on a mounted file system, or on any disk" with Proc = with_a_file() {
-  sample = first_look()
+  sample = take_sample(fake_process(), [], Set()) else panic("the server is running")
   expect sample.may_reuse(identity(32, 100)) and not sample.may_reuse(identity(12, 100))
   expect sample.may_reuse(Identity { device: Device { major: 254, minor: 0 }, inode: 100 })
 }
@@ -126,7 +129,7 @@ Faulty is Proc {
   }
 }
 
-fn read_with(file: procfs.File, answer: Text?) -> Sample {
+fn read_with(file: procfs.File, answer: Text?) -> Look {
   with Proc = FakeProc([healthy()]) {
     with Proc = (Faulty { file, answer }) { first_look() }
   }

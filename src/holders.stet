@@ -21,7 +21,7 @@ pub spec fn own_object(sample: Sample, finding: Finding) -> Descriptor? {
 
   match finding.problem {
     :forgotten(descriptor, _) => descriptor
-    :disarmed(entry) if not registrations.has_lost_number(sample, entry) =>
+    :disarmed(entry) if not registrations.has_lost_number(sample.descriptors, entry) =>
       sample.descriptors.get(entry.number)
     :stale(_, :shared) => none
     else => holder_among(sample.descriptors.values(), finding.identity())
@@ -54,7 +54,7 @@ pub fn Holders.behind(self, finding: Finding) -> Descriptor? {
   match finding.problem {
     :forgotten(descriptor, _) => descriptor
     :disarmed(registration) =>
-      registrations.owner(@sample, registration) else @lowest.get(registration.identity)
+      registrations.owner(@sample.descriptors, registration) else @lowest.get(registration.identity)
     :stale(_, :shared) => none
     :stale(registration, _) => @lowest.get(registration.identity)
   }

@@ -11,7 +11,7 @@ fn is_live(entry: Entry) -> Bool { entry.wants_input(:list) and not entry.is_dis
 
 // Whether the entry's number is that of another list, with the entry's identity.
 pub spec fn is_nesting(sample: Sample, entry: Entry) -> Bool {
-  not registrations.has_lost_number(sample, entry.registration)
+  not registrations.has_lost_number(sample.descriptors, entry.registration)
     and sample.descriptors.get(entry.registration.number)?.kind == :list
 }
 
@@ -91,7 +91,7 @@ pub fn links(sample: Sample) -> List<Link> {
 
   sample.entries.filter_map(entry => {
     registration = entry.registration
-    owner = try registrations.owner(sample, registration)
+    owner = try registrations.owner(sample.descriptors, registration)
     if owner.kind is not :list { return none }
     Link { outer: registration.list, inner: registration.number, is_live: is_live(entry) }
   })

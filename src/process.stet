@@ -98,9 +98,13 @@ pub fn Reader.read(self, file: File) -> Text? {
   first else @ask_again(thread => procfs.read(thread, file))
 }
 
+// Asks just once, so an exec can make an open descriptor seem closed or refused. It's for callers
+// that can bear that, since making sure that one is closed takes several reads of /proc.
+pub fn Reader.stat_once(self, number: Int) -> Stat? { Proc.stat(@thread, number) }
+
 // Returns none if the descriptor is closed.
 pub fn Reader.stat(self, number: Int) -> Stat? {
-  first = Proc.stat(@thread, number) catch _ { none }
+  first = @stat_once(number) catch _ { none }
   first else @ask_again(thread => Proc.stat(thread, number))
 }
 

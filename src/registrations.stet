@@ -1,36 +1,36 @@
 // Matches the entries in a sample's lists with its descriptors.
 import ./finding { Doubt, Fate }
-import ./sample { Descriptor, Entry, Identity, Registration, Sample }
+import ./sample { Descriptor, Descriptors, Entry, Identity, Look, Registration, Sample }
 import ./suspect { Fault, FaultyEntry }
 
 // Returns the descriptor that a registration is for, as far as /proc shows. A list can't hold
 // itself, so an entry with the list's own number is for something that had that number earlier.
-pub fn owner(sample: Sample, registration: Registration) -> Descriptor? {
-  holder = try sample.descriptors.get(registration.number)
+pub fn owner(descriptors: Descriptors, registration: Registration) -> Descriptor? {
+  holder = try descriptors.get(registration.number)
   is_same = holder.identity == registration.identity and registration.number != registration.list
   if is_same { holder } else { none }
 }
 
 // Whether input on the entry's object wakes its list. One that has lost its number doesn't show
 // that object's kind.
-pub fn is_for_input(sample: Sample, entry: Entry) -> Bool {
-  entry.wants_input(owner(sample, entry.registration)?.kind)
+pub fn is_for_input(descriptors: Descriptors, entry: Entry) -> Bool {
+  entry.wants_input(owner(descriptors, entry.registration)?.kind)
 }
 
 // Whether the registration's number is closed, or is plainly another object's.
-pub spec fn has_lost_number(sample: Sample, registration: Registration) -> Bool {
-  sample.descriptors.get(registration.number)?.identity != registration.identity
+pub spec fn has_lost_number(descriptors: Descriptors, registration: Registration) -> Bool {
+  descriptors.get(registration.number)?.identity != registration.identity
     or registration.number == registration.list
 }
 
 // Whether two of its list's entries have its number and identity.
-pub spec fn is_twin(sample: Sample, registration: Registration) -> Bool {
-  count_in(sample.entries, slot_of(registration)) >= 2
+pub spec fn is_twin(entries: [Entry], registration: Registration) -> Bool {
+  count_in(entries, slot_of(registration)) >= 2
 }
 
 pub spec fn is_stale(sample: Sample, registration: Registration) -> Bool {
-  is_twin(sample, registration)
-    or (has_lost_number(sample, registration) and not sample.passing.has(registration))
+  is_twin(sample.entries, registration)
+    or (has_lost_number(sample.descriptors, registration) and not sample.passing.has(registration))
 }
 
 pub spec fn has_look_alike(sample: Sample, identity: Identity) -> Bool {
@@ -93,7 +93,7 @@ pub fn slot_of(registration: Registration) -> Slot {
 fn fate_of(sample: Sample, registration: Registration, has_twin: Bool) -> Fate? {
   if not has_twin and sample.passing.has(registration) { return none }
   holder = sample.descriptors.get(registration.number) else return :closed
-  if owner(sample, registration) is none { return :reused(holder) }
+  if owner(sample.descriptors, registration) is none { return :reused(holder) }
   if has_twin { :shared } else { none }
 }
 
@@ -102,16 +102,16 @@ spec fn count_in(entries: [Entry], slot: Slot) -> Int {
 }
 
 // Returns the slots that more than one entry has.
-fn twin_slots(sample: Sample) -> Set<Slot> {
+fn twin_slots(entries: [Entry]) -> Set<Slot> {
   claim every registration: Registration {
-    result.has(slot_of(registration)) == is_twin(sample, registration)
+    result.has(slot_of(registration)) == is_twin(entries, registration)
   }
 
   var seen = Set<Slot>(), twins = Set<Slot>()
-  for at, entry in sample.entries {
+  for at, entry in entries {
     invariant every slot: Slot {
-      seen.has(slot) == (count_in(sample.entries[..at], slot) >= 1)
-        and twins.has(slot) == (count_in(sample.entries[..at], slot) >= 2)
+      seen.has(slot) == (count_in(entries[..at], slot) >= 1)
+        and twins.has(slot) == (count_in(entries[..at], slot) >= 2)
     }
 
     slot = slot_of(entry.registration)
@@ -124,15 +124,34 @@ fn twin_slots(sample: Sample) -> Set<Slot> {
 pub fn stale_entries(sample: Sample) -> List<Entry> {
   claim result == sample.entries.filter(entry => is_stale(sample, entry.registration))
 
-  twins = twin_slots(sample)
+  twins = twin_slots(sample.entries)
   sample.entries.filter(entry => {
     fate_of(sample, entry.registration, twins.has(slot_of(entry.registration))) is not none
   })
 }
 
+// Whether the look has the entry, and shows it stale. One look can't tell if it's just passing.
+pub spec fn seems_stale(look: Look, registration: Registration) -> Bool {
+  (is_twin(look.entries, registration) or has_lost_number(look.descriptors, registration))
+    and any entry in look.entries { entry.registration == registration }
+}
+
+pub fn seemingly_stale(look: Look) -> Set<Registration> {
+  claim every registration: Registration {
+    result.has(registration) == seems_stale(look, registration)
+  }
+
+  twins = twin_slots(look.entries)
+  stale = look.entries.filter(entry => {
+    twins.has(slot_of(entry.registration)) or owner(look.descriptors, entry.registration) is none
+  })
+
+  Set.of(stale.map(entry => entry.registration))
+}
+
 // Whether /proc can't tell the entry from another, or its object from another.
 pub spec fn is_unclear(sample: Sample, registration: Registration) -> Bool {
-  is_twin(sample, registration) or has_look_alike(sample, registration.identity)
+  is_twin(sample.entries, registration) or has_look_alike(sample, registration.identity)
 }
 
 // What casts doubt on a sample's entries.
@@ -143,7 +162,7 @@ pub type Doubts {
   serial_lines: Set<Identity>,
 }
   claim every registration: Registration {
-    @twins.has(slot_of(registration)) == is_twin(@sample, registration)
+    @twins.has(slot_of(registration)) == is_twin(@sample.entries, registration)
   }
   claim every identity: Identity {
     @look_alikes.has(identity) == has_look_alike(@sample, identity)
@@ -157,7 +176,7 @@ pub fn Doubts.new(sample: Sample) -> Doubts {
 
   Doubts {
     sample,
-    twins: twin_slots(sample),
+    twins: twin_slots(sample.entries),
     look_alikes: look_alikes(sample),
     serial_lines: serial_lines(sample),
   }
@@ -178,8 +197,9 @@ spec fn has_fate(sample: Sample, registration: Registration, fate: Fate) -> Bool
   holder = sample.descriptors.get(registration.number)
   match fate {
     :closed => holder is none
-    :reused(newcomer) => holder == newcomer and has_lost_number(sample, registration)
-    :shared => is_twin(sample, registration) and not has_lost_number(sample, registration)
+    :reused(newcomer) => holder == newcomer and has_lost_number(sample.descriptors, registration)
+    :shared => is_twin(sample.entries, registration)
+      and not has_lost_number(sample.descriptors, registration)
   }
 }
 
@@ -309,12 +329,12 @@ pub fn uncertain_matches(sample: Sample) -> List<Registration> {
   claim every entry in sample.entries {
     if sample.descriptors.get(entry.registration.number) is some(holder)
         and holder.kind is not :socket | :pipe | :serial_line | :file | :folder {
-      has_lost_number(sample, entry.registration) or result.has(entry.registration)
+      has_lost_number(sample.descriptors, entry.registration) or result.has(entry.registration)
     }
   }
 
   sample.entries.filter_map(entry => {
-    descriptor = try owner(sample, entry.registration)
+    descriptor = try owner(sample.descriptors, entry.registration)
     if is_uncertain_match(entry, descriptor) { entry.registration } else { none }
   })
 }

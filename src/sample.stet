@@ -1,4 +1,4 @@
-// What one look at a process shows: its open descriptors, and the entries in its epoll lists.
+// What /proc shows of a process: its open descriptors, and the entries in its epoll lists.
 import addr { Endpoint }
 
 // A file system's device number, split as the kernel prints it.
@@ -106,11 +106,17 @@ pub fn InternetSocket.input(self) -> Int {
 
 pub type Socket = internet(InternetSocket) | unix(name: Text)
 
+pub type Descriptors = Map<Int, Descriptor>
+
+// One reading of the descriptors and the lists, which the server may have changed partway through.
+pub data Look { descriptors: Descriptors = Map(), entries: List<Entry> = [] }
+
+// A first look, as any further ones have corrected it.
 // - `mounted`: the file systems that the process can name files on.
 // - `passing`: the entries that only seem to have lost their numbers, since the server changed them
 //   while it was being read.
 pub data Sample {
-  descriptors: Map<Int, Descriptor>,
+  descriptors: Descriptors,
   entries: List<Entry>,
   sockets: Map<u64, Socket>,
   mounted: Set<Device>,
