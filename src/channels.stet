@@ -293,6 +293,8 @@ fn check_all(
   listeners: Listeners,
 ) -> List<UnheardChannel> {
   spec all = sample.descriptors.values()
+
+  // It has just what `check` finds, but for an unnamed channel's later copies.
   claim every at, descriptor in all {
     if check(sample, named, reach, listeners, descriptor) is some(due)
         and not has_earlier_copy(sample, all[..at], descriptor) {
@@ -308,11 +310,7 @@ fn check_all(
     }
   }
 
-  claim every suspect in result {
-    check(sample, named, reach, listeners, suspect.descriptor) is some(due)
-      and says_the_same(suspect, due)
-  }
-
+  // Leaving those out loses no channel.
   claim every descriptor in all {
     check(sample, named, reach, listeners, descriptor) is none or any suspect in result {
       key_in_sample(suspect.descriptor) == key_in_sample(descriptor)
@@ -427,6 +425,15 @@ pub proof fn naming_hides_nothing(sample: Sample, loops: [Int], fewer: Set<Int>,
       and suspects(sample, loops, more) returns after {
     every suspect in before {
       any kept in after { says_the_same(kept, suspect) }
+    }
+  }
+
+  // A name changes only whether a descriptor is checked.
+  reach = nesting.reach(sample, loops)
+  listeners = listeners_in(sample, reach)
+  prove every descriptor: Descriptor {
+    if check(sample, fewer, reach, listeners, descriptor) is some(due) {
+      check(sample, more, reach, listeners, descriptor) == due
     }
   }
 }

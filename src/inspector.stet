@@ -9,7 +9,7 @@ import ./registrations
 import ./sample { Sample }
 import ./sampling { take_sample }
 import ./streaks { Required }
-import ./suspect { Suspect }
+import ./suspect { Subject, Suspect }
 
 pub table Refusal | message: Str {
   no_process      | "there's no such process"
@@ -40,6 +40,29 @@ pub spec fn is_true_of(sample: Sample, loops: [Int], named: Set<Int>, suspect: S
     :entry(faulty) => any entry in sample.entries {
       registrations.is_true_of(sample, entry, faulty)
     }
+  }
+}
+
+// Whether each of the required last samples showed the subject, and beyond doubt if `is_certain`.
+spec fn Inspector.was_always_true(self, subject: Subject, is_certain: Bool) -> Bool {
+  opaque
+  @history.required <= @samples.size
+    and every at in @samples.size - @history.required..@samples.size {
+      any suspect in @history.found[at] {
+        suspect.subject() == subject
+          and (suspect.doubt() is none or not is_certain)
+          and is_true_of(@samples[at], @loops, @named, suspect)
+      }
+    }
+}
+
+proof fn what_lasted_was_true(inspector: Inspector) {
+  claim every subject: Subject {
+    if inspector.history.has_lasted(subject) { inspector.was_always_true(subject, false) }
+  }
+
+  claim every subject: Subject {
+    if inspector.history.has_been_certain(subject) { inspector.was_always_true(subject, true) }
   }
 }
 
@@ -114,15 +137,7 @@ pub fn Inspector.next(edit self) -> Round {
   claim if succeeds {
     every finding in result.findings {
       any latest in @history.found[@samples.size - 1] {
-        is_made_from(finding, latest)
-          and @history.required <= @samples.size
-          and every at in @samples.size - @history.required..@samples.size {
-            any earlier in @history.found[at] {
-              earlier.subject() == latest.subject()
-                and (earlier.doubt() is none or finding.doubt is not none)
-                and is_true_of(@samples[at], @loops, @named, earlier)
-            }
-          }
+        is_made_from(finding, latest) and @was_always_true(latest.subject(), finding.doubt is none)
       }
     }
   }
@@ -144,5 +159,6 @@ pub fn Inspector.next(edit self) -> Round {
   findings = @history.add(suspects(sample, @loops, @named))
   @backlogs.observe(sample)
   @samples = proof_only(@samples + [sample])
+  proof what_lasted_was_true(self)
   Round { sample, findings, unread: @backlogs.unread() }
 }

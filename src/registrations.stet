@@ -236,6 +236,12 @@ fn ranked(unranked: [FaultyEntry]) -> List<FaultyEntry> {
     any kept in result { appearance_of(kept) == appearance_of(suspect) }
   }
 
+  claim every kept in result {
+    any suspect in unranked {
+      appearance_of(kept) == appearance_of(suspect) and kept.doubt == suspect.doubt
+    }
+  }
+
   claim every at, suspect in result {
     every earlier in result[..at] {
       appearance_of(earlier) != appearance_of(suspect) or earlier.rank < suspect.rank
@@ -290,6 +296,10 @@ pub fn suspects(sample: Sample) -> List<FaultyEntry> {
   doubts = Doubts(sample)
   var found = List<FaultyEntry>()
   for at, entry in sample.entries {
+    invariant every suspect in found {
+      any done in sample.entries { is_true_of(sample, done, suspect) }
+    }
+
     invariant every done in sample.entries[..at] {
       if is_stale(sample, done.registration) {
         any suspect in found {
