@@ -3,7 +3,62 @@ import system { FakeDisk, FakeEnv, FakeLog, FakeStdout, Stdout }
 import ./fake_kernel { FakeProc, Row, Server, Sort, disarmed, healthy, input, normal_input, output }
 import ./procfs { Proc }
 
-data Outcome { code: u8 = 0, lines: List<Text> = [], errors: List<Text> = [] }
+// What a run printed, part by part. `matches` has the numbers on the line of uncertain matches, and
+// `events` has what a watch printed after its first report, without the times.
+data Outcome {
+  code: u8 = 0,
+  heading: Text = "",
+  lists: Text = "",
+  matches: Text? = none,
+  findings: List<Text> = [],
+  total: Text = "",
+  events: List<Text> = [],
+  errors: List<Text> = [],
+}
+
+// This is the one place that cuts up the output. A line that's out of place fails the test.
+fn parse_output(printed: Str) -> Outcome {
+  lines = printed.lines()
+  if lines.is_empty() { return Outcome {} }
+  expect lines[0].starts_with("Process ") and lines[1].starts_with("Lists: ")
+  matches = lines[2].strip_prefix("Uncertain matches, by number alone: ")
+  rest = lines[if matches is none { 2 } else { 3 }..]
+  total_at = rest.find_where(line => line.cut(':').0 is not "forgotten" | "disarmed" | "stale")
+    else panic("the report has no total")
+  events = rest[total_at + 1..].map(line => {
+    copy (line.cut_text("Z ").1 else panic("a line after the report has no time"))
+  })
+
+  Outcome {
+    heading: lines[0],
+    lists: lines[1],
+    matches,
+    findings: rest[..total_at].map(line => copy line),
+    total: rest[total_at],
+    events,
+  }
+}
+
+// The parts of an outcome that most tests are about.
+data Answer { code: u8 = 0, matches: Text? = none, findings: List<Text> = [], total: Text }
+
+fn Outcome.answer(self) -> Answer {
+  Answer { code: @code, matches: @matches, findings: @findings, total: @total }
+}
+
+fn Answer.with_matches(self, numbers: Str) -> Answer { Answer { ..self, matches: numbers } }
+
+const no_findings = Answer { total: "No findings." }
+
+fn all_expected(count: Int) -> Answer { Answer { total: "No findings. {count} expected." } }
+
+fn one_certain(line: Str) -> Answer {
+  Answer { code: 1, findings: [line], total: "1 finding, 0 uncertain." }
+}
+
+fn one_uncertain(line: Str, doubt: Str = look_alike) -> Answer {
+  Answer { code: 3, findings: ["{line} {doubt}"], total: "1 finding, 1 uncertain." }
+}
 
 // The server looks like each of `moments` in turn, and then exits. `rules` is what rules.txt holds.
 fn run(arguments: Str, moments: List<Server>, rules: [u8] = []) -> Outcome {
@@ -19,7 +74,9 @@ fn run(arguments: Str, moments: List<Server>, rules: [u8] = []) -> Outcome {
     main()
   }
 
-  Outcome { code, lines: stdout.out.utf8_lossy().lines().map(line => copy line), errors: log.lines }
+  outcome = Outcome { ..parse_output(stdout.out.utf8_lossy()), code, errors: log.lines }
+  expect outcome.events.is_empty() or arguments.contains("--watch")
+  outcome
 }
 
 // Runs with the default options, on a server that stays as it is.
@@ -31,7 +88,7 @@ fn refused(message: Str) -> Outcome { Outcome { code: 2, errors: ["loopcheck: {m
 
 test "a server's lists are shown" {
   expect run_steady(healthy())
-    == Outcome { lines: [heading, "Lists: 3 with 1 entry", "No findings."] }
+    == Outcome { heading, lists: "Lists: 3 with 1 entry", total: "No findings." }
 }
 
 test "what can't be inspected is refused" {
@@ -44,22 +101,17 @@ test "what can't be inspected is refused" {
 
 const look_alike = "[uncertain: /proc can't tell this object from others like it]"
 
-// Returns the lines for the findings on a server that stays as it is.
-fn findings_on(server: Server) -> List<Text> {
-  run_steady(server).lines.filter(line => line[0] is 'a'..='z')
-}
-
 test "an entry that outlived its descriptor is stale" {
   var server = healthy()
   server.close(4)
   expect run_steady(server) == Outcome {
     code: 1,
-    lines: [
-      heading,
-      "Lists: 3 with 1 entry",
+    heading,
+    lists: "Lists: 3 with 1 entry",
+    findings: [
       "stale: entry 4 in list 3 (data 0x0): descriptor 4 is closed; its object is inode 101 on device 0:12",
-      "1 finding, 0 uncertain.",
     ],
+    total: "1 finding, 0 uncertain.",
   }
 }
 
@@ -67,7 +119,7 @@ test "an entry whose number now means something else is stale" {
   var server = healthy()
   server.duplicate(4, 9)
   server.open(4, :file)
-  expect findings_on(server) == [
+  expect run_steady(server).findings == [
     "stale: entry 4 in list 3 (data 0x0): descriptor 4 now means something else (ordinary file, inode 102); "
       + "its object is open as descriptor 9 (socket, inode 101)",
   ]
@@ -77,7 +129,7 @@ test "an equal inode on another device is another object" {
   var server = healthy()
   server.open(4, :file)
   server.files[2].inode = server.files[1].inode
-  expect findings_on(server).size == 1
+  expect run_steady(server).findings.size == 1
 }
 
 test "a match between look-alikes is shown as uncertain, and isn't a finding" {
@@ -85,7 +137,7 @@ test "a match between look-alikes is shown as uncertain, and isn't a finding" {
   server.open(5, :eventfd)
   server.register(3, 5)
   outcome = run_steady(server)
-  expect outcome.code == 0 and outcome.lines.has("Uncertain matches, by number alone: 5")
+  expect outcome.code == 0 and outcome.matches == "5"
 }
 
 test "of two entries for look-alikes with one number, either may be the stale one" {
@@ -96,7 +148,7 @@ test "of two entries for look-alikes with one number, either may be the stale on
   }
 
   why = "another entry has this number too, and at most one of them is current {look_alike}"
-  expect findings_on(server)
+  expect run_steady(server).findings
     == ["stale: entry 5 in list 3 (data 0x1): {why}", "stale: entry 5 in list 3 (data 0x2): {why}"]
   expect run_steady(server).code == 3
 }
@@ -109,8 +161,8 @@ test "an entry that's just like a stale one still has to last for itself" {
   var after = copy before
   after.open(5, :eventfd)
   after.register(3, 5)
-  expect run("42 -n 2", [before, after]).lines.last() == "1 finding, 1 uncertain."
-  expect run("42 -n 2", [after, after]).lines.last() == "2 findings, 2 uncertain."
+  expect run("42 -n 2", [before, after]).total == "1 finding, 1 uncertain."
+  expect run("42 -n 2", [after, after]).total == "2 findings, 2 uncertain."
 }
 
 test "a problem has to be there in every sample" {
@@ -157,7 +209,7 @@ test "samples are an interval apart" {
 test "a one-time entry that isn't rearmed is reported" {
   var server = healthy()
   server.register(3, 4, disarmed, token: 0xc4)
-  expect findings_on(server) == [
+  expect run_steady(server).findings == [
     "disarmed: entry 4 in list 3 (data 0xc4): it fired once and hasn't been rearmed (socket, inode 101)",
   ]
 }
@@ -176,20 +228,21 @@ test "a connection that's in no list is forgotten" {
   var server = healthy()
   server.open(5, :socket)
   server.duplicate(5, 6)
-  expect findings_on(server) == ["forgotten: descriptor 5: no list has it (socket, inode 102)"]
+  expect run_steady(server).findings
+    == ["forgotten: descriptor 5: no list has it (socket, inode 102)"]
 }
 
 test "so is one that's only registered for output" {
   var server = healthy()
   server.register(3, 4, output)
-  expect findings_on(server)
+  expect run_steady(server).findings
     == ["forgotten: descriptor 4: it's registered, but not for input (socket, inode 101)"]
 }
 
 test "a connection isn't heard through an old entry with its number" {
   var server = healthy()
   server.open(4, :socket)
-  expect findings_on(server).map(line => copy line.cut(':').0) == ["forgotten", "stale"]
+  expect run_steady(server).findings.map(line => copy line.cut(':').0) == ["forgotten", "stale"]
 }
 
 test "files, other devices, copies of heard sockets and standard streams aren't forgotten" {
@@ -200,41 +253,45 @@ test "files, other devices, copies of heard sockets and standard streams aren't 
   server.open(0, :device(136))
   server.open(1, :socket)
   server.duplicate(0, 8)
-  expect findings_on(server).is_empty()
+  expect run_steady(server).findings.is_empty()
 }
 
 test "the pipe that a server captures its own output from isn't a standard stream" {
   var server = healthy()
   server.open_pipe(5, 1)
-  expect findings_on(server) == ["forgotten: descriptor 5: no list has it (pipe, inode 102)"]
+  expect run_steady(server).findings
+    == ["forgotten: descriptor 5: no list has it (pipe, inode 102)"]
 }
 
 test "only a pipe's reading end can be forgotten, and the other end's entry doesn't hear it" {
   var server = healthy()
   server.open_pipe(5, 6)
   line = "forgotten: descriptor 5: no list has it (pipe, inode 102)"
-  expect findings_on(server) == [line]
+  expect run_steady(server).findings == [line]
   server.register(3, 6, input)
-  expect findings_on(server) == ["{line} {look_alike}"]
+  expect run_steady(server).findings == ["{line} {look_alike}"]
   server.register(3, 5, input)
-  expect findings_on(server).is_empty()
+  expect run_steady(server).findings.is_empty()
 }
 
 test "a forgotten notifier is uncertain" {
   var server = healthy()
   server.open(5, :eventfd)
-  expect findings_on(server) == ["forgotten: descriptor 5: no list has it (eventfd) {look_alike}"]
+  expect run_steady(server).findings
+    == ["forgotten: descriptor 5: no list has it (eventfd) {look_alike}"]
 }
 
 test "an eventfd's copies are one channel" {
   var server = healthy()
   server.open(5, :eventfd)
   server.duplicate(5, 6)
-  expect findings_on(server) == ["forgotten: descriptor 5: no list has it (eventfd) {look_alike}"]
+  expect run_steady(server).findings
+    == ["forgotten: descriptor 5: no list has it (eventfd) {look_alike}"]
   server.register(3, each(5, 6))
-  expect findings_on(server).is_empty()
+  expect run_steady(server).findings.is_empty()
   server.open(7, :eventfd)
-  expect findings_on(server) == ["forgotten: descriptor 7: no list has it (eventfd) {look_alike}"]
+  expect run_steady(server).findings
+    == ["forgotten: descriptor 7: no list has it (eventfd) {look_alike}"]
 }
 
 test "new connections or eventfds at one number don't add up" {
@@ -329,19 +386,20 @@ const cut_off =
   "forgotten: descriptor 7: it's only in a list that the loop doesn't hear (socket, inode 104)"
 
 test "a connection is heard through nested lists" {
-  expect run_steady(nested()).lines == [
+  expect run_steady(nested()) == Outcome {
     heading,
-    "Lists: 3 with 2 entries; 5 inside 3 with 1 entry; 6 inside 5 with 1 entry",
-    "Uncertain matches, by number alone: 5, 6",
-    "No findings.",
-  ]
+    lists: "Lists: 3 with 2 entries; 5 inside 3 with 1 entry; 6 inside 5 with 1 entry",
+    matches: "5, 6",
+    total: "No findings.",
+  }
+
   expect run("42 -n 1 --loop 3", [nested()]).code == 0
 }
 
 test "a disarmed list cuts off all that's below it" {
   var server = nested()
   server.register(3, 5, disarmed)
-  expect findings_on(server) == [
+  expect run_steady(server).findings == [
     "{cut_off} [uncertain: the server may wait on that list itself; name its loops with --loop]",
     "disarmed: entry 5 in list 3 (data 0x0): it fired once and hasn't been rearmed (epoll list) {look_alike}",
   ]
@@ -352,7 +410,7 @@ test "a list that's in no other is a loop of its own, unless the loops are named
   server.unregister(3, 5)
   expect run("42 -n 1", [server]).code == 0
   expect run("42 -n 1 --loop 3 --loop 5", [server]).code == 0
-  expect run("42 -n 1 --loop 3", [server]).lines.has(cut_off)
+  expect run("42 -n 1 --loop 3", [server]).findings.has(cut_off)
   expect run("42 -n 1 --loop 4", [server])
     == refused("process 42: --loop names a descriptor that isn't an epoll list")
 }
@@ -360,7 +418,7 @@ test "a list that's in no other is a loop of its own, unless the loops are named
 test "a nested list that has lost its descriptor may still hear a connection" {
   var server = nested()
   server.close(6)
-  expect findings_on(server)[0]
+  expect run_steady(server).findings[0]
     == "forgotten: descriptor 7: no list has it (socket, inode 104) [uncertain: a stale entry may be for a nested list that has it]"
 }
 
@@ -381,7 +439,7 @@ test "a nested list that lost its number to a look-alike may still be heard" {
   server = with_a_moved_list(each(:eventfd, :timerfd, :list))
   outcome = run("42 -n 1 --loop 3", [server])
   expect outcome.code == 3
-  expect outcome.lines.filter(line => line.starts_with("forgotten")) == [
+  expect outcome.findings == [
     "forgotten: descriptor 5: it's only in a list that the loop doesn't hear (socket, inode 102) "
       + "[uncertain: an entry that's matched by number alone may be for that list]",
   ]
@@ -420,19 +478,15 @@ fn run_twice(server: Server, options: Str = "") -> Outcome {
   run("42 -n 2 {options}", [server, server])
 }
 
-// Returns the exit code, and the lines for the findings and their total.
-fn Outcome.answer(self) -> (u8, List<Text>) {
-  (@code, @lines.filter(line => line[0] is 'a'..='z' | '0'..='9'))
-}
-
 test "a nested list isn't heard through EPOLLRDNORM alone" {
   server = with_a_list_for(normal_input)
   line =
     "forgotten: descriptor 5: it's only in a list that the loop doesn't hear (socket, inode 102)"
   doubt = "[uncertain: the server may wait on that list itself; name its loops with --loop]"
-  expect run_twice(server, "--loop 3").answer() == (1, [line, "1 finding, 0 uncertain."])
-  expect run_twice(server).answer() == (3, ["{line} {doubt}", "1 finding, 1 uncertain."])
-  expect run_twice(with_a_list_for(normal_input | input), each("", "--loop 3")).answer() == (0, [])
+  expect run_twice(server, "--loop 3").answer() == one_certain(line).with_matches("4")
+  expect run_twice(server).answer() == one_uncertain(line, doubt).with_matches("4")
+  expect run_twice(with_a_list_for(normal_input | input), each("", "--loop 3")).answer()
+    == no_findings.with_matches("4")
 }
 
 test "nor is an eventfd, a timer or a signalfd, though other channels are" {
@@ -445,16 +499,16 @@ test "nor is an eventfd, a timer or a signalfd, though other channels are" {
   }
 
   why = "it's registered, but not for input"
-  expect run_twice(server).answer()
-    == (
-      3,
-      [
-        "forgotten: descriptor 4: {why} (eventfd) {look_alike}",
-        "forgotten: descriptor 5: {why} (timerfd) {look_alike}",
-        "forgotten: descriptor 6: {why} (signalfd) {look_alike}",
-        "3 findings, 3 uncertain.",
-      ],
-    )
+  expect run_twice(server).answer() == Answer {
+    code: 3,
+    matches: "4, 5, 6, 9",
+    findings: [
+      "forgotten: descriptor 4: {why} (eventfd) {look_alike}",
+      "forgotten: descriptor 5: {why} (timerfd) {look_alike}",
+      "forgotten: descriptor 6: {why} (signalfd) {look_alike}",
+    ],
+    total: "3 findings, 3 uncertain.",
+  }
 }
 
 const unlisted = "forgotten: descriptor 5: no list has it (socket, inode 101)"
@@ -472,22 +526,22 @@ fn without_entries(sort: Sort) -> Server {
 
 test "a process that has no entry may not use epoll" {
   expect run_twice(without_entries(each(:ruleset, :list))).answer()
-    == (3, ["{unlisted} {no_entries}", "1 finding, 1 uncertain."])
+    == one_uncertain(unlisted, no_entries)
 }
 
 test "it does if its loop is named, or once its list has an entry" {
   var server = without_entries(:list)
-  expect run_twice(server, "--loop 3").answer() == (1, [unlisted, "1 finding, 0 uncertain."])
+  expect run_twice(server, "--loop 3").answer() == one_certain(unlisted)
   server.open(6, :socket)
   server.register(3, 6)
-  expect run_twice(server).answer() == (1, [unlisted, "1 finding, 0 uncertain."])
+  expect run_twice(server).answer() == one_certain(unlisted)
 }
 
 test "a finding that has another doubt keeps it, where there's no entry" {
   var server = without_entries(:list)
   server.open(5, :eventfd)
   server.open(6, :named_pipe)
-  expect findings_on(server) == [
+  expect run_steady(server).findings == [
     "forgotten: descriptor 5: no list has it (eventfd) {look_alike}",
     "forgotten: descriptor 6: no list has it (pipe, inode 103) [uncertain: different objects may have had this inode in turn]",
   ]
@@ -500,7 +554,7 @@ test "a list isn't taken to be inside itself" {
   server.register(5, 3)
   server.duplicate(5, 3)
   server.close(5)
-  expect findings_on(server).map(line => copy line.cut(':').0) == ["stale"]
+  expect run_steady(server).findings.map(line => copy line.cut(':').0) == ["stale"]
 }
 
 test "a network connection is named by its peer, even as a standard stream" {
@@ -508,7 +562,7 @@ test "a network connection is named by its peer, even as a standard stream" {
   server.open(0, :socket)
   server.rows[102] =
     (:tcp, "0: 0100000A:1B58 0700000A:C350 01 00000000:0000002A 00:00000000 00000000 0 0 102")
-  expect findings_on(server) == [
+  expect run_steady(server).findings == [
     "forgotten: descriptor 0: no list has it (TCP 10.0.0.1:7000 with 10.0.0.7:50000, 42 bytes unread)",
   ]
 }
@@ -517,16 +571,8 @@ test "a network connection that's in no table isn't a standard stream" {
   var server = healthy()
   number = each(0..3)
   server.open(number, :tcp_socket)
-  expect findings_on(server)
+  expect run_steady(server).findings
     == ["forgotten: descriptor {number}: no list has it (socket, inode 102)"]
-}
-
-// Returns what a watch prints after its first report, without the times.
-fn events(outcome: Outcome) -> List<Text> {
-  outcome.lines.filter_map(line => {
-    (time, event) = line.cut(' ')
-    if time.ends_with("Z") { copy (try event) } else { none }
-  })
 }
 
 test "a watch prints a finding once when it's confirmed, and once when it ends" {
@@ -535,7 +581,7 @@ test "a watch prints a finding once when it's confirmed, and once when it ends" 
   moments: List<Server> = [healthy(), broken, healthy(), broken, broken, broken, healthy()]
   outcome = run("42 -n 2 --loop 3 --watch", moments)
   line = "forgotten: descriptor 4: no list has it (socket, inode 101)"
-  expect events(outcome) == [line, "cleared {line}", "the process has exited"]
+  expect outcome.events == [line, "cleared {line}", "the process has exited"]
   expect outcome.code == 1
 }
 
@@ -545,29 +591,29 @@ test "a watch prints a finding again when it becomes certain" {
   var plain = nested()
   plain.unregister(6, 7)
   outcome = run("42 -n 2 --watch", [hidden, hidden, plain, plain, plain])
-  expect events(outcome).filter(line => line.contains("forgotten"))
+  expect outcome.events.filter(line => line.contains("forgotten"))
     == ["forgotten: descriptor 7: no list has it (socket, inode 104)"]
 }
 
 test "a watch of a healthy server ends cleanly when it exits" {
   outcome = run("42 --watch", List.filled(9, healthy()))
-  expect outcome.code == 0 and events(outcome) == ["the process has exited"]
+  expect outcome.code == 0 and outcome.events == ["the process has exited"]
 }
 
 test "an entry whose number has gone to the pipe's other end is an uncertain match" {
   var server = healthy()
   server.open_pipe(5, 6)
   server.register(3, 5)
-  expect not run_steady(server).lines.any(line => line.starts_with("Uncertain"))
+  expect run_steady(server).matches is none
   server.duplicate(6, 5)
-  expect run_steady(server).lines.has("Uncertain matches, by number alone: 5")
+  expect run_steady(server).matches == "5"
 }
 
 test "a watch ends cleanly if the server closes its loop first" {
   var closing = healthy()
   closing.close(3)
   outcome = run("42 -n 1 --watch {each("", "--loop 3")}", [healthy(), closing])
-  expect outcome.code == 0 and events(outcome) == ["the process has closed its loop"]
+  expect outcome.code == 0 and outcome.events == ["the process has closed its loop"]
 }
 
 // What a sample shows of the socket at 7. It's `doubtful` if it's in a list that the loop doesn't
@@ -603,7 +649,7 @@ test "a watch prints each change once, and exits by the worst" (later: List<Cran
   var expected: List<Crane> = [Crane.heard] + confirmed
   expected.dedup()
   outcome = run("42 -n {required} --loop 3 --watch", cranes.map(crane => server_with(crane)))
-  printed = outcome.lines.filter(line => line[0] is 'a'..='z') + events(outcome)
+  printed = outcome.findings + outcome.events
   expect printed.last() == "the process has exited"
   expect printed[..printed.size - 1].map(line => crane_in(line)) == expected[1..]
   expect outcome.code
@@ -619,22 +665,18 @@ fn with_a_crane() -> Server {
   server
 }
 
+const moved_crane = "descriptor 5 is closed; its object is open as descriptor 6 (socket, inode 101)"
+
 test "a stale entry in a list with two descriptors is one finding" {
   var single = with_a_crane()
   single.duplicate(5, 6)
   single.close(5)
   var copied = copy single
   copied.duplicate(3, 7)
-  why = "(data 0x5): descriptor 5 is closed; its object is open as descriptor 6 (socket, inode 101)"
-  total = "1 finding, 0 uncertain."
-  expect run_twice(copied).lines[1] == "Lists: 3 with 1 entry; 7 with 1 entry"
-  expect run_twice(copied).answer() == (1, ["stale: entry 5 in lists 3, 7 {why}", total])
-  expect run("42 -n 2", [single, copied]).answer() == (1, ["stale: entry 5 in list 3 {why}", total])
-}
-
-// Returns each finding's line as far as its data or its cause, and then the total.
-fn Outcome.heads(self) -> List<Text> {
-  @answer().1.map(line => line.split_text(": ").list().first_items(2).join(": "))
+  why = "(data 0x5): {moved_crane}"
+  expect run_twice(copied).lists == "Lists: 3 with 1 entry; 7 with 1 entry"
+  expect run_twice(copied).answer() == one_certain("stale: entry 5 in lists 3, 7 {why}")
+  expect run("42 -n 2", [single, copied]).answer() == one_certain("stale: entry 5 in list 3 {why}")
 }
 
 test "entries in two lists are two findings if their data differs" {
@@ -643,11 +685,14 @@ test "entries in two lists are two findings if their data differs" {
   server.register(4, 5, token: 6)
   server.duplicate(5, 6)
   server.close(5)
-  expect run_twice(server).heads() == [
-    "stale: entry 5 in list 3 (data 0x5)",
-    "stale: entry 5 in list 4 (data 0x6)",
-    "2 findings, 0 uncertain.",
-  ]
+  expect run_twice(server).answer() == Answer {
+    code: 1,
+    findings: [
+      "stale: entry 5 in list 3 (data 0x5): {moved_crane}",
+      "stale: entry 5 in list 4 (data 0x6): {moved_crane}",
+    ],
+    total: "2 findings, 0 uncertain.",
+  }
 }
 
 test "a watch doesn't clear a finding when its list's spare descriptor closes" {
@@ -659,8 +704,8 @@ test "a watch doesn't clear a finding when its list's spare descriptor closes" {
   single.close(7)
   moments: List<Server> = [armed, armed, fired, fired, single, single]
   line = "disarmed: entry 5 in lists 3, 7 (data 0x5): it fired once and hasn't been rearmed (socket, inode 101)"
-  expect events(run("42 -n 2 --watch", moments)) == [line, "the process has exited"]
-  expect events(run("42 -n 2 --watch", moments + [with_a_crane()]))
+  expect run("42 -n 2 --watch", moments).events == [line, "the process has exited"]
+  expect run("42 -n 2 --watch", moments + [with_a_crane()]).events
     == [line, "cleared {line}", "the process has exited"]
 }
 
@@ -673,12 +718,13 @@ test "two equal entries in a list with two descriptors are two findings" {
   server.open(4, :eventfd)
   server.register(3, 4, token: 4)
   server.duplicate(3, 7)
-  expect run_twice(server).heads() == [
-    "forgotten: descriptor 6",
-    "stale: entry 4 in lists 3, 7 (data 0x4)",
-    "stale: entry 4 in lists 3, 7 (data 0x4)",
-    "3 findings, 3 uncertain.",
-  ]
+  twin = "stale: entry 4 in lists 3, 7 (data 0x4): another entry has this number too, and at most one of them is current {look_alike}"
+  expect run_twice(server).answer() == Answer {
+    code: 3,
+    matches: "4",
+    findings: ["{in_no_list(6, "eventfd")} {look_alike}", twin, twin],
+    total: "3 findings, 3 uncertain.",
+  }
 }
 
 // How many entries a list has for one pipe, and how many of those have fired. They all have the
@@ -709,7 +755,7 @@ test "of entries that look the same, as many are reported as were wrong througho
     server
   })
 
-  lines = run("42 -n 3", moments).lines
+  lines = run("42 -n 3", moments).findings
   expect lines.count(line => line.starts_with("stale")) == window.map(held => held.stale).min()
   expect lines.count(line => line.starts_with("disarmed")) == window.map(held => held.fired).min()
 }
@@ -754,7 +800,7 @@ test "whatever several lists hold, each fault is printed and counted once" (
   opening = due_after([first], "stale") + due_after([first], "disarmed")
   total =
     "{opening.size.with_noun("finding", "findings")}, {opening.count(due => not due.1)} uncertain."
-  expect outcome.lines.has(if opening.is_empty() { "No findings." } else { total })
+  expect outcome.total == if opening.is_empty() { "No findings." } else { total }
 
   sort = each("stale", "disarmed")
   var expected = List<(Text, Bool)>(), standing = List<(Text, Bool)>()
@@ -772,9 +818,7 @@ test "whatever several lists hold, each fault is printed and counted once" (
     }
   }
 
-  printed = (outcome.answer().1.filter(line => line[0] is 'a'..='z') + events(outcome)).filter(
-    line => line.contains("{sort}: ")
-  )
+  printed = (outcome.findings + outcome.events).filter(line => line.contains("{sort}: "))
   expect printed.map(line => (copy line.cut_text(" (data").0, not line.contains("[uncertain: ")))
     == expected
 }
@@ -790,7 +834,7 @@ test "entries in two lists are one finding only if their number, identity and da
   server.register(7, number, token: token)
   for open in [20, 21] { server.close(open) }
   is_one = number == 20 and is_same_socket and token == 0
-  expect run_twice(server).lines.last()
+  expect run_twice(server).total
     == if is_one { "1 finding, 0 uncertain." } else { "2 findings, 0 uncertain." }
 }
 
@@ -833,9 +877,6 @@ fn run_expecting(rules: Str, server: Server, later: Server? = none) -> Outcome {
   run("42 -n 2 --expect rules.txt", [server, later else server], rules)
 }
 
-// Returns the exit code, and all the lines after `Lists:`.
-fn Outcome.ending(self) -> (u8, List<Text>) { (@code, copy @lines[2..]) }
-
 fn in_no_list(number: Int, object: Str) -> Text {
   "forgotten: descriptor {number}: no list has it ({object})"
 }
@@ -859,11 +900,15 @@ fn with_its_own() -> Server {
 test "expected findings are only counted" {
   server = with_its_own()
   plain = run_twice(server)
-  expect plain.code == 1 and plain.lines.last() == "4 findings, 1 uncertain."
-  expect run_expecting(own_rules, server).ending() == (0, ["No findings. 4 expected."])
-  expect run_expecting(own_rules.replace("1 forgotten eventfd\n", ""), server).ending()
-    == (3, ["{in_no_list(7, "eventfd")} {look_alike}", "1 finding, 1 uncertain. 3 expected."])
-  expect run_expecting("", healthy()).ending() == (0, ["No findings. 0 expected."])
+  expect plain.code == 1 and plain.total == "4 findings, 1 uncertain."
+  expect run_expecting(own_rules, server).answer() == all_expected(4)
+  expect run_expecting(own_rules.replace("1 forgotten eventfd\n", ""), server).answer() == Answer {
+    code: 3,
+    findings: ["{in_no_list(7, "eventfd")} {look_alike}"],
+    total: "1 finding, 1 uncertain. 3 expected.",
+  }
+
+  expect run_expecting("", healthy()).answer() == all_expected(0)
 }
 
 test "if a rule has too many findings that have lasted, all are reported" {
@@ -873,10 +918,9 @@ test "if a rule has too many findings that have lasted, all are reported" {
     "{in_no_list(number, "pipe, inode {97 + number}")} [not expected: line 2 allows 2, found 3]"
   })
 
-  expect run_expecting(own_rules, server).ending()
-    == (1, pipes + ["3 findings, 0 uncertain. 2 expected."])
-  expect run_expecting(own_rules, with_its_own(), server).ending()
-    == (0, ["No findings. 4 expected."])
+  expect run_expecting(own_rules, server).answer()
+    == Answer { code: 1, findings: pipes, total: "3 findings, 0 uncertain. 2 expected." }
+  expect run_expecting(own_rules, with_its_own(), server).answer() == all_expected(4)
 }
 
 const not_read = "[not expected: its input isn't being read]"
@@ -896,16 +940,15 @@ test "a finding whose input isn't being read is reported, and doesn't count agai
   later = each(14, 28)
   line = "{in_no_list(6, "{to_database}, {later} bytes unread")} {not_read}"
   expect run_expecting("{each("1", "any")} forgotten tcp", with_unread(14), with_unread(later))
-      .ending()
-    == (1, [line, "1 finding, 0 uncertain. 1 expected."])
+      .answer()
+    == Answer { code: 1, findings: [line], total: "1 finding, 0 uncertain. 1 expected." }
 }
 
 test "input that falls or has just come is no sign of that, and nor is a peer's close" {
   closed = with_two_connections(Row { state: :close_wait, waiting: 1 })
   (first, second) =
     each((with_unread(14), with_unread(7)), (with_unread(0), with_unread(14)), (closed, closed))
-  expect run_expecting("any forgotten tcp", first, second).ending()
-    == (0, ["No findings. 2 expected."])
+  expect run_expecting("any forgotten tcp", first, second).answer() == all_expected(2)
 }
 
 test "a finding belongs only to the first rule that matches it" {
@@ -914,10 +957,13 @@ test "a finding belongs only to the first rule that matches it" {
   both = [5, 6].map(
     number => "{in_no_list(number, to_database)} [not expected: line 1 allows 1, found 2]"
   )
-  expect run_expecting("1 forgotten tcp peer *:5432\nany forgotten tcp", server).ending()
-    == (1, both + ["2 findings, 0 uncertain. 1 expected."])
-  expect run_expecting("any forgotten tcp peer *:*", server).ending()
-    == (1, [in_no_list(7, "TCP 127.0.0.1:7000, listening"), "1 finding, 0 uncertain. 2 expected."])
+  expect run_expecting("1 forgotten tcp peer *:5432\nany forgotten tcp", server).answer()
+    == Answer { code: 1, findings: both, total: "2 findings, 0 uncertain. 1 expected." }
+  expect run_expecting("any forgotten tcp peer *:*", server).answer() == Answer {
+    code: 1,
+    findings: [in_no_list(7, "TCP 127.0.0.1:7000, listening")],
+    total: "1 finding, 0 uncertain. 2 expected.",
+  }
 }
 
 test "a joined finding counts once, and goes by its own object" {
@@ -927,9 +973,12 @@ test "a joined finding counts once, and goes by its own object" {
   server.duplicate(5, 6)
   server.open(5, :pipe_writer)
   server.duplicate(3, 7)
-  expect run_expecting("1 stale tcp", server).ending() == (0, ["No findings. 1 expected."])
-  expect run_expecting("any stale pipe\nany forgotten tcp", server).ending()
-    == (1, findings_on(server) + ["1 finding, 0 uncertain. 0 expected."])
+  expect run_expecting("1 stale tcp", server).answer() == all_expected(1)
+  expect run_expecting("any stale pipe\nany forgotten tcp", server).answer() == Answer {
+    code: 1,
+    findings: run_steady(server).findings,
+    total: "1 finding, 0 uncertain. 0 expected.",
+  }
 }
 
 test "addresses are compared by value" {
@@ -974,8 +1023,9 @@ test "a watch prints a finding while it isn't expected" {
     moments.push(server)
     printed.extend(lines)
     outcome = watch_expecting("1 forgotten pipe", moments)
-    expect outcome.lines[2] == "No findings. 1 expected."
-    expect events(outcome) == printed + ["the process has exited"]
+    expect outcome.matches is none and outcome.findings.is_empty()
+    expect outcome.total == "No findings. 1 expected."
+    expect outcome.events == printed + ["the process has exited"]
     expect outcome.code == if printed.is_empty() { 0 } else { 1 }
   }
 }
@@ -983,7 +1033,7 @@ test "a watch prints a finding while it isn't expected" {
 test "an expected finding begins and ends silently" {
   one = with_pipes([5])
   outcome = watch_expecting("1 forgotten pipe", [one, one, healthy(), one, one, healthy()])
-  expect outcome.code == 0 and events(outcome) == ["the process has exited"]
+  expect outcome.code == 0 and outcome.events == ["the process has exited"]
 }
 
 // What a sample shows of one of three TCP connections. Each is at 5 plus its position, and has that
@@ -1058,7 +1108,7 @@ fn due_under(wishes: [Wish], window: [[Link; 3]]) -> List<Due> {
 
 // Returns the line that a connection's finding has without --expect.
 fn plain_line(links: [Link; 3], at: Int) -> Text {
-  run("42 -n 1", [with_links(links)]).lines
+  run("42 -n 1", [with_links(links)]).findings
       .first_where(line => line.contains("with 127.0.0.1:{at}"))
     else panic("the connection is a finding")
 }
@@ -1112,8 +1162,8 @@ test "whatever the rules and the history, a watch prints just what's due" (
   rules = wishes.map(wish => wish.rule()).join("\n")
   moments = samples.map(sample => with_links(sample))
   outcome = run("42 -n {required} --watch --expect rules.txt", moments, rules)
-  expect outcome.lines[2..].first_items(opening.size) == opening
-  expect events(outcome) == later + ["the process has exited"]
+  expect outcome.matches is none and outcome.findings + [outcome.total] == opening
+  expect outcome.events == later + ["the process has exited"]
   expect outcome.code == code
 }
 
@@ -1141,10 +1191,12 @@ test "each kind matches just what the report calls by that name" {
 
   kinds = "tcp udp unix socket pipe serial terminal eventfd timerfd signalfd watch"
   for at, kind in kinds.words().list() {
-    var others = findings_on(server)
+    var others = run_steady(server).findings
     _ = others.remove(at)
-    lines = run_expecting("1 {problem} {kind}", server).answer().1
-    expect lines[..10] == others and lines[10].ends_with(" 1 expected.")
+    outcome = run_expecting("1 {problem} {kind}", server)
+    expect others.size == 10
+      and outcome.findings == others
+      and outcome.total.ends_with(" 1 expected.")
   }
 }
 
@@ -1158,9 +1210,9 @@ test "no rule matches a finding whose line doesn't give its kind" {
   replaced.open(5, :pipe_writer)
   rules = ["tcp", "socket", "pipe", "eventfd"].map(kind => "any stale {kind}\nany disarmed {kind}")
   server = each(twins, replaced, with_fault(:eventfd, :closed))
-  lines = run_expecting(rules.join("\n"), server).answer().1
-  expect lines[..lines.size - 1] == findings_on(server)
-  expect lines[lines.size - 1].ends_with(" 0 expected.")
+  outcome = run_expecting(rules.join("\n"), server)
+  expect outcome.findings == run_steady(server).findings
+  expect outcome.total.ends_with(" 0 expected.")
 }
 
 test "a listener's, a UDP socket's and a stale entry's input can go unread too" {
@@ -1171,12 +1223,12 @@ test "a listener's, a UDP socket's and a stale entry's input can go unread too" 
   server.register(3, 7)
   server.duplicate(7, 8)
   server.close(7)
-  expect run_expecting("any forgotten tcp\nany forgotten udp\nany stale tcp", server).ending()
-    == (
-      1,
-      findings_on(server).map(line => "{line} {not_read}")
-        + ["3 findings, 0 uncertain. 0 expected."],
-    )
+  expect run_expecting("any forgotten tcp\nany forgotten udp\nany stale tcp", server).answer()
+    == Answer {
+      code: 1,
+      findings: run_steady(server).findings.map(line => "{line} {not_read}"),
+      total: "3 findings, 0 uncertain. 0 expected.",
+    }
 }
 
 test "a pipe isn't taken for an unread socket with its inode" {
@@ -1192,7 +1244,7 @@ test "a note follows the doubt, and a change in it alone prints nothing" {
   three.open(7, :eventfd)
   outcome = watch_expecting("1 forgotten eventfd", [two, three, three])
   expect outcome.code == 3
-  expect events(outcome) == [
+  expect outcome.events == [
     "{in_no_list(7, "eventfd")} {look_alike} [not expected: line 1 allows 1, found 3]",
     "the process has exited",
   ]
@@ -1218,19 +1270,7 @@ fn daemon_with(sort: Sort, numbers: [Int]) -> Server {
 
 fn options_for(named: [Int]) -> Text { named.map(number => "--connection {number}").join(" ") }
 
-// Takes two samples, and returns the exit code and the lines for the findings and their total.
-fn naming(named: [Int], server: Server) -> (u8, List<Text>) {
-  outcome = run_twice(server, options_for(named))
-  (outcome.code, outcome.lines.filter(line => line[0] is 'a'..='z' | '0'..='9' | 'N'))
-}
-
-const no_findings: (u8, List<Text>) = (0, ["No findings."])
-
-fn one_certain(line: Str) -> (u8, List<Text>) { (1, [line, "1 finding, 0 uncertain."]) }
-
-fn one_uncertain(line: Str, doubt: Str = look_alike) -> (u8, List<Text>) {
-  (3, ["{line} {doubt}", "1 finding, 1 uncertain."])
-}
+fn naming(named: [Int], server: Server) -> Answer { run_twice(server, options_for(named)).answer() }
 
 test "a device is a connection if it's named, however often" {
   server = daemon_with(random_device, [5])
@@ -1243,18 +1283,19 @@ test "a named device is heard only through an entry under its own number" {
   var server = daemon_with(random_device, [5, 6])
   if each(false, true) { server.duplicate(5, 6) }
   server.register(3, 5)
-  expect naming([5, 6], server) == one_uncertain(in_no_list(6, "device"))
-  expect naming([5], server) == no_findings
+  expect naming([5, 6], server) == one_uncertain(in_no_list(6, "device")).with_matches("5")
+  expect naming([5], server) == no_findings.with_matches("5")
   server.register(3, 6, output)
-  expect naming([5, 6], server)
-    == one_uncertain("forgotten: descriptor 6: it's registered, but not for input (device)")
+  muted = "forgotten: descriptor 6: it's registered, but not for input (device)"
+  expect naming([5, 6], server) == one_uncertain(muted).with_matches("5, 6")
   server.register(3, 6, each(input, normal_input))
-  expect naming([5, 6], server) == no_findings
+  expect naming([5, 6], server) == no_findings.with_matches("5, 6")
 }
 
 test "so each named copy of /dev/null is a finding" {
   lines = [0, 2].map(number => "{in_no_list(number, "device")} {look_alike}")
-  expect naming([2, 0], daemon()) == (3, lines + ["2 findings, 2 uncertain."])
+  expect naming([2, 0], daemon())
+    == Answer { code: 3, findings: lines, total: "2 findings, 2 uncertain." }
 }
 
 fn with_unix_input() -> Server {
@@ -1268,8 +1309,8 @@ test "a standard stream is a connection if it's named" {
   expect naming([], server) == no_findings
   expect naming([0], server) == one_certain(in_no_list(0, "Unix socket, inode 103"))
   expect run("42 -n 2 --connection 0 --expect rules.txt", [server, server], "1 forgotten unix")
-      .ending()
-    == (0, ["No findings. 1 expected."])
+      .answer()
+    == all_expected(1)
 }
 
 test "it's reported under its lowest named number, and is heard if a copy is" {
@@ -1290,11 +1331,14 @@ fn with_one_at(number: Int, sort: Sort, is_muted: Bool) -> Server {
 test "it's judged as the same object would be at any other number" {
   sort: Sort = each(:socket, :tcp_socket, :pipe_reader, :named_pipe, :device(188), :device(136))
   is_muted = each(false, true)
-  (code, lines) = naming([], with_one_at(5, sort, is_muted))
-  expect code != 0
+  usual = naming([], with_one_at(5, sort, is_muted))
+  expect usual.code != 0
   number = each(0, 1, 2, 5)
-  expect naming([number], with_one_at(number, sort, is_muted))
-    == (code, lines.map(line => line.replace("descriptor 5", "descriptor {number}")))
+  expect naming([number], with_one_at(number, sort, is_muted)) == Answer {
+    ..usual,
+    matches: usual.matches.map(matches => matches.replace("5", "{number}")),
+    findings: usual.findings.map(line => line.replace("descriptor 5", "descriptor {number}")),
+  }
 }
 
 test "a name for what's closed, can't be read or is a list adds nothing" {
@@ -1322,14 +1366,19 @@ test "a named device's disarmed entry is reported just as that" {
   var server = daemon_with(random_device, [5])
   server.register(3, 5, disarmed)
   line = "disarmed: entry 5 in list 3 (data 0x0): it fired once and hasn't been rearmed (device)"
-  expect naming([], server) == one_uncertain(line) and naming([5], server) == one_uncertain(line)
+  due = one_uncertain(line).with_matches("5")
+  expect naming([], server) == due and naming([5], server) == due
 }
 
 test "no rule matches a named device" {
   server = daemon_with(random_device, [5])
   rules = rules.ObjectKind.all.map(kind => "any forgotten {kind.name}").join("\n")
-  expect run("42 -n 2 --connection 5 --expect rules.txt", [server, server], rules).ending()
-    == (3, ["{in_no_list(5, "device")} {look_alike}", "1 finding, 1 uncertain. 0 expected."])
+  expect run("42 -n 2 --connection 5 --expect rules.txt", [server, server], rules).answer()
+    == Answer {
+      code: 3,
+      findings: ["{in_no_list(5, "device")} {look_alike}"],
+      total: "1 finding, 1 uncertain. 0 expected.",
+    }
 }
 
 test "a watch follows a named number" {
@@ -1341,8 +1390,8 @@ test "a watch follows a named number" {
   printed: List<Text> = [line, "cleared {line}"]
   taken = each(3..=5)
   outcome = run("42 -n 2 --watch --connection 5", copy moments[..taken])
-  expect outcome.lines[2] == "No findings."
-  expect events(outcome) == printed[..taken - 3] + ["the process has exited"]
+  expect outcome.matches is none and outcome.findings.is_empty() and outcome.total == "No findings."
+  expect outcome.events == printed[..taken - 3] + ["the process has exited"]
   expect outcome.code == if taken == 3 { 0 } else { 3 }
 }
 
@@ -1389,11 +1438,14 @@ test "a named folder neither hides a named pipe with its inode, nor brings it ea
   var pipe = copy both
   pipe.close(5)
   expect run("42 -n 2 --connection 5", [folder, pipe]).code == 0
-  expect naming([5], both).1 == [
-    "{in_no_list(5, "folder, inode 103")} {reused_inode}",
-    "{in_no_list(6, "pipe, inode 103")} {reused_inode}",
-    "2 findings, 2 uncertain.",
-  ]
+  expect naming([5], both) == Answer {
+    code: 3,
+    findings: [
+      "{in_no_list(5, "folder, inode 103")} {reused_inode}",
+      "{in_no_list(6, "pipe, inode 103")} {reused_inode}",
+    ],
+    total: "2 findings, 2 uncertain.",
+  }
 }
 
 const once: u32 = disarmed  // EPOLLONESHOT, which is all that's left of an entry that has fired
@@ -1411,8 +1463,8 @@ test "a one-time entry for output doesn't hide a connection by firing" {
   (armed, fired) = (with_crane_entry(output | once), with_crane_entry(disarmed))
   moments: List<Server> = each([armed, fired], [fired, armed])
   expect run("42 -n 2", moments).answer() == one_certain(muted_crane)
-  expect run("42 -n 3", [armed, with_crane_entry(input | once), fired]).ending() == no_findings
-  expect run("42 -n 2", [fired, with_crane_entry(disarmed, 8)]).ending() == no_findings
+  expect run("42 -n 3", [armed, with_crane_entry(input | once), fired]).answer() == no_findings
+  expect run("42 -n 2", [fired, with_crane_entry(disarmed, 8)]).answer() == no_findings
 }
 
 test "a watch calls it disarmed once it has been so in all the required samples" {
@@ -1430,8 +1482,8 @@ test "a watch calls it disarmed once it has been so in all the required samples"
     moments.push(server)
     printed.extend(lines)
     outcome = run("42 -n 2 --watch", moments)
-    expect outcome.lines[2] == muted_crane
-    expect events(outcome) == printed + ["the process has exited"]
+    expect outcome.answer() == one_certain(muted_crane)
+    expect outcome.events == printed + ["the process has exited"]
   }
 }
 
@@ -1507,7 +1559,7 @@ test "each number in the total has commas" {
   }
 
   outcome = run("42 -n 1 --expect rules.txt", [server], "any forgotten udp")
-  expect outcome.lines.last() == "1,200 findings, 1,200 uncertain. 1,200 expected."
+  expect outcome.total == "1,200 findings, 1,200 uncertain. 1,200 expected."
   expect outcome.code == 3
 }
 
@@ -1526,7 +1578,7 @@ test "a channel that's forgotten and then disarmed keeps its count and its cause
   var moved = copy fired
   moved.duplicate(7, 8)
   moved.close(7)
-  expect run("42 -n 3", [unlisted_socket, fired, moved]).ending()
+  expect run("42 -n 3", [unlisted_socket, fired, moved]).answer()
     == one_certain(in_no_list(8, "Unix socket, inode 102"))
 }
 
@@ -1535,13 +1587,17 @@ test "a channel that's forgotten and then disarmed matches only a rule for what'
   before.open(7, :eventfd)
   var fired = copy before
   fired.register(3, 7, disarmed, token: 7)
-  matches = "Uncertain matches, by number alone: 7"
   line = "{in_no_list(7, "eventfd")} {look_alike}"
-  expect run("42 -n 2", [before, fired]).ending() == (3, [matches, line, "1 finding, 1 uncertain."])
-  expect run_expecting("1 forgotten eventfd", before, fired).ending()
-    == (0, [matches, "No findings. 1 expected."])
-  expect run_expecting("1 disarmed eventfd", before, fired).ending()
-    == (3, [matches, line, "1 finding, 1 uncertain. 0 expected."])
+  expect run("42 -n 2", [before, fired]).answer()
+    == Answer { code: 3, matches: "7", findings: [line], total: "1 finding, 1 uncertain." }
+  expect run_expecting("1 forgotten eventfd", before, fired).answer()
+    == all_expected(1).with_matches("7")
+  expect run_expecting("1 disarmed eventfd", before, fired).answer() == Answer {
+    code: 3,
+    matches: "7",
+    findings: [line],
+    total: "1 finding, 1 uncertain. 0 expected.",
+  }
 }
 
 test "an entry that's both disarmed and stale is two findings, and a rule expects just its own" {
@@ -1553,19 +1609,19 @@ test "an entry that's both disarmed and stale is two findings, and a rule expect
   (entry, object) = ("entry 7 in lists 3, 9 (data 0x7)", "(Unix socket, inode 102)")
   fired = "disarmed: {entry}: it fired once and hasn't been rearmed {object}"
   stale = "stale: {entry}: descriptor 7 is closed; its object is open as descriptor 8 {object}"
-  expect run_twice(server).ending() == (1, [fired, stale, "2 findings, 0 uncertain."])
-  expect run_expecting("1 disarmed unix", server).ending()
-    == (1, [stale, "1 finding, 0 uncertain. 1 expected."])
+  expect run_twice(server).answer()
+    == Answer { code: 1, findings: [fired, stale], total: "2 findings, 0 uncertain." }
+  expect run_expecting("1 disarmed unix", server).answer()
+    == Answer { code: 1, findings: [stale], total: "1 finding, 0 uncertain. 1 expected." }
 }
 
 test "a named pidfd is forgotten, unless there's an entry under its number" {
   var server = healthy()
   server.open(5, :pidfd)
-  expect run_twice(server, "--connection 5").ending()
+  expect run_twice(server, "--connection 5").answer()
     == one_uncertain(in_no_list(5, "other object"))
   server.register(3, 5)
-  expect run_twice(server, "--connection 5").ending()
-    == (0, ["Uncertain matches, by number alone: 5", "No findings."])
+  expect run_twice(server, "--connection 5").answer() == no_findings.with_matches("5")
 }
 
 test "a named folder has to last at one number, and is reported under its lowest" {
@@ -1573,10 +1629,10 @@ test "a named folder has to last at one number, and is reported under its lowest
   at_6.open(6, :folder)
   at_5.open(5, :folder)
   arguments = "42 -n 2 {options_for([5, 6, 7])}"
-  expect run(arguments, [at_6, at_5]).ending() == no_findings
+  expect run(arguments, [at_6, at_5]).answer() == no_findings
   at_6.duplicate(6, 7)
   at_5.duplicate(5, 7)
-  expect run(arguments, [at_6, at_5]).ending()
+  expect run(arguments, [at_6, at_5]).answer()
     == one_uncertain(in_no_list(5, "folder, inode 102"), reused_inode)
 }
 
@@ -1584,7 +1640,7 @@ test "a list is heard if any of the lists that it's inside has it for input" {
   var server = nested()
   server.register(3, 6, output)
   outcome = run_twice(server, "--loop 3")
-  expect outcome.lines[1]
+  expect outcome.lists
     == "Lists: 3 with 3 entries; 5 inside 3 with 1 entry; 6 inside 3, 5 with 1 entry"
-  expect outcome.ending() == (0, ["Uncertain matches, by number alone: 5, 6", "No findings."])
+  expect outcome.answer() == no_findings.with_matches("5, 6")
 }
