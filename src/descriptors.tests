@@ -11,12 +11,6 @@ fn first_look() -> Look {
   read_all(reader, read_mounts(reader))
 }
 
-fn with_one(sort: Sort) -> List<Server> {
-  var server = healthy()
-  server.open(5, sort)
-  [server]
-}
-
 fn identity(minor: Int, inode: u64) -> Identity {
   Identity { device: Device { major: 0, minor }, inode }
 }
@@ -47,7 +41,9 @@ test "each sort of object gets its kind" {
     (:device(136), :pseudo_terminal),
   ]
   for (sort, kind) in cases {
-    with Proc = FakeProc(with_one(sort)) { expect first_look().descriptors[5].kind == kind }
+    with Proc = FakeProc([healthy().with_open(sort, [5])]) {
+      expect first_look().descriptors[5].kind == kind
+    }
   }
 }
 

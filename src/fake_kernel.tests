@@ -45,23 +45,32 @@ pub data Server {
   numbers: Map<Int, Size> = Map(),
   items: List<Item> = [],
   rows: Map<u64, (SocketTable, Text)> = Map(),
+  next_inode: u64 = 100,
 }
 
 pub fn Server.open(edit self, number: Int, sort: Sort) {
   inode: u64 = match sort {
     :eventfd | :timerfd | :signalfd | :file_watch | :idle_watch | :list | :ruleset | :pidfd => 57
     :device(driver) => u64(driver)
-    else => u64(100 + @files.size)
+    else => @next_inode
   }
 
+  @next_inode += 1
   @numbers[number] = @files.size
   @files.push(OpenFile { sort, inode })
 }
 
 pub fn Server.open_pipe(edit self, reader: Int, writer: Int) {
   @open(reader, :pipe_reader)
-  @numbers[writer] = @files.size
-  @files.push(OpenFile { sort: :pipe_writer, inode: @files[@files.size - 1].inode })
+  inode = @inode(reader)
+  @open(writer, :pipe_writer)
+  @set_inode(writer, inode)
+}
+
+pub fn Server.inode(self, number: Int) -> u64 { @files[@numbers[number]].inode }
+
+pub fn Server.set_inode(edit self, number: Int, inode: u64) {
+  @files[@numbers[number]].inode = inode
 }
 
 pub fn Server.close(edit self, number: Int) { _ = @numbers.swap_remove(number) }
@@ -105,10 +114,16 @@ fn in_kernel_order(text: Str) -> Text {
 
 // Sets what /proc/net says of a TCP or UDP socket.
 pub fn Server.show(edit self, number: Int, row: Row) {
-  inode = @files[@numbers[number]].inode
+  inode = @inode(number)
   ends = "{in_kernel_order(row.local)} {in_kernel_order(row.peer)}"
   text = "0: {ends} {row.state.code.hex(2)} 0:{row.waiting.hex(8)} 00:0 0 0 0 {inode}"
   @rows[inode] = (row.source, text)
+}
+
+// Puts a socket in /proc/net/unix, with no name.
+pub fn Server.show_unix(edit self, number: Int) {
+  inode = @inode(number)
+  @rows[inode] = (:unix, "0: 3 0 0 0001 03 {inode}")
 }
 
 pub fn Server.connect(edit self, number: Int, row: Row = Row {}) {
@@ -127,6 +142,39 @@ pub fn healthy() -> Server {
   server.open(3, :list)
   server.open(4, :socket)
   server.register(3, 4)
+  server
+}
+
+// A healthy server with a crane's TCP connection at 7. That has 14 bytes unread, and an entry in
+// the loop's list if `events` are given.
+pub fn with_a_crane(events: u32? = none, token: u64 = 7) -> Server {
+  var server = healthy()
+  server.connect(7, Row { waiting: 14 })
+  if events is some(asked) { server.register(3, 7, asked, token) }
+  server
+}
+
+// Opens an object anew at each of the numbers.
+pub fn Server.with_open(self, sort: Sort, numbers: [Int]) -> Server {
+  var server = self
+  for number in numbers { server.open(number, sort) }
+  server
+}
+
+pub type Fault = unregistered | muted | fired | closed | reused
+
+// Opens an object at the number, and gives it the fault.
+pub fn Server.with_fault(self, sort: Sort, number: Int, fault: Fault) -> Server {
+  var server = @with_open(sort, [number])
+  match fault {
+    :unregistered => {}
+    :muted => server.register(3, number, output)
+    :fired => server.register(3, number, disarmed)
+    :closed | :reused => server.register(3, number)
+  }
+
+  if fault is :closed { server.close(number) }
+  if fault is :reused { server.open(number, :file) }
   server
 }
 

@@ -1,6 +1,8 @@
 // These tests run the real main against a model of a server.
 import system { FakeDisk, FakeEnv, FakeLog, FakeStdout, Stdout }
-import ./fake_kernel { FakeProc, Row, Server, Sort, disarmed, healthy, input, normal_input, output }
+import ./fake_kernel {
+  FakeProc, Fault, Row, Server, Sort, disarmed, healthy, input, normal_input, output, with_a_crane,
+}
 import ./procfs { Proc }
 
 // What a run printed, part by part. `matches` has the numbers on the line of uncertain matches, and
@@ -128,7 +130,7 @@ test "an entry whose number now means something else is stale" {
 test "an equal inode on another device is another object" {
   var server = healthy()
   server.open(4, :file)
-  server.files[2].inode = server.files[1].inode
+  server.set_inode(4, healthy().inode(4))
   expect run_steady(server).findings.size == 1
 }
 
@@ -176,7 +178,7 @@ test "a problem has to be there in every sample" {
 test "problems with different objects at one number don't add up" {
   moments = List.filled_by(3, at => {
     var server = healthy()
-    server.files[1].inode = u64(200 + at)
+    server.set_inode(4, u64(200 + at))
     server.close(4)
     server
   })
@@ -305,24 +307,6 @@ test "new connections or eventfds at one number don't add up" {
   expect run("42 -n 3", moments).code == 0
 }
 
-type Fault = unregistered | muted | fired | closed | reused
-
-// A server whose object at 5 has the fault.
-fn with_fault(sort: Sort, fault: Fault) -> Server {
-  var server = healthy()
-  server.open(5, sort)
-  match fault {
-    :unregistered => {}
-    :muted => server.register(3, 5, output)
-    :fired => server.register(3, 5, disarmed)
-    :closed | :reused => server.register(3, 5)
-  }
-
-  if fault is :closed { server.close(5) }
-  if fault is :reused { server.open(5, :file) }
-  server
-}
-
 // The kernel only counts up the inodes of sockets and unnamed pipes. Any other object may get the
 // inode of the one before it.
 test "objects that follow one another never add up to a certain finding" {
@@ -343,9 +327,9 @@ test "objects that follow one another never add up to a certain finding" {
   fault = each(Fault.all)
   is_counted = sort is :socket | :tcp_socket | :pipe_reader | :pipe_writer
   moments = List.filled_by(3, at => {
-    var server = with_fault(sort, fault)
-    if is_counted { server.files[2].inode = u64(200 + at) }
-    server
+    var server = healthy()
+    if is_counted { server.next_inode += u64(10 * at) }
+    server.with_fault(sort, 5, fault)
   })
 
   code = run("42 -n 3", moments).code
@@ -353,12 +337,16 @@ test "objects that follow one another never add up to a certain finding" {
 }
 
 test "a socket, an unnamed pipe or an open serial line that stays wrong is a certain finding" {
-  expect run_steady(with_fault(each(:socket, :tcp_socket, :pipe_reader), each(Fault.all))).code == 1
-  expect run_steady(with_fault(:device(188), each(:unregistered, :muted, :fired))).code == 1
+  expect run_steady(
+    healthy().with_fault(each(:socket, :tcp_socket, :pipe_reader), 5, each(Fault.all))
+  ).code == 1
+  expect run_steady(healthy().with_fault(:device(188), 5, each(:unregistered, :muted, :fired))).code
+    == 1
 }
 
 test "a named pipe or a pseudo-terminal that stays wrong is an uncertain finding" {
-  expect run_steady(with_fault(each(:named_pipe, :device(136)), each(Fault.all))).code == 3
+  expect run_steady(healthy().with_fault(each(:named_pipe, :device(136)), 5, each(Fault.all))).code
+    == 3
 }
 
 test "a connection stays forgotten if it moves to another number" {
@@ -560,7 +548,7 @@ test "a list isn't taken to be inside itself" {
 test "a network connection is named by its peer, even as a standard stream" {
   var server = healthy()
   server.open(0, :socket)
-  server.rows[102] =
+  server.rows[server.inode(0)] =
     (:tcp, "0: 0100000A:1B58 0700000A:C350 01 00000000:0000002A 00:00000000 00000000 0 0 102")
   expect run_steady(server).findings == [
     "forgotten: descriptor 0: no list has it (TCP 10.0.0.1:7000 with 10.0.0.7:50000, 42 bytes unread)",
@@ -656,56 +644,47 @@ test "a watch prints each change once, and exits by the worst" (later: List<Cran
     == if confirmed.has(:forgotten) { 1 } else if confirmed.has(:doubtful) { 3 } else { 0 }
 }
 
-// The list at 3 has a socket at 5, with the data 0x5.
-fn with_a_crane() -> Server {
-  var server = Server {}
-  server.open(3, :list)
-  server.open(5, :socket)
-  server.register(3, 5, token: 5)
-  server
-}
-
-const moved_crane = "descriptor 5 is closed; its object is open as descriptor 6 (socket, inode 101)"
+const moved_crane = "descriptor 7 is closed; its object is open as descriptor 8 ({crane_socket})"
 
 test "a stale entry in a list with two descriptors is one finding" {
-  var single = with_a_crane()
-  single.duplicate(5, 6)
-  single.close(5)
+  var single = with_a_crane(input)
+  single.duplicate(7, 8)
+  single.close(7)
   var copied = copy single
-  copied.duplicate(3, 7)
-  why = "(data 0x5): {moved_crane}"
-  expect run_twice(copied).lists == "Lists: 3 with 1 entry; 7 with 1 entry"
-  expect run_twice(copied).answer() == one_certain("stale: entry 5 in lists 3, 7 {why}")
-  expect run("42 -n 2", [single, copied]).answer() == one_certain("stale: entry 5 in list 3 {why}")
+  copied.duplicate(3, 9)
+  why = "(data 0x7): {moved_crane}"
+  expect run_twice(copied).lists == "Lists: 3 with 2 entries; 9 with 2 entries"
+  expect run_twice(copied).answer() == one_certain("stale: entry 7 in lists 3, 9 {why}")
+  expect run("42 -n 2", [single, copied]).answer() == one_certain("stale: entry 7 in list 3 {why}")
 }
 
 test "entries in two lists are two findings if their data differs" {
-  var server = with_a_crane()
-  server.open(4, :list)
-  server.register(4, 5, token: 6)
-  server.duplicate(5, 6)
-  server.close(5)
+  var server = with_a_crane(input)
+  server.open(5, :list)
+  server.register(5, 7, token: 6)
+  server.duplicate(7, 8)
+  server.close(7)
   expect run_twice(server).answer() == Answer {
     code: 1,
     findings: [
-      "stale: entry 5 in list 3 (data 0x5): {moved_crane}",
-      "stale: entry 5 in list 4 (data 0x6): {moved_crane}",
+      "stale: entry 7 in list 3 (data 0x7): {moved_crane}",
+      "stale: entry 7 in list 5 (data 0x6): {moved_crane}",
     ],
     total: "2 findings, 0 uncertain.",
   }
 }
 
 test "a watch doesn't clear a finding when its list's spare descriptor closes" {
-  var armed = with_a_crane()
-  armed.duplicate(3, 7)
+  var armed = with_a_crane(input)
+  armed.duplicate(3, 9)
   var fired = copy armed
-  fired.register(3, 5, disarmed, token: 5)
+  fired.register(3, 7, disarmed, token: 7)
   var single = copy fired
-  single.close(7)
+  single.close(9)
   moments: List<Server> = [armed, armed, fired, fired, single, single]
-  line = "disarmed: entry 5 in lists 3, 7 (data 0x5): it fired once and hasn't been rearmed (socket, inode 101)"
+  line = "disarmed: entry 7 in lists 3, 9 (data 0x7): it fired once and hasn't been rearmed ({crane_socket})"
   expect run("42 -n 2 --watch", moments).events == [line, "the process has exited"]
-  expect run("42 -n 2 --watch", moments + [with_a_crane()]).events
+  expect run("42 -n 2 --watch", moments + [with_a_crane(input)]).events
     == [line, "cleared {line}", "the process has exited"]
 }
 
@@ -741,7 +720,7 @@ table Held   | stale: Size | fired: Size {
 fn Server.hold(edit self, list: Int, held: Held) {
   for at in 0..held.stale {
     @open(20, :pipe_reader)
-    @files[@files.size - 1].inode = 99
+    @set_inode(20, 99)
     @register(list, 20, if at < held.fired { disarmed } else { input })
     @close(20)
   }
@@ -995,18 +974,12 @@ test "addresses are compared by value" {
   expect run_expecting("1 forgotten {rule}", server).code == code
 }
 
-fn with_pipes(numbers: [Int]) -> Server {
-  var server = healthy()
-  for number in numbers { server.open(number, :pipe_reader) }
-  server
-}
-
 fn watch_expecting(rules: Str, moments: List<Server>) -> Outcome {
   run("42 -n 2 --watch --expect rules.txt", moments, rules)
 }
 
 test "a watch prints a finding while it isn't expected" {
-  (one, two) = (with_pipes([5]), with_pipes([5, 6]))
+  (one, two) = (healthy().with_open(:pipe_reader, [5]), healthy().with_open(:pipe_reader, [5, 6]))
   note = "[not expected: line 1 allows 1, found 2]"
   first = "{in_no_list(5, "pipe, inode 102")} {note}"
   second = "{in_no_list(6, "pipe, inode 103")} {note}"
@@ -1031,7 +1004,7 @@ test "a watch prints a finding while it isn't expected" {
 }
 
 test "an expected finding begins and ends silently" {
-  one = with_pipes([5])
+  one = healthy().with_open(:pipe_reader, [5])
   outcome = watch_expecting("1 forgotten pipe", [one, one, healthy(), one, one, healthy()])
   expect outcome.code == 0 and outcome.events == ["the process has exited"]
 }
@@ -1183,7 +1156,7 @@ test "each kind matches just what the report calls by that name" {
     :file_watch,
   ]
   for at, sort in sorts { server.open(7 + at, sort) }
-  server.rows[104] = (:unix, "0: 3 0 0 0001 03 104")
+  server.show_unix(7)
   problem = each("forgotten", "disarmed")
   if problem == "disarmed" {
     for number in 5..16 { server.register(3, number, disarmed) }
@@ -1204,12 +1177,12 @@ test "no rule matches a finding whose line doesn't give its kind" {
   var twins = healthy()
   twins.hold(3, :two)
   twins.open(20, :pipe_reader)
-  twins.files[twins.files.size - 1].inode = 99
-  var replaced = with_fault(:tcp_socket, :fired)
+  twins.set_inode(20, 99)
+  var replaced = healthy().with_fault(:tcp_socket, 5, :fired)
   replaced.show(5, Row {})
   replaced.open(5, :pipe_writer)
   rules = ["tcp", "socket", "pipe", "eventfd"].map(kind => "any stale {kind}\nany disarmed {kind}")
-  server = each(twins, replaced, with_fault(:eventfd, :closed))
+  server = each(twins, replaced, healthy().with_fault(:eventfd, 5, :closed))
   outcome = run_expecting(rules.join("\n"), server)
   expect outcome.findings == run_steady(server).findings
   expect outcome.total.ends_with(" 0 expected.")
@@ -1232,7 +1205,7 @@ test "a listener's, a UDP socket's and a stale entry's input can go unread too" 
 }
 
 test "a pipe isn't taken for an unread socket with its inode" {
-  var server = with_pipes([5])
+  var server = healthy().with_open(:pipe_reader, [5])
   server.show(5, Row { waiting: 14 })
   expect run_expecting("1 forgotten pipe", server).code == 0
 }
@@ -1256,15 +1229,8 @@ const random_device: Sort = :device(1)
 fn daemon() -> Server {
   var server = healthy()
   server.open(0, :device(1))
-  server.files[2].inode = 3
+  server.set_inode(0, 3)
   for number in [1, 2] { server.duplicate(0, number) }
-  server
-}
-
-// Opens an object anew at each of the numbers.
-fn daemon_with(sort: Sort, numbers: [Int]) -> Server {
-  var server = daemon()
-  for number in numbers { server.open(number, sort) }
   server
 }
 
@@ -1273,14 +1239,14 @@ fn options_for(named: [Int]) -> Text { named.map(number => "--connection {number
 fn naming(named: [Int], server: Server) -> Answer { run_twice(server, options_for(named)).answer() }
 
 test "a device is a connection if it's named, however often" {
-  server = daemon_with(random_device, [5])
+  server = daemon().with_open(random_device, [5])
   expect naming([], server) == no_findings
   expect naming([5], server) == one_uncertain("forgotten: descriptor 5: no list has it (device)")
   expect naming([5, 5], server) == naming([5], server)
 }
 
 test "a named device is heard only through an entry under its own number" {
-  var server = daemon_with(random_device, [5, 6])
+  var server = daemon().with_open(random_device, [5, 6])
   if each(false, true) { server.duplicate(5, 6) }
   server.register(3, 5)
   expect naming([5, 6], server) == one_uncertain(in_no_list(6, "device")).with_matches("5")
@@ -1299,8 +1265,8 @@ test "so each named copy of /dev/null is a finding" {
 }
 
 fn with_unix_input() -> Server {
-  var server = daemon_with(:socket, [0])
-  server.rows[103] = (:unix, "0: 3 0 0 0001 03 103")
+  var server = daemon().with_open(:socket, [0])
+  server.show_unix(0)
   server
 }
 
@@ -1322,19 +1288,13 @@ test "it's reported under its lowest named number, and is heard if a copy is" {
   expect naming([0], server) == no_findings
 }
 
-fn with_one_at(number: Int, sort: Sort, is_muted: Bool) -> Server {
-  var server = daemon_with(sort, [number])
-  if is_muted { server.register(3, number, output) }
-  server
-}
-
 test "it's judged as the same object would be at any other number" {
   sort: Sort = each(:socket, :tcp_socket, :pipe_reader, :named_pipe, :device(188), :device(136))
-  is_muted = each(false, true)
-  usual = naming([], with_one_at(5, sort, is_muted))
+  fault: Fault = each(:unregistered, :muted)
+  usual = naming([], daemon().with_fault(sort, 5, fault))
   expect usual.code != 0
   number = each(0, 1, 2, 5)
-  expect naming([number], with_one_at(number, sort, is_muted)) == Answer {
+  expect naming([number], daemon().with_fault(sort, number, fault)) == Answer {
     ..usual,
     matches: usual.matches.map(matches => matches.replace("5", "{number}")),
     findings: usual.findings.map(line => line.replace("descriptor 5", "descriptor {number}")),
@@ -1342,28 +1302,29 @@ test "it's judged as the same object would be at any other number" {
 }
 
 test "a name for what's closed, can't be read or is a list adds nothing" {
-  var server = daemon_with(:device_writer, [6])
+  var server = daemon().with_open(:device_writer, [6])
   server.open(1, :pipe_writer)
   server.open(7, :list)
   expect naming([1, 3, 5, 6, 7], server) == no_findings
 }
 
 test "nor does one for an ordinary file, or for what refuses stat and so may be one" {
-  expect naming([0, 5], daemon_with(:file, [0, 5])) == no_findings
-  expect naming([5], daemon_with(:fuse_file, [5])) == no_findings
+  expect naming([0, 5], daemon().with_open(:file, [0, 5])) == no_findings
+  expect naming([5], daemon().with_open(:fuse_file, [5])) == no_findings
 }
 
 const reused_inode = "[uncertain: different objects may have had this inode in turn]"
 
 test "anything else that can be read counts, and is uncertain" {
-  expect naming([5], daemon_with(:idle_watch, [5])) == one_uncertain(in_no_list(5, "other object"))
-  expect naming([5], daemon_with(:folder, [5]))
+  expect naming([5], daemon().with_open(:idle_watch, [5]))
+    == one_uncertain(in_no_list(5, "other object"))
+  expect naming([5], daemon().with_open(:folder, [5]))
     == one_uncertain(in_no_list(5, "folder, inode 103"), reused_inode)
-  expect naming([], daemon_with(each(:idle_watch, :folder), [5])) == no_findings
+  expect naming([], daemon().with_open(each(:idle_watch, :folder), [5])) == no_findings
 }
 
 test "a named device's disarmed entry is reported just as that" {
-  var server = daemon_with(random_device, [5])
+  var server = daemon().with_open(random_device, [5])
   server.register(3, 5, disarmed)
   line = "disarmed: entry 5 in list 3 (data 0x0): it fired once and hasn't been rearmed (device)"
   due = one_uncertain(line).with_matches("5")
@@ -1371,7 +1332,7 @@ test "a named device's disarmed entry is reported just as that" {
 }
 
 test "no rule matches a named device" {
-  server = daemon_with(random_device, [5])
+  server = daemon().with_open(random_device, [5])
   rules = rules.ObjectKind.all.map(kind => "any forgotten {kind.name}").join("\n")
   expect run("42 -n 2 --connection 5 --expect rules.txt", [server, server], rules).answer()
     == Answer {
@@ -1382,7 +1343,7 @@ test "no rule matches a named device" {
 }
 
 test "a watch follows a named number" {
-  opened = daemon_with(random_device, [5])
+  opened = daemon().with_open(random_device, [5])
   var heard = copy opened
   heard.register(3, 5)
   moments: List<Server> = [daemon(), daemon(), opened, opened, heard]
@@ -1396,7 +1357,10 @@ test "a watch follows a named number" {
 }
 
 test "different devices at a named number don't add up" {
-  moments: List<Server> = [daemon_with(random_device, [5]), daemon_with(:device(10), [5])]
+  moments: List<Server> = [
+    daemon().with_open(random_device, [5]),
+    daemon().with_open(:device(10), [5]),
+  ]
   expect run("42 -n 2 --connection 5", moments).code == 0
 }
 
@@ -1406,7 +1370,7 @@ test "an FD has to be a whole number from 0, of any size" {
     == refused("--connection must be a whole number from 0 (see --help)")
   expect run("42 --connection {each("x", "-1")}", [])
     == refused("--connection must be a whole number from 0 (see --help)")
-  server = daemon_with(random_device, [5])
+  server = daemon().with_open(random_device, [5])
   expect run_twice(server, "--connection 18446744073709551621").code == 0
   expect run_twice(server, "--connection 05").code == 3
 }
@@ -1416,7 +1380,7 @@ test "naming a copy that comes or goes doesn't hide a terminal or a folder" {
     (:device(136), "pseudo-terminal", look_alike),
     (:folder, "folder, inode 103", reused_inode),
   )
-  alone = daemon_with(sort, [1])
+  alone = daemon().with_open(sort, [1])
   var copied = copy alone
   copied.duplicate(1, 0)
   var before = copy alone
@@ -1431,10 +1395,10 @@ test "naming a copy that comes or goes doesn't hide a terminal or a folder" {
 
 // A disk gives a deleted folder's inode to the next file, and Btrfs has each in every subvolume.
 test "a named folder neither hides a named pipe with its inode, nor brings it early" {
-  folder = daemon_with(:folder, [5])
+  folder = daemon().with_open(:folder, [5])
   var both = copy folder
   both.open(6, :named_pipe)
-  both.files[4].inode = 103
+  both.set_inode(6, both.inode(5))
   var pipe = copy both
   pipe.close(5)
   expect run("42 -n 2 --connection 5", [folder, pipe]).code == 0
@@ -1452,29 +1416,22 @@ const once: u32 = disarmed  // EPOLLONESHOT, which is all that's left of an entr
 const crane_socket = "{to_database}, 14 bytes unread"
 const muted_crane = "forgotten: descriptor 7: it's registered, but not for input ({crane_socket})"
 
-fn with_crane_entry(events: u32, token: u64 = 7) -> Server {
-  var server = healthy()
-  server.connect(7, Row { waiting: 14 })
-  server.register(3, 7, events, token)
-  server
-}
-
 test "a one-time entry for output doesn't hide a connection by firing" {
-  (armed, fired) = (with_crane_entry(output | once), with_crane_entry(disarmed))
+  (armed, fired) = (with_a_crane(output | once), with_a_crane(disarmed))
   moments: List<Server> = each([armed, fired], [fired, armed])
   expect run("42 -n 2", moments).answer() == one_certain(muted_crane)
-  expect run("42 -n 3", [armed, with_crane_entry(input | once), fired]).answer() == no_findings
-  expect run("42 -n 2", [fired, with_crane_entry(disarmed, 8)]).answer() == no_findings
+  expect run("42 -n 3", [armed, with_a_crane(input | once), fired]).answer() == no_findings
+  expect run("42 -n 2", [fired, with_a_crane(disarmed, 8)]).answer() == no_findings
 }
 
 test "a watch calls it disarmed once it has been so in all the required samples" {
-  (armed, fired) = (with_crane_entry(output | once), with_crane_entry(disarmed))
+  (armed, fired) = (with_a_crane(output | once), with_a_crane(disarmed))
   line =
     "disarmed: entry 7 in list 3 (data 0x7): it fired once and hasn't been rearmed ({crane_socket})"
   steps: List<(Server, List<Text>)> = [
     (fired, []),
     (fired, ["cleared {muted_crane}", line]),
-    (with_crane_entry(input | once), ["cleared {line}"]),
+    (with_a_crane(input | once), ["cleared {line}"]),
   ]
 
   var moments: List<Server> = [armed, armed], printed = List<Text>()
@@ -1516,8 +1473,9 @@ fn with_plight(plight: Plight) -> Server {
   }
 
   if plight is :fired_twin {
+    inode = server.inode(7)
     server.open(7, :pipe_reader)
-    server.files[5].inode = server.files[4].inode
+    server.set_inode(7, inode)
     server.register(3, 7, output)
   }
 
@@ -1567,7 +1525,7 @@ test "each number in the total has commas" {
 fn with_unix_socket() -> Server {
   var server = healthy()
   server.open(7, :socket)
-  server.rows[102] = (:unix, "0: 3 0 0 0001 03 102")
+  server.show_unix(7)
   server
 }
 

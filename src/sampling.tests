@@ -1,5 +1,7 @@
 // Servers that change while a sample is being taken.
-import ./fake_kernel { BusyProc, FakeProc, Row, Server, Spell, disarmed, healthy, output }
+import ./fake_kernel {
+  BusyProc, FakeProc, Row, Server, Spell, disarmed, healthy, output, with_a_crane,
+}
 import ./inspector { Inspector, Round }
 import ./procfs { File, Pid, Proc }
 import ./report
@@ -29,14 +31,8 @@ fn changing(before: Server, after: Server) -> List<Spell> {
   [Spell { server: before, calls: each(0..40) }, Spell { server: after, calls: 0 }]
 }
 
-fn with_a_lost_crane() -> Server {
-  var server = healthy()
-  server.connect(7)
-  server
-}
-
 test "a timer that comes or goes isn't stale, and casts no doubt" {
-  without = with_a_lost_crane()
+  without = with_a_crane()
   var timed = copy without
   timed.open(8, :timerfd)
   timed.register(3, 8)
@@ -85,7 +81,7 @@ test "whatever comes and goes during a sample, just what's really stale is found
   bursts: Bursts,
   has_leak: Bool,
 ) {
-  var server = with_a_lost_crane(), spells = List<Spell>()
+  var server = with_a_crane(), spells = List<Spell>()
   if has_leak {
     server.open(6, :socket)
     server.register(3, 6)
@@ -137,7 +133,7 @@ table Loop | number: Int {
 
 // The crane at 7 is lost, and the list at 9 is inside one of the loops.
 fn with_one_heard(home: Home) -> Server {
-  var server = with_a_lost_crane()
+  var server = with_a_crane()
   for list in [5, 9] { server.open(list, :list) }
   server.connect(6)
   server.register(if home is :nested_in(outer) { outer.number } else { 3 }, 9)
@@ -275,7 +271,7 @@ test "whatever other sockets do, one that a finding describes keeps its name and
 }
 
 test "a list that only a further look finds is shown in its place" {
-  var before = with_a_lost_crane()
+  var before = with_a_crane()
   before.open(9, :list)
   var after = copy before
   after.open(5, :list)
