@@ -15,6 +15,8 @@ import sys
 import time
 import unittest
 
+from servers import ServerCase
+
 IDLE_SERVER = "import select; loop = select.epoll(); print(flush=True); loop.poll(60)"
 LIBC = ctypes.CDLL(None)
 LOOK_ALIKE = r" \[uncertain: /proc can't tell this object from others like it\]$"
@@ -98,7 +100,7 @@ def raise_descriptor_limit():
     return limit
 
 
-class Case(unittest.TestCase):
+class Case(ServerCase):
     def setUp(self):
         self.loop = self.keep(select.epoll())
 
@@ -125,27 +127,6 @@ class Case(unittest.TestCase):
         self.assertEqual(len(found), len(patterns), found)
         for line, pattern in zip(found, patterns):
             self.assertRegex(line, pattern)
-
-    def start(self, script, stdin=None):
-        """Starts a server in a process of its own, and waits for its first line."""
-        command = [sys.executable, "-c", script]
-        server = subprocess.Popen(command, stdin=stdin, stdout=subprocess.PIPE)
-        self.addCleanup(server.communicate)
-        self.addCleanup(server.kill)
-        server.stdout.readline()
-        return server
-
-    def start_after(self, script, stdin=None):
-        """Starts a server whose list at 3 hears a socket at 4, and returns its id."""
-        return self.start(
-            "import os, select, socket, time\n"
-            "loop, healthy = select.epoll(), socket.socket(type=socket.SOCK_DGRAM)\n"
-            "loop.register(healthy, select.EPOLLIN)\n"
-            f"{script}\n"
-            "print(flush=True)\n"
-            "time.sleep(60)\n",
-            stdin,
-        ).pid
 
     def test_a_list_is_read(self):
         self.heard_pair()
@@ -473,17 +454,17 @@ class Case(unittest.TestCase):
     def test_a_named_standard_stream_is_forgotten_unless_a_copy_is_heard(self):
         end, _ = map(self.keep, socket.socketpair())
         line = r"^forgotten: descriptor {}: no list has it \(Unix socket, inode [0-9]+\)$"
-        pid = self.start_after("os.dup(0)", end)
+        pid = self.start_with_loop("os.dup(0)", end).pid
         self.expect(pid=pid)
         for named in [0], [5], [5, 0]:
             self.expect(line.format(min(named)), options=naming(*named), pid=pid)
         self.expect(options=naming(0, 5) + expecting("1 forgotten unix"), pid=pid)
-        pid = self.start_after("loop.register(os.dup(0), select.EPOLLIN)", end)
+        pid = self.start_with_loop("loop.register(os.dup(0), select.EPOLLIN)", end).pid
         self.expect(options=naming(0), pid=pid)
 
     def test_a_named_terminal_is_reported_once(self):
         _, terminal = [self.keep(open(number, "rb")) for number in os.openpty()]
-        pid = self.start_after("os.dup(0)", terminal)
+        pid = self.start_with_loop("os.dup(0)", terminal).pid
         self.expect("^forgotten: descriptor 0: .*pseudo-terminal", options=naming(0, 5), pid=pid)
 
     def test_no_name_makes_a_connection_of_a_file_or_of_what_cannot_be_read(self):
