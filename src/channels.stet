@@ -1,4 +1,6 @@
 // Finds the channels that nobody listens to.
+part proofs/channels
+
 import ./finding { Cause, Doubt }
 import ./nesting { Reach, is_heard, may_be_heard, may_have_lost_a_list, surely_uses_epoll }
 import ./registrations
@@ -374,43 +376,7 @@ pub fn suspects(sample: Sample, loops: [Int], named: Set<Int>) -> List<UnheardCh
 
   reach = nesting.reach(sample, loops)
   listeners = listeners_in(sample, reach)
-  prove every entry in sample.entries {
-    every channel: Descriptor {
-      (channel_heard_by(sample, entry) == key_in_sample(channel)) == is_for(sample, entry, channel)
-    }
-  }
-
-  prove every channel: Descriptor {
-    listeners.disarmed.has(key_in_sample(channel)) == is_disarmed(sample, channel)
-  }
-
-  prove every channel: Descriptor {
-    (check(sample, named, reach, listeners, channel) is not none)
-      == is_unheard(sample, loops, named, channel)
-  }
-
-  prove every channel: Descriptor {
-    if check(sample, named, reach, listeners, channel) is some(due)
-        and may_be_listened_to(sample, loops, channel) {
-      due.doubt is not none
-    }
-  }
-
-  prove every channel: Descriptor {
-    if check(sample, named, reach, listeners, channel) is some(due) and due.doubt is not none {
-      may_be_listened_to(sample, loops, channel)
-        or not surely_uses_epoll(sample, loops)
-        or not is_unmistakable(sample, channel)
-        or listeners.unclear.has(channel.identity)
-    }
-  }
-
-  prove every channel: Descriptor {
-    if check(sample, named, reach, listeners, channel) is some(due) {
-      due.cause == cause_for(sample, channel)
-    }
-  }
-
+  proof each_check_is_right(sample, loops, named)
   check_all(sample, named, reach, listeners)
 }
 

@@ -129,7 +129,8 @@ pub fn History.add(edit self, suspects: [Suspect]) -> List<Finding> {
     }
   }
 
-  // Each entry that has lasted is reported, and so is each channel that has and was ever forgotten.
+  // Each entry that has lasted is reported. So is each such channel, if it was forgotten in any of
+  // those samples.
   claim every suspect in suspects {
     if @has_lasted(suspect.subject())
         and (suspect is :entry(_) or any cause: Cause { @has_shown(suspect.subject(), cause) }) {

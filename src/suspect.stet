@@ -39,6 +39,8 @@ pub fn FaultyEntry.subject(self) -> Subject {
 }
 
 pub fn FaultyEntry.finding(self) -> Finding {
+  claim result.doubt == @doubt
+
   problem: Problem = match @fault {
     :disarmed => :disarmed(@registration)
     :stale(fate) => :stale(@registration, fate)
