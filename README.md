@@ -24,7 +24,8 @@ it on a faulty server, which stops by itself after 30 seconds, run these lines i
     python3 demo/dispatch.py &
     sleep 1; tmp/loopcheck $!
 
-After four seconds it prints a report like this, though with other ids, ports and inodes:
+After four seconds it prints a report like this. The id, the ports, the inode and the order of the last
+two findings will vary.
 
     Process 5499 (python3): 5 samples in a row, 1s apart
     Lists: 3 with 4 entries
@@ -52,7 +53,7 @@ isn't a finding. It lists the entries that look right, but that only a number ti
 | 1 | At least one finding was certain. |
 | 3 | There were findings, and all were uncertain. |
 | 2 | An option or the rule file was wrong, or the process couldn't be inspected. That includes one that has no list, and one that exits or closes its loop before the first report. |
-| 101 | The output couldn't be written. |
+| 101 | The output couldn't be written. If there were findings, the code is still 1 or 3. |
 
 A watch exits with the worst code of all that it reported. Read [Limits](#limits) before you drive an
 alert from these codes.
